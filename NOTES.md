@@ -1,0 +1,13 @@
+# Notes
+
+## Open questions
+- **Which databases?** The spec names none. The package writes SQL for Postgres and SQLite.
+- **May writes to different keys change order?** Grouping needs that, so they may. It matters if a row refers to another in the same load, or takes over its value in a second unique column.
+- **If a write is too large, do later writes to its key go ahead?** They do, since the spec has every other record land. The caller learns of it before anything is sent.
+
+## What must always hold
+1. Each of my records is in exactly one statement, or I'm told that it's too large. I'm only told that if it wouldn't fit in a statement by itself.
+2. No statement has more parameters or more bytes than I allowed.
+3. Two writes to one key are never in the same statement, and the earlier one's statement comes first.
+4. A column that I left out of a record is never written for it, as a null or as anything else.
+5. Each value goes to its own record's row and column, and never into the SQL's text.
