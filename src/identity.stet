@@ -1,0 +1,52 @@
+// Decides which keys count as the same.
+//
+// A database compares keys by its columns' types and collations, which aren't known here. Taking
+// two keys for one only costs a statement, while taking one key for two could reorder its writes.
+// So spellings that common column types find equal, such as 7 and "7.0", or a UUID in either case,
+// count as one key.
+import codec
+import sql { Value }
+import unicode
+
+// Returns a text that's equal for keys that count as the same. It's never sent to the database.
+pub fn of_key(values: [Value]) -> Text { values.map(value => of_value(value)).join("\0") }
+
+fn of_value(value: Value) -> Text {
+  match value {
+    :null | :null_of(_) => "null"
+    :bool(flag) => of_int(Int(flag))
+    :int(number) => of_int(number)
+    :float(number) => of_float(number)
+    :text(text) | :decimal(text) => of_text(text)
+    :bytes(bytes) => codec.hex(bytes)
+    :time(moment) => of_text("{moment}")
+    :interval(span) => "{span.micros()}us"
+  }
+}
+
+fn of_int(number: Int) -> Text { of_text("{number}") }
+
+// A large whole float is printed with its last digits rounded, so it goes by its exact value.
+fn of_float(number: F64) -> Text {
+  if number.to_int() is some(whole) and F64(whole) == number { return of_int(whole) }
+  of_text("{number}")
+}
+
+fn of_text(text: Str) -> Text {
+  folded = unicode.name_key(text)
+  of_numeral(folded) else folded
+}
+
+// Writes a decimal number as its significant digits and a power of ten, so "-01.50" is "-15e-1".
+// Returns none for any other text.
+fn of_numeral(text: Str) -> Text? {
+  sign = if text.starts_with("-") { "-" } else { "" }
+  (mantissa, exponent) = (text.strip_prefix("-") else text.trim_prefix("+")).cut('e')
+  (whole, fraction) = mantissa.cut('.')
+  digits = whole + (fraction else "")
+  if digits.is_empty() or not digits.bytes.all(byte => byte.is_digit()) { return none }
+
+  power = try (exponent else "0").to_int()
+  last = digits.bytes.find_last_where(byte => byte != '0') else return "0"
+  "{sign}{digits.trim_chars("0")}e{i128(power) + whole.size - last - 1}"
+}
