@@ -1,0 +1,92 @@
+// Writes the SQL for rows that have the same columns.
+
+pub type Dialect = postgres | sqlite
+pub type Action = insert | upsert | update
+
+// The table to write to. `key` names the columns that identify a row. For an upsert, they have to
+// be its primary key or have a unique index. An insert may have no key, as when the database makes
+// the ids, and its records then have no order to keep.
+pub data Table { dialect: Dialect, schema: Text? = none, name: Text, key: List<Text> }
+
+// The text that goes before and after a statement's rows.
+pub data Template { head: Text, tail: Text }
+
+// Unless it's for an insert, `columns` has to include the key, and for an update something more.
+pub fn Template.new(action: Action, target: Table, columns: [Text]) -> Template {
+  match action {
+    :insert => for_insert(target, columns)
+    :upsert => for_upsert(target, columns)
+    :update => for_update(target, columns)
+  }
+}
+
+// Returns a statement for `rows` rows, of `width` parameters each.
+pub fn Template.text(self, dialect: Dialect, rows: Size, width: Size) -> Text {
+  var text = copy @head
+  for parameter in 0..rows * width {
+    if parameter > 0 { text.add(", ") }
+    if parameter % width == 0 { text.add("(") }
+    match dialect {
+      :postgres => text.add("${parameter + 1}")
+      :sqlite => text.add("?")
+    }
+
+    if parameter % width == width - 1 { text.add(")") }
+  }
+
+  text.add(@tail)
+  text
+}
+
+fn for_insert(target: Table, columns: [Text]) -> Template {
+  values = if columns.is_empty() { "default values" } else { "({name_list(columns)}) values " }
+  Template { head: "insert into {target.full_name()} {values}", tail: "" }
+}
+
+// Without the alias, a table that's named "excluded" would hide the new values.
+fn for_upsert(target: Table, columns: [Text]) -> Template {
+  changes = columns
+    .filter(name => not target.key.has(name))
+    .map(name => "{quoted(name)} = excluded.{quoted(name)}")
+
+  outcome = if changes.is_empty() { "nothing" } else { "update set {changes.join(", ")}" }
+  Template {
+    head: "insert into {target.full_name()} as target ({name_list(columns)}) values ",
+    tail: " on conflict ({name_list(target.key)}) do {outcome}",
+  }
+}
+
+// Both databases call the columns of a `values` list column1, column2 and so on.
+fn for_update(target: Table, columns: [Text]) -> Template {
+  var changes = List<Text>(), matches = List<Text>()
+  for index, name in columns {
+    pair = "{quoted(name)} = source.column{index + 1}"
+    if target.key.has(name) { matches.push("target.{pair}") } else { changes.push(pair) }
+  }
+
+  first_row = match target.dialect {
+    :postgres => "{typed_nulls(target, columns)}, "
+    :sqlite => ""
+  }
+
+  Template {
+    head: "update {target.full_name()} as target set {changes.join(", ")} from (values {first_row}",
+    tail: ") as source where {matches.join(" and ")}",
+  }
+}
+
+// Postgres takes an untyped parameter in a `values` list for text, and won't store that in a date,
+// a uuid or an enum. This row gives the list the table's own types. Its key is null, so it matches
+// no row, and is never written.
+fn typed_nulls(target: Table, columns: [Text]) -> Text {
+  nulls = columns.map(name => "(select {quoted(name)} from {target.full_name()} where false)")
+  "({nulls.join(", ")})"
+}
+
+fn Table.full_name(self) -> Text {
+  if @schema is some(schema) { "{quoted(schema)}.{quoted(@name)}" } else { quoted(@name) }
+}
+
+fn name_list(names: [Text]) -> Text { names.map(name => quoted(name)).join(", ") }
+
+fn quoted(name: Str) -> Text { `"` + name.replace(`"`, `""`) + `"` }

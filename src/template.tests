@@ -1,0 +1,39 @@
+fn two_rows(action: Action, dialect: Dialect, columns: [Text], key: [Text] = ["id"]) -> Text {
+  Template.new(action, Table { dialect, name: "t", key }, columns).text(dialect, 2, columns.size)
+}
+
+test "an insert has a placeholder for each value" {
+  expect two_rows(:insert, :postgres, ["a", "id"])
+    == `insert into "t" ("a", "id") values ($1, $2), ($3, $4)`
+  expect two_rows(:insert, :sqlite, ["id"]) == `insert into "t" ("id") values (?), (?)`
+}
+
+test "an upsert changes the columns that aren't in the key" {
+  expect two_rows(:upsert, :sqlite, ["a", "b", "id"])
+    == `insert into "t" as target ("a", "b", "id") values (?, ?, ?), (?, ?, ?)`
+      + ` on conflict ("id") do update set "a" = excluded."a", "b" = excluded."b"`
+}
+
+test "an upsert of just the key leaves an existing row alone" {
+  expect two_rows(:upsert, :postgres, ["id"])
+    == `insert into "t" as target ("id") values ($1), ($2) on conflict ("id") do nothing`
+}
+
+test "an update matches on the whole key" {
+  expect two_rows(:update, :sqlite, ["id", "n", "shop"], ["shop", "id"])
+    == `update "t" as target set "n" = source.column2 from (values (?, ?, ?), (?, ?, ?)) as source`
+      + ` where target."id" = source.column1 and target."shop" = source.column3`
+}
+
+test "an update on Postgres takes its types from the table" {
+  expect two_rows(:update, :postgres, ["id", "n"])
+    == `update "t" as target set "n" = source.column2 from (values`
+      + ` ((select "id" from "t" where false), (select "n" from "t" where false)),`
+      + ` ($1, $2), ($3, $4)) as source where target."id" = source.column1`
+}
+
+test "a name can't end its quotes" {
+  target = Table { dialect: :sqlite, schema: "a.b", name: `t"; drop`, key: [] }
+  expect Template.new(:insert, target, [`"`]).text(:sqlite, 1, 1)
+    == `insert into "a.b"."t""; drop" ("""") values (?)`
+}
