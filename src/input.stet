@@ -1,0 +1,95 @@
+// Checks what the caller gave, and puts it in one standard form.
+import sql { Value }
+import ./identity
+import ./template { Action, Dialect, Table }
+
+// Postgres silently cuts a longer name, which could make two columns one.
+const max_postgres_name_bytes = 63
+
+// A column's name, and the value that one record has for it.
+pub type Column = (Text, Value)
+
+// Why no statements could be made. `row` is the record's index, from 0.
+pub type Problem =
+  | bad_name(name: Text)
+  | no_key
+  | repeated_column(row: Size, name: Text)
+  | missing_key(row: Size, name: Text)
+  | null_key(row: Size, name: Text)
+  | nothing_to_update(row: Size)
+
+Problem is Shown {
+  fn text(self) -> Text {
+    match self {
+      :bad_name(name) => "the name \"{name}\" is empty, has a NUL or is too long for the database"
+      :no_key => "an upsert or an update needs a key"
+      :repeated_column(row, name) => "row {row} has the column \"{name}\" twice"
+      :missing_key(row, name) => "row {row} lacks the key column \"{name}\""
+      :null_key(row, name) => "row {row} can't match a row, since its key column \"{name}\" is null"
+      :nothing_to_update(row) => "row {row} has only its key, so there is nothing to update"
+    }
+  }
+}
+
+// Returns the table with its names in their standard spelling, and each key column once.
+pub fn read_table(action: Action, given: Table) -> Table {
+  if action != :insert and given.key.is_empty() { fail Problem.no_key }
+
+  dialect = given.dialect
+  Table {
+    dialect,
+    schema: given.schema.map(name => read_name(dialect, name)),
+    name: read_name(dialect, given.name),
+    key: Set.of(given.key.map(name => read_name(dialect, name))).keys(),
+  }
+}
+
+// One record's columns, sorted by name. It has no `key` if it can't be the same row as another.
+pub data Record { names: List<Text>, values: List<Value>, key: Text? }
+  where names.size == values.size
+
+// `target` has to come from `read_table`.
+pub fn read_record(action: Action, target: Table, row: Size, given: [Column]) -> Record {
+  var columns = given.map(((name, value)) => (read_name(target.dialect, name), value))
+  columns.sort_by(column => column.0[..])
+  for at in 1..columns.size {
+    if columns[at - 1].0 == columns[at].0 { fail Problem.repeated_column(row, columns[at].0) }
+  }
+
+  key = read_key(action, target, row, columns)
+  if action == :update and columns.size == target.key.size { fail Problem.nothing_to_update(row) }
+
+  Record { names: columns.map(column => column.0), values: columns.map(column => column.1), key }
+}
+
+fn read_key(action: Action, target: Table, row: Size, columns: [Column]) -> Text? {
+  var values = List<Value>()
+  for name in target.key {
+    column = columns.first_where(column => column.0 == name) else {
+      // The database makes an insert's key. For any other write, the column's default could pick an
+      // existing row, and we couldn't tell which.
+      if action == :insert { return none }
+      fail Problem.missing_key(row, name)
+    }
+
+    if action == :update and is_null(column.1) { fail Problem.null_key(row, name) }
+    values.push(column.1)
+  }
+
+  // In SQLite a null equals nothing, while a Postgres index may say `nulls not distinct`.
+  if values.is_empty() or (target.dialect == :sqlite and values.any(is_null)) { return none }
+  identity.of_key(values)
+}
+
+fn is_null(value: Value) -> Bool { value is :null | :null_of(_) }
+
+// SQLite ignores the case of ASCII letters in a name, even in quotes.
+fn read_name(dialect: Dialect, name: Str) -> Text {
+  is_too_long = dialect == :postgres and name.size > max_postgres_name_bytes
+  if name.is_empty() or name.has('\0') or is_too_long { fail Problem.bad_name(name) }
+
+  match dialect {
+    :postgres => name
+    :sqlite => name.lower_ascii()
+  }
+}
