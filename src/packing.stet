@@ -1,5 +1,5 @@
 // Decides which rows share a statement, and in what order the statements run. It sees only sizes,
-// groups and keys, and knows nothing of SQL.
+// groups and keys.
 import ./free_space { FreeSpace }
 
 // The most that one statement may have.
@@ -60,6 +60,8 @@ fn Row.fits_alone(self, limits: Limits) -> Bool {
 
 // Returns the bytes that are left for another row with as many parameters as this one.
 fn Batch.space_for(self, row: Row, limits: Limits) -> Size {
+  // SQL can't list rows that have no values, so each of those needs its own statement.
+  if row.parameters == 0 { return 0 }
   if @parameters + row.parameters <= limits.max_parameters { limits.max_bytes - @bytes } else { 0 }
 }
 

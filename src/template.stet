@@ -20,6 +20,8 @@ pub fn Template.new(action: Action, target: Table, columns: [Text]) -> Template 
   }
 }
 
+pub fn Template.bytes(self) -> Size { @head.size + @tail.size }
+
 // Returns a statement for `rows` rows, of `width` parameters each.
 pub fn Template.text(self, dialect: Dialect, rows: Size, width: Size) -> Text {
   var text = copy @head
