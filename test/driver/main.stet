@@ -1,0 +1,59 @@
+// Reads a load as JSON and prints its plan as JSON, so that a script can run it on a real database.
+import bulkwrite { Action, Column, Limits, Table, Value }
+import io
+import json { Json }
+
+type Cell = null | int(Int) | float(F64) | text(Text)
+
+data Load is Json {
+  action: Text,
+  name: Text,
+  key: List<Text>,
+  max_parameters: Size,
+  max_bytes: Size,
+  records: List<Map<Text, Cell>>,
+}
+
+data Printed { text: Text, values: List<Cell>, rows: List<Size> }
+data Answer is Json { statements: List<Printed>, too_large: List<Size> }
+
+fn columns_of(record: Map<Text, Cell>) -> List<Column> {
+  record.map((name, cell) => (name, to_value(cell)))
+}
+
+fn to_value(cell: Cell) -> Value {
+  match cell {
+    :null => :null
+    :int(number) => :int(number)
+    :float(number) => :float(number)
+    :text(text) => :text(text)
+  }
+}
+
+fn to_cell(value: Value) -> Cell {
+  match value {
+    :null => :null
+    :int(number) => :int(number)
+    :float(number) => :float(number)
+    :text(text) => :text(text)
+    else => panic("no record had a value of this kind")
+  }
+}
+
+fn main() {
+  load = json.decode<Load>(io.read_stdin())
+  action = Action.from_name(load.action) else panic("the script names an action")
+  target = Table { dialect: :sqlite, schema: "main", name: load.name, key: load.key }
+  limits = Limits { max_parameters: load.max_parameters, max_bytes: load.max_bytes }
+  plan = bulkwrite.plan(action, target, load.records, columns_of, limits)
+  statements = plan.statements_that_fit.map(made => Printed {
+    text: made.text,
+    values: made.values.map(to_cell),
+    rows: made.rows,
+  })
+
+  Console.print(json.encode(Answer {
+    statements,
+    too_large: plan.too_large.map(large => large.row),
+  }))
+}

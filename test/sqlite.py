@@ -1,0 +1,130 @@
+#!/usr/bin/env python3
+"""Runs plans on a real SQLite, and compares each table with one written a record at a time."""
+import json
+import os
+import random
+import sqlite3
+import subprocess
+import tempfile
+
+# The names are the ones that the statements use as aliases, or that need quoting.
+TABLES = ["item", "excluded", "source", "target", 'odd "?" name']
+OPTIONAL = ["order", "column1", 'say "$1?"']
+KEY = ["shop", "id"]
+
+
+def quoted(name):
+    return '"' + name.replace('"', '""') + '"'
+
+
+def new_database(name, existing_ids):
+    database = sqlite3.connect(":memory:")
+    optional = ", ".join(f"{quoted(column)} default 'default'" for column in OPTIONAL)
+    database.execute(
+        f"create table {quoted(name)} "
+        f"(shop text collate nocase, id integer, {optional}, primary key (shop, id))"
+    )
+    database.executemany(
+        f"insert into {quoted(name)} values (?, ?, 'old', 'old', 'old')",
+        [(shop, n) for shop in ("a", "7") for n in existing_ids],
+    )
+    return database
+
+
+def write_one(database, action, name, record):
+    """Uses plain single-row SQL, with neither `on conflict` nor `update from`."""
+    if action != "insert":
+        changed = [column for column in record if column not in KEY]
+        changes = ", ".join(f"{quoted(column)} = ?" for column in changed) or "id = id"
+        found = database.execute(
+            f"update {quoted(name)} set {changes} where shop = ? and id = ?",
+            [record[column] for column in changed + KEY],
+        ).rowcount
+        if found or action == "update":
+            return
+
+    names, marks = ", ".join(map(quoted, record)), ", ".join("?" * len(record))
+    database.execute(f"insert into {quoted(name)} ({names}) values ({marks})", [*record.values()])
+
+
+def to_cell(value):
+    if value is None:
+        return "null"
+    return {{int: "int", float: "float", str: "text"}[type(value)]: value}
+
+
+def from_cell(cell):
+    if cell == "null":
+        return None
+    [(kind, value)] = cell.items()
+    return float(value) if kind == "float" else value
+
+
+def check(driver, action, name, records, existing_ids, max_parameters, max_bytes):
+    """Returns how many statements there were, and the rows that were too large."""
+    load = dict(
+        action=action,
+        name=name,
+        key=KEY,
+        max_parameters=max_parameters,
+        max_bytes=max_bytes,
+        records=[{column: to_cell(value) for column, value in each.items()} for each in records],
+    )
+    plan = json.loads(subprocess.check_output(driver, input=json.dumps(load).encode(), timeout=60))
+    statements, too_large = plan["statements"], plan["too_large"]
+    written = sorted(row for statement in statements for row in statement["rows"])
+    assert sorted(written + too_large) == list(range(len(records)))
+
+    bulk, plain = new_database(name, existing_ids), new_database(name, existing_ids)
+    for statement in statements:
+        text, values = statement["text"], [from_cell(cell) for cell in statement["values"]]
+        assert len(values) <= max_parameters
+        assert sum(len(str(part).encode()) for part in [text, *values]) <= max_bytes
+        bulk.execute(text, values)
+
+    for row in written:
+        write_one(plain, action, name, records[row])
+
+    query = f"select * from {quoted(name)} order by shop, id"
+    assert bulk.execute(query).fetchall() == plain.execute(query).fetchall(), (action, name)
+    return len(statements), too_large
+
+
+def random_record(rng, action, shop, number):
+    chosen = rng.sample(OPTIONAL, rng.randint(1 if action == "update" else 0, len(OPTIONAL)))
+    values = [None, rng.randrange(1 << 62), rng.random(), "'); --", "é" * rng.randrange(100)]
+    return {"id": number, **{column: rng.choice(values) for column in chosen}, "shop": shop}
+
+
+def check_small_loads(driver, rng):
+    for name in TABLES:
+        for limits in [(4, 10_000), (12, 10_000), (999, 450), (999, 100_000)]:
+            records = [random_record(rng, "insert", "b", n) for n in range(80)]
+            check(driver, "insert", name, records, range(3), *limits)
+
+            # Keys repeat often, and in several spellings.
+            for action in ["upsert", "update"]:
+                shops = rng.choices(["a", "A", "7", 7], k=80)
+                ids = [rng.choice([int, float, str])(rng.randrange(5)) for _ in shops]
+                records = [random_record(rng, action, *key) for key in zip(shops, ids)]
+                check(driver, action, name, records, range(3), *limits)
+
+
+def check_large_loads(driver, rng):
+    size, limits = 50_000, (32_766, 1_000_000)
+    for action in ["insert", "upsert", "update"]:
+        ids = range(size, 2 * size) if action == "insert" else rng.choices(range(size), k=size)
+        records = [random_record(rng, action, "a", n) for n in ids]
+        records[123]["order"] = "x" * 1_000_000
+        count, too_large = check(driver, action, "item", records, range(0, size, 2), *limits)
+        assert count < 100 and too_large == [123], (action, count, too_large)
+
+    one_key = [random_record(rng, "upsert", "a", 1) for _ in range(size)]
+    assert check(driver, "upsert", "item", one_key, [], *limits) == (size, [])
+
+
+with tempfile.TemporaryDirectory() as folder:
+    program = os.path.join(folder, "driver")
+    subprocess.check_call(["stet", "build", "test/driver/main.stet", "-o", program])
+    check_small_loads(program, random.Random(1))
+    check_large_loads(program, random.Random(2))
