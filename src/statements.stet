@@ -16,6 +16,10 @@ pub data Statement {
   bytes: Size,
 }
 
+// Returns the text before, between and after the placeholders, which is one more piece than there
+// are values. It's for a driver that writes its own placeholders, as server/db does.
+pub fn Statement.pieces(self) -> List<Text> { template.pieces(@text) }
+
 // A record that's in no statement, with what it would need in one by itself.
 pub data TooLarge { row: Size, parameters: Size, bytes: Size }
 

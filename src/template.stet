@@ -40,6 +40,22 @@ pub fn Template.text(self, dialect: Dialect, rows: Size, width: Size) -> Text {
   text
 }
 
+// Splits a statement from `Template.text` at its placeholders. A $ or a ? in a name isn't one.
+pub fn pieces(text: Str) -> List<Text> {
+  var found = List<Text>(), piece = "", is_quoted = false
+  for character in text.chars {
+    if character == '"' { is_quoted = not is_quoted }
+    if character is '$' | '?' and not is_quoted {
+      found.push(replace(edit piece, ""))
+    } else if not (piece.is_empty() and character.is_digit()) {
+      piece.push_char(character)
+    }
+  }
+
+  found.push(piece)
+  found
+}
+
 fn for_insert(target: Table, columns: [Text]) -> Template {
   values = if columns.is_empty() { "default values" } else { "({name_list(columns)}) values " }
   Template { head: "insert into {target.full_name()} {values}", tail: "" }

@@ -37,3 +37,14 @@ test "a name can't end its quotes" {
   expect Template.new(:insert, target, [`"`]).text(:sqlite, 1, 1)
     == `insert into "a.b"."t""; drop" ("""") values (?)`
 }
+
+test "a statement is split at its placeholders, and not inside a name" {
+  expect pieces(two_rows(:insert, each(Dialect.all), [`é"$1?`]))
+    == [`insert into "t" ("é""$1?") values (`, "), (", ")"]
+}
+
+test "the pieces make up the statement" (action: Action, name: Text, rows: u8) {
+  form = Template.new(action, Table { dialect: :sqlite, name, key: ["id"] }, ["id", name])
+  split = pieces(form.text(each(Dialect.all), rows, 2))
+  expect split.size == 2 * Int(rows) + 1 and split.join("?") == form.text(:sqlite, rows, 2)
+}
