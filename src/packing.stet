@@ -11,7 +11,7 @@ pub data Row {
   parameters: Size,  // This is the same for the whole group.
   base_bytes: Size,  // So is this, which is what a statement takes apart from its rows.
   bytes: Size,
-}
+} where bytes > 0
 
 // The rows of one statement, by their numbers, with the statement's totals.
 pub data Batch { group: Size, rows: List<Size>, parameters: Size, bytes: Size }
@@ -21,9 +21,33 @@ pub data Packing { batches: List<Batch>, too_large: List<Size> }
 // Puts each row in the first batch of its group that has room for it, and that comes after the last
 // write to its key. If there is none, the row starts a batch at the end.
 pub fn pack(rows: [Row], limits: Limits) -> Packing {
+  claim every number in 0..rows.size {
+    times_packed(result.batches, number) + result.too_large.count_of(number) == 1
+  }
+
+  claim every number in result.too_large {
+    number < rows.size and is_too_large(rows[number], limits)
+  }
+
+  claim every batch in result.batches { is_sound(batch, rows, limits) }
+  claim keeps_key_order(result.batches, rows)
+
   var batches = List<Batch>(), too_large = List<Size>()
   var latest = Map<Text, Size>(), groups = Map<Size, Group>()
   for number, row in rows {
+    invariant every n in 0..rows.size {
+      times_packed(batches, n) + too_large.count_of(n) == Int(n < number)
+    }
+
+    invariant every n in too_large { n < number and is_too_large(rows[n], limits) }
+    invariant every batch in batches { is_sound(batch, rows, limits) }
+    invariant keeps_key_order(batches, rows)
+    invariant every position, batch in batches {
+      every n in batch.rows {
+        n < number and if rows[n].key is some(key) { latest.has(key) and position <= latest[key] }
+      }
+    }
+
     if not row.fits_alone(limits) {
       too_large.push(number)
       continue
@@ -31,7 +55,16 @@ pub fn pack(rows: [Row], limits: Limits) -> Packing {
 
     earliest = if row.key is some(key) and latest.get(key) is some(last) { last + 1 } else { 0 }
     edit group = groups.get_or_insert_by(row.group, () => Group {})
-    at = place(edit batches, number, row, group.first_with_room(row, earliest))
+
+    // The index only proposes a batch, so a mistake in it could cost statements, but break no rule.
+    var chosen: Size? = none
+    if group.first_with_room(row, earliest) is some(proposed)
+        and proposed >= earliest
+        and batches[proposed].can_take(row, limits) {
+      chosen = proposed
+    }
+
+    at = place(edit batches, number, row, chosen)
     group.update(at, batches[at].space_for(row, limits))
     if row.key is some(key) { latest[key] = at }
   }
@@ -39,9 +72,9 @@ pub fn pack(rows: [Row], limits: Limits) -> Packing {
   Packing { batches, too_large }
 }
 
-// Adds the row to the proposed batch, or else to a new one, and returns that batch's position.
-fn place(edit batches: List<Batch>, number: Size, row: Row, proposed: Size?) -> Size {
-  if proposed is some(at) {
+// Adds the row to the chosen batch, or else to a new one, and returns that batch's position.
+fn place(edit batches: List<Batch>, number: Size, row: Row, chosen: Size?) -> Size {
+  if chosen is some(at) {
     edit batch = batches[at]
     batch.rows.push(number)
     batch.parameters += row.parameters
@@ -56,6 +89,10 @@ fn place(edit batches: List<Batch>, number: Size, row: Row, proposed: Size?) -> 
 
 fn Row.fits_alone(self, limits: Limits) -> Bool {
   @parameters <= limits.max_parameters and @base_bytes + @bytes <= limits.max_bytes
+}
+
+fn Batch.can_take(self, row: Row, limits: Limits) -> Bool {
+  @group == row.group and row.bytes <= @space_for(row, limits)
 }
 
 // Returns the bytes that are left for another row with as many parameters as this one.
@@ -78,4 +115,36 @@ fn Group.update(edit self, at: Size, space: Size) {
   position = @batches.partition_point(batch => batch < at)
   if position == @batches.size { @batches.push(at) }
   @space.set(position, space)
+}
+
+// The claims above are written in these terms.
+
+pub spec fn times_packed(batches: [Batch], number: Int) -> Int {
+  batches.sum(batch => batch.rows.count_of(number))
+}
+
+pub spec fn is_too_large(row: Row, limits: Limits) -> Bool {
+  row.parameters > limits.max_parameters or row.base_bytes + row.bytes > limits.max_bytes
+}
+
+// The batch has some rows, all of its group, and its totals are right and within the limits.
+pub spec fn is_sound(batch: Batch, rows: [Row], limits: Limits) -> Bool {
+  batch.rows.size > 0
+    and (every n in batch.rows { n < rows.size and rows[n].group == batch.group })
+    and batch.parameters == batch.rows.sum(n => rows[n].parameters)
+    and batch.bytes == rows[batch.rows[0]].base_bytes + batch.rows.sum(n => rows[n].bytes)
+    and batch.parameters <= limits.max_parameters
+    and batch.bytes <= limits.max_bytes
+}
+
+pub spec fn keeps_key_order(batches: [Batch], rows: [Row]) -> Bool {
+  every a, first in batches {
+    every b, second in batches {
+      every i in first.rows {
+        every j in second.rows {
+          if i < j < rows.size and rows[i].key is not none and rows[i].key == rows[j].key { a < b }
+        }
+      }
+    }
+  }
 }
