@@ -34,6 +34,14 @@ pub fn plan<T, E>(
   columns_of: fn(T) -> List<Column> fails E,
   limits: Limits,
 ) -> Plan fails Problem | E {
+  claim if succeeds {
+    every row in 0..records.size { result.times_listed(row) == 1 }
+  }
+
+  claim if succeeds {
+    every made in result.statements_that_fit { made.is_within(limits) }
+  }
+
   checked_target = input.read_table(action, target)
   var checked = List<input.Record>()
   for row, record in records {

@@ -28,7 +28,7 @@ test "a record that omits a column is in a statement that doesn't name it" {
 
 test "a record that's a byte too large is reported, and the rest are still planned" {
   records = [Member { id: 1, name: "Zoë" }, Member { id: 1, name: "Zoe" }]
-  bytes = `insert into "member" ("id", "name") values `.size + 2 + (20 + 32) + (20 + 4)
+  bytes = `insert into "member" ("id", "name") values `.size + 2 + (24 + 32) + (24 + 4)
   expect rows_of(plan(:insert, members, records, columns_of, Limits { ..roomy, max_bytes: bytes }))
     == [[0], [1]]
 

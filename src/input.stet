@@ -50,6 +50,24 @@ pub data Record { names: List<Text>, values: List<Value>, key: Text? }
 
 // `target` has to come from `read_table`.
 pub fn read_record(action: Action, target: Table, row: Size, given: [Column]) -> Record {
+  // No column is added or lost, and each keeps its value.
+  claim if succeeds { result.names.size == given.size }
+  claim if succeeds {
+    every column in given {
+      any at, name in result.names {
+        name == spelling(target.dialect, column.0) and identical(result.values[at], column.1)
+      }
+    }
+  }
+
+  claim if succeeds {
+    every at, name in result.names {
+      any column in given {
+        name == spelling(target.dialect, column.0) and identical(result.values[at], column.1)
+      }
+    }
+  }
+
   var columns = given.map(((name, value)) => (read_name(target.dialect, name), value))
   columns.sort_by(column => column.0[..])
   for at in 1..columns.size {
@@ -83,11 +101,14 @@ fn read_key(action: Action, target: Table, row: Size, columns: [Column]) -> Text
 
 fn is_null(value: Value) -> Bool { value is :null | :null_of(_) }
 
-// SQLite ignores the case of ASCII letters in a name, even in quotes.
 fn read_name(dialect: Dialect, name: Str) -> Text {
   is_too_long = dialect == :postgres and name.size > max_postgres_name_bytes
   if name.is_empty() or name.has('\0') or is_too_long { fail Problem.bad_name(name) }
+  spelling(dialect, name)
+}
 
+// SQLite ignores the case of ASCII letters in a name, even in quotes.
+fn spelling(dialect: Dialect, name: Str) -> Text {
   match dialect {
     :postgres => name
     :sqlite => name.lower_ascii()

@@ -40,20 +40,50 @@ pub fn Plan.statements(self) -> [Statement] fails TooLarge {
 }
 
 pub fn plan(action: Action, target: Table, records: [Record], limits: Limits) -> Plan {
+  // Each record is in one statement, or is reported once, and then only if it doesn't fit alone.
+  claim every row in 0..records.size { result.times_listed(row) == 1 }
+  claim every large in result.too_large {
+    large.row < records.size
+      and large.parameters == records[large.row].values.size
+      and large.bytes
+        == Template.new(action, target, records[large.row].names).bytes()
+          + sizes.row_bytes(records[large.row].values)
+      and (large.parameters > limits.max_parameters or large.bytes > limits.max_bytes)
+  }
+
+  claim every made in result.statements_that_fit { made.is_within(limits) }
+  claim every made in result.statements_that_fit { made.has_just_its_records(records) }
+  claim keeps_key_order(result.statements_that_fit, records)
+
   (rows, templates) = measure(action, target, records)
   packed = packing.pack(rows, limits)
+  prove every batch in packed.batches { has_totals(batch, records, templates) } by {
+    totals_agree(batch, rows, records, templates, limits)
+  }
+
   Plan {
     statements_that_fit: packed.batches.map(
-      batch => statement(target, templates[batch.group], records, batch)
+      batch => statement(target, templates.value_at(batch.group), records, batch)
     ),
     too_large: packed.too_large.map(row => too_large(row, rows[row])),
   }
 }
 
+// The template for each list of columns. A group's number is its position here.
+type Templates = Map<List<Text>, Template>
+
 // Returns a row for each record, and a template for each group.
-fn measure(action: Action, target: Table, records: [Record]) -> (List<Row>, List<Template>) {
-  var rows = List<Row>(), templates = Map<List<Text>, Template>()
-  for record in records {
+fn measure(action: Action, target: Table, records: [Record]) -> (List<Row>, Templates) {
+  claim result.0.size == records.size
+  claim every names, form in result.1 { form == Template.new(action, target, names) }
+  claim every n, row in result.0 { is_measure_of(row, records[n], result.1) }
+
+  var rows = List<Row>(), templates = Templates()
+  for number, record in records {
+    invariant rows.size == number
+    invariant every names, form in templates { form == Template.new(action, target, names) }
+    invariant every n, row in rows { is_measure_of(row, records[n], templates) }
+
     group = templates.position(record.names)
       else templates.position_or_insert(record.names, Template.new(action, target, record.names))
 
@@ -66,7 +96,7 @@ fn measure(action: Action, target: Table, records: [Record]) -> (List<Row>, List
     })
   }
 
-  (rows, templates.values())
+  (rows, templates)
 }
 
 fn statement(target: Table, form: Template, records: [Record], batch: Batch) -> Statement {
@@ -82,4 +112,93 @@ fn statement(target: Table, form: Template, records: [Record], batch: Batch) -> 
 
 fn too_large(number: Size, row: Row) -> TooLarge {
   TooLarge { row: number, parameters: row.parameters, bytes: row.base_bytes + row.bytes }
+}
+
+// The claims above are written in these terms.
+
+pub spec fn Plan.times_listed(self, row: Int) -> Int {
+  @statements_that_fit.sum(made => made.rows.count_of(row))
+    + @too_large.count(large => large.row == row)
+}
+
+// This goes by the text and the values themselves, so it doesn't depend on how rows were counted.
+pub spec fn Statement.is_within(self, limits: Limits) -> Bool {
+  @values.size <= limits.max_parameters
+    and @text.size + @values.sum(value => sizes.of_value(value)) <= @bytes <= limits.max_bytes
+}
+
+// No record gains or loses a column, and its values are passed on untouched.
+spec fn Statement.has_just_its_records(self, records: [Record]) -> Bool {
+  @rows.size > 0
+    and (every row in @rows { row < records.size and records[row].names == @columns })
+    and identical(@values, @rows.flat_map(row => records[row].values))
+}
+
+spec fn keeps_key_order(made: [Statement], records: [Record]) -> Bool {
+  every a, first in made {
+    every b, second in made {
+      every i in first.rows {
+        every j in second.rows {
+          if i < j < records.size
+              and records[i].key is not none
+              and records[i].key == records[j].key {
+            a < b
+          }
+        }
+      }
+    }
+  }
+}
+
+spec fn is_measure_of(row: Row, record: Record, templates: Templates) -> Bool {
+  row.group < templates.size
+    and templates.key_at(row.group) == record.names
+    and row.key == record.key
+    and row.parameters == record.values.size
+    and row.base_bytes == templates.value_at(row.group).bytes()
+    and row.bytes == sizes.row_bytes(record.values)
+}
+
+// A batch's totals, in terms of the statement that's made from it.
+spec fn has_totals(batch: Batch, records: [Record], templates: Templates) -> Bool {
+  values = batch.rows.flat_map(row => records[row].values)
+  width = records[batch.rows[0]].names.size
+  batch.parameters == values.size
+    and batch.bytes
+      == templates.value_at(batch.group).bytes()
+        + batch.rows.size * (2 + 24 * width)
+        + values.sum(value => sizes.of_value(value))
+}
+
+proof fn totals_agree(
+  batch: Batch,
+  rows: [Row],
+  records: [Record],
+  templates: Templates,
+  limits: Limits,
+) {
+  require packing.is_sound(batch, rows, limits), rows.size == records.size
+  require every n, row in rows { is_measure_of(row, records[n], templates) }
+  claim has_totals(batch, records, templates)
+
+  rows_add_up(batch.rows, rows, records, records[batch.rows[0]].names.size)
+}
+
+proof fn rows_add_up(numbers: [Size], rows: [Row], records: [Record], width: Int) {
+  require rows.size == records.size
+  require every n in numbers {
+    n < rows.size
+      and records[n].values.size == width
+      and rows[n].parameters == width
+      and rows[n].bytes == sizes.row_bytes(records[n].values)
+  }
+
+  spec values = numbers.flat_map(row => records[row].values)
+  claim numbers.sum(n => rows[n].parameters) == values.size
+  claim numbers.sum(n => rows[n].bytes)
+    == numbers.size * (2 + 24 * width) + values.sum(value => sizes.of_value(value))
+
+  if numbers.size > 0 {
+    rows_add_up(numbers[..numbers.size - 1], rows, records, width)
+  }
 }

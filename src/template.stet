@@ -24,20 +24,35 @@ pub fn Template.bytes(self) -> Size { @head.size + @tail.size }
 
 // Returns a statement for `rows` rows, of `width` parameters each.
 pub fn Template.text(self, dialect: Dialect, rows: Size, width: Size) -> Text {
-  var text = copy @head
-  for parameter in 0..rows * width {
-    if parameter > 0 { text.add(", ") }
-    if parameter % width == 0 { text.add("(") }
-    match dialect {
-      :postgres => text.add("${parameter + 1}")
-      :sqlite => text.add("?")
-    }
+  claim result.size <= @bytes() + rows * (2 + 24 * width)
 
-    if parameter % width == width - 1 { text.add(")") }
+  var text = copy @head
+  for row in 0..rows {
+    invariant text.size <= @head.size + row * (2 + 24 * width)
+
+    if row > 0 { text.add(", ") }
+    add_placeholders(edit text, dialect, row * width, width)
   }
 
   text.add(@tail)
   text
+}
+
+// Adds one row, such as ($3, $4), which follows `earlier` parameters. An empty row has no text.
+fn add_placeholders(edit text: Text, dialect: Dialect, earlier: Size, width: Size) {
+  claim text.size <= old text.size + 24 * width
+
+  for column in 0..width {
+    invariant text.size <= old text.size + 24 * column
+
+    text.add(if column == 0 { "(" } else { ", " })
+    match dialect {
+      :postgres => text.add("${earlier + column + 1}")
+      :sqlite => text.add("?")
+    }
+
+    if column == width - 1 { text.add(")") }
+  }
 }
 
 // Splits a statement from `Template.text` at its placeholders. A $ or a ? in a name isn't one.
