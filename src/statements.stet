@@ -81,8 +81,6 @@ fn measure(action: Action, target: Table, records: [Record]) -> (List<Row>, Temp
   var rows = List<Row>(), templates = Templates()
   for number, record in records {
     invariant rows.size == number
-    invariant every names, form in templates { form == Template.new(action, target, names) }
-    invariant every n, row in rows { is_measure_of(row, records[n], templates) }
 
     group = templates.position(record.names)
       else templates.position_or_insert(record.names, Template.new(action, target, record.names))

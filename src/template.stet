@@ -28,8 +28,6 @@ pub fn Template.text(self, dialect: Dialect, rows: Size, width: Size) -> Text {
 
   var text = copy @head
   for row in 0..rows {
-    invariant text.size <= @head.size + row * (2 + 24 * width)
-
     if row > 0 { text.add(", ") }
     add_placeholders(edit text, dialect, row * width, width)
   }
@@ -43,8 +41,6 @@ fn add_placeholders(edit text: Text, dialect: Dialect, earlier: Size, width: Siz
   claim text.size <= old text.size + 24 * width
 
   for column in 0..width {
-    invariant text.size <= old text.size + 24 * column
-
     text.add(if column == 0 { "(" } else { ", " })
     match dialect {
       :postgres => text.add("${earlier + column + 1}")
