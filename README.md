@@ -1,3 +1,100 @@
 # bulkwrite
 
-A Stet package that turns many records into parameterized inserts, upserts and updates that stay within a database's parameter and size limits.
+A Stet package that turns many records into parameterized inserts, upserts and updates that stay within a database's parameter and size limits. It writes SQL for Postgres, and for SQLite 3.33 or later. It only makes the statements, and you run them.
+
+## Using it
+
+Add the package to your program with `stet add PATH/TO/THIS/FOLDER local/bulkwrite`. It needs no grants. This example is also in demo/main.stet.
+
+```stet
+import local/bulkwrite { Column, Limits, Table }
+
+// A field that's none wasn't in the feed, so its column has to be left alone.
+data Change { id: Int, name: Text? = none, city: Text? = none }
+
+fn columns_of(change: Change) -> List<Column> {
+  var columns: List<Column> = [("id", :int(change.id))]
+  if change.name is some(name) { columns.push(("name", :text(name))) }
+  if change.city is some(city) { columns.push(("city", :text(city))) }
+  columns
+}
+
+fn main() {
+  changes = [
+    Change { id: 1, name: "Ann" },
+    Change { id: 2, city: "Oslo" },
+    Change { id: 1, name: "Anna" },
+    Change { id: 3, name: "Cy" },
+  ]
+
+  members = Table { dialect: :postgres, name: "member", key: ["id"] }
+  limits = Limits { max_parameters: 65_535, max_bytes: 4_000_000 }
+  plan = bulkwrite.plan(:upsert, members, changes, columns_of, limits)
+  for statement in plan.statements() {
+    // This is where a real program sends statement.text and statement.values to its database.
+    Console.print("rows {statement.rows}: {statement.text}")
+  }
+}
+```
+```text
+rows [0, 3]: insert into "member" as target ("id", "name") values ($1, $2), ($3, $4) on conflict ("id") do update set "name" = excluded."name"
+rows [1]: insert into "member" as target ("city", "id") values ($1, $2) on conflict ("id") do update set "city" = excluded."city"
+rows [2]: insert into "member" as target ("id", "name") values ($1, $2) on conflict ("id") do update set "name" = excluded."name"
+```
+
+Run the statements one after another, in order. A statement's `values` are std's `sql.Value`s, and its `rows` are the indexes of its records, from 0.
+
+| Action | What it does | The key |
+|-|-|-|
+| `:insert` | Adds rows | May be `[]`, or be left out of a record |
+| `:upsert` | Adds rows, or updates those that exist | Has to be the primary key, or have a unique index |
+| `:update` | Updates the rows that exist, and adds none | Any columns |
+
+- **A column that you leave out** gets its default in a new row, and keeps its value in an existing one. To clear a column, give it `:null`.
+- **If a record is too large,** `plan.statements()` fails, so that you can't lose it unnoticed. To carry on without it, use `plan.statements_that_fit`, and report `plan.too_large`.
+- **If a record can't be written at all,** `bulkwrite.plan` fails with a `Problem`. That happens for a column that's given twice, a missing key, or an update with a null key or nothing to set. It also refuses a name that's empty, has a NUL, or is over 63 bytes on Postgres.
+- **Writes to different keys may change order.** If rows refer to each other, defer that constraint, or make a plan for the parents first.
+- **Keys count as the same** if they differ only in case, in spaces at either end, or in how a number is written, as `7` and `"7.0"` do. That only keeps them in separate statements, and changes no value. If your column finds other spellings equal, as with dates in two formats or numbers that it rounds, give each key in one form.
+
+### Limits
+
+Postgres takes 65,535 parameters, and SQLite 32,766 by default. A statement's `bytes` are counted as its text apart from the rows, plus 2 for each row, plus 24 and the value's size for each value. A text, a decimal or bytes has its length as its size, a null has 0, and any other value has 32. If your driver escapes values or sends bytes as hex, allow for that in `max_bytes`.
+
+The whole plan is kept in memory. Planning 50,000 records of ten columns takes about 0.15 s, and a million take 2 s.
+
+### With server/db
+
+Stet's own driver takes a `Sql`, which you can build from the text between a statement's placeholders. That needs two opt-outs, so the package leaves it to your program.
+
+```stet
+import sql { Sql }
+import server/db
+
+fn send(edit tx: db.Tx, statement: bulkwrite.Statement) {
+  var query: Sql = ""
+  for at, piece in statement.pieces() {
+    query.add(sql.any_sql(piece))
+    if statement.values.get(at) is some(value) { query.add("{value}") }
+  }
+
+  tx.execute(db.unchecked(query))
+}
+```
+
+That driver sends an `:int` as a bigint, so in an update, give a text column `:text` values. It also refuses names with unusual punctuation.
+
+## What's proved
+
+For any records and limits, in every plan that's returned:
+- Each record is in exactly one statement, or is reported once as too large. It's only reported if it would be over a limit by itself, as counted above.
+- No statement has more values than `max_parameters`, and its text and its values' sizes add up to at most `max_bytes`.
+- If two records were found to have the same key, the earlier one is in an earlier statement. Finding a record's key, and which keys count as the same, is only tested.
+- A statement's `columns` are exactly those of each of its records, and its `values` are those records' own, row by row. So no null is made up.
+
+## What's only tested
+
+- The SQL text, including its quoting, and that it names those columns and has a placeholder for each value. test/sqlite.py runs plans of up to 50,000 records on a real SQLite, and compares each table with one that was written a record at a time. For Postgres the tests only compare the text, which was tried by hand on version 15.
+- That each record goes in the first statement that can take it, which keeps the statements few.
+- Which inputs are refused.
+
+Some indexes and sums are checked at run time, and it isn't proved that planning always ends.
