@@ -95,6 +95,8 @@ For any records and limits, in every plan that's returned:
 
 - The SQL text, including its quoting, and that it names those columns and has a placeholder for each value. test/sqlite.py runs plans of up to 50,000 records on a real SQLite, and compares each table with one that was written a record at a time. For Postgres the tests only compare the text, which was tried by hand on version 15.
 - That each record goes in the first statement that can take it, which keeps the statements few.
+- The size of each kind of value, which the proofs take as given.
+- The loop that calls your function on each record, and hands its columns to the proved code.
 - Which inputs are refused.
 
 Some indexes and sums are checked at run time, and it isn't proved that planning always ends.

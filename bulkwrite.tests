@@ -36,6 +36,7 @@ test "a record that's a byte too large is reported, and the rest are still plann
   expect planned.too_large == [TooLarge { row: 0, parameters: 2, bytes }]
   expect rows_of(planned) == [[1]]
   expect planned.statements() fails TooLarge { row: 0, .. }
+  expect "{planned.too_large[0]}" == "row 0 is too large: it needs 2 parameters and {bytes} bytes"
 }
 
 test "each record that has no columns gets a statement" {

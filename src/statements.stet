@@ -25,7 +25,8 @@ pub data TooLarge { row: Size, parameters: Size, bytes: Size }
 
 TooLarge is Shown {
   fn text(self) -> Text {
-    "row {@row} is too large: it needs {@parameters.with_noun("parameter", "parameters")} and {@bytes} bytes"
+    parameters = @parameters.with_noun("parameter", "parameters")
+    "row {@row} is too large: it needs {parameters} and {@bytes} bytes"
   }
 }
 
