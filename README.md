@@ -93,7 +93,7 @@ For any records and limits, in every plan that's returned:
 
 ## What's only tested
 
-- The SQL text, including its quoting, and that it names those columns and has a placeholder for each value. test/sqlite.py runs plans of up to 50,000 records on a real SQLite, and compares each table with one that was written a record at a time. For Postgres the tests only compare the text, which was tried by hand on version 15.
+- The SQL text, including its quoting, and that it names those columns and has a placeholder for each value. test/sqlite.py runs plans of up to 50,000 records on a real SQLite, and compares each table with one that was written a record at a time. tests/postgres.tests does the same on a real Postgres, with every kind of value, both as the statements are written and through server/db.
 - That each record goes in the first statement that can take it, which keeps the statements few.
 - The size of each kind of value, which the proofs take as given.
 - The loop that calls your function on each record, and hands its columns to the proved code.

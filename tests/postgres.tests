@@ -1,0 +1,246 @@
+// Runs plans on a real Postgres, and compares each table with one written a record at a time.
+import bulkwrite { Action, Column, Limits, Statement, Table, Value }
+import codec
+import fake_net
+import random
+import sql { Sql }
+import server/db
+import server/test_db
+
+with fake_net.Network = test_db.network(),
+  Net = fake_net.FakeNet {},
+  test_db.TestDb = test_db.new([])
+
+// Runs a statement exactly as it's written, and leaves its parameters' types to Postgres, as libpq
+// does. server/db can't do that itself, since it writes its own placeholders.
+const create_run = """
+  create function run(statement text, arguments text[]) returns void language plpgsql as $$
+  begin
+    execute 'prepare planned as ' || statement;
+    execute 'execute planned' || coalesce(
+      (select '(' || string_agg(quote_nullable(argument), ', ' order by position) || ')'
+        from unnest(arguments) with ordinality as given (argument, position)),
+      '');
+    deallocate planned;
+  end $$
+  """
+
+// The table is in the schema `shop`. The one that an unqualified name finds has none of its
+// columns, so a statement fails if it leaves the schema out anywhere.
+fn create_tables(name: Str) {
+  execute("drop schema if exists shop, plain cascade")
+  execute("create table if not exists public.{quoted(name)} (decoy int)")
+  for schema in ["shop", "plain"] {
+    execute("create schema {schema}")
+    execute("create type {schema}.mood as enum ('calm', 'cross', 'glad')")
+    execute("""
+      create table {schema}.{quoted(name)} (
+        shop text, id integer, primary key (shop, id),
+        "order" text default 'default', "Order" varchar(9) default 'default',
+        column1 date default '2000-01-01', target {schema}.mood default 'calm',
+        source uuid default '00000000-0000-0000-0000-000000000000', excluded jsonb default '[]',
+        is_paid boolean default false, price numeric(9, 2) default 0, weight float8 default 0,
+        stock smallint default 0, photo bytea default '', seen timestamptz default 'epoch',
+        wait interval default '0', tags text[] default '\{}', {quoted(odd_name)} text default 'default'
+      )
+      """)
+
+    execute("""
+      insert into {schema}.{quoted(name)} (shop, id, "order", target, stock)
+      select 'a', id, 'old', 'cross', 99 from generate_series(0, 2) as id
+      """)
+  }
+}
+
+const odd_name = `say "$1?"`
+
+fn samples() -> List<Column> {
+  [
+    ("order", :text("'); -- é")),
+    ("Order", :text("upper")),
+    ("column1", :text("2027-02-28")),
+    ("target", :text("glad")),
+    ("source", :text("123e4567-e89b-12d3-a456-426614174000")),
+    ("excluded", :text(`{"a": [1]}`)),
+    ("is_paid", :bool(true)),
+    ("price", :decimal("-12.50")),
+    ("weight", :float(0.1)),
+    ("stock", :int(7)),
+    ("photo", :bytes([0, 255])),
+    ("seen", :time(Moment.epoch() + 1us)),
+    ("wait", :interval(90m)),
+    ("tags", :text("\{a,b}")),
+    (odd_name, :text("odd")),
+  ]
+}
+
+fn quoted(name: Str) -> Text { `"` + name.replace(`"`, `""`) + `"` }
+
+fn execute(text: Str) { _ = db.execute(db.unchecked(sql.any_sql(text))) }
+
+fn as_argument(value: Value) -> Text? {
+  match value {
+    :null | :null_of(_) => none
+    :bool(flag) => "{flag}"
+    :int(number) => "{number}"
+    :float(number) => "{number}"
+    :text(text) | :decimal(text) => text
+    :bytes(bytes) => `\x` + codec.hex(bytes)
+    :time(moment) => sql.time_text(moment)
+    :interval(span) => sql.interval_text(span)
+  }
+}
+
+fn run(text: Str, values: [Value]) {
+  _ = db.execute(db.unchecked("select run({text}, {values.map(as_argument)}::text[])"))
+}
+
+type Sender = as_written | in_pieces
+
+fn send(sender: Sender, statement: Statement) {
+  match sender {
+    :as_written => run(statement.text, statement.values)
+    :in_pieces => db.transaction(tx => send_pieces(edit tx, statement))
+  }
+}
+
+// This is README.md's recipe for server/db.
+fn send_pieces(edit tx: db.Tx, statement: Statement) {
+  var query: Sql = ""
+  for at, piece in statement.pieces() {
+    query.add(sql.any_sql(piece))
+    if statement.values.get(at) is some(value) { query.add("{value}") }
+  }
+
+  tx.execute(db.unchecked(query))
+}
+
+// Uses plain single-row SQL, with neither `on conflict` nor `update from`. A record starts with its
+// shop and its id.
+fn write_one(action: Action, name: Str, record: [Column]) {
+  values = record.map(column => column.1)
+  found = "{sql_table("plain", name)} where shop = '{as_argument(values[0]) else ""}'"
+    + " and id = {as_argument(values[1]) else ""}"
+
+  if action != :insert and not select("select 'found' from {found}").is_empty() {
+    changes = List.filled_by(record.size, at => "{quoted(record[at].0)} = ${at + 1}").join(", ")
+    run("update {sql_table("plain", name)} set {changes} where shop = $1 and id = $2", values)
+  } else if action != :update {
+    names = record.map(column => quoted(column.0)).join(", ")
+    marks = List.filled_by(record.size, at => "${at + 1}").join(", ")
+    run("insert into {sql_table("plain", name)} ({names}) values ({marks})", values)
+  }
+}
+
+fn sql_table(schema: Str, name: Str) -> Text { "{schema}.{quoted(name)}" }
+
+fn select(query: Str) -> List<Text> { db.all<Text>(db.unchecked(sql.any_sql(query))) }
+
+fn contents(schema: Str, name: Str) -> List<Text> {
+  select("select found::text from {sql_table(schema, name)} as found order by shop, id")
+}
+
+fn check(sender: Sender, action: Action, name: Str, records: [List<Column>], limits: Limits) {
+  create_tables(name)
+  target = Table { dialect: :postgres, schema: "shop", name, key: ["shop", "id"] }
+  planned = bulkwrite.plan(action, target, records, record => record, limits)
+  for statement in planned.statements() { send(sender, statement) }
+  for record in records { write_one(action, name, record) }
+  expect contents("shop", name) == contents("plain", name)
+}
+
+// Records have a few shapes, so that they share statements. Unless they're inserted, their keys
+// repeat, in several spellings. Some have every column, and each has its own stock.
+fn random_records(edit rng: random.Rng, action: Action, columns: [Column]) -> List<List<Column>> {
+  var shapes: List<List<Column>> = [copy columns]
+  for _ in 0..3 {
+    shapes.push(columns.filter(column => column.0 == "stock" or rng.below(4) == 0))
+  }
+
+  if action != :update { shapes.push([]) }
+
+  var records = List<List<Column>>()
+  for row in 0..30 {
+    id = if action == :insert { 10 + row } else { rng.below(5) }
+    spellings: List<Value> = [:int(id), :text("{id}"), :text("0{id}")]
+    var record: List<Column> = [
+      ("shop", :text(["a", "b"][rng.below(2)])),
+      ("id", spellings[rng.below(3)]),
+    ]
+
+    for (name, sample) in shapes[rng.below(shapes.size)] {
+      value: Value = if name == "stock" { :int(row) } else { sample }
+      record.push((name, if rng.below(5) == 0 { :null } else { value }))
+    }
+
+    records.push(record)
+  }
+
+  records
+}
+
+const roomy = Limits { max_parameters: 65_535, max_bytes: 10_000_000 }
+
+test "a plan leaves the table as writing one record at a time does" {
+  set_time_limit(120s)
+  action = each(Action.all)
+  test_db.connect(f: connection => with db.Pool = db.new_pool(), db.Db = connection {
+    execute(create_run)
+    var rng = random.new(1)
+
+    // The names are the ones that the statements use as aliases, or that need quoting.
+    for name in ["item", "excluded", "source", "target", odd_name] {
+      for limits in [roomy, Limits { ..roomy, max_parameters: 17 }] {
+        check(:as_written, action, name, random_records(edit rng, action, samples()), limits)
+      }
+    }
+  })
+}
+
+test "so does one that's sent through server/db, in pieces" {
+  set_time_limit(120s)
+  action = each(Action.all)
+  test_db.connect(f: connection => with db.Pool = db.new_pool(), db.Db = connection {
+    execute(create_run)
+    var rng = random.new(2)
+
+    // That driver refuses the odd name.
+    columns = samples().filter(column => column.0 != odd_name)
+    for _ in 0..3 {
+      check(:in_pieces, action, "item", random_records(edit rng, action, columns), roomy)
+    }
+  })
+}
+
+test "Postgres takes a statement that has all 65,535 parameters" {
+  set_time_limit(120s)
+  test_db.connect(f: connection => with db.Pool = db.new_pool(), db.Db = connection {
+    execute("create table wide (id integer primary key, a integer, b integer)")
+    target = Table { dialect: :postgres, name: "wide", key: ["id"] }
+    ids = List.filled_by(21_846, id => id)
+    for round, action in Action.all {
+      planned = bulkwrite.plan(
+        action,
+        target,
+        ids,
+        id => [("id", :int(id)), ("a", :int(id + round)), ("b", :int(-id))],
+        roomy,
+      )
+
+      expect planned.statements().map(statement => statement.values.size) == [65_535, 3]
+      for statement in planned.statements() { send(:in_pieces, statement) }
+      expect select("select count(*) from wide where a = id + {round} and b = -id") == ["21846"]
+    }
+  })
+}
+
+test "a record that has no columns gets every default" {
+  test_db.connect(f: connection => with db.Pool = db.new_pool(), db.Db = connection {
+    execute(create_run)
+    execute("create table visit (id serial, place text default 'home')")
+    target = Table { dialect: :postgres, name: "visit", key: [] }
+    planned = bulkwrite.plan(:insert, target, [1, 2], _ => [], roomy)
+    for statement in planned.statements() { send(:as_written, statement) }
+    expect select("select visit::text from visit order by id") == ["(1,home)", "(2,home)"]
+  })
+}
