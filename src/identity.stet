@@ -8,6 +8,9 @@ import codec
 import sql { Value }
 import unicode
 
+// A float that has no more digits than this is printed exactly.
+const exact_float_digits = 15
+
 // Returns a text that's equal for keys that count as the same. It's never sent to the database.
 pub fn of_key(values: [Value]) -> Text { values.map(value => of_value(value)).join("\0") }
 
@@ -16,7 +19,7 @@ fn of_value(value: Value) -> Text {
     :null | :null_of(_) => "null"
     :bool(flag) => of_int(Int(flag))
     :int(number) => of_int(number)
-    :float(number) => of_float(number)
+    :float(number) => of_text("{number}")
     :text(text) | :decimal(text) => of_text(text)
     :bytes(bytes) => codec.hex(bytes)
     :time(moment) => of_text("{moment}")
@@ -26,15 +29,20 @@ fn of_value(value: Value) -> Text {
 
 fn of_int(number: Int) -> Text { of_text("{number}") }
 
-// A large whole float is printed with its last digits rounded, so it goes by its exact value.
-fn of_float(number: F64) -> Text {
-  if number.to_int() is some(whole) and F64(whole) == number { return of_int(whole) }
-  of_text("{number}")
-}
-
 fn of_text(text: Str) -> Text {
   folded = unicode.name_key(text)
-  of_numeral(folded) else folded
+  numeral = of_numeral(folded) else return folded
+  as_printed_float(numeral) else numeral
+}
+
+// A large whole float is printed with its last digits rounded, and a driver may send either that or
+// its exact value. So the exact value counts as the printed one. Returns none for any other number.
+fn as_printed_float(numeral: Str) -> Text? {
+  if numeral.size <= exact_float_digits { return none }
+
+  nearest = try numeral.to_float()
+  if of_numeral("{try nearest.to_int()}") != numeral { return none }
+  of_numeral("{nearest}")
 }
 
 // Writes a decimal number as its significant digits and a power of ten, so "-01.50" is "-15e-1".

@@ -8,6 +8,8 @@ test "the spellings of a key count as one, and other keys don't" {
     [:int(1), :bool(true)],
     [:int(1 << 60), :float(1152921504606846976.0)],
     [:int((1 << 60) + 1)],
+    [:float(106923238089316368.0), :int(106923238089316368), :text("106923238089316370")],
+    [:int(106923238089316369)],
     [:int(Int.min_value()), :text("-9223372036854775808")],
     [:text("10e9223372036854775807")],
     [:float(0.0 / 0.0), :decimal("NaN")],
@@ -17,10 +19,13 @@ test "the spellings of a key count as one, and other keys don't" {
     [:text("-")],
     [:bytes([0x41])],
     [:bytes([0x61])],
+    [:bytes([0x00, 0x61])],
     [:null, :null_of(:int)],
     [:time(Moment.epoch())],
     [:time(Moment.epoch() + 1us)],
     [:interval(1h), :interval(60m)],
+    [:interval(-1h)],
+    [:interval(1h + 1us)],
   ]
 
   for i, first in spellings {
@@ -36,7 +41,54 @@ test "each part of a key counts, in its place" {
   expect of_key([:int(1), :text("A")]) == of_key([:text("1"), :text("a")])
 }
 
-test "whole numbers are the same key only if they're equal" (a: Int, b: Int) {
-  expect (of_key([:int(a)]) == of_key([:decimal("{b}.0")])) == (a == b)
+fn is_float_printed_as(exact: Int, printed: Int) -> Bool {
+  F64(exact).to_int() == exact and "{F64(exact)}" == "{printed}"
+}
+
+test "whole numbers are the same key only if they're equal, or are one float" (a: Int, b: Int) {
+  is_one_float = is_float_printed_as(a, b) or is_float_printed_as(b, a)
+  expect (of_key([:int(a)]) == of_key([:decimal("{b}.0")])) == (a == b or is_one_float)
   expect of_key([:int(a)]) == of_key([:text("{a}0e-1")])
+}
+
+test "times and intervals are the same key only if they're equal" (
+  a: Moment,
+  b: Moment,
+  c: Duration,
+  d: Duration,
+) {
+  expect (of_key([:time(a)]) == of_key([:time(b)])) == (a == b)
+  expect (of_key([:interval(c)]) == of_key([:interval(d)])) == (c == d)
+}
+
+test "a microsecond makes another key" (at: Moment, span: Duration) {
+  // At the end of its range a time is clamped, and so stays the same.
+  expect (of_key([:time(at)]) == of_key([:time(at + 1us)])) == (at == at + 1us)
+  expect (of_key([:interval(span)]) == of_key([:interval(span + 1us)])) == (span == span + 1us)
+}
+
+test "bytes and floats are the same key only if they're equal" (
+  a: List<u8>,
+  b: List<u8>,
+  x: F64,
+  y: F64,
+) {
+  expect (of_key([:bytes(a)]) == of_key([:bytes(b)])) == (a == b)
+  expect (of_key([:float(x)]) == of_key([:float(y)])) == (x == y or (x.is_nan() and y.is_nan()))
+}
+
+// A driver may send any of these as its text, so the database can't tell the two apart.
+test "a value is the same key as its own text" (whole: Int, real: F64, at: Moment) {
+  expect of_key([:int(whole)]) == of_key([:text("{whole}")])
+  expect of_key([:float(real)]) == of_key([:text("{real}")])
+  expect of_key([:time(at)]) == of_key([:text("{at}")])
+}
+
+test "a whole float is the same key as its exact value" (near: Int) {
+  exact = F64(near).to_int() else return
+  expect of_key([:float(F64(near))]) == of_key([:int(exact)])
+}
+
+test "case and spaces at the ends never make another key" (text: Text) {
+  expect of_key([:text(" {text.upper_ascii()} ")]) == of_key([:text(text)])
 }

@@ -244,3 +244,18 @@ test "a record that has no columns gets every default" {
     expect select("select visit::text from visit order by id") == ["(1,home)", "(2,home)"]
   })
 }
+
+test "a large float and the number that it's sent as are one key" {
+  test_db.connect(f: connection => with db.Pool = db.new_pool(), db.Db = connection {
+    execute("create table post (id bigint primary key, n integer)")
+    target = Table { dialect: :postgres, name: "post", key: ["id"] }
+    records: List<List<Column>> = [
+      [("id", :float(106923238089316368.0)), ("n", :int(1))],
+      [("id", :int(106923238089316370)), ("n", :int(2))],
+    ]
+
+    planned = bulkwrite.plan(:upsert, target, records, record => record, roomy)
+    for statement in planned.statements() { send(:in_pieces, statement) }
+    expect select("select post::text from post") == ["(106923238089316370,2)"]
+  })
+}
