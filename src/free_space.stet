@@ -2,35 +2,62 @@
 // enough. A search and a change take logarithmic time, so a load that needs a statement for every
 // record isn't quadratic.
 
+must only panic explicitly
+
 // A binary tree in a list. The root is node 1, and the children of node n are 2n and 2n + 1. The
 // second half of the list has the amounts, and every other node is the larger of its children.
-pub type FreeSpace { nodes: List<Size> = [0, 0] }
+pub type FreeSpace { nodes: List<Size> = [0, 0] } where nodes.size >= 2 and nodes.size % 2 == 0
+  claim every node in 1..@nodes.size / 2 { is_larger_child(@nodes, node) }
 
-pub fn FreeSpace.new() -> FreeSpace { FreeSpace {} }
+pub fn FreeSpace.new() -> FreeSpace {
+  claim every position: Size { result.left_at(position) == 0 }
+
+  FreeSpace {}
+}
 
 // A position that has never been set has no space.
 pub fn FreeSpace.set(edit self, position: Size, bytes: Size) {
-  while position >= @capacity() { @double() }
+  claim every other: Size {
+    @left_at(other) == if other == position { bytes } else { (old self).left_at(other) }
+  }
+
+  while position >= @capacity() {
+    decreases position + 1 - @capacity()
+    invariant every other: Size { @left_at(other) == (old self).left_at(other) }
+    invariant every n in 1..@capacity() { is_larger_child(@nodes, n) }
+
+    @double()
+  }
 
   var node = @capacity() + position
   @nodes[node] = bytes
   while node > 1 {
+    invariant 1 <= node < @nodes.size
+    invariant every n in 1..@capacity() { n == node / 2 or is_larger_child(@nodes, n) }
+    invariant every other: Size {
+      @left_at(other) == if other == position { bytes } else { (old self).left_at(other) }
+    }
+
     node /= 2
-    @refresh(node)
+    refresh(edit @nodes, node)
   }
 }
 
 // Returns the first position, from `start` on, that has at least `bytes` left.
 pub fn FreeSpace.find(self, start: Size, bytes: Int) -> Size? {
   require bytes > 0
+  claim if result is some(position) { @left_at(position) >= bytes }
 
   if start >= @capacity() { return none }
 
   // Move right, over larger and larger subtrees, until one has enough.
   var node = @capacity() + start, level_end = @nodes.size
   while @nodes[node] < bytes {
+    invariant 1 <= node < @nodes.size and node <= level_end <= @nodes.size
+    decreases level_end - node
+
     node += 1
-    if node == level_end { return none }
+    if node >= level_end { return none }
     if node % 2 == 0 {
       node /= 2
       level_end /= 2
@@ -38,6 +65,9 @@ pub fn FreeSpace.find(self, start: Size, bytes: Int) -> Size? {
   }
 
   while node < @capacity() {
+    invariant 1 <= node < @nodes.size and @nodes[node] >= bytes
+    decreases @nodes.size - node
+
     node = if @nodes[2 * node] >= bytes { 2 * node } else { 2 * node + 1 }
   }
 
@@ -46,14 +76,37 @@ pub fn FreeSpace.find(self, start: Size, bytes: Int) -> Size? {
 
 fn FreeSpace.capacity(self) -> Size { @nodes.size / 2 }
 
-fn FreeSpace.refresh(edit self, node: Int) {
-  @nodes[node] = max(@nodes[2 * node], @nodes[2 * node + 1])
+fn refresh(edit nodes: [Size], node: Int) {
+  require 1 <= node < nodes.size / 2
+
+  nodes[node] = max(nodes[2 * node], nodes[2 * node + 1])
 }
 
 fn FreeSpace.double(edit self) {
+  claim @nodes.size == 2 * old @nodes.size
+  claim every position: Size { @left_at(position) == (old self).left_at(position) }
+
   var nodes = List.filled(@nodes.size, Size(0))
   nodes.extend(@nodes[@capacity()..])
   nodes.grow_to(2 * @nodes.size, 0)
+  spec filled = nodes
+  for node in reverse 1..@nodes.size {
+    invariant nodes.size == 2 * @nodes.size
+    invariant every n in node..@nodes.size { is_larger_child(nodes, n) }
+    invariant every n in @nodes.size..nodes.size { nodes[n] == filled[n] }
+
+    refresh(edit nodes, node)
+  }
+
   @nodes = nodes
-  for node in reverse 1..@capacity() { @refresh(node) }
+}
+
+// The claims above are written in these terms.
+
+pub spec fn FreeSpace.left_at(self, position: Size) -> Size {
+  @nodes.get(@nodes.size / 2 + position) else 0
+}
+
+spec fn is_larger_child(nodes: [Size], node: Int) -> Bool {
+  1 <= node < nodes.size / 2 and nodes[node] == max(nodes[2 * node], nodes[2 * node + 1])
 }
