@@ -91,6 +91,8 @@ For any records and limits, in every plan that's returned:
 - If two records were found to have the same key, the earlier one is in an earlier statement. Finding a record's key, and which keys count as the same, is only tested.
 - A statement's `columns` are exactly those of each of its records, and its `values` are those records' own, row by row. So no null is made up.
 
+Planning always ends, and none of the package's own indexes or sums can go out of range. The one `panic` is for a record of 64 PiB.
+
 ## What's only tested
 
 - The SQL text, including its quoting, and that it names those columns and has a placeholder for each value. test/sqlite.py runs plans of up to 50,000 records on a real SQLite, and compares each table with one that was written a record at a time. tests/postgres.tests does the same on a real Postgres, with every kind of value, both as the statements are written and through server/db.
@@ -98,5 +100,3 @@ For any records and limits, in every plan that's returned:
 - The size of each kind of value, which the proofs take as given.
 - The loop that calls your function on each record, and hands its columns to the proved code.
 - Which inputs are refused.
-
-Some indexes and sums are checked at run time, and it isn't proved that planning always ends.

@@ -3,6 +3,8 @@
 
 pub module
 
+must only panic explicitly
+
 import sql
 import ./src/input
 import ./src/packing
@@ -34,6 +36,7 @@ pub fn plan<T, E>(
   columns_of: fn(T) -> List<Column> fails E,
   limits: Limits,
 ) -> Plan fails Problem | E {
+  claim terminates
   claim if succeeds {
     every row in 0..records.size { result.times_listed(row) == 1 }
   }

@@ -2,8 +2,6 @@
 // enough. A search and a change take logarithmic time, so a load that needs a statement for every
 // record isn't quadratic.
 
-must only panic explicitly
-
 // A binary tree in a list. The root is node 1, and the children of node n are 2n and 2n + 1. The
 // second half of the list has the amounts, and every other node is the larger of its children.
 pub type FreeSpace { nodes: List<Size> = [0, 0] } where nodes.size >= 2 and nodes.size % 2 == 0

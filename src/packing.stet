@@ -48,6 +48,11 @@ pub fn pack(rows: [Row], limits: Limits) -> Packing {
       }
     }
 
+    invariant every _, last in latest { last < batches.size }
+    invariant every _, known in groups {
+      every position in known.batches { position < batches.size }
+    }
+
     if not row.fits_alone(limits) {
       too_large.push(number)
       continue
@@ -74,6 +79,14 @@ pub fn pack(rows: [Row], limits: Limits) -> Packing {
 
 // Adds the row to the chosen batch, or else to a new one, and returns that batch's position.
 fn place(edit batches: List<Batch>, number: Size, row: Row, chosen: Size?) -> Size {
+  proved require if chosen is some(at) {
+    at < batches.size
+      and batches[at].parameters + row.parameters <= 1 << 56
+      and batches[at].bytes + row.bytes <= 1 << 56
+  } else {
+    row.base_bytes + row.bytes <= 1 << 56
+  }
+
   if chosen is some(at) {
     edit batch = batches[at]
     batch.rows.push(number)
@@ -92,11 +105,15 @@ fn Row.fits_alone(self, limits: Limits) -> Bool {
 }
 
 fn Batch.can_take(self, row: Row, limits: Limits) -> Bool {
+  proved require @bytes <= limits.max_bytes
+
   @group == row.group and row.bytes <= @space_for(row, limits)
 }
 
 // Returns the bytes that are left for another row with as many parameters as this one.
 fn Batch.space_for(self, row: Row, limits: Limits) -> Size {
+  proved require @bytes <= limits.max_bytes
+
   // SQL can't list rows that have no values, so each of those needs its own statement.
   if row.parameters == 0 { return 0 }
   if @parameters + row.parameters <= limits.max_parameters { limits.max_bytes - @bytes } else { 0 }
@@ -104,6 +121,7 @@ fn Batch.space_for(self, row: Row, limits: Limits) -> Size {
 
 // An index of one group's batches: their positions in ascending order, and the space in each.
 type Group { batches: List<Size> = [], space: FreeSpace = FreeSpace.new() }
+  claim every position: Size { position < @batches.size or @space.left_at(position) == 0 }
 
 fn Group.first_with_room(self, row: Row, earliest: Size) -> Size? {
   start = @batches.partition_point(batch => batch < earliest)

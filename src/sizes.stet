@@ -13,7 +13,18 @@ const scalar_bytes = 32
 pub fn of_row(values: [Value]) -> Size {
   claim result == row_bytes(values)
 
-  separator_bytes + parameter_bytes * values.size + values.sum(value => of_value(value))
+  var bytes: Size = separator_bytes
+  for at, value in values {
+    invariant bytes == row_bytes(values[..at])
+
+    bytes = add(add(bytes, parameter_bytes), of_value(value))
+  }
+
+  bytes
+}
+
+pub fn add(a: Size, b: Size) -> Size {
+  Size.of(a + b) else panic("a record that's in memory has less than 64 PiB")
 }
 
 pub fn of_value(value: Value) -> Size {

@@ -99,6 +99,8 @@ fn measure(action: Action, target: Table, records: [Record]) -> (List<Row>, Temp
 }
 
 fn statement(target: Table, form: Template, records: [Record], batch: Batch) -> Statement {
+  proved require batch.rows.size > 0 and every row in batch.rows { row < records.size }
+
   columns = records[batch.rows[0]].names
   Statement {
     text: form.text(target.dialect, batch.rows.size, columns.size),
@@ -110,7 +112,7 @@ fn statement(target: Table, form: Template, records: [Record], batch: Batch) -> 
 }
 
 fn too_large(number: Size, row: Row) -> TooLarge {
-  TooLarge { row: number, parameters: row.parameters, bytes: row.base_bytes + row.bytes }
+  TooLarge { row: number, parameters: row.parameters, bytes: sizes.add(row.base_bytes, row.bytes) }
 }
 
 // The claims above are written in these terms.
