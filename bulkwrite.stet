@@ -8,6 +8,7 @@ must only panic explicitly
 import sql
 import ./src/input
 import ./src/packing
+import ./src/rules
 import ./src/statements
 import ./src/template
 
@@ -45,9 +46,31 @@ pub fn plan<T, E>(
     every made in result.statements_that_fit { made.is_within(limits) }
   }
 
+  // A statement has exactly the columns of each of its records, and their values, row by row.
+  claim if succeeds {
+    every made in result.statements_that_fit {
+      made.rows.size > 0
+        and made.values.size == made.rows.size * made.columns.size
+        and every place, row in made.rows {
+          row < records.size
+            and rules.is_just(
+              target.dialect,
+              columns_of(records[row]),
+              made.columns,
+              rules.values_at(made, place),
+            )
+        }
+    }
+  }
+
   checked_target = input.read_table(action, target)
   var checked = List<input.Record>()
   for row, record in records {
+    invariant checked.size == row
+    invariant every n, done in checked {
+      rules.is_just(target.dialect, columns_of(records[n]), done.names, done.values)
+    }
+
     checked.push(input.read_record(action, checked_target, row, columns_of(record)))
   }
 

@@ -1,6 +1,7 @@
 // Checks what the caller gave, and puts it in one standard form.
 import sql { Value }
 import ./identity
+import ./rules
 import ./template { Action, Dialect, Table }
 
 // Postgres silently cuts a longer name, which could make two columns one.
@@ -51,26 +52,17 @@ pub data Record { names: List<Text>, values: List<Value>, key: Text? }
 // `target` has to come from `read_table`.
 pub fn read_record(action: Action, target: Table, row: Size, given: [Column]) -> Record {
   // No column is added or lost, and each keeps its value.
-  claim if succeeds { result.names.size == given.size }
   claim if succeeds {
-    every column in given {
-      any at, name in result.names {
-        name == spelling(target.dialect, column.0) and identical(result.values[at], column.1)
-      }
-    }
-  }
-
-  claim if succeeds {
-    every at, name in result.names {
-      any column in given {
-        name == spelling(target.dialect, column.0) and identical(result.values[at], column.1)
-      }
-    }
+    rules.is_just(target.dialect, given, result.names, result.values)
   }
 
   var columns = given.map(((name, value)) => (read_name(target.dialect, name), value))
   columns.sort_by(column => column.0[..])
   for at in 1..columns.size {
+    invariant every i in 0..at {
+      every j in i + 1..min(at, columns.size) { columns[i].0 < columns[j].0 }
+    }
+
     if columns[at - 1].0 == columns[at].0 { fail Problem.repeated_column(row, columns[at].0) }
   }
 

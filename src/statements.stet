@@ -2,6 +2,7 @@
 import sql { Value }
 import ./input { Record }
 import ./packing { Batch, Limits, Row }
+import ./rules
 import ./sizes
 import ./template { Action, Table, Template }
 
@@ -100,6 +101,11 @@ fn measure(action: Action, target: Table, records: [Record]) -> (List<Row>, Temp
 
 fn statement(target: Table, form: Template, records: [Record], batch: Batch) -> Statement {
   proved require batch.rows.size > 0 and every row in batch.rows { row < records.size }
+  claim if every row in batch.rows { records[row].names == result.columns } {
+    result.has_just_its_records(records)
+  } by {
+    rows_line_up(batch.rows, records, result.columns.size)
+  }
 
   columns = records[batch.rows[0]].names
   Statement {
@@ -133,6 +139,8 @@ spec fn Statement.has_just_its_records(self, records: [Record]) -> Bool {
   @rows.size > 0
     and (every row in @rows { row < records.size and records[row].names == @columns })
     and identical(@values, @rows.flat_map(row => records[row].values))
+    and @values.size == @rows.size * @columns.size
+    and every place, row in @rows { identical(rules.values_at(self, place), records[row].values) }
 }
 
 spec fn keeps_key_order(made: [Statement], records: [Record]) -> Bool {
@@ -202,4 +210,18 @@ proof fn rows_add_up(numbers: [Size], rows: [Row], records: [Record], width: Int
   if numbers.size > 0 {
     rows_add_up(numbers[..numbers.size - 1], rows, records, width)
   }
+}
+
+// When rows of one width are joined, each is found at its place times that width.
+proof fn rows_line_up(numbers: [Size], records: [Record], width: Int) {
+  require every n in numbers { n < records.size and records[n].values.size == width }
+
+  spec values = numbers.flat_map(row => records[row].values)
+  claim values.size == numbers.size * width
+  claim every place, n in numbers {
+    0 <= place * width <= place * width + width <= values.size
+      and identical(values[place * width..place * width + width], records[n].values)
+  }
+
+  if numbers.size > 0 { rows_line_up(numbers[..numbers.size - 1], records, width) }
 }

@@ -1,0 +1,13 @@
+// A generic function's claims are only proved for the types and closures that the package gives it.
+// Here each record is its own list of columns, so `plan` is proved for whatever a caller's function
+// may return.
+import ./bulkwrite { Action, Column, Limits, Plan, Table }
+
+pub fn plan_any_columns(
+  action: Action,
+  target: Table,
+  records: [List<Column>],
+  limits: Limits,
+) -> Plan {
+  bulkwrite.plan(action, target, records, record => record, limits)
+}
