@@ -6,6 +6,7 @@ pub module
 must only panic explicitly
 
 import sql
+import ./src/identity
 import ./src/input
 import ./src/packing
 import ./src/rules
@@ -63,6 +64,22 @@ pub fn plan<T, E>(
     }
   }
 
+  // Of two writes to one key, the earlier is in an earlier statement.
+  claim if succeeds {
+    every a, first in result.statements_that_fit {
+      every b, second in result.statements_that_fit {
+        every i in first.rows {
+          every j in second.rows {
+            if i < j < records.size
+                and rules.have_same_key(target, columns_of(records[i]), columns_of(records[j])) {
+              a < b
+            }
+          }
+        }
+      }
+    }
+  }
+
   checked_target = input.read_table(action, target)
   var checked = List<input.Record>()
   for row, record in records {
@@ -71,7 +88,24 @@ pub fn plan<T, E>(
       rules.is_just(target.dialect, columns_of(records[n]), done.names, done.values)
     }
 
+    invariant every n, done in checked {
+      (done.key is not none) == input.has_key(checked_target, columns_of(records[n]))
+        and if done.key is some(key) {
+          key == identity.of_key(input.key_values(checked_target, columns_of(records[n])))
+        }
+    }
+
     checked.push(input.read_record(action, checked_target, row, columns_of(record)))
+  }
+
+  prove every i, first in checked {
+    every j, second in checked {
+      if rules.have_same_key(target, columns_of(records[i]), columns_of(records[j])) {
+        first.key is not none and first.key == second.key
+      }
+    }
+  } by {
+    input.same_key_is_found(checked_target, target, columns_of(records[i]), columns_of(records[j]))
   }
 
   statements.plan(action, checked_target, checked, limits)

@@ -34,6 +34,8 @@ Problem is Shown {
 
 // Returns the table with its names in their standard spelling, and each key column once.
 pub fn read_table(action: Action, given: Table) -> Table {
+  claim if succeeds { rules.is_standard_form(result, given) }
+
   if action != :insert and given.key.is_empty() { fail Problem.no_key }
 
   dialect = given.dialect
@@ -56,6 +58,11 @@ pub fn read_record(action: Action, target: Table, row: Size, given: [Column]) ->
     rules.is_just(target.dialect, given, result.names, result.values)
   }
 
+  claim if succeeds { (result.key is not none) == has_key(target, given) }
+  claim if succeeds and result.key is some(key) {
+    key == identity.of_key(key_values(target, given))
+  }
+
   var columns = given.map(((name, value)) => (read_name(target.dialect, name), value))
   columns.sort_by(column => column.0[..])
   for at in 1..columns.size {
@@ -66,6 +73,10 @@ pub fn read_record(action: Action, target: Table, row: Size, given: [Column]) ->
     if columns[at - 1].0 == columns[at].0 { fail Problem.repeated_column(row, columns[at].0) }
   }
 
+  prove every name in target.key {
+    identical(found_value(columns, name), rules.value_for(target.dialect, given, name))
+  }
+
   key = read_key(action, target, row, columns)
   if action == :update and columns.size == target.key.size { fail Problem.nothing_to_update(row) }
 
@@ -73,8 +84,22 @@ pub fn read_record(action: Action, target: Table, row: Size, given: [Column]) ->
 }
 
 fn read_key(action: Action, target: Table, row: Size, columns: [Column]) -> Text? {
+  claim if succeeds {
+    (result is not none)
+      == (target.key.size > 0 and every name in target.key {
+        rules.can_match(target.dialect, found_value(columns, name))
+      })
+  }
+
+  claim if succeeds and result is some(key) {
+    key == identity.of_key(target.key.map(name => found_value(columns, name) else :null))
+  }
+
   var values = List<Value>()
-  for name in target.key {
+  for at, name in target.key {
+    invariant identical(values, target.key[..at].map(done => found_value(columns, done) else :null))
+    invariant every done in target.key[..at] { found_value(columns, done) is not none }
+
     column = columns.first_where(column => column.0 == name) else {
       // The database makes an insert's key. For any other write, the column's default could pick an
       // existing row, and we couldn't tell which.
@@ -104,5 +129,32 @@ fn spelling(dialect: Dialect, name: Str) -> Text {
   match dialect {
     :postgres => name
     :sqlite => name.lower_ascii()
+  }
+}
+
+// The claims above are written in these terms. Each `target` has to come from `read_table`.
+
+spec fn found_value(columns: [Column], name: Str) -> Value? {
+  at = columns.find_where(column => column.0 == name) else return none
+  columns[at].1
+}
+
+pub spec fn has_key(target: Table, given: [Column]) -> Bool {
+  target.key.size > 0 and every name in target.key {
+    rules.can_match(target.dialect, rules.value_for(target.dialect, given, name))
+  }
+}
+
+pub spec fn key_values(target: Table, given: [Column]) -> [Value] {
+  target.key.map(name => rules.value_for(target.dialect, given, name) else :null)
+}
+
+// Identical keys give `identity.of_key` identical values, so they're found to be the same.
+pub proof fn same_key_is_found(standard: Table, target: Table, first: [Column], second: [Column]) {
+  require rules.is_standard_form(standard, target)
+  claim if rules.have_same_key(target, first, second) {
+    has_key(standard, first)
+      and has_key(standard, second)
+      and identical(key_values(standard, first), key_values(standard, second))
   }
 }

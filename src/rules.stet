@@ -35,3 +35,46 @@ pub spec fn values_at(made: Statement, place: Int) -> [Value] {
   to = from + made.columns.size
   if 0 <= from <= to <= made.values.size { made.values[from..to] } else { [] }
 }
+
+// The value that a record gives a column, whose name is already spelled as the database takes it.
+pub spec fn value_for(dialect: Dialect, given: [Column], name: [u8]) -> Value? {
+  at = given.find_where(column => spelled(dialect, column.0) == name) else return none
+  given[at].1
+}
+
+// Whether a value of a key can be the same as another. In SQLite a null equals nothing.
+pub spec fn can_match(dialect: Dialect, value: Value?) -> Bool {
+  value is some(present) and (dialect == :postgres or present is not :null | :null_of(_))
+}
+
+// Both records have the table's whole key, with identical values.
+pub spec fn have_same_key(target: Table, first: [Column], second: [Column]) -> Bool {
+  dialect = target.dialect
+  target.key.size > 0 and every name in target.key {
+    can_match(dialect, value_for(dialect, first, spelled(dialect, name)))
+      and identical(
+        value_for(dialect, first, spelled(dialect, name)),
+        value_for(dialect, second, spelled(dialect, name)),
+      )
+  }
+}
+
+// `standard` is the same table, with its names as the database takes them, and each key column
+// once.
+pub spec fn is_standard_form(standard: Table, given: Table) -> Bool {
+  dialect = given.dialect
+  standard.dialect == dialect
+    and standard.name == spelled(dialect, given.name)
+    and (if given.schema is some(schema) {
+      standard.schema is some(name) and name == spelled(dialect, schema)
+    } else {
+      standard.schema is none
+    })
+    and (every name in given.key {
+      any kept in standard.key { kept == spelled(dialect, name) }
+    })
+    and (every kept in standard.key {
+      any name in given.key { kept == spelled(dialect, name) }
+    })
+    and standard.key.all_distinct(name => name)
+}
