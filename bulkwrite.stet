@@ -39,6 +39,20 @@ pub fn plan<T, E>(
   limits: Limits,
 ) -> Plan fails Problem | E {
   claim terminates
+
+  // Nothing is refused without a reason, and nothing bad is let through.
+  claim if every record in records { columns_of(record) returns _ } {
+    succeeds
+      == (rules.is_good_table(action, target) and every record in records {
+        rules.is_good_record(
+          action,
+          target.dialect,
+          input.read_table(action, target).key,
+          columns_of(record),
+        )
+      })
+  }
+
   claim if succeeds {
     every row in 0..records.size { result.times_listed(row) == 1 }
   }
@@ -84,6 +98,10 @@ pub fn plan<T, E>(
   var checked = List<input.Record>()
   for row, record in records {
     invariant checked.size == row
+    invariant every n in 0..row {
+      rules.is_good_record(action, target.dialect, checked_target.key, columns_of(records[n]))
+    }
+
     invariant every n, done in checked {
       rules.is_just(target.dialect, columns_of(records[n]), done.names, done.values)
     }

@@ -34,6 +34,7 @@ Problem is Shown {
 
 // Returns the table with its names in their standard spelling, and each key column once.
 pub fn read_table(action: Action, given: Table) -> Table {
+  claim succeeds == rules.is_good_table(action, given)
   claim if succeeds { rules.is_standard_form(result, given) }
 
   if action != :insert and given.key.is_empty() { fail Problem.no_key }
@@ -53,6 +54,10 @@ pub data Record { names: List<Text>, values: List<Value>, key: Text? }
 
 // `target` has to come from `read_table`.
 pub fn read_record(action: Action, target: Table, row: Size, given: [Column]) -> Record {
+  claim if target.key.all_distinct(name => name) {
+    succeeds == rules.is_good_record(action, target.dialect, target.key, given)
+  }
+
   // No column is added or lost, and each keeps its value.
   claim if succeeds {
     rules.is_just(target.dialect, given, result.names, result.values)
@@ -78,12 +83,24 @@ pub fn read_record(action: Action, target: Table, row: Size, given: [Column]) ->
   }
 
   key = read_key(action, target, row, columns)
+  prove if action == :update and target.key.all_distinct(name => name) {
+    (columns.size == target.key.size) == every column in columns { target.key.has(column.0) }
+  } by {
+    only_key_if_as_many(columns.map(column => column.0), target.key)
+  }
+
   if action == :update and columns.size == target.key.size { fail Problem.nothing_to_update(row) }
 
   Record { names: columns.map(column => column.0), values: columns.map(column => column.1), key }
 }
 
 fn read_key(action: Action, target: Table, row: Size, columns: [Column]) -> Text? {
+  claim succeeds
+    == (action == :insert or every name in target.key {
+      found_value(columns, name) is some(value)
+        and not (action == :update and value is :null | :null_of(_))
+    })
+
   claim if succeeds {
     (result is not none)
       == (target.key.size > 0 and every name in target.key {
@@ -98,7 +115,10 @@ fn read_key(action: Action, target: Table, row: Size, columns: [Column]) -> Text
   var values = List<Value>()
   for at, name in target.key {
     invariant identical(values, target.key[..at].map(done => found_value(columns, done) else :null))
-    invariant every done in target.key[..at] { found_value(columns, done) is not none }
+    invariant every done in target.key[..at] {
+      found_value(columns, done) is some(value)
+        and not (action == :update and value is :null | :null_of(_))
+    }
 
     column = columns.first_where(column => column.0 == name) else {
       // The database makes an insert's key. For any other write, the column's default could pick an
@@ -157,4 +177,13 @@ pub proof fn same_key_is_found(standard: Table, target: Table, first: [Column], 
       and has_key(standard, second)
       and identical(key_values(standard, first), key_values(standard, second))
   }
+}
+
+proof fn only_key_if_as_many(names: [Text], key: [Text]) {
+  require names.all_distinct(name => name), key.all_distinct(name => name)
+  require every name in key { names.has(name) }
+  claim (names.size == key.size) == every name in names { key.has(name) }
+
+  pigeonhole(key, name => name, names)
+  if every name in names { key.has(name) } { pigeonhole(names, name => name, key) }
 }

@@ -3,7 +3,7 @@
 import sql { Value }
 import ./input { Column }
 import ./statements { Statement }
-import ./template { Dialect, Table }
+import ./template { Action, Dialect, Table }
 
 // The name as the database takes it. SQLite ignores the case of ASCII letters.
 pub spec fn spelled(dialect: Dialect, name: Str) -> [u8] {
@@ -77,4 +77,35 @@ pub spec fn is_standard_form(standard: Table, given: Table) -> Bool {
       any name in given.key { kept == spelled(dialect, name) }
     })
     and standard.key.all_distinct(name => name)
+}
+
+pub spec fn is_good_name(dialect: Dialect, name: Str) -> Bool {
+  name.size > 0 and not name.has('\0') and (dialect == :sqlite or name.size <= 63)
+}
+
+pub spec fn is_good_table(action: Action, target: Table) -> Bool {
+  is_good_name(target.dialect, target.name)
+    and (if target.schema is some(schema) { is_good_name(target.dialect, schema) })
+    and (every name in target.key { is_good_name(target.dialect, name) })
+    and (action == :insert or target.key.size > 0)
+}
+
+// `key` has the names of the key's columns, as the database takes them.
+pub spec fn is_good_record(action: Action, dialect: Dialect, key: [Text], given: [Column]) -> Bool {
+  has_good_names = every column in given { is_good_name(dialect, column.0) }
+  has_no_repeat = every i, a in given {
+    every j, b in given { i == j or spelled(dialect, a.0) != spelled(dialect, b.0) }
+  }
+
+  has_its_key = every name in key { value_for(dialect, given, name) is not none }
+  has_null_key = any name in key { value_for(dialect, given, name) is some(:null | :null_of(_)) }
+  sets_something = any column in given {
+    every name in key { spelled(dialect, column.0) != name }
+  }
+
+  has_good_names and has_no_repeat and match action {
+    :insert => true
+    :upsert => has_its_key
+    :update => has_its_key and not has_null_key and sets_something
+  }
 }
