@@ -78,6 +78,13 @@ pub fn plan<T, E>(
     }
   }
 
+  // Its text writes just those columns of the given table, with a placeholder for each value.
+  claim if succeeds {
+    standard = input.read_table(action, target)
+    rules.is_standard_form(standard, target)
+      and every made in result.statements_that_fit { rules.has_right_text(made, action, standard) }
+  }
+
   // Of two writes to one key, the earlier is in an earlier statement.
   claim if succeeds {
     every a, first in result.statements_that_fit {

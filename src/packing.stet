@@ -145,10 +145,12 @@ pub spec fn is_too_large(row: Row, limits: Limits) -> Bool {
   row.parameters > limits.max_parameters or row.base_bytes + row.bytes > limits.max_bytes
 }
 
-// The batch has some rows, all of its group, and its totals are right and within the limits.
+// The batch has some rows, all of its group, and its totals are right and within the limits. A row
+// with no parameters never joins another.
 pub spec fn is_sound(batch: Batch, rows: [Row], limits: Limits) -> Bool {
   batch.rows.size > 0
     and (every n in batch.rows { n < rows.size and rows[n].group == batch.group })
+    and (batch.rows.size == 1 or batch.parameters > 0)
     and batch.parameters == batch.rows.sum(n => rows[n].parameters)
     and batch.bytes == rows[batch.rows[0]].base_bytes + batch.rows.sum(n => rows[n].bytes)
     and batch.parameters <= limits.max_parameters

@@ -1,6 +1,7 @@
 // The rules in SPEC.md and NOTES.md, in terms of what the caller gives and gets. They're only for
 // claims, and don't call the code that they judge.
 import sql { Value }
+import ./grammar
 import ./input { Column }
 import ./statements { Statement }
 import ./template { Action, Dialect, Table }
@@ -34,6 +35,12 @@ pub spec fn values_at(made: Statement, place: Int) -> [Value] {
   from = place * made.columns.size
   to = from + made.columns.size
   if 0 <= from <= to <= made.values.size { made.values[from..to] } else { [] }
+}
+
+// `target` has to be in its standard form. SQL can only write `default values` for a single row.
+pub spec fn has_right_text(made: Statement, action: Action, target: Table) -> Bool {
+  made.text == grammar.statement(action, target, made.columns, made.rows.size)
+    and (made.columns.size > 0 or made.rows.size == 1)
 }
 
 // The value that a record gives a column, whose name is already spelled as the database takes it.

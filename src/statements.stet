@@ -1,5 +1,6 @@
 // Groups checked records by their columns, and turns each batch of them into a statement.
 import sql { Value }
+import ./grammar
 import ./input { Record }
 import ./packing { Batch, Limits, Row }
 import ./rules
@@ -55,6 +56,7 @@ pub fn plan(action: Action, target: Table, records: [Record], limits: Limits) ->
 
   claim every made in result.statements_that_fit { made.is_within(limits) }
   claim every made in result.statements_that_fit { made.has_just_its_records(records) }
+  claim every made in result.statements_that_fit { rules.has_right_text(made, action, target) }
   claim keeps_key_order(result.statements_that_fit, records)
 
   (rows, templates) = measure(action, target, records)
@@ -78,6 +80,11 @@ type Templates = Map<List<Text>, Template>
 fn measure(action: Action, target: Table, records: [Record]) -> (List<Row>, Templates) {
   claim result.0.size == records.size
   claim every names, form in result.1 { form == Template.new(action, target, names) }
+  claim every names, form in result.1 {
+    form.head == grammar.head(action, target, names)
+      and form.tail == grammar.tail(action, target, names)
+  }
+
   claim every n, row in result.0 { is_measure_of(row, records[n], result.1) }
 
   var rows = List<Row>(), templates = Templates()
@@ -101,6 +108,10 @@ fn measure(action: Action, target: Table, records: [Record]) -> (List<Row>, Temp
 
 fn statement(target: Table, form: Template, records: [Record], batch: Batch) -> Statement {
   proved require batch.rows.size > 0 and every row in batch.rows { row < records.size }
+  claim result.text
+    == form.head
+      + grammar.row_list(target.dialect, batch.rows.size, result.columns.size)
+      + form.tail
   claim if every row in batch.rows { records[row].names == result.columns } {
     result.has_just_its_records(records)
   } by {

@@ -1,4 +1,5 @@
 // Writes the SQL for rows that have the same columns.
+import ./grammar
 
 pub type Dialect = postgres | sqlite
 pub type Action = insert | upsert | update
@@ -13,6 +14,9 @@ pub data Template { head: Text, tail: Text }
 
 // Unless it's for an insert, `columns` has to include the key, and for an update something more.
 pub fn Template.new(action: Action, target: Table, columns: [Text]) -> Template {
+  claim result.head == grammar.head(action, target, columns)
+  claim result.tail == grammar.tail(action, target, columns)
+
   match action {
     :insert => for_insert(target, columns)
     :upsert => for_upsert(target, columns)
@@ -25,9 +29,13 @@ pub fn Template.bytes(self) -> Size { @head.size + @tail.size }
 // Returns a statement for `rows` rows, of `width` parameters each.
 pub fn Template.text(self, dialect: Dialect, rows: Size, width: Size) -> Text {
   claim result.size <= @bytes() + rows * (2 + 24 * width)
+  claim result == @head + grammar.row_list(dialect, rows, width) + @tail
 
   var text = copy @head
   for row in 0..rows {
+    invariant text == @head + grammar.row_list(dialect, row, width)
+    invariant row * width <= text.size
+
     if row > 0 { text.add(", ") }
     add_placeholders(edit text, dialect, row * width, width)
   }
@@ -38,9 +46,20 @@ pub fn Template.text(self, dialect: Dialect, rows: Size, width: Size) -> Text {
 
 // Adds one row, such as ($3, $4), which follows `earlier` parameters. An empty row has no text.
 fn add_placeholders(edit text: Text, dialect: Dialect, earlier: Size, width: Size) {
-  claim text.size <= old text.size + 24 * width
+  claim old text.size + width <= text.size <= old text.size + 24 * width
+  claim text == old text + grammar.row(dialect, earlier, width)
 
   for column in 0..width {
+    invariant text
+      == old text
+        + if column == width {
+          grammar.row(dialect, earlier, width)
+        } else if column == 0 {
+          ""
+        } else {
+          "(" + grammar.placeholders(dialect, earlier, column)
+        }
+
     text.add(if column == 0 { "(" } else { ", " })
     match dialect {
       :postgres => text.add("${earlier + column + 1}")
@@ -68,12 +87,18 @@ pub fn pieces(text: Str) -> List<Text> {
 }
 
 fn for_insert(target: Table, columns: [Text]) -> Template {
+  claim result.head == grammar.head(:insert, target, columns)
+  claim result.tail == grammar.tail(:insert, target, columns)
+
   values = if columns.is_empty() { "default values" } else { "({name_list(columns)}) values " }
   Template { head: "insert into {target.full_name()} {values}", tail: "" }
 }
 
 // Without the alias, a table that's named "excluded" would hide the new values.
 fn for_upsert(target: Table, columns: [Text]) -> Template {
+  claim result.head == grammar.head(:upsert, target, columns)
+  claim result.tail == grammar.tail(:upsert, target, columns)
+
   changes = columns
     .filter(name => not target.key.has(name))
     .map(name => "{quoted(name)} = excluded.{quoted(name)}")
@@ -87,8 +112,14 @@ fn for_upsert(target: Table, columns: [Text]) -> Template {
 
 // Both databases call the columns of a `values` list column1, column2 and so on.
 fn for_update(target: Table, columns: [Text]) -> Template {
+  claim result.head == grammar.head(:update, target, columns)
+  claim result.tail == grammar.tail(:update, target, columns)
+
   var changes = List<Text>(), matches = List<Text>()
   for index, name in columns {
+    invariant changes == grammar.assignments(target, columns, index)
+    invariant matches == grammar.conditions(target, columns, index)
+
     pair = "{quoted(name)} = source.column{index + 1}"
     if target.key.has(name) { matches.push("target.{pair}") } else { changes.push(pair) }
   }
@@ -108,14 +139,22 @@ fn for_update(target: Table, columns: [Text]) -> Template {
 // a uuid or an enum. This row gives the list the table's own types. Its key is null, so it matches
 // no row, and is never written.
 fn typed_nulls(target: Table, columns: [Text]) -> Text {
+  claim if target.dialect == :postgres { result + ", " == grammar.typed_row(target, columns) }
+
   nulls = columns.map(name => "(select {quoted(name)} from {target.full_name()} where false)")
   "({nulls.join(", ")})"
 }
 
 fn Table.full_name(self) -> Text {
+  claim result == grammar.table_name(self)
+
   if @schema is some(schema) { "{quoted(schema)}.{quoted(@name)}" } else { quoted(@name) }
 }
 
-fn name_list(names: [Text]) -> Text { names.map(name => quoted(name)).join(", ") }
+fn name_list(names: [Text]) -> Text {
+  claim result == grammar.name_list(names)
+
+  names.map(name => quoted(name)).join(", ")
+}
 
 fn quoted(name: Str) -> Text { `"` + name.replace(`"`, `""`) + `"` }
