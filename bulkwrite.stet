@@ -57,8 +57,25 @@ pub fn plan<T, E>(
     every row in 0..records.size { result.times_listed(row) == 1 }
   }
 
+  // A record is only reported if it would be over a limit in a statement by itself. `alone` has
+  // its columns in the order that such a statement would list them.
   claim if succeeds {
-    every made in result.statements_that_fit { made.is_within(limits) }
+    standard = input.read_table(action, target)
+    every large in result.too_large {
+      large.row < records.size and {
+        given = columns_of(records[large.row])
+        alone = input.read_record(action, standard, large.row, given)
+        rules.is_just(target.dialect, given, alone.names, alone.values)
+          and rules.is_rightly_reported(large, action, standard, alone, limits)
+      }
+    }
+  }
+
+  claim if succeeds {
+    standard = input.read_table(action, target)
+    every made in result.statements_that_fit {
+      made.is_within(limits) and rules.is_rightly_counted(made, action, standard)
+    }
   }
 
   // A statement has exactly the columns of each of its records, and their values, row by row.
@@ -107,6 +124,10 @@ pub fn plan<T, E>(
     invariant checked.size == row
     invariant every n in 0..row {
       rules.is_good_record(action, target.dialect, checked_target.key, columns_of(records[n]))
+    }
+
+    invariant every n, done in checked {
+      identical(done, input.read_record(action, checked_target, n, columns_of(records[n])))
     }
 
     invariant every n, done in checked {

@@ -2,8 +2,9 @@
 // claims, and don't call the code that they judge.
 import sql { Value }
 import ./grammar
-import ./input { Column }
-import ./statements { Statement }
+import ./input { Column, Record }
+import ./packing { Limits }
+import ./statements { Statement, TooLarge }
 import ./template { Action, Dialect, Table }
 
 // The name as the database takes it. SQLite ignores the case of ASCII letters.
@@ -41,6 +42,46 @@ pub spec fn values_at(made: Statement, place: Int) -> [Value] {
 pub spec fn has_right_text(made: Statement, action: Action, target: Table) -> Bool {
   made.text == grammar.statement(action, target, made.columns, made.rows.size)
     and (made.columns.size > 0 or made.rows.size == 1)
+}
+
+// Sizes are counted as README.md says, under Limits.
+pub spec fn value_bytes(value: Value) -> Int {
+  match value {
+    :text(text) | :decimal(text) => text.size
+    :bytes(bytes) => bytes.size
+    :null | :null_of(_) => 0
+    else => 32
+  }
+}
+
+spec fn base_bytes(action: Action, target: Table, columns: [Text]) -> Int {
+  grammar.head(action, target, columns).size + grammar.tail(action, target, columns).size
+}
+
+pub spec fn row_bytes(values: [Value]) -> Int {
+  2 + 24 * values.size + values.sum(value => value_bytes(value))
+}
+
+// `target` has to be in its standard form.
+pub spec fn is_rightly_counted(made: Statement, action: Action, target: Table) -> Bool {
+  made.bytes
+    == base_bytes(action, target, made.columns)
+      + made.rows.size * (2 + 24 * made.columns.size)
+      + made.values.sum(value => value_bytes(value))
+}
+
+// The report has what the record would need in a statement by itself, and that's over a limit.
+// `target` has to be in its standard form.
+pub spec fn is_rightly_reported(
+  large: TooLarge,
+  action: Action,
+  target: Table,
+  record: Record,
+  limits: Limits,
+) -> Bool {
+  large.parameters == record.values.size
+    and large.bytes == base_bytes(action, target, record.names) + row_bytes(record.values)
+    and (large.parameters > limits.max_parameters or large.bytes > limits.max_bytes)
 }
 
 // The value that a record gives a column, whose name is already spelled as the database takes it.

@@ -1,5 +1,6 @@
 // Counts the bytes that rows add to a statement. Drivers differ, so it errs on the large side.
 import sql { Value }
+import ./rules
 
 // The comma and space between rows.
 const separator_bytes = 2
@@ -11,11 +12,11 @@ const parameter_bytes = 24
 const scalar_bytes = 32
 
 pub fn of_row(values: [Value]) -> Size {
-  claim result == row_bytes(values)
+  claim result == rules.row_bytes(values)
 
   var bytes: Size = separator_bytes
   for at, value in values {
-    invariant bytes == row_bytes(values[..at])
+    invariant bytes == rules.row_bytes(values[..at])
 
     bytes = add(add(bytes, parameter_bytes), of_value(value))
   }
@@ -27,15 +28,13 @@ pub fn add(a: Size, b: Size) -> Size {
   Size.of(a + b) else panic("a record that's in memory has less than 64 PiB")
 }
 
-pub fn of_value(value: Value) -> Size {
+fn of_value(value: Value) -> Size {
+  claim result == rules.value_bytes(value)
+
   match value {
     :null | :null_of(_) => 0
     :text(text) | :decimal(text) => text.size
     :bytes(bytes) => bytes.size
     :bool(_) | :int(_) | :float(_) | :time(_) | :interval(_) => scalar_bytes
   }
-}
-
-pub spec fn row_bytes(values: [Value]) -> Int {
-  2 + 24 * values.size + values.sum(value => of_value(value))
 }

@@ -38,6 +38,9 @@ pub data Plan { statements_that_fit: List<Statement>, too_large: List<TooLarge> 
 // Returns the statements, which have to be run in this order. Fails with the first record that's
 // too large, if there is one, so that it can't be dropped unnoticed.
 pub fn Plan.statements(self) -> [Statement] fails TooLarge {
+  claim succeeds == @too_large.is_empty()
+  claim if succeeds { identical(result, @statements_that_fit) }
+
   if @too_large.first() is some(first) { fail first }
   @statements_that_fit
 }
@@ -47,14 +50,11 @@ pub fn plan(action: Action, target: Table, records: [Record], limits: Limits) ->
   claim every row in 0..records.size { result.times_listed(row) == 1 }
   claim every large in result.too_large {
     large.row < records.size
-      and large.parameters == records[large.row].values.size
-      and large.bytes
-        == Template.new(action, target, records[large.row].names).bytes()
-          + sizes.row_bytes(records[large.row].values)
-      and (large.parameters > limits.max_parameters or large.bytes > limits.max_bytes)
+      and rules.is_rightly_reported(large, action, target, records[large.row], limits)
   }
 
   claim every made in result.statements_that_fit { made.is_within(limits) }
+  claim every made in result.statements_that_fit { rules.is_rightly_counted(made, action, target) }
   claim every made in result.statements_that_fit { made.has_just_its_records(records) }
   claim every made in result.statements_that_fit { rules.has_right_text(made, action, target) }
   claim keeps_key_order(result.statements_that_fit, records)
@@ -79,7 +79,6 @@ type Templates = Map<List<Text>, Template>
 // Returns a row for each record, and a template for each group.
 fn measure(action: Action, target: Table, records: [Record]) -> (List<Row>, Templates) {
   claim result.0.size == records.size
-  claim every names, form in result.1 { form == Template.new(action, target, names) }
   claim every names, form in result.1 {
     form.head == grammar.head(action, target, names)
       and form.tail == grammar.tail(action, target, names)
@@ -142,7 +141,7 @@ pub spec fn Plan.times_listed(self, row: Int) -> Int {
 // This goes by the text and the values themselves, so it doesn't depend on how rows were counted.
 pub spec fn Statement.is_within(self, limits: Limits) -> Bool {
   @values.size <= limits.max_parameters
-    and @text.size + @values.sum(value => sizes.of_value(value)) <= @bytes <= limits.max_bytes
+    and @text.size + @values.sum(value => rules.value_bytes(value)) <= @bytes <= limits.max_bytes
 }
 
 // No record gains or loses a column, and its values are passed on untouched.
@@ -176,7 +175,7 @@ spec fn is_measure_of(row: Row, record: Record, templates: Templates) -> Bool {
     and row.key == record.key
     and row.parameters == record.values.size
     and row.base_bytes == templates.value_at(row.group).bytes()
-    and row.bytes == sizes.row_bytes(record.values)
+    and row.bytes == rules.row_bytes(record.values)
 }
 
 // A batch's totals, in terms of the statement that's made from it.
@@ -187,7 +186,7 @@ spec fn has_totals(batch: Batch, records: [Record], templates: Templates) -> Boo
     and batch.bytes
       == templates.value_at(batch.group).bytes()
         + batch.rows.size * (2 + 24 * width)
-        + values.sum(value => sizes.of_value(value))
+        + values.sum(value => rules.value_bytes(value))
 }
 
 proof fn totals_agree(
@@ -210,13 +209,13 @@ proof fn rows_add_up(numbers: [Size], rows: [Row], records: [Record], width: Int
     n < rows.size
       and records[n].values.size == width
       and rows[n].parameters == width
-      and rows[n].bytes == sizes.row_bytes(records[n].values)
+      and rows[n].bytes == rules.row_bytes(records[n].values)
   }
 
   spec values = numbers.flat_map(row => records[row].values)
   claim numbers.sum(n => rows[n].parameters) == values.size
   claim numbers.sum(n => rows[n].bytes)
-    == numbers.size * (2 + 24 * width) + values.sum(value => sizes.of_value(value))
+    == numbers.size * (2 + 24 * width) + values.sum(value => rules.value_bytes(value))
 
   if numbers.size > 0 {
     rows_add_up(numbers[..numbers.size - 1], rows, records, width)
