@@ -39,6 +39,13 @@ test "a record that's a byte too large is reported, and the rest are still plann
   expect "{planned.too_large[0]}" == "row 0 is too large: it needs 2 parameters and {bytes} bytes"
 }
 
+test "asking for the statements fails with the first record that's too large" {
+  records = [Member { id: 1 }, Member { id: 2, name: "Bo" }, Member { id: 3, name: "Cy" }]
+  planned = plan(:insert, members, records, columns_of, Limits { ..roomy, max_parameters: 1 })
+  expect planned.too_large.map(large => large.row) == [1, 2]
+  expect planned.statements() fails TooLarge { row: 1, .. }
+}
+
 test "each record that has no columns gets a statement" {
   planned = plan(:insert, members, [1, 2], _ => [], roomy)
   expect rows_of(planned) == [[0], [1]]

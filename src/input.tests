@@ -44,3 +44,16 @@ test "a name that the database would cut short is refused, wherever it is" {
 
 expect read_name(:postgres, "a".repeat(63)).size == 63
 expect read_name(:sqlite, "a".repeat(64)).size == 64
+
+test "a problem says what's wrong, and where" {
+  messages: List<(Problem, Text)> = [
+    (:bad_name("n"), `the name "n" is empty, has a NUL or is too long for the database`),
+    (:no_key, "an upsert or an update needs a key"),
+    (:repeated_column(7, "n"), `row 7 has the column "n" twice`),
+    (:missing_key(7, "id"), `row 7 lacks the key column "id"`),
+    (:null_key(7, "id"), `row 7 can't match a row, since its key column "id" is null`),
+    (:nothing_to_update(7), "row 7 has only its key, so there is nothing to update"),
+  ]
+
+  for (problem, message) in messages { expect "{problem}" == message }
+}
