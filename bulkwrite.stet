@@ -122,16 +122,8 @@ pub fn plan<T, E>(
   var checked = List<input.Record>()
   for row, record in records {
     invariant checked.size == row
-    invariant every n in 0..row {
-      rules.is_good_record(action, target.dialect, checked_target.key, columns_of(records[n]))
-    }
-
     invariant every n, done in checked {
       identical(done, input.read_record(action, checked_target, n, columns_of(records[n])))
-    }
-
-    invariant every n, done in checked {
-      rules.is_just(target.dialect, columns_of(records[n]), done.names, done.values)
     }
 
     invariant every n, done in checked {

@@ -21,8 +21,6 @@ pub fn FreeSpace.set(edit self, position: Size, bytes: Size) {
 
   while position >= @capacity() {
     decreases position + 1 - @capacity()
-    invariant every other: Size { @left_at(other) == (old self).left_at(other) }
-    invariant every n in 1..@capacity() { is_larger_child(@nodes, n) }
 
     @double()
   }
@@ -30,11 +28,7 @@ pub fn FreeSpace.set(edit self, position: Size, bytes: Size) {
   var node = @capacity() + position
   @nodes[node] = bytes
   while node > 1 {
-    invariant 1 <= node < @nodes.size
     invariant every n in 1..@capacity() { n == node / 2 or is_larger_child(@nodes, n) }
-    invariant every other: Size {
-      @left_at(other) == if other == position { bytes } else { (old self).left_at(other) }
-    }
 
     node /= 2
     refresh(edit @nodes, node)
@@ -51,7 +45,6 @@ pub fn FreeSpace.find(self, start: Size, bytes: Int) -> Size? {
   // Move right, over larger and larger subtrees, until one has enough.
   var node = @capacity() + start, level_end = @nodes.size
   while @nodes[node] < bytes {
-    invariant 1 <= node < @nodes.size and node <= level_end <= @nodes.size
     decreases level_end - node
 
     node += 1
@@ -63,6 +56,7 @@ pub fn FreeSpace.find(self, start: Size, bytes: Int) -> Size? {
   }
 
   while node < @capacity() {
+    // This subtree has enough, so one of its children does.
     invariant 1 <= node < @nodes.size and @nodes[node] >= bytes
     decreases @nodes.size - node
 
@@ -87,14 +81,7 @@ fn FreeSpace.double(edit self) {
   var nodes = List.filled(@nodes.size, Size(0))
   nodes.extend(@nodes[@capacity()..])
   nodes.grow_to(2 * @nodes.size, 0)
-  spec filled = nodes
-  for node in reverse 1..@nodes.size {
-    invariant nodes.size == 2 * @nodes.size
-    invariant every n in node..@nodes.size { is_larger_child(nodes, n) }
-    invariant every n in @nodes.size..nodes.size { nodes[n] == filled[n] }
-
-    refresh(edit nodes, node)
-  }
+  for node in reverse 1..@nodes.size { refresh(edit nodes, node) }
 
   @nodes = nodes
 }

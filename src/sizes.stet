@@ -15,11 +15,7 @@ pub fn of_row(values: [Value]) -> Size {
   claim result == rules.row_bytes(values)
 
   var bytes: Size = separator_bytes
-  for at, value in values {
-    invariant bytes == rules.row_bytes(values[..at])
-
-    bytes = add(add(bytes, parameter_bytes), of_value(value))
-  }
+  for value in values { bytes = add(add(bytes, parameter_bytes), of_value(value)) }
 
   bytes
 }

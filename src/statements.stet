@@ -65,12 +65,23 @@ pub fn plan(action: Action, target: Table, records: [Record], limits: Limits) ->
     totals_agree(batch, rows, records, templates, limits)
   }
 
-  Plan {
-    statements_that_fit: packed.batches.map(
-      batch => statement(target, templates.value_at(batch.group), records, batch)
-    ),
-    too_large: packed.too_large.map(row => too_large(row, rows[row])),
+  statements_that_fit =
+    packed.batches.map(batch => statement(target, templates.value_at(batch.group), records, batch))
+
+  reported = packed.too_large.map(row => too_large(row, rows[row]))
+
+  // The statements list each row as often as the batches did.
+  prove every row in 0..records.size {
+    statements_that_fit.sum(made => made.rows.count_of(row))
+      == packing.times_packed(packed.batches, row)
   }
+
+  // Likewise for the rows that are reported.
+  prove every row in 0..records.size {
+    reported.count(large => large.row == row) == packed.too_large.count_of(row)
+  }
+
+  Plan { statements_that_fit, too_large: reported }
 }
 
 // The template for each list of columns. A group's number is its position here.

@@ -33,7 +33,7 @@ pub fn Template.text(self, dialect: Dialect, rows: Size, width: Size) -> Text {
 
   var text = copy @head
   for row in 0..rows {
-    invariant text == @head + grammar.row_list(dialect, row, width)
+    // Each placeholder takes at least a byte, so their count fits in a Size.
     invariant row * width <= text.size
 
     if row > 0 { text.add(", ") }
