@@ -20,3 +20,4 @@
 - An upsert of just the key adds the row if it's missing, and otherwise does nothing.
 - An inserted record with no columns gets a `default values` statement to itself.
 - Keys that have a null are repeats of each other on Postgres, where an index may say `nulls not distinct`. On SQLite they never are.
+- A whole float that fits in an Int counts as the same key as both its exact value and the rounded number that it's printed as, since a driver may send either.

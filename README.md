@@ -52,7 +52,7 @@ Run the statements one after another, in order. A statement's `values` are std's
 
 - **A column that you leave out** gets its default in a new row, and keeps its value in an existing one. To clear a column, give it `:null`.
 - **If a record is too large,** `plan.statements()` fails, so that you can't lose it unnoticed. To carry on without it, use `plan.statements_that_fit`, and report `plan.too_large`.
-- **If a record can't be written at all,** `bulkwrite.plan` fails with a `Problem`. That happens for a column that's given twice, a missing key, or an update with a null key or nothing to set. It also refuses a name that's empty, has a NUL, or is over 63 bytes on Postgres.
+- **If a record can't be written at all,** `bulkwrite.plan` fails with a `Problem`. That happens for a column that's given twice, an upsert or an update that lacks its key, or an update with a null key or nothing to set. It also refuses a name that's empty, has a NUL, or is over 63 bytes on Postgres.
 - **Writes to different keys may change order.** If rows refer to each other, defer that constraint, or make a plan for the parents first.
 - **Keys count as the same** if they differ only in case, in spaces at either end, or in how a number is written, as `7` and `"7.0"` do. That only keeps them in separate statements, and changes no value. If your column finds other spellings equal, as with dates in two formats or numbers that it rounds, give each key in one form.
 
@@ -85,18 +85,29 @@ That driver sends an `:int` as a bigint, so in an update, give a text column `:t
 
 ## What's proved
 
-For any records and limits, in every plan that's returned:
-- Each record is in exactly one statement, or is reported once as too large. It's only reported if it would be over a limit by itself, as counted above.
-- No statement has more values than `max_parameters`, and its text and its values' sizes add up to at most `max_bytes`.
-- If two records were found to have the same key, the earlier one is in an earlier statement. Finding a record's key, and which keys count as the same, is only tested.
-- A statement's `columns` are exactly those of each of its records, and its `values` are those records' own, row by row. So no null is made up.
+These hold of `bulkwrite.plan` itself, for any table, any limits and any columns that your function returns:
+- Each record is in exactly one statement, or is reported once as too large. It's only reported if it would be over a limit by itself. `plan.statements()` fails if any record was reported, and otherwise returns every statement.
+- No statement has more values than `max_parameters`, or more `bytes` than `max_bytes`. Its bytes are counted as above, and are at least its text's size plus its values' sizes.
+- If two records have identical values in every key column, and both are written, the earlier one is in an earlier statement. That leaves out a key that has a null on SQLite, where it equals nothing.
+- A statement's `columns` are exactly those that your function gave each of its records, and its `values` are those records' own, row by row. So no null is made up.
+- A statement's text is exactly the SQL that src/grammar.stet gives for your table, the statement's `columns` and its number of rows. That SQL writes just those columns, has a placeholder for each value in order, and holds no value.
+- It fails for just the reasons that are listed above, or because your function failed, and accepts everything else.
+- It always ends if your function does, and none of the package's own indexes or sums can go out of range.
 
-Planning always ends, and none of the package's own indexes or sums can go out of range. The one `panic` is for a record of 64 PiB.
+It's also proved that a quoted name reads back as that name by SQL's rule for quotes, so no name can end its own quotes.
+
+The proofs take it that your function's answer depends only on the record. They're made for records that are lists of columns (proved.stet), and `plan` does nothing with a record but pass it to your function.
+
+## What's checked at run time
+
+That a record's size adds up to no more than 64 PiB. This is the package's one `panic`.
 
 ## What's only tested
 
-- The SQL text, including its quoting, and that it names those columns and has a placeholder for each value. test/sqlite.py runs plans of up to 50,000 records on a real SQLite, and compares each table with one that was written a record at a time. tests/postgres.tests does the same on a real Postgres, with every kind of value, both as the statements are written and through server/db.
+- What a database does with that SQL. test/sqlite.py runs plans of up to 50,000 records on a real SQLite, and compares each table with one that was written a record at a time. tests/postgres.tests does the same with small plans on a real Postgres, with every kind of value, both as the statements are written and through server/db. It also sends statements that have all 65,535 parameters.
+- Which keys count as the same without being identical, as `7` and `"7.0"` do, and that other keys don't.
 - That each record goes in the first statement that can take it, which keeps the statements few.
-- The size of each kind of value, which the proofs take as given.
-- The loop that calls your function on each record, and hands its columns to the proved code.
-- Which inputs are refused.
+- That 32 bytes cover the text of a Bool, a number, a time or an interval.
+- That `pieces()` splits a statement at its placeholders.
+- Which `Problem` or `TooLarge` a failure has, and its message.
+- That a statement lists its columns in order of name.
