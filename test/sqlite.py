@@ -60,17 +60,21 @@ def from_cell(cell):
     return float(value) if kind == "float" else value
 
 
-def check(driver, action, name, records, existing_ids, max_parameters, max_bytes):
-    """Returns how many statements there were, and the rows that were too large."""
+def make_plan(driver, action, name, key, records, max_parameters, max_bytes):
     load = dict(
         action=action,
         name=name,
-        key=KEY,
+        key=key,
         max_parameters=max_parameters,
         max_bytes=max_bytes,
         records=[{column: to_cell(value) for column, value in each.items()} for each in records],
     )
-    plan = json.loads(subprocess.check_output(driver, input=json.dumps(load).encode(), timeout=60))
+    return json.loads(subprocess.check_output(driver, input=json.dumps(load).encode(), timeout=60))
+
+
+def check(driver, action, name, records, existing_ids, max_parameters, max_bytes):
+    """Returns how many statements there were, and the rows that were too large."""
+    plan = make_plan(driver, action, name, KEY, records, max_parameters, max_bytes)
     statements, too_large = plan["statements"], plan["too_large"]
     written = sorted(row for statement in statements for row in statement["rows"])
     assert sorted(written + too_large) == list(range(len(records)))
@@ -110,6 +114,24 @@ def check_small_loads(driver, rng):
                 check(driver, action, name, records, range(3), *limits)
 
 
+def check_made_keys(driver):
+    """SQLite makes an id for a record that has none, which mustn't be one that another gives."""
+    for action, no_id in [("upsert", {"id": None}), ("insert", {"id": None}), ("insert", {})]:
+        database = sqlite3.connect(":memory:")
+        database.execute("create table member (id integer primary key, name, city)")
+        records = [
+            {**no_id, "name": "Ann"},
+            {"id": 2, "name": "Bo", "city": "Oslo"},
+            {**no_id, "name": "Cy"},
+        ]
+        plan = make_plan(driver, action, "member", ["id"], records, 999, 10_000)
+        for statement in plan["statements"]:
+            database.execute(statement["text"], [from_cell(cell) for cell in statement["values"]])
+
+        found = database.execute("select name, id = 2 from member order by name").fetchall()
+        assert found == [("Ann", False), ("Bo", True), ("Cy", False)], (action, found)
+
+
 def check_large_loads(driver, rng):
     size, limits = 50_000, (32_766, 1_000_000)
     for action in ["insert", "upsert", "update"]:
@@ -127,4 +149,5 @@ with tempfile.TemporaryDirectory() as folder:
     program = os.path.join(folder, "driver")
     subprocess.check_call(["stet", "build", "test/driver/main.stet", "-o", program])
     check_small_loads(program, random.Random(1))
+    check_made_keys(program)
     check_large_loads(program, random.Random(2))
