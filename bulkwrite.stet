@@ -118,6 +118,25 @@ pub fn plan<T, E>(
     }
   }
 
+  // The database never has to make a key while a record that gives one is still to be written, so
+  // it can't hand out that record's key.
+  claim if succeeds {
+    every a, first in result.statements_that_fit {
+      every b, second in result.statements_that_fit {
+        every i in first.rows {
+          every j in second.rows {
+            if i < records.size
+                and j < records.size
+                and rules.gives_its_key(target, columns_of(records[i]))
+                and not rules.gives_its_key(target, columns_of(records[j])) {
+              a < b
+            }
+          }
+        }
+      }
+    }
+  }
+
   checked_target = input.read_table(action, target)
   var checked = List<input.Record>()
   for row, record in records {

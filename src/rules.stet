@@ -95,6 +95,14 @@ pub spec fn can_match(dialect: Dialect, value: Value?) -> Bool {
   value is some(present) and (dialect == :postgres or present is not :null | :null_of(_))
 }
 
+// The record says which row it's for, and leaves no part of that to the database.
+pub spec fn gives_its_key(target: Table, given: [Column]) -> Bool {
+  dialect = target.dialect
+  target.key.size > 0 and every name in target.key {
+    can_match(dialect, value_for(dialect, given, spelled(dialect, name)))
+  }
+}
+
 // Both records have the table's whole key, with identical values.
 pub spec fn have_same_key(target: Table, first: [Column], second: [Column]) -> Bool {
   dialect = target.dialect
