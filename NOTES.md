@@ -11,9 +11,10 @@
 3. Two writes to one key are never in the same statement, and the earlier one's statement comes first.
 4. A column that I left out of a record is never written for it, as a null or as anything else.
 5. Each value goes to its own record's row and column, and never into the SQL's text.
+6. If I leave a record's key to the database, it's written after all the records that give theirs, so none of them can overwrite it.
 
 ## Other rules
-- A record goes in the first statement that has its columns, has room, and comes after the last write to its key. So the same input always gives the same plan.
+- A record goes in the first statement that has its columns, has room, and comes after the last write to its key. Records with no key only share statements with each other. So the same input always gives the same plan.
 - A statement lists its columns by name, whatever order the record gave them in.
 - Names are always quoted. On Postgres their case counts. SQLite ignores the case of ASCII letters, so there they're written in lower case.
 - A dot in a table's name is part of that name. The schema has a field of its own.

@@ -54,6 +54,7 @@ Run the statements one after another, in order. A statement's `values` are std's
 - **If a record is too large,** `plan.statements()` fails, so that you can't lose it unnoticed. To carry on without it, use `plan.statements_that_fit`, and report `plan.too_large`.
 - **If a record can't be written at all,** `bulkwrite.plan` fails with a `Problem`. That happens for a column that's given twice, an upsert or an update that lacks its key, or an update with a null key or nothing to set. It also refuses a name that's empty, has a NUL, or is over 63 bytes on Postgres.
 - **Writes to different keys may change order.** If rows refer to each other, defer that constraint, or make a plan for the parents first.
+- **Records that leave their key to the database are written last,** so that SQLite can't give one of them an id that another record has. Those are inserts that lack a key column, and on SQLite, records that have a null in one. So name the key even for an insert, if only some records have it.
 - **Keys count as the same** if they differ only in case, in spaces at either end, or in how a number is written, as `7` and `"7.0"` do. That only keeps them in separate statements, and changes no value. If your column finds other spellings equal, as with dates in two formats or numbers that it rounds, give each key in one form.
 
 ### Limits
@@ -89,6 +90,7 @@ These hold of `bulkwrite.plan` itself, for any table, any limits and any columns
 - Each record is in exactly one statement, or is reported once as too large. It's only reported if it would be over a limit by itself. `plan.statements()` fails if any record was reported, and otherwise returns every statement.
 - No statement has more values than `max_parameters`, or more `bytes` than `max_bytes`. Its bytes are counted as above, and are at least its text's size plus its values' sizes.
 - If two records have identical values in every key column, and both are written, the earlier one is in an earlier statement. That leaves out a key that has a null on SQLite, where it equals nothing.
+- A record that leaves its key to the database is in a later statement than every record that gives one.
 - A statement's `columns` are exactly those that your function gave each of its records, and its `values` are those records' own, row by row. So no null is made up.
 - A statement's text is exactly the SQL that src/grammar.stet gives for your table, the statement's `columns` and its number of rows. That SQL writes just those columns, has a placeholder for each value in order, and holds no value.
 - It fails for just the reasons that are listed above, or because your function failed, and accepts everything else.

@@ -30,7 +30,8 @@ pub type TooLarge = statements.TooLarge
 // so it gets its default in a new row, and keeps its value in an existing one. To clear a column,
 // give it `:null`.
 //
-// Writes to one key keep their order, but writes to different keys may not.
+// Writes to one key keep their order, but writes to different keys may not. Records that leave
+// their key to the database are written last.
 pub fn plan<T, E>(
   action: Action,
   target: Table,
@@ -163,6 +164,10 @@ pub fn plan<T, E>(
     }
   } by {
     input.same_key_is_found(checked_target, target, columns_of(records[i]), columns_of(records[j]))
+  }
+
+  prove every n, done in checked {
+    (done.key is not none) == rules.gives_its_key(target, columns_of(records[n]))
   }
 
   statements.plan(action, checked_target, checked, limits)

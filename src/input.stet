@@ -48,7 +48,7 @@ pub fn read_table(action: Action, given: Table) -> Table {
   }
 }
 
-// One record's columns, sorted by name. It has no `key` if it can't be the same row as another.
+// One record's columns, sorted by name. It has no `key` if it doesn't say which row it's for.
 pub data Record { names: List<Text>, values: List<Value>, key: Text? }
   where names.size == values.size
 
@@ -131,7 +131,8 @@ fn read_key(action: Action, target: Table, row: Size, columns: [Column]) -> Text
     values.push(column.1)
   }
 
-  // In SQLite a null equals nothing, while a Postgres index may say `nulls not distinct`.
+  // In SQLite a null equals nothing, or is replaced by a new id. A Postgres index may say `nulls
+  // not distinct`.
   if values.is_empty() or (target.dialect == :sqlite and values.any(is_null)) { return none }
   identity.of_key(values)
 }

@@ -7,7 +7,7 @@ pub data Limits { max_parameters: Size, max_bytes: Size }
 
 pub data Row {
   group: Size,       // Only rows of one group can share a statement.
-  key: Text?,        // A row with no key needn't keep its order with any other.
+  key: Text?,        // With none, the database may make one.
   parameters: Size,  // This is the same for the whole group.
   base_bytes: Size,  // So is this, which is what a statement takes apart from its rows.
   bytes: Size,
@@ -18,8 +18,8 @@ pub data Batch { group: Size, rows: List<Size>, parameters: Size, bytes: Size }
 
 pub data Packing { batches: List<Batch>, too_large: List<Size> }
 
-// Puts each row in the first batch of its group that has room for it, and that comes after the last
-// write to its key. If there is none, the row starts a batch at the end.
+// Rows with no key come last. SQLite makes an id from the largest one so far, so a row that ran
+// any earlier could get an id that another row gives, and be overwritten by it.
 pub fn pack(rows: [Row], limits: Limits) -> Packing {
   claim every number in 0..rows.size {
     times_packed(result.batches, number) + result.too_large.count_of(number) == 1
@@ -31,20 +31,52 @@ pub fn pack(rows: [Row], limits: Limits) -> Packing {
 
   claim every batch in result.batches { is_sound(batch, rows, limits) }
   claim keeps_key_order(result.batches, rows)
+  claim has_keyless_last(result.batches, rows)
 
-  var batches = List<Batch>(), too_large = List<Size>()
-  var latest = Map<Text, Size>(), groups = Map<Size, Group>()
+  var too_large = List<Size>()
   for number, row in rows {
     invariant every n in 0..rows.size {
-      times_packed(batches, n) + too_large.count_of(n) == Int(n < number)
+      too_large.count_of(n) == Int(n < number and is_too_large(rows[n], limits))
     }
 
     invariant every n in too_large { n < number and is_too_large(rows[n], limits) }
+
+    if not row.fits_alone(limits) { too_large.push(number) }
+  }
+
+  keyed = first_fit(rows, limits, has_key: true)
+  keyless = first_fit(rows, limits, has_key: false)
+  Packing { batches: keyed + keyless, too_large }
+}
+
+// Packs either the rows that have a key or those that don't, apart from any that are too large.
+// Each goes in the first batch of its group that has room for it, and that comes after the last
+// write to its key. If there is none, the row starts a batch at the end.
+fn first_fit(rows: [Row], limits: Limits, has_key: Bool) -> List<Batch> {
+  claim every n in 0..rows.size {
+    times_packed(result, n) == Int(is_due(rows[n], limits, has_key))
+  }
+
+  claim every batch in result { is_sound(batch, rows, limits) }
+  claim every batch in result {
+    every n in batch.rows { n < rows.size and (rows[n].key is not none) == has_key }
+  }
+
+  claim keeps_key_order(result, rows)
+
+  var batches = List<Batch>(), latest = Map<Text, Size>(), groups = Map<Size, Group>()
+  for number, row in rows {
+    invariant every n in 0..rows.size {
+      times_packed(batches, n) == Int(n < number and is_due(rows[n], limits, has_key))
+    }
+
     invariant every batch in batches { is_sound(batch, rows, limits) }
     invariant keeps_key_order(batches, rows)
     invariant every position, batch in batches {
       every n in batch.rows {
-        n < number and if rows[n].key is some(key) { latest.has(key) and position <= latest[key] }
+        n < number
+          and (rows[n].key is not none) == has_key
+          and if rows[n].key is some(key) { latest.has(key) and position <= latest[key] }
       }
     }
 
@@ -53,10 +85,7 @@ pub fn pack(rows: [Row], limits: Limits) -> Packing {
       every position in known.batches { position < batches.size }
     }
 
-    if not row.fits_alone(limits) {
-      too_large.push(number)
-      continue
-    }
+    if (row.key is not none) != has_key or not row.fits_alone(limits) { continue }
 
     earliest = if row.key is some(key) and latest.get(key) is some(last) { last + 1 } else { 0 }
     edit group = groups.get_or_insert_by(row.group, () => Group {})
@@ -74,7 +103,7 @@ pub fn pack(rows: [Row], limits: Limits) -> Packing {
     if row.key is some(key) { latest[key] = at }
   }
 
-  Packing { batches, too_large }
+  batches
 }
 
 // Adds the row to the chosen batch, or else to a new one, and returns that batch's position.
@@ -145,6 +174,10 @@ pub spec fn is_too_large(row: Row, limits: Limits) -> Bool {
   row.parameters > limits.max_parameters or row.base_bytes + row.bytes > limits.max_bytes
 }
 
+spec fn is_due(row: Row, limits: Limits, has_key: Bool) -> Bool {
+  (row.key is not none) == has_key and not is_too_large(row, limits)
+}
+
 // The batch has some rows, all of its group, and its totals are right and within the limits. A row
 // with no parameters never joins another.
 pub spec fn is_sound(batch: Batch, rows: [Row], limits: Limits) -> Bool {
@@ -163,6 +196,20 @@ pub spec fn keeps_key_order(batches: [Batch], rows: [Row]) -> Bool {
       every i in first.rows {
         every j in second.rows {
           if i < j < rows.size and rows[i].key is not none and rows[i].key == rows[j].key { a < b }
+        }
+      }
+    }
+  }
+}
+
+spec fn has_keyless_last(batches: [Batch], rows: [Row]) -> Bool {
+  every a, first in batches {
+    every b, second in batches {
+      every i in first.rows {
+        every j in second.rows {
+          if i < rows.size and j < rows.size and rows[i].key is not none and rows[j].key is none {
+            a < b
+          }
         }
       }
     }

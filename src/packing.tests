@@ -11,7 +11,13 @@ fn batches(rows: [Row], limits: Limits = roomy) -> List<List<Size>> {
 expect batches([]) == []
 
 test "rows of a group are gathered, wherever they are" {
-  expect batches([row("a"), row("b", 1), row("c"), row(none, 1), row(none)]) == [[0, 2, 4], [1, 3]]
+  expect batches([row("a"), row("b", 1), row("c"), row("d", 1), row("e")]) == [[0, 2, 4], [1, 3]]
+}
+
+test "rows with no key are gathered too, after all the others" {
+  expect batches([row("a"), row("b", 1), row("c"), row(none, 1), row(none)])
+    == [[0, 2], [1], [3], [4]]
+  expect batches([row(none), row("a"), row(none), row("a")]) == [[1], [3], [0, 2]]
 }
 
 test "a write doesn't go back past an earlier one to its key, to join its group" {
@@ -39,9 +45,11 @@ fn is_within(rows: [Row], numbers: [Size], limits: Limits) -> Bool {
 // The plain version tries every batch for every row, and keeps no index or total.
 fn plain_pack(rows: [Row], limits: Limits) -> (List<List<Size>>, List<Size>) {
   var packed = List<List<Size>>(), too_large = List<Size>()
-  for number, next in rows {
+  for number in List.filled_by(rows.size, n => Size(n)).sorted_by(n => rows[n].key is none) {
+    next = rows[number]
     var chosen: Size? = none
     for at, batch in reverse packed {
+      if next.key is none and rows[batch[0]].key is not none { break }
       if next.key is not none and batch.any(n => rows[n].key == next.key) { break }
       if rows[batch[0]].group == next.group and is_within(rows, batch + [number], limits) {
         chosen = at
@@ -57,7 +65,7 @@ fn plain_pack(rows: [Row], limits: Limits) -> (List<List<Size>>, List<Size>) {
     }
   }
 
-  (packed, too_large)
+  (packed, too_large.sorted())
 }
 
 type Few = Int where 0 <= it <= 2

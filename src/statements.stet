@@ -58,6 +58,7 @@ pub fn plan(action: Action, target: Table, records: [Record], limits: Limits) ->
   claim every made in result.statements_that_fit { made.has_just_its_records(records) }
   claim every made in result.statements_that_fit { rules.has_right_text(made, action, target) }
   claim keeps_key_order(result.statements_that_fit, records)
+  claim has_keyless_last(result.statements_that_fit, records)
 
   (rows, templates) = measure(action, target, records)
   packed = packing.pack(rows, limits)
@@ -172,6 +173,23 @@ spec fn keeps_key_order(made: [Statement], records: [Record]) -> Bool {
           if i < j < records.size
               and records[i].key is not none
               and records[i].key == records[j].key {
+            a < b
+          }
+        }
+      }
+    }
+  }
+}
+
+spec fn has_keyless_last(made: [Statement], records: [Record]) -> Bool {
+  every a, first in made {
+    every b, second in made {
+      every i in first.rows {
+        every j in second.rows {
+          if i < records.size
+              and j < records.size
+              and records[i].key is not none
+              and records[j].key is none {
             a < b
           }
         }
