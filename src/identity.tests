@@ -92,3 +92,6 @@ test "a whole float is the same key as its exact value" (near: Int) {
 test "case and spaces at the ends never make another key" (text: Text) {
   expect of_key([:text(" {text.upper_ascii()} ")]) == of_key([:text(text)])
 }
+
+// Postgres lowers İ to i, so a citext column finds these equal.
+expect of_key([:text("İPEK")]) == of_key([:text("ipek")])

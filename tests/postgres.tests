@@ -259,3 +259,39 @@ test "a large float and the number that it's sent as are one key" {
     expect select("select post::text from post") == ["(106923238089316370,2)"]
   })
 }
+
+// A column's type, and two ways to give one of its values.
+fn equal_keys() -> List<(Text, Value, Value)> {
+  id = "123e4567-e89b-12d3-a456-426614174000"
+  [
+    ("timestamptz", :text("2027-01-07T09:00:00Z"), :text("2027-01-07T10:00:00+01:00")),
+    ("timestamptz", :time(Moment.epoch() + 1500ms), :text("1970-01-01 00:00:01.5+00")),
+    ("uuid", :text(id), :text(id.replace("-", ""))),
+    ("boolean", :bool(true), :text("true")),
+    ("boolean", :bool(false), :text("f")),
+    ("interval", :interval(90m), :text(sql.interval_text(90m))),
+    ("bytea", :bytes([0, 255]), :text(`\x00ff`)),
+    ("float8", :float(F64.infinity()), :text("inf")),
+  ]
+}
+
+test "the later write to a key wins, however each gives it" {
+  set_time_limit(120s)
+  test_db.connect(f: connection => with db.Pool = db.new_pool(), db.Db = connection {
+    target = Table { dialect: :postgres, name: "keyed", key: ["id"] }
+    for (kind, first, second) in equal_keys() {
+      execute("create table keyed (id {kind} primary key, n integer)")
+      insert = bulkwrite.plan(:insert, target, [first], id => [("id", id)], roomy)
+      for statement in insert.statements() { send(:in_pieces, statement) }
+      for action in [Action.update, Action.upsert] {
+        writes = [(first, 1), (second, 2)]
+        planned =
+          bulkwrite.plan(action, target, writes, ((id, n)) => [("id", id), ("n", :int(n))], roomy)
+        for statement in planned.statements() { send(:in_pieces, statement) }
+        expect (kind, select("select n from keyed")) == (kind, ["2"])
+      }
+
+      execute("drop table keyed")
+    }
+  })
+}
