@@ -1,3 +1,6 @@
+import time
+import uuid { Uuid }
+
 test "the spellings of a key count as one, and other keys don't" {
   spellings: List<List<Value>> = [
     [:int(70), :float(70.0), :decimal("70.00"), :text("070"), :text(" +.7E2 "), :text("70.")],
@@ -95,3 +98,39 @@ test "case and spaces at the ends never make another key" (text: Text) {
 
 // Postgres lowers İ to i, so a citext column finds these equal.
 expect of_key([:text("İPEK")]) == of_key([:text("ipek")])
+
+test "every letter is the same key in either case" {
+  for code in 0..=0x10ffff {
+    letter = Char.of(u32(code)) else continue
+    for other in [unicode.lower_char(letter), unicode.upper_char(letter)] {
+      if other != letter {
+        expect of_key([:text("a{letter}z")]) == of_key([:text("a{other}z")])
+      }
+    }
+  }
+}
+
+type OffsetMinutes = Int where -900 <= it <= 900
+
+test "a time is the same key in any zone" (at: Moment, minutes: OffsetMinutes) {
+  // RFC 3339 only has the years 0 to 9999.
+  if sql.time_text(at) is none { return }
+  local = sql.time_text(at + 1m * minutes) else return
+  sign = if minutes < 0 { "-" } else { "+" }
+  offset = "{sign}{(minutes.abs() / 60).zero_pad(2)}:{(minutes.abs() % 60).zero_pad(2)}"
+  written = time.format(at + 1m * minutes).replace("Z", offset)
+  expect of_key([:text(written)]) == of_key([:time(at)])
+  expect (of_key([:text(local)]) == of_key([:time(at)])) == (minutes == 0)
+}
+
+test "a UUID is the same key in any form" (id: Uuid) {
+  digits = codec.hex(id.bytes())
+  for written in [digits, digits.upper_ascii(), "\{{id}}"] {
+    expect of_key([:text(written)]) == of_key([:text("{id}")])
+  }
+
+  // Digits such as 0e1 and 0e2 could also be one number.
+  if of_numeral(digits) is not none { return }
+  next = Uuid { ..id, low: id.low +% 1 }
+  expect of_key([:text("{next}")]) != of_key([:text("{id}")])
+}

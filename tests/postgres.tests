@@ -295,3 +295,11 @@ test "the later write to a key wins, however each gives it" {
     }
   })
 }
+
+// Postgres can't tell a value from the text that's sent for it, whatever kind it is.
+test "a value never shares a statement with its own text" (value: Value) {
+  text = as_argument(value) else return
+  target = Table { dialect: :postgres, name: "keyed", key: ["id"] }
+  planned = bulkwrite.plan(:upsert, target, [value, :text(text)], id => [("id", id)], roomy)
+  expect planned.statements().map(statement => statement.rows) == [[0], [1]]
+}
