@@ -2,11 +2,13 @@
 //
 // A database compares keys by its columns' types and collations, which aren't known here. Taking
 // two keys for one only costs a statement, while taking one key for two could reorder its writes.
-// So spellings that common column types find equal, such as 7 and "7.0", or a UUID in either case,
+// So spellings that common column types find equal, such as 7 and "7.0", or one time in two zones,
 // count as one key.
 import codec
 import sql { Value }
+import time
 import unicode
+import uuid
 
 // A float that has no more digits than this is printed exactly.
 const exact_float_digits = 15
@@ -23,16 +25,41 @@ fn of_value(value: Value) -> Text {
     :text(text) | :decimal(text) => of_text(text)
     :bytes(bytes) => codec.hex(bytes)
     :time(moment) => of_text("{moment}")
-    :interval(span) => "{span.micros()}us"
+    :interval(span) => sql.interval_text(span)
   }
 }
 
 fn of_int(number: Int) -> Text { of_text("{number}") }
 
 fn of_text(text: Str) -> Text {
-  folded = unicode.name_key(text)
-  numeral = of_numeral(folded) else return folded
+  folded = without_case(text)
+  if folded.strip_prefix(`\x`) is some(hex) { return hex }
+  if time.parse(folded) is some(moment) { return "{moment}" }
+
+  // A UUID's digits may be a number too, so they go on to be read as one.
+  plain = if uuid.parse_any_form(folded) is some(id) {
+    codec.hex(id.bytes())
+  } else {
+    of_word(folded)
+  }
+
+  numeral = of_numeral(plain) else return plain
   as_printed_float(numeral) else numeral
+}
+
+// `name_key` keeps Turkish's ı apart from I, and folds İ to an i and a combining dot.
+fn without_case(text: Str) -> Text {
+  unicode.name_key(text).replace("ı", "i").replace("\u{307}", "")
+}
+
+fn of_word(word: Str) -> Text {
+  match word {
+    "true" | "t" => "1"
+    "false" | "f" => "0"
+    "inf" | "+inf" | "+infinity" => "infinity"
+    "-inf" => "-infinity"
+    else => word
+  }
 }
 
 // A large whole float is printed with its last digits rounded, and a driver may send either that or

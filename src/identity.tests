@@ -1,4 +1,3 @@
-import time
 import uuid { Uuid }
 
 test "the spellings of a key count as one, and other keys don't" {
@@ -7,8 +6,8 @@ test "the spellings of a key count as one, and other keys don't" {
     [:int(-70), :float(-70.0), :decimal("-70.0")],
     [:int(7), :text("700e-2")],
     [:float(0.07), :decimal("0.070")],
-    [:int(0), :float(-0.0), :decimal("-0.00"), :bool(false)],
-    [:int(1), :bool(true)],
+    [:int(0), :float(-0.0), :decimal("-0.00"), :bool(false), :text("False"), :text("f")],
+    [:int(1), :bool(true), :text("TRUE"), :text("t")],
     [:int(1 << 60), :float(1152921504606846976.0)],
     [:int((1 << 60) + 1)],
     [:float(106923238089316368.0), :int(106923238089316368), :text("106923238089316370")],
@@ -16,6 +15,8 @@ test "the spellings of a key count as one, and other keys don't" {
     [:int(Int.min_value()), :text("-9223372036854775808")],
     [:text("10e9223372036854775807")],
     [:float(0.0 / 0.0), :decimal("NaN")],
+    [:float(F64.infinity()), :text("inf"), :text("+Inf"), :text("+Infinity")],
+    [:float(-F64.infinity()), :text("-inf")],
     [:text("Émile@Example.org"), :text("émile@example.org  ")],
     [:text("emile@example.org")],
     [:text("")],

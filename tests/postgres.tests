@@ -278,9 +278,11 @@ fn equal_keys() -> List<(Text, Value, Value)> {
 test "the later write to a key wins, however each gives it" {
   set_time_limit(120s)
   test_db.connect(f: connection => with db.Pool = db.new_pool(), db.Db = connection {
-    target = Table { dialect: :postgres, name: "keyed", key: ["id"] }
-    for (kind, first, second) in equal_keys() {
-      execute("create table keyed (id {kind} primary key, n integer)")
+    for at, (kind, first, second) in equal_keys() {
+      // Each case has its own table, since server/db keeps the types of a statement that it has
+      // seen.
+      target = Table { dialect: :postgres, name: "keyed_{at}", key: ["id"] }
+      execute("create table {target.name} (id {kind} primary key, n integer)")
       insert = bulkwrite.plan(:insert, target, [first], id => [("id", id)], roomy)
       for statement in insert.statements() { send(:in_pieces, statement) }
       for action in [Action.update, Action.upsert] {
@@ -288,10 +290,8 @@ test "the later write to a key wins, however each gives it" {
         planned =
           bulkwrite.plan(action, target, writes, ((id, n)) => [("id", id), ("n", :int(n))], roomy)
         for statement in planned.statements() { send(:in_pieces, statement) }
-        expect (kind, select("select n from keyed")) == (kind, ["2"])
+        expect (kind, select("select n from {target.name}")) == (kind, ["2"])
       }
-
-      execute("drop table keyed")
     }
   })
 }
