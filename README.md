@@ -93,12 +93,12 @@ These hold of `bulkwrite.plan` itself, for any table, any limits and any columns
 - A record that leaves its key to the database is in a later statement than every record that gives one.
 - A statement's `columns` are exactly those that your function gave each of its records, and its `values` are those records' own, row by row. So no null is made up.
 - A statement's text is exactly the SQL that src/grammar.stet gives for your table, the statement's `columns` and its number of rows. That SQL writes just those columns, has a placeholder for each value in order, and holds no value.
-- It fails for just the reasons that are listed above, or because your function failed, and accepts everything else.
+- It fails if your function does, or for the reasons that are listed above, and accepts everything else.
 - It always ends if your function does, and none of the package's own indexes or sums can go out of range.
 
 It's also proved that a quoted name reads back as that name by SQL's rule for quotes, so no name can end its own quotes.
 
-The proofs take it that your function's answer depends only on the record. They're made for records that are lists of columns (proved.stet), and `plan` does nothing with a record but pass it to your function.
+The proofs take it that your function's answer depends only on the record. They're made for records that are lists of columns, with a function that may fail (proved.stet), and `plan` does nothing with a record but pass it to your function.
 
 ## What's checked at run time
 
@@ -111,5 +111,6 @@ That a record's size adds up to no more than 64 PiB. This is the package's one `
 - That each record goes in the first statement that can take it, which keeps the statements few.
 - That 32 bytes cover the text of a Bool, a number, a time or an interval.
 - That `pieces()` splits a statement at its placeholders.
+- That your function is called once for each record, in order.
 - Which `Problem` or `TooLarge` a failure has, and its message.
 - That a statement lists its columns in order of name.

@@ -54,6 +54,11 @@ pub fn plan<T, E>(
       })
   }
 
+  // The caller's own failure is never swallowed.
+  claim if succeeds {
+    every record in records { columns_of(record) returns _ }
+  }
+
   claim if succeeds {
     every row in 0..records.size { result.times_listed(row) == 1 }
   }

@@ -65,6 +65,16 @@ test "the caller's own failure passes through" {
   expect plan(:insert, members, ["1", "x"], line => parsed(line), roomy) fails NotANumber {}
 }
 
+test "the caller's function is called once for each record, in order" {
+  var seen = List<Int>()
+  _ = plan(:insert, members, [3, 1, 2], id => {
+    seen.push(id)
+    [("id", :int(id))]
+  }, roomy)
+
+  expect seen == [3, 1, 2]
+}
+
 type Id = Int where 0 <= it <= 3
 type MaxParameters = Int where 0 <= it <= 12
 

@@ -11,3 +11,15 @@ pub fn plan_any_columns(
 ) -> Plan {
   bulkwrite.plan(action, target, records, record => record, limits)
 }
+
+pub data Unreadable {}
+
+// Here the caller's function fails for any record that's none.
+pub fn plan_or_fail(
+  action: Action,
+  target: Table,
+  records: [List<Column>?],
+  limits: Limits,
+) -> Plan {
+  bulkwrite.plan(action, target, records, record => record else fail Unreadable {}, limits)
+}
