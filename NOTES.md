@@ -4,6 +4,9 @@
 - **Which databases?** The spec names none. The package writes SQL for Postgres and SQLite.
 - **May writes to different keys change order?** Grouping needs that, so they may. It matters if a row refers to another in the same load, or takes over its value in a second unique column.
 - **If a write is too large, do later writes to its key go ahead?** They do, since the spec has every other record land. The caller learns of it before anything is sent.
+- **Should an upsert be able to omit a `not null` column of a row that exists?** Today the database refuses the statement, and changes nothing. Allowing it would take an update and then an insert, which puts a record in two statements and isn't safe beside other writers.
+- **Should the caller be able to say which keys are equal, or what the columns' types are?** The package goes by the values alone, so it misses keys that only the column finds equal, and on Postgres one record's type can change how another's is read in an update. README.md lists the cases. Nor can it tell that an omitted key column's default equals another record's key, or that a driver sends a NaN key to SQLite as a null. The alternative is a key function, or column types, in `Table`.
+- **Should null keys share a statement on Postgres?** They don't, since an index may say `nulls not distinct`, so 50,000 records with a null key take 50,000 statements. The alternative is an option in `Table`.
 
 ## What must always hold
 1. Each of my records is in exactly one statement, or I'm told that it's too large. I'm only told that if it wouldn't fit in a statement by itself.

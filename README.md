@@ -51,11 +51,13 @@ Run the statements one after another, in order. A statement's `values` are std's
 | `:update` | Updates the rows that exist, and adds none | Any columns |
 
 - **A column that you leave out** gets its default in a new row, and keeps its value in an existing one. To clear a column, give it `:null`.
+- **An upsert has to give each `not null` column that has no default,** even for a row that exists. Both databases check the row that they would add first, and refuse the whole statement. To change part of such a row, use `:update`.
 - **If a record is too large,** `plan.statements()` fails, so that you can't lose it unnoticed. To carry on without it, use `plan.statements_that_fit`, and report `plan.too_large`.
 - **If a record can't be written at all,** `bulkwrite.plan` fails with a `Problem`. That happens for a column that's given twice, an upsert or an update that lacks its key, or an update with a null key or nothing to set. It also refuses a name that's empty, has a NUL, or is over 63 bytes on Postgres.
 - **Writes to different keys may change order.** If rows refer to each other, defer that constraint, or make a plan for the parents first.
 - **Records that leave their key to the database are written last,** so that SQLite can't give one of them an id that another record has. Those are inserts that lack a key column, and on SQLite, records that have a null in one. So name the key even for an insert, if only some records have it.
-- **Keys count as the same** if they differ only in case, in spaces at either end, or in how a number is written, as `7` and `"7.0"` do. That only keeps them in separate statements, and changes no value. If your column finds other spellings equal, as with dates in two formats or numbers that it rounds, give each key in one form.
+- **Keys count as the same** if they differ only in case, in spaces at either end, or in how a number is written, as `7` and `"7.0"` do. So do an RFC 3339 time in any zone, a UUID with or without its hyphens, and a value and the text that's sent for it, such as `true` and `"true"`. That only keeps them in separate statements, and changes no value.
+- **If your column finds other keys equal, give each key in one form,** or an update can keep the earlier write with no error. Examples are dates in two formats, two times in a `date` column, `:bytes` and `:text` with the same contents, and numbers that the column rounds.
 
 ### Limits
 
@@ -82,7 +84,9 @@ fn send(edit tx: db.Tx, statement: bulkwrite.Statement) {
 }
 ```
 
-That driver sends an `:int` as a bigint, so in an update, give a text column `:text` values. It also refuses names with unusual punctuation.
+That driver refuses names with unusual punctuation. It also sends a type with each value but a text, bytes or `:null`, and in an update Postgres picks one type for all of a column's values. So in an update:
+- Give a text or `money` column `:text` values, and clear it with a plain `:null`. A number or a `:null_of` is refused there.
+- Don't mix `:time` and `:text` in a `timestamp` or `date` column. Beside a `:time`, a text's offset from UTC is applied, though alone it's ignored.
 
 ## What's proved
 
@@ -108,7 +112,7 @@ That a record's size adds up to no more than 64 PiB. This is the package's one `
 
 - What a database does with that SQL. test/sqlite.py runs plans of up to 50,000 records on a real SQLite, and compares each table with one that was written a record at a time. tests/postgres.tests does the same with small plans on a real Postgres, with every kind of value, both as the statements are written and through server/db. It also sends statements that have all 65,535 parameters.
 - Which keys count as the same without being identical, as `7` and `"7.0"` do, and that other keys don't.
-- That each record goes in the first statement that can take it, which keeps the statements few.
+- That each record goes in the first statement that can take it, which keeps the statements few. Only the search for free space is proved.
 - That 32 bytes cover the text of a Bool, a number, a time or an interval.
 - That `pieces()` splits a statement at its placeholders.
 - That your function is called once for each record, in order.

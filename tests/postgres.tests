@@ -1,6 +1,7 @@
 // Runs plans on a real Postgres, and compares each table with one written a record at a time.
 import bulkwrite { Action, Column, Limits, Statement, Table, Value }
 import codec
+import error
 import fake_net
 import random
 import sql { Sql }
@@ -302,4 +303,21 @@ test "a value never shares a statement with its own text" (value: Value) {
   target = Table { dialect: :postgres, name: "keyed", key: ["id"] }
   planned = bulkwrite.plan(:upsert, target, [value, :text(text)], id => [("id", id)], roomy)
   expect planned.statements().map(statement => statement.rows) == [[0], [1]]
+}
+
+// The database checks the row that it would add before it looks for one to update.
+test "an upsert that omits a required column is refused, while an update isn't" {
+  test_db.connect(f: connection => with db.Pool = db.new_pool(), db.Db = connection {
+    execute("create table member (id integer primary key, name text not null, city text)")
+    execute("insert into member values (1, 'Ann', 'Rome')")
+    target = Table { dialect: :postgres, name: "member", key: ["id"] }
+    records: List<List<Column>> = [[("id", :int(1)), ("city", :text("Oslo"))]]
+    upsert = bulkwrite.plan(:upsert, target, records, record => record, roomy)
+    expect send(:in_pieces, upsert.statements()[0]) fails error.Error { code: "23502", .. }
+    expect select("select member::text from member") == ["(1,Ann,Rome)"]
+
+    update = bulkwrite.plan(:update, target, records, record => record, roomy)
+    send(:in_pieces, update.statements()[0])
+    expect select("select member::text from member") == ["(1,Ann,Oslo)"]
+  })
 }
