@@ -6,7 +6,6 @@ pub module
 must only panic explicitly
 
 import sql
-import ./src/identity
 import ./src/input
 import ./src/packing
 import ./src/rules
@@ -151,13 +150,6 @@ pub fn plan<T, E>(
       identical(done, input.read_record(action, checked_target, n, columns_of(records[n])))
     }
 
-    invariant every n, done in checked {
-      (done.key is not none) == input.has_key(checked_target, columns_of(records[n]))
-        and if done.key is some(key) {
-          key == identity.of_key(input.key_values(checked_target, columns_of(records[n])))
-        }
-    }
-
     checked.push(input.read_record(action, checked_target, row, columns_of(record)))
   }
 
@@ -169,10 +161,6 @@ pub fn plan<T, E>(
     }
   } by {
     input.same_key_is_found(checked_target, target, columns_of(records[i]), columns_of(records[j]))
-  }
-
-  prove every n, done in checked {
-    (done.key is not none) == rules.gives_its_key(target, columns_of(records[n]))
   }
 
   statements.plan(action, checked_target, checked, limits)

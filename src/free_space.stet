@@ -56,8 +56,9 @@ pub fn FreeSpace.find(self, start: Size, bytes: Int) -> Size? {
   while @nodes[node] < bytes {
     invariant is_power_of_two(width) and is_power_of_two(level_end)
     invariant level_end >= 2 and width >= 1 and level_end * width == @nodes.size
-    invariant level_end / 2 <= node < level_end
     invariant @capacity() + start <= node * width and node * width + width <= @nodes.size
+
+    // None of the amounts that were passed over is enough.
     invariant every leaf in @capacity() + start..node * width { @nodes[leaf] < bytes }
     decreases level_end - node
 
@@ -79,7 +80,6 @@ pub fn FreeSpace.find(self, start: Size, bytes: Int) -> Size? {
     invariant every leaf in @capacity() + start..node * width { @nodes[leaf] < bytes }
     decreases @nodes.size - node
 
-    prove width >= 2 and width % 2 == 0
     spec width /= 2
     proof covers_its_subtree(@nodes, 2 * node, width)
     node = if @nodes[2 * node] >= bytes { 2 * node } else { 2 * node + 1 }

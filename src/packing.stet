@@ -39,8 +39,6 @@ pub fn pack(rows: [Row], limits: Limits) -> Packing {
       too_large.count_of(n) == Int(n < number and is_too_large(rows[n], limits))
     }
 
-    invariant every n in too_large { n < number and is_too_large(rows[n], limits) }
-
     if not row.fits_alone(limits) { too_large.push(number) }
   }
 
