@@ -8,6 +8,7 @@ must only panic explicitly
 import sql
 import ./src/input
 import ./src/packing
+import ./src/row_rules
 import ./src/rules
 import ./src/statements
 import ./src/template
@@ -19,6 +20,8 @@ pub type Limits = packing.Limits
 pub type Value = sql.Value
 pub type Column = input.Column
 pub type Problem = input.Problem
+pub type Rules = row_rules.Rules
+pub type RuleProblem = row_rules.RuleProblem
 pub type Plan = statements.Plan
 pub type Statement = statements.Statement
 pub type TooLarge = statements.TooLarge
@@ -40,18 +43,47 @@ pub fn plan<T, E>(
 ) -> Plan fails Problem | E {
   claim terminates
 
+  // So all that's claimed of `plan_with_rules` holds here too.
+  claim succeeds
+    == (plan_with_rules(action, target, records, columns_of, limits, Rules {}) returns _)
+  claim if succeeds {
+    identical(result, plan_with_rules(action, target, records, columns_of, limits, Rules {}))
+  }
+
+  plan_with_rules(action, target, records, columns_of, limits, Rules {}) catch RuleProblem(_) {
+    panic("with no rules, there are none to refuse")
+  }
+}
+
+// Does as `plan` does, but `existing` says what an upsert or an update does to a row that already
+// exists. That includes a row that an earlier record added.
+pub fn plan_with_rules<T, E>(
+  action: Action,
+  target: Table,
+  records: [T],
+  columns_of: fn(T) -> List<Column> fails E,
+  limits: Limits,
+  existing: Rules,
+) -> Plan fails Problem | RuleProblem | E {
+  claim terminates
+
   // Nothing is refused without a reason, and nothing bad is let through.
   claim if every record in records { columns_of(record) returns _ } {
     succeeds
-      == (rules.is_good_table(action, target) and every record in records {
-        rules.is_good_record(
-          action,
-          target.dialect,
-          input.read_table(action, target).key,
-          columns_of(record),
-        )
-      })
+      == (rules.is_good_table(action, target)
+        and rules.are_good_rules(action, existing)
+        and every record in records {
+          rules.is_good_record(
+            action,
+            target.dialect,
+            input.read_table(action, target).key,
+            columns_of(record),
+          )
+        })
   }
+
+  // So `plan` can't reach its panic.
+  claim if existing == Rules {} { never fails RuleProblem }
 
   // The caller's own failure is never swallowed.
   claim if succeeds {
@@ -66,20 +98,22 @@ pub fn plan<T, E>(
   // its columns in the order that such a statement would list them.
   claim if succeeds {
     standard = input.read_table(action, target)
+    standard_rules = row_rules.read(action, existing)
     every large in result.too_large {
       large.row < records.size and {
         given = columns_of(records[large.row])
         alone = input.read_record(action, standard, large.row, given)
         rules.is_just(target.dialect, given, alone.names, alone.values)
-          and rules.is_rightly_reported(large, action, standard, alone, limits)
+          and rules.is_rightly_reported(large, action, standard, standard_rules, alone, limits)
       }
     }
   }
 
   claim if succeeds {
     standard = input.read_table(action, target)
+    standard_rules = row_rules.read(action, existing)
     every made in result.statements_that_fit {
-      made.is_within(limits) and rules.is_rightly_counted(made, action, standard)
+      made.is_within(limits) and rules.is_rightly_counted(made, action, standard, standard_rules)
     }
   }
 
@@ -103,8 +137,12 @@ pub fn plan<T, E>(
   // Its text writes just those columns of the given table, with a placeholder for each value.
   claim if succeeds {
     standard = input.read_table(action, target)
+    standard_rules = row_rules.read(action, existing)
     rules.is_standard_form(standard, target)
-      and every made in result.statements_that_fit { rules.has_right_text(made, action, standard) }
+      and rules.are_standard_rules(standard_rules, existing)
+      and every made in result.statements_that_fit {
+        rules.has_right_text(made, action, standard, standard_rules)
+      }
   }
 
   // Of two writes to one key, the earlier is in an earlier statement.
@@ -143,6 +181,7 @@ pub fn plan<T, E>(
   }
 
   checked_target = input.read_table(action, target)
+  checked_rules = row_rules.read(action, existing)
   var checked = List<input.Record>()
   for row, record in records {
     invariant checked.size == row
@@ -163,5 +202,5 @@ pub fn plan<T, E>(
     input.same_key_is_found(checked_target, target, columns_of(records[i]), columns_of(records[j]))
   }
 
-  statements.plan(action, checked_target, checked, limits)
+  statements.plan(action, checked_target, checked_rules, checked, limits)
 }

@@ -131,3 +131,18 @@ test "any plan keeps the rules" (
 fn is_same(a: Column, b: Column) -> Bool {
   if a.1 is :float(x) and b.1 is :float(y) { a.0 == b.0 and x.bits() == y.bits() } else { a == b }
 }
+
+// This stops compiling if `plan` gains a way to fail, as a program that gives no rules would.
+fn row_at_fault(records: [Member]) -> Size? fails nothing {
+  _ = plan(:update, members, records, columns_of, roomy) catch problem {
+    return match problem {
+      :bad_name(_) | :no_key => none
+      :repeated_column(row, _) | :missing_key(row, _) | :null_key(row, _) => row
+      :nothing_to_update(row) => row
+    }
+  }
+
+  none
+}
+
+expect row_at_fault([Member { id: 1 }]) == 0

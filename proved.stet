@@ -1,7 +1,7 @@
 // A generic function's claims are only proved for the types and closures that the package gives it.
 // Here each record is its own list of columns, so `plan` is proved for whatever a caller's function
 // may return.
-import ./bulkwrite { Action, Column, Limits, Plan, Table }
+import ./bulkwrite { Action, Column, Limits, Plan, Rules, Table }
 
 pub fn plan_any_columns(
   action: Action,
@@ -22,4 +22,21 @@ pub fn plan_or_fail(
   limits: Limits,
 ) -> Plan {
   bulkwrite.plan(action, target, records, record => record else fail Unreadable {}, limits)
+}
+
+pub fn plan_any_rules(
+  action: Action,
+  target: Table,
+  records: [List<Column>?],
+  limits: Limits,
+  existing: Rules,
+) -> Plan {
+  bulkwrite.plan_with_rules(
+    action,
+    target,
+    records,
+    record => record else fail Unreadable {},
+    limits,
+    existing,
+  )
 }

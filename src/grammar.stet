@@ -1,13 +1,20 @@
 // The SQL that a statement has to have. It's only for claims, and doesn't call the code that writes
 // it. Whether a database takes this SQL to mean what we do is left to the tests.
+import ./row_rules { Rules }
 import ./template { Action, Dialect, Table }
 
 // The text names `columns` and no others, and has a row of placeholders for each record. No value
 // is a parameter of this function, so none can be in the text.
-pub spec fn statement(action: Action, target: Table, columns: [Text], rows: Int) -> [u8] {
+pub spec fn statement(
+  action: Action,
+  target: Table,
+  existing: Rules,
+  columns: [Text],
+  rows: Int,
+) -> [u8] {
   head(action, target, columns)
     + row_list(target.dialect, rows, columns.size)
-    + tail(action, target, columns)
+    + tail(action, target, existing, columns)
 }
 
 pub spec fn head(action: Action, target: Table, columns: [Text]) -> [u8] {
@@ -25,18 +32,21 @@ pub spec fn head(action: Action, target: Table, columns: [Text]) -> [u8] {
   }
 }
 
-pub spec fn tail(action: Action, target: Table, columns: [Text]) -> [u8] {
+pub spec fn tail(action: Action, target: Table, existing: Rules, columns: [Text]) -> [u8] {
   match action {
     :insert => ""
-    :upsert => " on conflict (" + name_list(target.key) + ") do " + conflict_action(target, columns)
+    :upsert => " on conflict ("
+      + name_list(target.key)
+      + ") do "
+      + conflict_action(target, existing, columns)
     :update => ") as source where " + conditions(target, columns, columns.size).join(" and ")
   }
 }
 
 // Every column that isn't in the key is set, from the new row's column of the same name.
-spec fn conflict_action(target: Table, columns: [Text]) -> [u8] {
+spec fn conflict_action(target: Table, existing: Rules, columns: [Text]) -> [u8] {
   changed = columns.filter(name => not target.key.has(name))
-  if changed.size == 0 { return "nothing" }
+  if existing.skip or changed.size == 0 { return "nothing" }
   "update set " + changed.map(name => quoted(name) + " = excluded." + quoted(name)).join(", ")
 }
 

@@ -4,6 +4,7 @@ import sql { Value }
 import ./grammar
 import ./input { Column, Record }
 import ./packing { Limits }
+import ./row_rules { Rules }
 import ./statements { Statement, TooLarge }
 import ./template { Action, Dialect, Table }
 
@@ -38,9 +39,15 @@ pub spec fn values_at(made: Statement, place: Int) -> [Value] {
   if 0 <= from <= to <= made.values.size { made.values[from..to] } else { [] }
 }
 
-// `target` has to be in its standard form. SQL can only write `default values` for a single row.
-pub spec fn has_right_text(made: Statement, action: Action, target: Table) -> Bool {
-  made.text == grammar.statement(action, target, made.columns, made.rows.size)
+// `target` and `existing` have to be in their standard form. SQL can only write `default values`
+// for a single row.
+pub spec fn has_right_text(
+  made: Statement,
+  action: Action,
+  target: Table,
+  existing: Rules,
+) -> Bool {
+  made.text == grammar.statement(action, target, existing, made.columns, made.rows.size)
     and (made.columns.size > 0 or made.rows.size == 1)
 }
 
@@ -54,33 +61,39 @@ pub spec fn value_bytes(value: Value) -> Int {
   }
 }
 
-spec fn base_bytes(action: Action, target: Table, columns: [Text]) -> Int {
-  grammar.head(action, target, columns).size + grammar.tail(action, target, columns).size
+spec fn base_bytes(action: Action, target: Table, existing: Rules, columns: [Text]) -> Int {
+  grammar.head(action, target, columns).size + grammar.tail(action, target, existing, columns).size
 }
 
 pub spec fn row_bytes(values: [Value]) -> Int {
   2 + 24 * values.size + values.sum(value => value_bytes(value))
 }
 
-// `target` has to be in its standard form.
-pub spec fn is_rightly_counted(made: Statement, action: Action, target: Table) -> Bool {
+// `target` and `existing` have to be in their standard form.
+pub spec fn is_rightly_counted(
+  made: Statement,
+  action: Action,
+  target: Table,
+  existing: Rules,
+) -> Bool {
   made.bytes
-    == base_bytes(action, target, made.columns)
+    == base_bytes(action, target, existing, made.columns)
       + made.rows.size * (2 + 24 * made.columns.size)
       + made.values.sum(value => value_bytes(value))
 }
 
 // The report has what the record would need in a statement by itself, and that's over a limit.
-// `target` has to be in its standard form.
+// `target` and `existing` have to be in their standard form.
 pub spec fn is_rightly_reported(
   large: TooLarge,
   action: Action,
   target: Table,
+  existing: Rules,
   record: Record,
   limits: Limits,
 ) -> Bool {
   large.parameters == record.values.size
-    and large.bytes == base_bytes(action, target, record.names) + row_bytes(record.values)
+    and large.bytes == base_bytes(action, target, existing, record.names) + row_bytes(record.values)
     and (large.parameters > limits.max_parameters or large.bytes > limits.max_bytes)
 }
 
@@ -164,4 +177,12 @@ pub spec fn is_good_record(action: Action, dialect: Dialect, key: [Text], given:
     :upsert => has_its_key
     :update => has_its_key and not has_null_key and sets_something
   }
+}
+
+pub spec fn are_good_rules(action: Action, given: Rules) -> Bool {
+  if given.skip { action == :upsert }
+}
+
+pub spec fn are_standard_rules(standard: Rules, given: Rules) -> Bool {
+  standard.skip == given.skip
 }

@@ -3,6 +3,7 @@ import sql { Value }
 import ./grammar
 import ./input { Record }
 import ./packing { Batch, Limits, Row }
+import ./row_rules { Rules }
 import ./rules
 import ./sizes
 import ./template { Action, Table, Template }
@@ -45,22 +46,34 @@ pub fn Plan.statements(self) -> [Statement] fails TooLarge {
   @statements_that_fit
 }
 
-pub fn plan(action: Action, target: Table, records: [Record], limits: Limits) -> Plan {
+pub fn plan(
+  action: Action,
+  target: Table,
+  existing: Rules,
+  records: [Record],
+  limits: Limits,
+) -> Plan {
   // Each record is in one statement, or is reported once, and then only if it doesn't fit alone.
   claim every row in 0..records.size { result.times_listed(row) == 1 }
   claim every large in result.too_large {
     large.row < records.size
-      and rules.is_rightly_reported(large, action, target, records[large.row], limits)
+      and rules.is_rightly_reported(large, action, target, existing, records[large.row], limits)
   }
 
   claim every made in result.statements_that_fit { made.is_within(limits) }
-  claim every made in result.statements_that_fit { rules.is_rightly_counted(made, action, target) }
+  claim every made in result.statements_that_fit {
+    rules.is_rightly_counted(made, action, target, existing)
+  }
+
   claim every made in result.statements_that_fit { made.has_just_its_records(records) }
-  claim every made in result.statements_that_fit { rules.has_right_text(made, action, target) }
+  claim every made in result.statements_that_fit {
+    rules.has_right_text(made, action, target, existing)
+  }
+
   claim keeps_key_order(result.statements_that_fit, records)
   claim has_keyless_last(result.statements_that_fit, records)
 
-  (rows, templates) = measure(action, target, records)
+  (rows, templates) = measure(action, target, existing, records)
   packed = packing.pack(rows, limits)
   prove every batch in packed.batches { has_totals(batch, records, templates) } by {
     totals_agree(batch, rows, records, templates, limits)
@@ -89,11 +102,16 @@ pub fn plan(action: Action, target: Table, records: [Record], limits: Limits) ->
 type Templates = Map<List<Text>, Template>
 
 // Returns a row for each record, and a template for each group.
-fn measure(action: Action, target: Table, records: [Record]) -> (List<Row>, Templates) {
+fn measure(
+  action: Action,
+  target: Table,
+  existing: Rules,
+  records: [Record],
+) -> (List<Row>, Templates) {
   claim result.0.size == records.size
   claim every names, form in result.1 {
     form.head == grammar.head(action, target, names)
-      and form.tail == grammar.tail(action, target, names)
+      and form.tail == grammar.tail(action, target, existing, names)
   }
 
   claim every n, row in result.0 { is_measure_of(row, records[n], result.1) }
@@ -102,8 +120,10 @@ fn measure(action: Action, target: Table, records: [Record]) -> (List<Row>, Temp
   for number, record in records {
     invariant rows.size == number
 
-    group = templates.position(record.names)
-      else templates.position_or_insert(record.names, Template.new(action, target, record.names))
+    group = templates.position(record.names) else templates.position_or_insert(
+      record.names,
+      Template.new(action, target, record.names, existing),
+    )
 
     rows.push(Row {
       group,

@@ -1,5 +1,6 @@
 // Writes the SQL for rows that have the same columns.
 import ./grammar
+import ./row_rules { Rules }
 
 pub type Dialect = postgres | sqlite
 pub type Action = insert | upsert | update
@@ -13,13 +14,18 @@ pub data Table { dialect: Dialect, schema: Text? = none, name: Text, key: List<T
 pub data Template { head: Text, tail: Text }
 
 // Unless it's for an insert, `columns` has to include the key, and for an update something more.
-pub fn Template.new(action: Action, target: Table, columns: [Text]) -> Template {
+pub fn Template.new(
+  action: Action,
+  target: Table,
+  columns: [Text],
+  existing: Rules = Rules {},
+) -> Template {
   claim result.head == grammar.head(action, target, columns)
-  claim result.tail == grammar.tail(action, target, columns)
+  claim result.tail == grammar.tail(action, target, existing, columns)
 
   match action {
     :insert => for_insert(target, columns)
-    :upsert => for_upsert(target, columns)
+    :upsert => for_upsert(target, existing, columns)
     :update => for_update(target, columns)
   }
 }
@@ -88,22 +94,27 @@ pub fn pieces(text: Str) -> List<Text> {
 
 fn for_insert(target: Table, columns: [Text]) -> Template {
   claim result.head == grammar.head(:insert, target, columns)
-  claim result.tail == grammar.tail(:insert, target, columns)
+  claim result.tail == grammar.tail(:insert, target, Rules {}, columns)
 
   values = if columns.is_empty() { "default values" } else { "({name_list(columns)}) values " }
   Template { head: "insert into {target.full_name()} {values}", tail: "" }
 }
 
 // Without the alias, a table that's named "excluded" would hide the new values.
-fn for_upsert(target: Table, columns: [Text]) -> Template {
+fn for_upsert(target: Table, existing: Rules, columns: [Text]) -> Template {
   claim result.head == grammar.head(:upsert, target, columns)
-  claim result.tail == grammar.tail(:upsert, target, columns)
+  claim result.tail == grammar.tail(:upsert, target, existing, columns)
 
   changes = columns
     .filter(name => not target.key.has(name))
     .map(name => "{quoted(name)} = excluded.{quoted(name)}")
 
-  outcome = if changes.is_empty() { "nothing" } else { "update set {changes.join(", ")}" }
+  outcome = if existing.skip or changes.is_empty() {
+    "nothing"
+  } else {
+    "update set {changes.join(", ")}"
+  }
+
   Template {
     head: "insert into {target.full_name()} as target ({name_list(columns)}) values ",
     tail: " on conflict ({name_list(target.key)}) do {outcome}",
@@ -113,7 +124,7 @@ fn for_upsert(target: Table, columns: [Text]) -> Template {
 // Both databases call the columns of a `values` list column1, column2 and so on.
 fn for_update(target: Table, columns: [Text]) -> Template {
   claim result.head == grammar.head(:update, target, columns)
-  claim result.tail == grammar.tail(:update, target, columns)
+  claim result.tail == grammar.tail(:update, target, Rules {}, columns)
 
   var changes = List<Text>(), matches = List<Text>()
   for index, name in columns {

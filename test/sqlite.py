@@ -60,8 +60,9 @@ def from_cell(cell):
     return float(value) if kind == "float" else value
 
 
-def make_plan(driver, action, name, key, records, max_parameters, max_bytes):
+def make_plan(driver, action, name, key, records, max_parameters, max_bytes, **rules):
     load = dict(
+        **rules,
         action=action,
         name=name,
         key=key,
@@ -145,9 +146,45 @@ def check_large_loads(driver, rng):
     assert check(driver, "upsert", "item", one_key, [], *limits) == (size, [])
 
 
+class Table:
+    """A table for one example. A record is a tuple of its columns, with ... for one it omits."""
+
+    def __init__(self, driver, columns, rows):
+        self.driver, self.database = driver, sqlite3.connect(":memory:")
+        self.database.execute(f"create table t ({columns})")
+        self.names = [column[1] for column in self.database.execute("pragma table_info(t)")]
+        self.database.executemany(f"insert into t values ({', '.join('?' * len(self.names))})", rows)
+
+    def write(self, action, rows, **rules):
+        """Returns the table's rows afterward. Its key is its first column."""
+        records = [{n: v for n, v in zip(self.names, row) if v is not ...} for row in rows]
+        plan = make_plan(self.driver, action, "t", self.names[:1], records, 999, 10_000, **rules)
+        for statement in plan["statements"]:
+            self.database.execute(statement["text"], [*map(from_cell, statement["values"])])
+        return self.database.execute("select * from t order by 1, 2").fetchall()
+
+
+MEMBER = "id integer primary key, name text not null unique, created integer not null"
+MEMBERS = [(1, "Anna", 2027), (2, "Bo", 2027), (2, "Bob", 2028)]
+
+
+def check_skip(driver):
+    table = Table(driver, MEMBER, [(1, "Ann", 2020)])
+    for _ in range(2):
+        assert table.write("upsert", MEMBERS, skip=True) == [(1, "Ann", 2020), (2, "Bo", 2027)]
+
+    try:
+        table.write("upsert", [(3, "Ann", 2027)], skip=True)
+    except sqlite3.IntegrityError as error:
+        assert "t.name" in str(error)
+    else:
+        assert False, "a clash on another unique column was skipped"
+
+
 with tempfile.TemporaryDirectory() as folder:
     program = os.path.join(folder, "driver")
     subprocess.check_call(["stet", "build", "test/driver/main.stet", "-o", program])
     check_small_loads(program, random.Random(1))
     check_made_keys(program)
+    check_skip(program)
     check_large_loads(program, random.Random(2))

@@ -1,5 +1,5 @@
 // Runs plans on a real Postgres, and compares each table with one written a record at a time.
-import bulkwrite { Action, Column, Limits, Statement, Table, Value }
+import bulkwrite { Action, Column, Limits, Rules, Statement, Table, Value }
 import codec
 import error
 import fake_net
@@ -319,5 +319,46 @@ test "an upsert that omits a required column is refused, while an update isn't" 
     update = bulkwrite.plan(:update, target, records, record => record, roomy)
     send(:in_pieces, update.statements()[0])
     expect select("select member::text from member") == ["(1,Ann,Oslo)"]
+  })
+}
+
+// Makes the table for one example. It's always `t`, so each run of a test can only have one.
+fn create_example(columns: Str, rows: Str) {
+  execute(create_run)
+  execute("create table t ({columns})")
+  execute("insert into t values {rows}")
+}
+
+// Returns the example's rows after the write. Its key is each record's first column.
+fn written(sender: Sender, action: Action, existing: Rules, records: [List<Column>]) -> Text {
+  target = Table { dialect: :postgres, name: "t", key: [records[0][0].0] }
+  planned = bulkwrite.plan_with_rules(action, target, records, record => record, roomy, existing)
+  for statement in planned.statements() { send(sender, statement) }
+  select("select t::text from t order by t").join(" ")
+}
+
+const member_columns = "id integer primary key, name text not null unique, created integer not null"
+
+fn member(id: Int, name: Str, created: Int) -> List<Column> {
+  [("id", :int(id)), ("name", :text(name)), ("created", :int(created))]
+}
+
+fn members() -> List<List<Column>> {
+  [member(1, "Anna", 2027), member(2, "Bo", 2027), member(2, "Bob", 2028)]
+}
+
+test "with skip the first write to a key wins, and another unique column can still clash" {
+  sender = each(Sender.all)
+  test_db.connect(f: connection => with db.Pool = db.new_pool(), db.Db = connection {
+    create_example(member_columns, "(1, 'Ann', 2020)")
+    skip = Rules { skip: true }
+    for _ in 0..2 {
+      expect written(sender, :upsert, skip, members()) == "(1,Ann,2020) (2,Bo,2027)"
+    }
+
+    expect written(sender, :upsert, skip, [member(3, "Ann", 2027)]) fails error.Error {
+      code: "23505",
+      ..,
+    }
   })
 }
