@@ -20,6 +20,7 @@ pub type Limits = packing.Limits
 pub type Value = sql.Value
 pub type Column = input.Column
 pub type Problem = input.Problem
+pub type Rule = row_rules.Rule
 pub type Rules = row_rules.Rules
 pub type RuleProblem = row_rules.RuleProblem
 pub type Plan = statements.Plan
@@ -71,14 +72,17 @@ pub fn plan_with_rules<T, E>(
   claim if every record in records { columns_of(record) returns _ } {
     succeeds
       == (rules.is_good_table(action, target)
-        and rules.are_good_rules(action, existing)
+        and rules.are_good_rules(
+          action,
+          target.dialect,
+          input.read_table(action, target).key,
+          existing,
+        )
         and every record in records {
-          rules.is_good_record(
-            action,
-            target.dialect,
-            input.read_table(action, target).key,
-            columns_of(record),
-          )
+          standard = input.read_table(action, target)
+          standard_rules = row_rules.read(action, standard, existing)
+          rules.is_good_record(action, target.dialect, standard.key, columns_of(record))
+            and rules.suits_rules(action, standard, standard_rules, columns_of(record))
         })
   }
 
@@ -98,7 +102,7 @@ pub fn plan_with_rules<T, E>(
   // its columns in the order that such a statement would list them.
   claim if succeeds {
     standard = input.read_table(action, target)
-    standard_rules = row_rules.read(action, existing)
+    standard_rules = row_rules.read(action, standard, existing)
     every large in result.too_large {
       large.row < records.size and {
         given = columns_of(records[large.row])
@@ -111,7 +115,7 @@ pub fn plan_with_rules<T, E>(
 
   claim if succeeds {
     standard = input.read_table(action, target)
-    standard_rules = row_rules.read(action, existing)
+    standard_rules = row_rules.read(action, standard, existing)
     every made in result.statements_that_fit {
       made.is_within(limits) and rules.is_rightly_counted(made, action, standard, standard_rules)
     }
@@ -137,9 +141,9 @@ pub fn plan_with_rules<T, E>(
   // Its text writes just those columns of the given table, with a placeholder for each value.
   claim if succeeds {
     standard = input.read_table(action, target)
-    standard_rules = row_rules.read(action, existing)
+    standard_rules = row_rules.read(action, standard, existing)
     rules.is_standard_form(standard, target)
-      and rules.are_standard_rules(standard_rules, existing)
+      and rules.are_standard_rules(target.dialect, standard_rules, existing)
       and every made in result.statements_that_fit {
         rules.has_right_text(made, action, standard, standard_rules)
       }
@@ -181,7 +185,7 @@ pub fn plan_with_rules<T, E>(
   }
 
   checked_target = input.read_table(action, target)
-  checked_rules = row_rules.read(action, existing)
+  checked_rules = row_rules.read(action, checked_target, existing)
   var checked = List<input.Record>()
   for row, record in records {
     invariant checked.size == row
@@ -189,7 +193,9 @@ pub fn plan_with_rules<T, E>(
       identical(done, input.read_record(action, checked_target, n, columns_of(records[n])))
     }
 
-    checked.push(input.read_record(action, checked_target, row, columns_of(record)))
+    found = input.read_record(action, checked_target, row, columns_of(record))
+    row_rules.check_record(action, checked_target, checked_rules, row, found)
+    checked.push(found)
   }
 
   prove every i, first in checked {

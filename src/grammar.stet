@@ -1,6 +1,7 @@
 // The SQL that a statement has to have. It's only for claims, and doesn't call the code that writes
 // it. Whether a database takes this SQL to mean what we do is left to the tests.
 import ./row_rules { Rules }
+import ./rules
 import ./template { Action, Dialect, Table }
 
 // The text names `columns` and no others, and has a row of placeholders for each record. No value
@@ -12,12 +13,12 @@ pub spec fn statement(
   columns: [Text],
   rows: Int,
 ) -> [u8] {
-  head(action, target, columns)
+  head(action, target, existing, columns)
     + row_list(target.dialect, rows, columns.size)
     + tail(action, target, existing, columns)
 }
 
-pub spec fn head(action: Action, target: Table, columns: [Text]) -> [u8] {
+pub spec fn head(action: Action, target: Table, existing: Rules, columns: [Text]) -> [u8] {
   name = table_name(target)
   match action {
     :insert if columns.size == 0 => "insert into " + name + " default values"
@@ -26,7 +27,7 @@ pub spec fn head(action: Action, target: Table, columns: [Text]) -> [u8] {
     :update => "update "
       + name
       + " as target set "
-      + assignments(target, columns, columns.size).join(", ")
+      + assignments(target, existing, columns, columns.size).join(", ")
       + " from (values "
       + typed_row(target, columns)
   }
@@ -43,32 +44,56 @@ pub spec fn tail(action: Action, target: Table, existing: Rules, columns: [Text]
   }
 }
 
-// Every column that isn't in the key is set, from the new row's column of the same name.
+// A column is set from the new row's column of the same name.
 spec fn conflict_action(target: Table, existing: Rules, columns: [Text]) -> [u8] {
-  changed = columns.filter(name => not target.key.has(name))
-  if existing.skip or changed.size == 0 { return "nothing" }
-  "update set " + changed.map(name => quoted(name) + " = excluded." + quoted(name)).join(", ")
+  changed = columns.filter(name => rules.is_set(target.key, existing, name))
+  if changed.size == 0 { return "nothing" }
+  "update set "
+    + changed.map(name => assignment(existing, name, "excluded." + quoted(name))).join(", ")
 }
 
-// Of an update's first `count` columns, those outside the key are set, and the rest are matched.
-pub spec fn assignments(target: Table, columns: [Text], count: Int) -> [[u8]] {
+// `given` is the SQL for the record's value. A sum or a comparison with a null is null.
+pub spec fn assignment(existing: Rules, name: [u8], given: [u8]) -> [u8] {
+  stored = "target." + quoted(name)
+  quoted(name) + " = " + match rules.rule_for(existing, name) {
+    none => given
+    some(:keep) => stored
+    some(:fill) => "coalesce(" + stored + ", " + given + ")"
+    some(:add) => "coalesce(" + stored + " + " + given + ", " + stored + ", " + given + ")"
+    some(:greatest) =>
+      "case when " + is_null_or(stored, "<", given) + " then " + given + " else " + stored + " end"
+    some(:least) =>
+      "case when " + is_null_or(stored, ">", given) + " then " + given + " else " + stored + " end"
+  }
+}
+
+pub spec fn is_null_or(stored: [u8], operator: [u8], given: [u8]) -> [u8] {
+  "(" + stored + " is null or " + stored + " " + operator + " " + given + ")"
+}
+
+// Of an update's first `count` columns, those in the key are matched, and the rest are set unless
+// they're kept.
+pub spec fn assignments(target: Table, existing: Rules, columns: [Text], count: Int) -> [[u8]] {
   if not 0 < count <= columns.size { return [] }
-  earlier = assignments(target, columns, count - 1)
+  earlier = assignments(target, existing, columns, count - 1)
   name = columns[count - 1]
-  if target.key.has(name) { earlier } else { earlier + [paired(name, count)] }
+  if not rules.is_set(target.key, existing, name) { return earlier }
+  earlier + [assignment(existing, name, source(count))]
 }
 
 pub spec fn conditions(target: Table, columns: [Text], count: Int) -> [[u8]] {
   if not 0 < count <= columns.size { return [] }
   earlier = conditions(target, columns, count - 1)
   name = columns[count - 1]
-  if target.key.has(name) { earlier + ["target." + paired(name, count)] } else { earlier }
+  if target.key.has(name) {
+    earlier + ["target." + quoted(name) + " = " + source(count)]
+  } else {
+    earlier
+  }
 }
 
 // A column goes with the value that has its own place in the row, counting from 1.
-spec fn paired(name: [u8], place: Int) -> [u8] {
-  quoted(name) + " = source.column" + signed_decimal(place)
-}
+spec fn source(place: Int) -> [u8] { "source.column" + signed_decimal(place) }
 
 pub spec fn typed_row(target: Table, columns: [Text]) -> [u8] {
   if target.dialect == :sqlite { return "" }

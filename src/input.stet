@@ -139,7 +139,7 @@ fn read_key(action: Action, target: Table, row: Size, columns: [Column]) -> Text
 
 fn is_null(value: Value) -> Bool { value is :null | :null_of(_) }
 
-fn read_name(dialect: Dialect, name: Str) -> Text {
+pub fn read_name(dialect: Dialect, name: Str) -> Text {
   is_too_long = dialect == :postgres and name.size > max_postgres_name_bytes
   if name.is_empty() or name.has('\0') or is_too_long { fail Problem.bad_name(name) }
   spelling(dialect, name)

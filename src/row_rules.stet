@@ -1,27 +1,84 @@
 // What a write does to a row that already exists, and which such rules are refused.
+import ./input { Record }
 import ./rules
-import ./template { Action }
+import ./template { Action, Table }
 
-// A new row is written in the same way whatever these say. With `skip`, an upsert leaves existing
-// rows alone.
-pub data Rules { skip: Bool = false }
+// What a column of an existing row becomes, if the record gives that column. For the last three, if
+// either value is null, the other is the result.
+pub type Rule =
+  | keep      // The stored value, even if it's null.
+  | fill      // The stored value, or the given one if that's null.
+  | add       // Their sum.
+  | greatest  // The greater, as the column compares them.
+  | least     // The lesser.
 
-// Why the rules can't be followed. These aren't cases of `Problem`, since a program that gives no
-// rules may match all of those.
-pub type RuleProblem = | skip_without_upsert
+// A new row is written in the same way whatever these say. A column that isn't in `columns` is
+// overwritten. With `skip`, an upsert leaves existing rows alone.
+pub data Rules { columns: List<(Text, Rule)> = [], skip: Bool = false }
+
+// Why the rules can't be followed. `name` is a column's, and `row` is a record's index, from 0.
+// These aren't cases of `Problem`, since a program that gives no rules may match all of those.
+pub type RuleProblem =
+  | skip_without_upsert
+  | skip_with_rule(name: Text)
+  | rule_on_insert(name: Text)
+  | rule_on_key(name: Text)
+  | repeated_rule(name: Text)
+  | only_kept(row: Size, name: Text)
 
 RuleProblem is Shown {
   fn text(self) -> Text {
     match self {
       :skip_without_upsert => "only an upsert can skip existing rows"
+      :skip_with_rule(name) => "existing rows are skipped, so \"{name}\" can't have a rule"
+      :rule_on_insert(name) => "an insert changes no existing row, so \"{name}\" can't have a rule"
+      :rule_on_key(name) => "the key column \"{name}\" can't have a rule"
+      :repeated_rule(name) => "the column \"{name}\" has two rules"
+      :only_kept(row, name) => "row {row} has nothing to update, since \"{name}\" is kept"
     }
   }
 }
 
-pub fn read(action: Action, given: Rules) -> Rules {
-  claim succeeds == rules.are_good_rules(action, given)
-  claim if succeeds { rules.are_standard_rules(result, given) }
+// Returns the rules with their names in their standard spelling. `target` has to come from
+// `input.read_table`.
+pub fn read(action: Action, target: Table, given: Rules) -> Rules {
+  claim succeeds == rules.are_good_rules(action, target.dialect, target.key, given)
+  claim if succeeds { rules.are_standard_rules(target.dialect, result, given) }
 
   if given.skip and action != :upsert { fail RuleProblem.skip_without_upsert }
-  given
+
+  columns = given.columns.map(((name, rule)) => (input.read_name(target.dialect, name), rule))
+  for at, (name, _) in columns {
+    if action == :insert { fail RuleProblem.rule_on_insert(name) }
+    if given.skip { fail RuleProblem.skip_with_rule(name) }
+    if target.key.has(name) { fail RuleProblem.rule_on_key(name) }
+    if columns[..at].any(earlier => earlier.0 == name) { fail RuleProblem.repeated_rule(name) }
+  }
+
+  Rules { columns, skip: given.skip }
+}
+
+// From here on, `existing` has to come from `read`, and names be in their standard spelling. These
+// aren't methods, since those would be exported along with `Rules`.
+
+pub fn check_record(action: Action, target: Table, existing: Rules, row: Size, record: Record) {
+  if action == :update
+      and not record.names.any(name => is_set(target, existing, name))
+      and record.names.first_where(name => not target.key.has(name)) is some(kept) {
+    fail RuleProblem.only_kept(row, kept)
+  }
+}
+
+// Whether a write to an existing row may change this column, if its record gives it.
+pub fn is_set(target: Table, existing: Rules, name: Str) -> Bool {
+  claim result == rules.is_set(target.key, existing, name)
+
+  not existing.skip and not target.key.has(name) and rule_for(existing, name) != :keep
+}
+
+pub fn rule_for(existing: Rules, name: Str) -> Rule? {
+  claim result == rules.rule_for(existing, name)
+
+  at = try existing.columns.find_where(column => column.0 == name)
+  existing.columns[at].1
 }

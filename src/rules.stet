@@ -4,7 +4,7 @@ import sql { Value }
 import ./grammar
 import ./input { Column, Record }
 import ./packing { Limits }
-import ./row_rules { Rules }
+import ./row_rules { Rule, Rules }
 import ./statements { Statement, TooLarge }
 import ./template { Action, Dialect, Table }
 
@@ -62,7 +62,8 @@ pub spec fn value_bytes(value: Value) -> Int {
 }
 
 spec fn base_bytes(action: Action, target: Table, existing: Rules, columns: [Text]) -> Int {
-  grammar.head(action, target, columns).size + grammar.tail(action, target, existing, columns).size
+  grammar.head(action, target, existing, columns).size
+    + grammar.tail(action, target, existing, columns).size
 }
 
 pub spec fn row_bytes(values: [Value]) -> Int {
@@ -179,10 +180,52 @@ pub spec fn is_good_record(action: Action, dialect: Dialect, key: [Text], given:
   }
 }
 
-pub spec fn are_good_rules(action: Action, given: Rules) -> Bool {
-  if given.skip { action == :upsert }
+// `key` has the names of the key's columns, as the database takes them.
+pub spec fn are_good_rules(action: Action, dialect: Dialect, key: [Text], given: Rules) -> Bool {
+  has_good_columns = every column in given.columns {
+    is_good_name(dialect, column.0) and every name in key { spelled(dialect, column.0) != name }
+  }
+
+  has_no_repeat = every i, a in given.columns {
+    every j, b in given.columns { i == j or spelled(dialect, a.0) != spelled(dialect, b.0) }
+  }
+
+  has_a_rule = given.columns.size > 0
+  has_good_columns and has_no_repeat and match action {
+    :insert => not given.skip and not has_a_rule
+    :upsert => not (given.skip and has_a_rule)
+    :update => not given.skip
+  }
 }
 
-pub spec fn are_standard_rules(standard: Rules, given: Rules) -> Bool {
+// `standard` has the same rules, with their names as the database takes them.
+pub spec fn are_standard_rules(dialect: Dialect, standard: Rules, given: Rules) -> Bool {
   standard.skip == given.skip
+    and standard.columns.size == given.columns.size
+    and every at, column in standard.columns {
+      column.0 == spelled(dialect, given.columns[at].0) and column.1 == given.columns[at].1
+    }
+}
+
+// From here on, `target`, `existing` and the names have to be in their standard form.
+
+pub spec fn rule_for(existing: Rules, name: [u8]) -> Rule? {
+  at = existing.columns.find_where(column => column.0 == name) else return none
+  existing.columns[at].1
+}
+
+// Whether a statement that has this column sets it in an existing row.
+pub spec fn is_set(key: [Text], existing: Rules, name: [u8]) -> Bool {
+  not existing.skip
+    and (every column in key { column != name })
+    and rule_for(existing, name) is not some(:keep)
+}
+
+// What the rules ask of a record that's otherwise good.
+pub spec fn suits_rules(action: Action, target: Table, existing: Rules, given: [Column]) -> Bool {
+  if action == :update {
+    any column in given {
+      is_set(target.key, existing, spelled(target.dialect, column.0))
+    }
+  }
 }

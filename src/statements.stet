@@ -110,7 +110,7 @@ fn measure(
 ) -> (List<Row>, Templates) {
   claim result.0.size == records.size
   claim every names, form in result.1 {
-    form.head == grammar.head(action, target, names)
+    form.head == grammar.head(action, target, existing, names)
       and form.tail == grammar.tail(action, target, existing, names)
   }
 

@@ -13,20 +13,21 @@ pub data Table { dialect: Dialect, schema: Text? = none, name: Text, key: List<T
 // The text that goes before and after a statement's rows.
 pub data Template { head: Text, tail: Text }
 
-// Unless it's for an insert, `columns` has to include the key, and for an update something more.
+// Unless it's for an insert, `columns` has to include the key, and for an update something to set.
+// `existing` has to come from `row_rules.read`.
 pub fn Template.new(
   action: Action,
   target: Table,
   columns: [Text],
   existing: Rules = Rules {},
 ) -> Template {
-  claim result.head == grammar.head(action, target, columns)
+  claim result.head == grammar.head(action, target, existing, columns)
   claim result.tail == grammar.tail(action, target, existing, columns)
 
   match action {
     :insert => for_insert(target, columns)
     :upsert => for_upsert(target, existing, columns)
-    :update => for_update(target, columns)
+    :update => for_update(target, existing, columns)
   }
 }
 
@@ -93,7 +94,7 @@ pub fn pieces(text: Str) -> List<Text> {
 }
 
 fn for_insert(target: Table, columns: [Text]) -> Template {
-  claim result.head == grammar.head(:insert, target, columns)
+  claim result.head == grammar.head(:insert, target, Rules {}, columns)
   claim result.tail == grammar.tail(:insert, target, Rules {}, columns)
 
   values = if columns.is_empty() { "default values" } else { "({name_list(columns)}) values " }
@@ -102,19 +103,14 @@ fn for_insert(target: Table, columns: [Text]) -> Template {
 
 // Without the alias, a table that's named "excluded" would hide the new values.
 fn for_upsert(target: Table, existing: Rules, columns: [Text]) -> Template {
-  claim result.head == grammar.head(:upsert, target, columns)
+  claim result.head == grammar.head(:upsert, target, existing, columns)
   claim result.tail == grammar.tail(:upsert, target, existing, columns)
 
   changes = columns
-    .filter(name => not target.key.has(name))
-    .map(name => "{quoted(name)} = excluded.{quoted(name)}")
+    .filter(name => row_rules.is_set(target, existing, name))
+    .map(name => assignment(existing, name, "excluded.{quoted(name)}"))
 
-  outcome = if existing.skip or changes.is_empty() {
-    "nothing"
-  } else {
-    "update set {changes.join(", ")}"
-  }
-
+  outcome = if changes.is_empty() { "nothing" } else { "update set {changes.join(", ")}" }
   Template {
     head: "insert into {target.full_name()} as target ({name_list(columns)}) values ",
     tail: " on conflict ({name_list(target.key)}) do {outcome}",
@@ -122,17 +118,18 @@ fn for_upsert(target: Table, existing: Rules, columns: [Text]) -> Template {
 }
 
 // Both databases call the columns of a `values` list column1, column2 and so on.
-fn for_update(target: Table, columns: [Text]) -> Template {
-  claim result.head == grammar.head(:update, target, columns)
-  claim result.tail == grammar.tail(:update, target, Rules {}, columns)
+fn for_update(target: Table, existing: Rules, columns: [Text]) -> Template {
+  claim result.head == grammar.head(:update, target, existing, columns)
+  claim result.tail == grammar.tail(:update, target, existing, columns)
 
   var changes = List<Text>(), matches = List<Text>()
   for index, name in columns {
-    invariant changes == grammar.assignments(target, columns, index)
+    invariant changes == grammar.assignments(target, existing, columns, index)
     invariant matches == grammar.conditions(target, columns, index)
 
-    pair = "{quoted(name)} = source.column{index + 1}"
-    if target.key.has(name) { matches.push("target.{pair}") } else { changes.push(pair) }
+    given = "source.column{index + 1}"
+    if target.key.has(name) { matches.push("target.{quoted(name)} = {given}") }
+    if row_rules.is_set(target, existing, name) { changes.push(assignment(existing, name, given)) }
   }
 
   first_row = match target.dialect {
@@ -144,6 +141,31 @@ fn for_update(target: Table, columns: [Text]) -> Template {
     head: "update {target.full_name()} as target set {changes.join(", ")} from (values {first_row}",
     tail: ") as source where {matches.join(" and ")}",
   }
+}
+
+// Sets a column of an existing row by its rule. `given` is the SQL for the record's value.
+fn assignment(existing: Rules, name: Str, given: Str) -> Text {
+  claim result == grammar.assignment(existing, name, given)
+
+  stored = "target.{quoted(name)}"
+  value: Text = match row_rules.rule_for(existing, name) {
+    none => given
+    some(:keep) => stored
+    some(:fill) => "coalesce({stored}, {given})"
+    some(:add) => "coalesce({stored} + {given}, {stored}, {given})"
+    some(:greatest) => "case when {is_null_or(stored, "<", given)} then {given} else {stored} end"
+    some(:least) => "case when {is_null_or(stored, ">", given)} then {given} else {stored} end"
+  }
+
+  "{quoted(name)} = {value}"
+}
+
+// The stored value has to be on the left, for SQLite to use its column's collation. SQLite's `max`
+// and `min` won't do, since they don't convert the given value to the column's type.
+fn is_null_or(stored: Str, operator: Str, given: Str) -> Text {
+  claim result == grammar.is_null_or(stored, operator, given)
+
+  "({stored} is null or {stored} {operator} {given})"
 }
 
 // Postgres takes an untyped parameter in a `values` list for text, and won't store that in a date,

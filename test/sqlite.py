@@ -181,10 +181,30 @@ def check_skip(driver):
         assert False, "a clash on another unique column was skipped"
 
 
+def check_column_rules(driver):
+    table = Table(driver, MEMBER, [(1, "Ann", 2020)])
+    found = table.write("upsert", MEMBERS, columns={"created": "keep"})
+    assert found == [(1, "Anna", 2020), (2, "Bob", 2027)]
+
+    columns = "id integer primary key, hits integer default 100, note text"
+    table = Table(driver, columns, [(1, 5, None), (2, None, None), (3, 7, None)])
+    records = [(1, 2), (1, -3), (2, 4), (3, None), (4, ..., "new"), (4, 1), (5, 1)]
+    found = table.write("upsert", records, columns={"hits": "add"})
+    assert [row[:2] for row in found] == [(1, 4), (2, 4), (3, 7), (4, 101), (5, 1)]
+
+    for action in ["upsert", "update"]:
+        columns = "id integer primary key, low integer, high integer, city text"
+        table = Table(driver, columns, [(1, 5, 9, None), (2, None, None, "Oslo")])
+        records = [(1, 7, "10", "Rome"), (1, None, None, "Bern"), (2, 3, 3, None)]
+        found = table.write(action, records, columns=dict(low="least", high="greatest", city="fill"))
+        assert found == [(1, 5, 10, "Rome"), (2, 3, 3, "Oslo")]
+
+
 with tempfile.TemporaryDirectory() as folder:
     program = os.path.join(folder, "driver")
     subprocess.check_call(["stet", "build", "test/driver/main.stet", "-o", program])
     check_small_loads(program, random.Random(1))
     check_made_keys(program)
     check_skip(program)
+    check_column_rules(program)
     check_large_loads(program, random.Random(2))

@@ -1,5 +1,5 @@
 // What a plan with rules has and refuses. postgres.tests and test/sqlite.py run such plans.
-import bulkwrite { Action, Column, Dialect, Limits, Plan, Rules, Table }
+import bulkwrite { Action, Column, Dialect, Limits, Plan, Rule, Rules, Table }
 
 const roomy = Limits { max_parameters: 65_535, max_bytes: 10_000_000 }
 
@@ -31,4 +31,56 @@ test "with skip, writes to one key are still apart, and do nothing to a row that
 test "only an upsert can skip" {
   action = each(Action.insert, Action.update)
   expect planned(action, each(Dialect.all), Rules { skip: true }) fails :skip_without_upsert
+}
+
+const keep_created = Rules { columns: [("created", :keep)] }
+
+test "a kept column is still sent, but isn't set" {
+  plan = planned(:upsert, :sqlite, keep_created, members())
+  expect plan.statements().map(made => made.rows) == [[0, 1], [2]]
+  expect plan.statements()[1].values == [:int(2028), :int(2), :text("Bob")]
+  expect plan.statements()[1].text
+    == `insert into "t" as target ("created", "id", "name") values (?, ?, ?)`
+      + ` on conflict ("id") do update set "name" = excluded."name"`
+}
+
+test "with only key and kept columns, an upsert does nothing to a row, and an update is refused" {
+  dialect = each(Dialect.all)
+  records = [member(1, "Ann", 2020), [("id", :int(2)), ("created", :int(2027))]]
+  upsert = planned(:upsert, dialect, keep_created, records)
+  expect upsert.statements()[1].text.ends_with(" do nothing")
+  expect planned(:update, dialect, keep_created, records) fails :only_kept(1, "created")
+}
+
+test "a rule for a column that no record gives changes no plan" {
+  action = each(Action.upsert, Action.update)
+  dialect = each(Dialect.all)
+  unused = Rules { columns: [("city", each(Rule.all))] }
+  expect planned(action, dialect, unused, members())
+    == planned(action, dialect, Rules {}, members())
+}
+
+test "a column rule is refused where it can't be followed" {
+  dialect = each(Dialect.all)
+  rule = each(Rule.all)
+  on_name = Rules { columns: [("name", rule)] }
+  expect planned(:insert, dialect, on_name) fails :rule_on_insert("name")
+  expect planned(:upsert, dialect, Rules { ..on_name, skip: true }) fails :skip_with_rule("name")
+
+  action = each(Action.upsert, Action.update)
+  expect planned(action, dialect, Rules { columns: [("id", rule)] }) fails :rule_on_key("id")
+  expect planned(action, dialect, Rules { columns: [("", rule)] }) fails :bad_name("")
+  twice = Rules { columns: [("name", :keep), ("city", :fill), ("name", rule)] }
+  expect planned(action, dialect, twice) fails :repeated_rule("name")
+}
+
+test "only SQLite ignores the case of a rule's name" {
+  both = Rules { columns: [("Name", :keep), ("name", :fill)] }
+  expect planned(:upsert, :sqlite, both) fails :repeated_rule("name")
+  expect planned(:upsert, :postgres, both, members())
+    == planned(:upsert, :postgres, Rules { columns: [("name", :fill)] }, members())
+
+  expect planned(:upsert, :sqlite, Rules { columns: [("ID", :add)] }) fails :rule_on_key("id")
+  expect planned(:upsert, :sqlite, Rules { columns: [("CREATED", :keep)] }, members())
+    == planned(:upsert, :sqlite, keep_created, members())
 }

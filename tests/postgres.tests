@@ -362,3 +362,55 @@ test "with skip the first write to a key wins, and another unique column can sti
     }
   })
 }
+
+test "a kept column only gets the value of the record that adds its row" {
+  sender = each(Sender.all)
+  test_db.connect(f: connection => with db.Pool = db.new_pool(), db.Db = connection {
+    create_example(member_columns, "(1, 'Ann', 2020)")
+    expect written(sender, :upsert, Rules { columns: [("created", :keep)] }, members())
+      == "(1,Anna,2020) (2,Bob,2027)"
+  })
+}
+
+fn hit(id: Int, hits: Value) -> List<Column> { [("id", :int(id)), ("hits", hits)] }
+
+test "a counter is added to, whether it was stored, null or a default" {
+  sender = each(Sender.all)
+  test_db.connect(f: connection => with db.Pool = db.new_pool(), db.Db = connection {
+    columns = "id integer primary key, hits integer default 100, note text"
+    create_example(columns, "(1, 5), (2, null), (3, 7)")
+    records = [
+      hit(1, :int(2)),
+      hit(1, :int(-3)),
+      hit(2, :int(4)),
+      hit(3, :null),
+      [("id", :int(4)), ("note", :text("new"))],
+      hit(4, :int(1)),
+      hit(5, :int(1)),
+    ]
+
+    expect written(sender, :upsert, Rules { columns: [("hits", :add)] }, records)
+      == "(1,4,) (2,4,) (3,7,) (4,101,new) (5,1,)"
+  })
+}
+
+fn reading(id: Int, low: Value, high: Value, city: Value) -> List<Column> {
+  [("id", :int(id)), ("low", low), ("high", high), ("city", city)]
+}
+
+test "least, greatest and fill pass over nulls, and compare as the column does" {
+  sender = each(Sender.all)
+  action = each(Action.upsert, Action.update)
+  test_db.connect(f: connection => with db.Pool = db.new_pool(), db.Db = connection {
+    columns = "id integer primary key, low integer, high integer, city text"
+    create_example(columns, "(1, 5, 9, null), (2, null, null, 'Oslo')")
+    existing = Rules { columns: [("low", :least), ("high", :greatest), ("city", :fill)] }
+    records = [
+      reading(1, :int(7), :text("10"), :text("Rome")),
+      reading(1, :null, :null, :text("Bern")),
+      reading(2, :int(3), :int(3), :null),
+    ]
+
+    expect written(sender, action, existing, records) == "(1,5,10,Rome) (2,3,3,Oslo)"
+  })
+}

@@ -1,5 +1,5 @@
 // Reads a load as JSON and prints its plan as JSON, so that a script can run it on a real database.
-import bulkwrite { Action, Column, Limits, Rules, Table, Value }
+import bulkwrite { Action, Column, Limits, Rule, Rules, Table, Value }
 import io
 import json { Json }
 
@@ -11,6 +11,7 @@ data Load is Json {
   key: List<Text>,
   max_parameters: Size,
   max_bytes: Size,
+  columns: Map<Text, Rule> = Map(),
   skip: Bool = false,
   records: List<Map<Text, Cell>>,
 }
@@ -46,7 +47,7 @@ fn main() {
   action = Action.from_name(load.action) else panic("the script names an action")
   target = Table { dialect: :sqlite, schema: "main", name: load.name, key: load.key }
   limits = Limits { max_parameters: load.max_parameters, max_bytes: load.max_bytes }
-  existing = Rules { skip: load.skip }
+  existing = Rules { columns: load.columns.map((name, rule) => (name, rule)), skip: load.skip }
   plan = bulkwrite.plan_with_rules(action, target, load.records, columns_of, limits, existing)
   statements = plan.statements_that_fit.map(made => Printed {
     text: made.text,
