@@ -40,7 +40,8 @@ pub spec fn tail(action: Action, target: Table, existing: Rules, columns: [Text]
       + name_list(target.key)
       + ") do "
       + conflict_action(target, existing, columns)
-    :update => ") as source where " + conditions(target, columns, columns.size).join(" and ")
+    :update =>
+      ") as source where " + conditions(target, existing, columns, columns.size).join(" and ")
   }
 }
 
@@ -50,6 +51,16 @@ spec fn conflict_action(target: Table, existing: Rules, columns: [Text]) -> [u8]
   if changed.size == 0 { return "nothing" }
   "update set "
     + changed.map(name => assignment(existing, name, "excluded." + quoted(name))).join(", ")
+    + conflict_condition(existing)
+}
+
+spec fn conflict_condition(existing: Rules) -> [u8] {
+  version = existing.version else return ""
+  " where " + is_newer(version, "excluded." + quoted(version))
+}
+
+pub spec fn is_newer(version: [u8], given: [u8]) -> [u8] {
+  is_null_or("target." + quoted(version), "<", given)
 }
 
 // `given` is the SQL for the record's value. A sum or a comparison with a null is null.
@@ -72,7 +83,7 @@ pub spec fn is_null_or(stored: [u8], operator: [u8], given: [u8]) -> [u8] {
 }
 
 // Of an update's first `count` columns, those in the key are matched, and the rest are set unless
-// they're kept.
+// they're kept. The version is compared too.
 pub spec fn assignments(target: Table, existing: Rules, columns: [Text], count: Int) -> [[u8]] {
   if not 0 < count <= columns.size { return [] }
   earlier = assignments(target, existing, columns, count - 1)
@@ -81,11 +92,13 @@ pub spec fn assignments(target: Table, existing: Rules, columns: [Text], count: 
   earlier + [assignment(existing, name, source(count))]
 }
 
-pub spec fn conditions(target: Table, columns: [Text], count: Int) -> [[u8]] {
+pub spec fn conditions(target: Table, existing: Rules, columns: [Text], count: Int) -> [[u8]] {
   if not 0 < count <= columns.size { return [] }
-  earlier = conditions(target, columns, count - 1)
+  earlier = conditions(target, existing, columns, count - 1)
   name = columns[count - 1]
-  if target.key.has(name) {
+  if existing.version is some(version) and version == name {
+    earlier + [is_newer(name, source(count))]
+  } else if target.key.has(name) {
     earlier + ["target." + quoted(name) + " = " + source(count)]
   } else {
     earlier

@@ -137,7 +137,7 @@ fn read_key(action: Action, target: Table, row: Size, columns: [Column]) -> Text
   identity.of_key(values)
 }
 
-fn is_null(value: Value) -> Bool { value is :null | :null_of(_) }
+pub fn is_null(value: Value) -> Bool { value is :null | :null_of(_) }
 
 pub fn read_name(dialect: Dialect, name: Str) -> Text {
   is_too_long = dialect == :postgres and name.size > max_postgres_name_bytes

@@ -13,8 +13,9 @@ pub type Rule =
   | least     // The lesser.
 
 // A new row is written in the same way whatever these say. A column that isn't in `columns` is
-// overwritten. With `skip`, an upsert leaves existing rows alone.
-pub data Rules { columns: List<(Text, Rule)> = [], skip: Bool = false }
+// overwritten. If `version` names a column, an existing row only changes if the record's value
+// there is greater, or the row's is null. With `skip`, an upsert leaves existing rows alone.
+pub data Rules { columns: List<(Text, Rule)> = [], version: Text? = none, skip: Bool = false }
 
 // Why the rules can't be followed. `name` is a column's, and `row` is a record's index, from 0.
 // These aren't cases of `Problem`, since a program that gives no rules may match all of those.
@@ -23,7 +24,11 @@ pub type RuleProblem =
   | skip_with_rule(name: Text)
   | rule_on_insert(name: Text)
   | rule_on_key(name: Text)
+  | rule_on_version(name: Text)
   | repeated_rule(name: Text)
+  | version_in_key(name: Text)
+  | missing_version(row: Size, name: Text)
+  | null_version(row: Size, name: Text)
   | only_kept(row: Size, name: Text)
 
 RuleProblem is Shown {
@@ -33,7 +38,11 @@ RuleProblem is Shown {
       :skip_with_rule(name) => "existing rows are skipped, so \"{name}\" can't have a rule"
       :rule_on_insert(name) => "an insert changes no existing row, so \"{name}\" can't have a rule"
       :rule_on_key(name) => "the key column \"{name}\" can't have a rule"
+      :rule_on_version(name) => "the version column \"{name}\" can't have another rule"
       :repeated_rule(name) => "the column \"{name}\" has two rules"
+      :version_in_key(name) => "the key column \"{name}\" can't be the version"
+      :missing_version(row, name) => "row {row} lacks the version column \"{name}\""
+      :null_version(row, name) => "row {row} has a null in the version column \"{name}\""
       :only_kept(row, name) => "row {row} has nothing to update, since \"{name}\" is kept"
     }
   }
@@ -47,21 +56,34 @@ pub fn read(action: Action, target: Table, given: Rules) -> Rules {
 
   if given.skip and action != :upsert { fail RuleProblem.skip_without_upsert }
 
+  version = given.version.map(name => input.read_name(target.dialect, name))
+  if version is some(name) {
+    if action == :insert { fail RuleProblem.rule_on_insert(name) }
+    if given.skip { fail RuleProblem.skip_with_rule(name) }
+    if target.key.has(name) { fail RuleProblem.version_in_key(name) }
+  }
+
   columns = given.columns.map(((name, rule)) => (input.read_name(target.dialect, name), rule))
   for at, (name, _) in columns {
     if action == :insert { fail RuleProblem.rule_on_insert(name) }
     if given.skip { fail RuleProblem.skip_with_rule(name) }
     if target.key.has(name) { fail RuleProblem.rule_on_key(name) }
+    if version == name { fail RuleProblem.rule_on_version(name) }
     if columns[..at].any(earlier => earlier.0 == name) { fail RuleProblem.repeated_rule(name) }
   }
 
-  Rules { columns, skip: given.skip }
+  Rules { columns, version, skip: given.skip }
 }
 
 // From here on, `existing` has to come from `read`, and names be in their standard spelling. These
 // aren't methods, since those would be exported along with `Rules`.
 
 pub fn check_record(action: Action, target: Table, existing: Rules, row: Size, record: Record) {
+  if existing.version is some(name) {
+    at = record.names.find(name) else fail RuleProblem.missing_version(row, name)
+    if input.is_null(record.values[at]) { fail RuleProblem.null_version(row, name) }
+  }
+
   if action == :update
       and not record.names.any(name => is_set(target, existing, name))
       and record.names.first_where(name => not target.key.has(name)) is some(kept) {

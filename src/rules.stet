@@ -190,8 +190,16 @@ pub spec fn are_good_rules(action: Action, dialect: Dialect, key: [Text], given:
     every j, b in given.columns { i == j or spelled(dialect, a.0) != spelled(dialect, b.0) }
   }
 
-  has_a_rule = given.columns.size > 0
-  has_good_columns and has_no_repeat and match action {
+  has_good_version = if given.version is some(version) {
+    is_good_name(dialect, version)
+      and (every name in key { spelled(dialect, version) != name })
+      and every column in given.columns { spelled(dialect, version) != spelled(dialect, column.0) }
+  } else {
+    true
+  }
+
+  has_a_rule = given.columns.size > 0 or given.version is not none
+  has_good_columns and has_good_version and has_no_repeat and match action {
     :insert => not given.skip and not has_a_rule
     :upsert => not (given.skip and has_a_rule)
     :update => not given.skip
@@ -201,6 +209,11 @@ pub spec fn are_good_rules(action: Action, dialect: Dialect, key: [Text], given:
 // `standard` has the same rules, with their names as the database takes them.
 pub spec fn are_standard_rules(dialect: Dialect, standard: Rules, given: Rules) -> Bool {
   standard.skip == given.skip
+    and (if given.version is some(version) {
+      standard.version is some(name) and name == spelled(dialect, version)
+    } else {
+      standard.version is none
+    })
     and standard.columns.size == given.columns.size
     and every at, column in standard.columns {
       column.0 == spelled(dialect, given.columns[at].0) and column.1 == given.columns[at].1
@@ -223,9 +236,15 @@ pub spec fn is_set(key: [Text], existing: Rules, name: [u8]) -> Bool {
 
 // What the rules ask of a record that's otherwise good.
 pub spec fn suits_rules(action: Action, target: Table, existing: Rules, given: [Column]) -> Bool {
-  if action == :update {
-    any column in given {
-      is_set(target.key, existing, spelled(target.dialect, column.0))
-    }
+  has_its_version = if existing.version is some(name) {
+    value_for(target.dialect, given, name) is some(value) and value is not :null | :null_of(_)
+  } else {
+    true
   }
+
+  sets_something = any column in given {
+    is_set(target.key, existing, spelled(target.dialect, column.0))
+  }
+
+  has_its_version and (action != :update or sets_something)
 }

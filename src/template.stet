@@ -13,8 +13,8 @@ pub data Table { dialect: Dialect, schema: Text? = none, name: Text, key: List<T
 // The text that goes before and after a statement's rows.
 pub data Template { head: Text, tail: Text }
 
-// Unless it's for an insert, `columns` has to include the key, and for an update something to set.
-// `existing` has to come from `row_rules.read`.
+// Unless it's for an insert, `columns` has to include the key and any version, and for an update
+// something to set. `existing` has to come from `row_rules.read`.
 pub fn Template.new(
   action: Action,
   target: Table,
@@ -110,7 +110,18 @@ fn for_upsert(target: Table, existing: Rules, columns: [Text]) -> Template {
     .filter(name => row_rules.is_set(target, existing, name))
     .map(name => assignment(existing, name, "excluded.{quoted(name)}"))
 
-  outcome = if changes.is_empty() { "nothing" } else { "update set {changes.join(", ")}" }
+  condition = if existing.version is some(name) {
+    " where {is_newer(name, "excluded.{quoted(name)}")}"
+  } else {
+    ""
+  }
+
+  outcome = if changes.is_empty() {
+    "nothing"
+  } else {
+    "update set {changes.join(", ")}{condition}"
+  }
+
   Template {
     head: "insert into {target.full_name()} as target ({name_list(columns)}) values ",
     tail: " on conflict ({name_list(target.key)}) do {outcome}",
@@ -125,10 +136,15 @@ fn for_update(target: Table, existing: Rules, columns: [Text]) -> Template {
   var changes = List<Text>(), matches = List<Text>()
   for index, name in columns {
     invariant changes == grammar.assignments(target, existing, columns, index)
-    invariant matches == grammar.conditions(target, columns, index)
+    invariant matches == grammar.conditions(target, existing, columns, index)
 
     given = "source.column{index + 1}"
-    if target.key.has(name) { matches.push("target.{quoted(name)} = {given}") }
+    if existing.version == name {
+      matches.push(is_newer(name, given))
+    } else if target.key.has(name) {
+      matches.push("target.{quoted(name)} = {given}")
+    }
+
     if row_rules.is_set(target, existing, name) { changes.push(assignment(existing, name, given)) }
   }
 
@@ -158,6 +174,12 @@ fn assignment(existing: Rules, name: Str, given: Str) -> Text {
   }
 
   "{quoted(name)} = {value}"
+}
+
+fn is_newer(version: Str, given: Str) -> Text {
+  claim result == grammar.is_newer(version, given)
+
+  is_null_or("target.{quoted(version)}", "<", given)
 }
 
 // The stored value has to be on the left, for SQLite to use its column's collation. SQLite's `max`

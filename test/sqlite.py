@@ -200,6 +200,20 @@ def check_column_rules(driver):
         assert found == [(1, 5, 10, "Rome"), (2, 3, 3, "Oslo")]
 
 
+def check_versions(driver):
+    columns = "id integer primary key, price integer, stock integer, version integer"
+    records = [(1, 11, 1, 9), (1, 12, 2, "10"), (2, ..., 3, 1), (1, 13, 4, 8), (3, 30, 7, 1)]
+    for action, added in [("upsert", [(3, 30, 7, 1)]), ("update", [])]:
+        table = Table(driver, columns, [(1, 10, 5, 9), (2, 20, 5, None)])
+        for _ in range(2):
+            found = table.write(action, records, version="version", columns={"stock": "add"})
+            assert found == [(1, 12, 7, 10), (2, 20, 8, 1), *added]
+
+    table = Table(driver, "team text, version integer, note text", [("a", 1, "x"), ("a", 5, "x")])
+    found = table.write("update", [("a", 3, "y")], version="version")
+    assert found == [("a", 3, "y"), ("a", 5, "x")]
+
+
 with tempfile.TemporaryDirectory() as folder:
     program = os.path.join(folder, "driver")
     subprocess.check_call(["stet", "build", "test/driver/main.stet", "-o", program])
@@ -207,4 +221,5 @@ with tempfile.TemporaryDirectory() as folder:
     check_made_keys(program)
     check_skip(program)
     check_column_rules(program)
+    check_versions(program)
     check_large_loads(program, random.Random(2))

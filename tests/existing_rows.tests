@@ -1,5 +1,5 @@
 // What a plan with rules has and refuses. postgres.tests and test/sqlite.py run such plans.
-import bulkwrite { Action, Column, Dialect, Limits, Plan, Rule, Rules, Table }
+import bulkwrite { Action, Column, Dialect, Limits, Plan, Rule, Rules, Table, Value }
 
 const roomy = Limits { max_parameters: 65_535, max_bytes: 10_000_000 }
 
@@ -83,4 +83,79 @@ test "only SQLite ignores the case of a rule's name" {
   expect planned(:upsert, :sqlite, Rules { columns: [("ID", :add)] }) fails :rule_on_key("id")
   expect planned(:upsert, :sqlite, Rules { columns: [("CREATED", :keep)] }, members())
     == planned(:upsert, :sqlite, keep_created, members())
+}
+
+const if_newer = Rules { version: "version" }
+
+fn versioned(id: Int, version: Value) -> List<Column> {
+  [("id", :int(id)), ("name", :text("Ann")), ("version", version)]
+}
+
+test "a version is refused where it can't be followed" {
+  dialect = each(Dialect.all)
+  expect planned(:insert, dialect, if_newer) fails :rule_on_insert("version")
+  expect planned(:upsert, dialect, Rules { ..if_newer, skip: true }) fails :skip_with_rule(
+    "version"
+  )
+
+  action = each(Action.upsert, Action.update)
+  expect planned(action, dialect, Rules { version: "id" }) fails :version_in_key("id")
+  expect planned(action, dialect, Rules { version: "" }) fails :bad_name("")
+  with_rule = Rules { ..if_newer, columns: [("version", each(Rule.all))] }
+  expect planned(action, dialect, with_rule) fails :rule_on_version("version")
+}
+
+test "a record that has no version is named" {
+  action = each(Action.upsert, Action.update)
+  dialect = each(Dialect.all)
+  good = [versioned(1, :int(1)), versioned(2, :int(1))]
+  omitted = member(3, "Cy", 2027)
+  expect planned(action, dialect, if_newer, [good[0], good[1], omitted]) fails :missing_version(
+    2,
+    "version",
+  )
+
+  null = versioned(3, each(Value.null, Value.null_of(:int)))
+  expect planned(action, dialect, if_newer, [good[0], good[1], null]) fails :null_version(
+    2,
+    "version",
+  )
+}
+
+test "only SQLite ignores the case of the version's name" {
+  records = [versioned(1, :int(1))]
+  upper = Rules { version: "Version" }
+  expect planned(:update, :sqlite, upper, records) == planned(:update, :sqlite, if_newer, records)
+  expect planned(:update, :postgres, upper, records) fails :missing_version(0, "Version")
+}
+
+test "a version is something to update, though every other column is kept" {
+  existing = Rules { ..if_newer, columns: [("name", :keep)] }
+  expect planned(:update, :sqlite, existing, [versioned(1, :int(1))]).statements()[0].text
+    == `update "t" as target set "version" = source.column3 from (values (?, ?, ?)) as source`
+      + ` where target."id" = source.column1`
+      + ` and (target."version" is null or target."version" < source.column3)`
+}
+
+test "a rule's text counts toward the size limit" {
+  dialect = each(Dialect.all)
+  records = [versioned(1, :int(1))]
+  plain = planned(:upsert, dialect, Rules {}, records).statements()[0].bytes
+  tight = Limits { ..roomy, max_bytes: plain }
+  expect planned(:upsert, dialect, Rules {}, records, tight).statements().size == 1
+
+  refused = planned(:upsert, dialect, if_newer, records, tight)
+  expect refused.statements_that_fit.is_empty() and refused.too_large.size == 1
+
+  raised = Limits { ..roomy, max_bytes: refused.too_large[0].bytes }
+  expect planned(:upsert, dialect, if_newer, records, raised).statements().size == 1
+}
+
+test "rules add no parameters, so 50,000 records of ten columns still take 8 statements" {
+  set_time_limit(120s)
+  others = List<Column>.filled_by(7, n => ("c{n}", :int(n)))
+  records = List.filled_by(50_000, id => versioned(id, :int(1)) + others)
+  every_rule = Rules { ..if_newer, columns: Rule.all.map(rule => ("c{Int(rule)}", rule)) }
+  existing = each(Rules {}, every_rule, Rules { skip: true })
+  expect planned(:upsert, each(Dialect.all), existing, records).statements().size == 8
 }

@@ -414,3 +414,38 @@ test "least, greatest and fill pass over nulls, and compare as the column does" 
     expect written(sender, action, existing, records) == "(1,5,10,Rome) (2,3,3,Oslo)"
   })
 }
+
+fn item(id: Int, price: Int, stock: Int, version: Value) -> List<Column> {
+  [("id", :int(id)), ("price", :int(price)), ("stock", :int(stock)), ("version", version)]
+}
+
+test "only a newer record changes a row, so running the plan again changes nothing" {
+  sender = each(Sender.all)
+  action = each(Action.upsert, Action.update)
+  test_db.connect(f: connection => with db.Pool = db.new_pool(), db.Db = connection {
+    columns = "id integer primary key, price integer, stock integer, version integer"
+    create_example(columns, "(1, 10, 5, 9), (2, 20, 5, null)")
+    existing = Rules { columns: [("stock", :add)], version: "version" }
+    records = [
+      item(1, 11, 1, :int(9)),
+      item(1, 12, 2, :text("10")),
+      [("id", :int(2)), ("stock", :int(3)), ("version", :int(1))],
+      item(1, 13, 4, :int(8)),
+      item(3, 30, 7, :int(1)),
+    ]
+
+    added = if action == :upsert { " (3,30,7,1)" } else { "" }
+    for _ in 0..2 {
+      expect written(sender, action, existing, records) == "(1,12,7,10) (2,20,8,1){added}"
+    }
+  })
+}
+
+test "each row that an update matches is judged by its own version" {
+  sender = each(Sender.all)
+  test_db.connect(f: connection => with db.Pool = db.new_pool(), db.Db = connection {
+    create_example("team text, version integer, note text", "('a', 1, 'x'), ('a', 5, 'x')")
+    record: List<Column> = [("team", :text("a")), ("version", :int(3)), ("note", :text("y"))]
+    expect written(sender, :update, Rules { version: "version" }, [record]) == "(a,3,y) (a,5,x)"
+  })
+}

@@ -12,6 +12,7 @@ data Load is Json {
   max_parameters: Size,
   max_bytes: Size,
   columns: Map<Text, Rule> = Map(),
+  version: Text? = none,
   skip: Bool = false,
   records: List<Map<Text, Cell>>,
 }
@@ -47,7 +48,12 @@ fn main() {
   action = Action.from_name(load.action) else panic("the script names an action")
   target = Table { dialect: :sqlite, schema: "main", name: load.name, key: load.key }
   limits = Limits { max_parameters: load.max_parameters, max_bytes: load.max_bytes }
-  existing = Rules { columns: load.columns.map((name, rule) => (name, rule)), skip: load.skip }
+  existing = Rules {
+    columns: load.columns.map((name, rule) => (name, rule)),
+    version: load.version,
+    skip: load.skip,
+  }
+
   plan = bulkwrite.plan_with_rules(action, target, load.records, columns_of, limits, existing)
   statements = plan.statements_that_fit.map(made => Printed {
     text: made.text,
