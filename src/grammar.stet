@@ -97,12 +97,23 @@ pub spec fn conditions(target: Table, existing: Rules, columns: [Text], count: I
   earlier = conditions(target, existing, columns, count - 1)
   name = columns[count - 1]
   if existing.version is some(version) and version == name {
-    earlier + [is_newer(name, source(count))]
+    earlier + [is_newer(name, as_stored(target.dialect, name, source(count)))]
   } else if target.key.has(name) {
     earlier + ["target." + quoted(name) + " = " + source(count)]
   } else {
     earlier
   }
+}
+
+pub spec fn as_stored(dialect: Dialect, name: [u8], given: [u8]) -> [u8] {
+  if dialect == :sqlite { return given }
+  "(select (jsonb_populate_record(target.*, to_jsonb(given.*)))."
+    + quoted(name)
+    + " from (values ("
+    + given
+    + ")) as given ("
+    + quoted(name)
+    + "))"
 }
 
 // A column goes with the value that has its own place in the row, counting from 1.

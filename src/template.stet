@@ -140,7 +140,7 @@ fn for_update(target: Table, existing: Rules, columns: [Text]) -> Template {
 
     given = "source.column{index + 1}"
     if existing.version == name {
-      matches.push(is_newer(name, given))
+      matches.push(is_newer(name, as_stored(target.dialect, name, given)))
     } else if target.key.has(name) {
       matches.push("target.{quoted(name)} = {given}")
     }
@@ -188,6 +188,17 @@ fn is_null_or(stored: Str, operator: Str, given: Str) -> Text {
   claim result == grammar.is_null_or(stored, operator, given)
 
   "({stored} is null or {stored} {operator} {given})"
+}
+
+// Converts an update's value to what its column would store. Postgres's `values` list has the
+// column's type but not its precision, so a version that a timestamp(3) rounds down would be newer
+// than itself on every run. A cast would need the type's name, and filling in a row doesn't.
+fn as_stored(dialect: Dialect, name: Str, given: Str) -> Text {
+  claim result == grammar.as_stored(dialect, name, given)
+
+  if dialect == :sqlite { return given }
+  row = "jsonb_populate_record(target.*, to_jsonb(given.*))"
+  "(select ({row}).{quoted(name)} from (values ({given})) as given ({quoted(name)}))"
 }
 
 // Postgres takes an untyped parameter in a `values` list for text, and won't store that in a date,

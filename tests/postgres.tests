@@ -449,3 +449,54 @@ test "each row that an update matches is judged by its own version" {
     expect written(sender, :update, Rules { version: "version" }, [record]) == "(a,3,y) (a,5,x)"
   })
 }
+
+// A column's type, a value that it holds, one that it stores as no greater, and one that's greater.
+fn ordered_values() -> List<(Text, Text, Value, Value)> {
+  [
+    ("integer", "10", :text("9"), :text("11")),
+    ("text", "9", :text("10"), :text("91")),
+    ("real", "0.1", :float(0.1), :float(0.11)),
+    ("float8", "0.3", :float(0.3), :float(0.1 + 0.2)),
+    ("numeric(9, 2)", "1.00", :decimal("1.004"), :decimal("1.005")),
+    ("timestamptz(3)", "epoch", :time(Moment.epoch() + 400us), :time(Moment.epoch() + 600us)),
+    ("timestamp(0)", "2027-01-07", :text("2027-01-07 00:00:00.4"), :text("2027-01-07 00:00:01")),
+    (
+      "timestamptz",
+      "2027-01-07 09:30Z",
+      :text("2027-01-07 10:00+01"),
+      :text("2027-01-07 09:00-01"),
+    ),
+    ("date", "2027-01-07", :text("2027-01-07 10:00"), :text("2027-01-08")),
+    ("interval(0)", "1 hour", :interval(60m + 400ms), :interval(61m)),
+    ("bytea", `\x0100`, :bytes([0, 255]), :bytes([2])),
+    ("integer[]", "\{1,10}", :text("\{1,9}"), :text("\{2}")),
+    ("grade", "middle", :text("poor"), :text("good")),
+  ]
+}
+
+test "a version is compared as its column would store it, even if that rounds it" {
+  set_time_limit(120s)
+  sender = each(Sender.all)
+  action = each(Action.upsert, Action.update)
+  test_db.connect(f: connection => with db.Pool = db.new_pool(), db.Db = connection {
+    execute(create_run)
+    execute("create type grade as enum ('poor', 'middle', 'good')")
+    existing = Rules { columns: [("n", :add)], version: "target" }
+    for at, (kind, stored, no_greater, greater) in ordered_values() {
+      target = Table { dialect: :postgres, name: "ordered_{at}", key: ["id"] }
+      execute("create table {target.name} (id integer primary key, target {kind}, n integer)")
+      execute("insert into {target.name} values (1, '{stored}', 0)")
+      writes = [(no_greater, 1), (greater, 10), (greater, 100)]
+      planned = bulkwrite.plan_with_rules(
+        action,
+        target,
+        writes,
+        ((version, n)) => [("id", :int(1)), ("target", version), ("n", :int(n))],
+        roomy,
+        existing,
+      )
+      for statement in planned.statements() { send(sender, statement) }
+      expect (kind, select("select n from {target.name}")) == (kind, ["10"])
+    }
+  })
+}
