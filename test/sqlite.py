@@ -214,6 +214,112 @@ def check_versions(driver):
     assert found == [("a", 3, "y"), ("a", 5, "x")]
 
 
+NUMBERS = [-3, 2, 9, 10, "9", "10", 11.0]
+
+# Each column's type, how it converts a value, how it orders them, and some values to give it.
+TYPED = {
+    "order": ("integer", int, int, NUMBERS),
+    "column1": ("real", float, float, NUMBERS + [9.5]),
+    "given": ("text", str, str, [9, 10, "9", "10", "B", "a"]),
+    'say "$1?"': ("text collate nocase", str, str.lower, ["a", "A", "b", "B"]),
+}
+
+
+def merged(rule, order, stored, given):
+    if rule is None:
+        return given
+    if rule == "keep":
+        return stored
+    if stored is None or given is None:
+        return given if stored is None else stored
+    if rule == "fill":
+        return stored
+    if rule == "add":
+        return stored + given
+    return {"greatest": max, "least": min}[rule](stored, given, key=order)
+
+
+def model_write(rows, action, record, columns={}, version=None, skip=False):
+    """Follows the rules with no SQL. Returns the columns that it may write in an existing row."""
+    given = {n: v if v is None else TYPED[n][1](v) for n, v in record.items() if n != "id"}
+    row = rows.get(int(record["id"]))
+    if row is None and action == "upsert":
+        rows[int(record["id"])] = {n: given.get(n, TYPED[n][1](5)) for n in TYPED}
+    if row is None or skip:
+        return []
+    if version and row[version] is not None:
+        order = TYPED[version][2]
+        if order(given[version]) <= order(row[version]):
+            return []
+
+    for name, value in given.items():
+        row[name] = merged(columns.get(name), TYPED[name][2], row[name], value)
+    return [(int(record["id"]), name) for name in given if columns.get(name) != "keep"]
+
+
+def random_rules(rng, action):
+    if action == "upsert" and rng.randrange(8) == 0:
+        return dict(skip=True)
+
+    version, columns = rng.choice([None, rng.choice([*TYPED])]), {}
+    for name, (_, kind, _, _) in TYPED.items():
+        rule = rng.choice([None, "keep", "fill", "greatest", "least"] + ["add"] * (kind is not str))
+        if rule and name != version:
+            columns[name] = rule
+    return dict(columns=columns, version=version)
+
+
+def typed_records(rng, action, count, keys, columns={}, version=None, skip=False):
+    records = []
+    while len(records) < count:
+        record = {n: rng.choice([None, *TYPED[n][3]]) for n in TYPED if rng.randrange(4)}
+        if version:
+            record[version] = rng.choice(TYPED[version][3])
+        if action == "upsert" or any(columns.get(name) != "keep" for name in record):
+            records.append({"id": rng.choice([int, str])(rng.randrange(keys)), **record})
+    return records
+
+
+def check_rules(driver, rng, action, name, rules, count, keys, max_parameters):
+    """Triggers record each column that's set, so that even a write of the same value is seen."""
+    database, rows = sqlite3.connect(":memory:"), {}
+    # SQLite converts a row's values at another step if its key is the rowid.
+    key = rng.choice(["integer", "int"])
+    columns = ", ".join(f"{quoted(n)} {TYPED[n][0]} default 5" for n in TYPED)
+    database.execute(f"create table {quoted(name)} (id {key} primary key, {columns})")
+    database.execute("create table touched (id, name)")
+    for at, column in enumerate(TYPED):
+        database.execute(
+            f"create trigger touch_{at} after update of {quoted(column)} on {quoted(name)} "
+            f"begin insert into touched values (new.id, '{column}'); end"
+        )
+
+    touched = []
+    for step, given, size in [("upsert", {}, keys), (action, rules, count)]:
+        records = typed_records(rng, step, size, keys, **given)
+        plan = make_plan(driver, step, name, ["id"], records, max_parameters, 1_000_000, **given)
+        for statement in plan["statements"]:
+            database.execute(statement["text"], [*map(from_cell, statement["values"])])
+        for record in records:
+            touched += model_write(rows, step, record, **given)
+
+    found = database.execute(f"select * from {quoted(name)} order by id").fetchall()
+    assert found == [(n, *rows[n].values()) for n in sorted(rows)], (action, name, rules)
+    assert sorted(database.execute("select * from touched")) == sorted(touched), (action, rules)
+
+
+def check_any_rules(driver, rng):
+    for action in ["upsert", "update"]:
+        for name in TABLES:
+            for max_parameters in [5, 15, 999] * 8:
+                rules = random_rules(rng, action)
+                check_rules(driver, rng, action, name, rules, 40, 10, max_parameters)
+
+        columns = {"order": "add", "given": "greatest", 'say "$1?"': "keep"}
+        rules = dict(columns=columns, version="column1")
+        check_rules(driver, rng, action, "item", rules, 50_000, 30_000, 32_766)
+
+
 with tempfile.TemporaryDirectory() as folder:
     program = os.path.join(folder, "driver")
     subprocess.check_call(["stet", "build", "test/driver/main.stet", "-o", program])
@@ -222,4 +328,5 @@ with tempfile.TemporaryDirectory() as folder:
     check_skip(program)
     check_column_rules(program)
     check_versions(program)
+    check_any_rules(program, random.Random(3))
     check_large_loads(program, random.Random(2))

@@ -1,5 +1,5 @@
 // Runs plans on a real Postgres, and compares each table with one written a record at a time.
-import bulkwrite { Action, Column, Limits, Rules, Statement, Table, Value }
+import bulkwrite { Action, Column, Limits, Rule, Rules, Statement, Table, Value }
 import codec
 import error
 import fake_net
@@ -7,6 +7,7 @@ import random
 import sql { Sql }
 import server/db
 import server/test_db
+import ./one_at_a_time { Cells }
 
 with fake_net.Network = test_db.network(),
   Net = fake_net.FakeNet {},
@@ -497,6 +498,128 @@ test "a version is compared as its column would store it, even if that rounds it
       )
       for statement in planned.statements() { send(sender, statement) }
       expect (kind, select("select n from {target.name}")) == (kind, ["10"])
+    }
+  })
+}
+
+fn random_rules(edit rng: random.Rng, action: Action) -> Rules {
+  if action == :upsert and rng.below(8) == 0 { return Rules { skip: true } }
+
+  var existing = Rules {}
+  for name in one_at_a_time.names {
+    if existing.version is none and rng.below(4) == 0 {
+      existing.version = name
+    } else if Rule.all.get(rng.below(Rule.all.size + 1)) is some(rule) {
+      existing.columns.push((name, rule))
+    }
+  }
+
+  existing
+}
+
+// The numbers lie on both sides of 10, where their texts are in another order.
+fn random_cells(edit rng: random.Rng, existing: Rules) -> Cells {
+  var cells = Cells()
+  for name in one_at_a_time.names {
+    if existing.version == name or rng.below(2) == 0 {
+      cells[name] = rng.below(16) - 3
+    } else if rng.below(2) == 0 {
+      cells[name] = none
+    }
+  }
+
+  cells
+}
+
+fn as_columns(id: Int, cells: Cells) -> List<Column> {
+  var columns: List<Column> = [("id", :int(id))]
+  for name, cell in cells {
+    columns.push(
+      (
+        name,
+        match cell {
+          none => :null
+          some(number) if id % 2 == 0 => :int(number)
+          some(number) => :text("{number}")
+        },
+      )
+    )
+  }
+
+  columns
+}
+
+fn as_row(id: Int, cells: Cells) -> Text {
+  "({id},{one_at_a_time.names.map(name => cells[name].map(n => "{n}") else "").join(",")})"
+}
+
+// A new table is filled with no rules, and then written to with some.
+fn check_rules(edit rng: random.Rng, sender: Sender, action: Action, name: Str) {
+  execute("drop table if exists {name}")
+  columns = one_at_a_time.names.map(column => "{column} integer default 5")
+  execute("create table {name} (id integer primary key, {columns.join(", ")})")
+
+  target = Table { dialect: :postgres, name, key: ["id"] }
+  var rows = Map<Int, Cells>()
+  for (step, existing, count) in [
+    (Action.upsert, Rules {}, 6),
+    (action, random_rules(edit rng, action), 25),
+  ] {
+    var records = List<List<Column>>()
+    for _ in 0..count {
+      id = rng.below(8)
+      cells = random_cells(edit rng, existing)
+      if step == :update and cells.all((column, _) => existing.columns.has((column, :keep))) {
+        continue
+      }
+
+      records.push(as_columns(id, cells))
+      one_at_a_time.write(edit rows, step, existing, id, cells)
+    }
+
+    limits = Limits { ..roomy, max_parameters: [8, 65_535][rng.below(2)] }
+    planned = bulkwrite.plan_with_rules(step, target, records, record => record, limits, existing)
+    for statement in planned.statements() { send(sender, statement) }
+    expect select("select found::text from {name} as found order by id")
+      == rows.keys().sorted().map(id => as_row(id, rows[id]))
+  }
+}
+
+test "under any rules, each row ends as if its records had been run one at a time" {
+  set_time_limit(120s)
+  sender = each(Sender.all)
+  action = each(Action.upsert, Action.update)
+  test_db.connect(f: connection => with db.Pool = db.new_pool(), db.Db = connection {
+    execute(create_run)
+    var rng = random.new(3 + Int(sender))
+
+    // The names are the ones that the statements use as aliases.
+    for name in ["item", "excluded", "source", "target", "given"] {
+      for _ in 0..8 { check_rules(edit rng, sender, action, name) }
+    }
+  })
+}
+
+test "Postgres takes all 65,535 parameters with rules too" {
+  set_time_limit(120s)
+  test_db.connect(f: connection => with db.Pool = db.new_pool(), db.Db = connection {
+    execute("create table wide (id integer primary key, n integer, v integer)")
+    target = Table { dialect: :postgres, name: "wide", key: ["id"] }
+    existing = Rules { columns: [("n", :add)], version: "v" }
+    ids = List.filled_by(21_845, id => id)
+    for round, action in [Action.upsert, Action.upsert, Action.update] {
+      // Only odd ids have a new version in each round.
+      planned = bulkwrite.plan_with_rules(
+        action,
+        target,
+        ids,
+        id => [("id", :int(id)), ("n", :int(1)), ("v", :int(id % 2 * round))],
+        roomy,
+        existing,
+      )
+      expect planned.statements().map(statement => statement.values.size) == [65_535]
+      send(:in_pieces, planned.statements()[0])
+      expect select("select count(*) from wide where n = 1 + id % 2 * {round}") == ["21845"]
     }
   })
 }
