@@ -149,6 +149,13 @@ pub fn plan_with_rules<T, E>(
       }
   }
 
+  // No statement lacks the version, which its text needs in order to test it.
+  claim if succeeds and existing.version is some(version) {
+    every made in result.statements_that_fit {
+      any name in made.columns { name == rules.spelled(target.dialect, version) }
+    }
+  }
+
   // Of two writes to one key, the earlier is in an earlier statement.
   claim if succeeds {
     every a, first in result.statements_that_fit {
@@ -193,7 +200,18 @@ pub fn plan_with_rules<T, E>(
       identical(done, input.read_record(action, checked_target, n, columns_of(records[n])))
     }
 
+    invariant every done in records[..row] {
+      rules.suits_rules(action, checked_target, checked_rules, columns_of(done))
+    }
+
     found = input.read_record(action, checked_target, row, columns_of(record))
+    proof row_rules.given_is_checked(
+      action,
+      checked_target,
+      checked_rules,
+      columns_of(record),
+      found,
+    )
     row_rules.check_record(action, checked_target, checked_rules, row, found)
     checked.push(found)
   }

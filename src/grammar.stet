@@ -117,7 +117,7 @@ pub spec fn as_stored(dialect: Dialect, name: [u8], given: [u8]) -> [u8] {
 }
 
 // A column goes with the value that has its own place in the row, counting from 1.
-spec fn source(place: Int) -> [u8] { "source.column" + signed_decimal(place) }
+pub spec fn source(place: Int) -> [u8] { "source.column" + signed_decimal(place) }
 
 pub spec fn typed_row(target: Table, columns: [Text]) -> [u8] {
   if target.dialect == :sqlite { return "" }

@@ -1,5 +1,5 @@
 // What a write does to a row that already exists, and which such rules are refused.
-import ./input { Record }
+import ./input { Column, Record }
 import ./rules
 import ./template { Action, Table }
 
@@ -79,6 +79,8 @@ pub fn read(action: Action, target: Table, given: Rules) -> Rules {
 // aren't methods, since those would be exported along with `Rules`.
 
 pub fn check_record(action: Action, target: Table, existing: Rules, row: Size, record: Record) {
+  claim succeeds == is_suitable(action, target, existing, record)
+
   if existing.version is some(name) {
     at = record.names.find(name) else fail RuleProblem.missing_version(row, name)
     if input.is_null(record.values[at]) { fail RuleProblem.null_version(row, name) }
@@ -103,4 +105,33 @@ pub fn rule_for(existing: Rules, name: Str) -> Rule? {
 
   at = try existing.columns.find_where(column => column.0 == name)
   existing.columns[at].1
+}
+
+// The claims above are written in these terms.
+
+// An update of nothing but its key is left to `input.read_record`.
+spec fn is_suitable(action: Action, target: Table, existing: Rules, record: Record) -> Bool {
+  has_its_version = if existing.version is some(name) {
+    record.names.find(name) is some(at) and record.values[at] is not :null | :null_of(_)
+  } else {
+    true
+  }
+
+  sets_something = any name in record.names { rules.is_set(target.key, existing, name) }
+  has_only_its_key = every name in record.names { target.key.has(name) }
+  has_its_version and (action != :update or sets_something or has_only_its_key)
+}
+
+// Checking a record that was read is checking the columns that it was read from.
+pub proof fn given_is_checked(
+  action: Action,
+  target: Table,
+  existing: Rules,
+  given: [Column],
+  record: Record,
+) {
+  require rules.is_good_record(action, target.dialect, target.key, given)
+  require rules.is_just(target.dialect, given, record.names, record.values)
+  claim is_suitable(action, target, existing, record)
+    == rules.suits_rules(action, target, existing, given)
 }
