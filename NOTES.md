@@ -27,3 +27,4 @@
 - Rules are checked before any record is, so bad ones are refused even if there are no records. The same rule twice for a column counts as two rules.
 - For greatest and least, a tie leaves the stored value, as with "a" and "A" in a column that ignores case.
 - A version counts as something to update, so an update of only the key, kept columns and the version is accepted.
+- A version is compared as its column would store it, so one that a Postgres column rounds to the stored value isn't newer. For that, an update with a version reads the whole row, and needs the right to select all of its columns.

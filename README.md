@@ -50,14 +50,77 @@ Run the statements one after another, in order. A statement's `values` are std's
 | `:upsert` | Adds rows, or updates those that exist | Has to be the primary key, or have a unique index |
 | `:update` | Updates the rows that exist, and adds none | Any columns |
 
-- **A column that you leave out** gets its default in a new row, and keeps its value in an existing one. To clear a column, give it `:null`.
+- **A column that you leave out** gets its default in a new row, and keeps its value in an existing one. To clear a column, give it `:null`. A column that you give is overwritten, unless you give [rules](#rules-for-existing-rows).
 - **An upsert has to give each `not null` column that has no default,** even for a row that exists. Both databases check the row that they would add first, and refuse the whole statement. To change part of such a row, use `:update`.
 - **If a record is too large,** `plan.statements()` fails, so that you can't lose it unnoticed. To carry on without it, use `plan.statements_that_fit`, and report `plan.too_large`.
 - **If a record can't be written at all,** `bulkwrite.plan` fails with a `Problem`. That happens for a column that's given twice, an upsert or an update that lacks its key, or an update with a null key or nothing to set. It also refuses a name that's empty, has a NUL, or is over 63 bytes on Postgres.
 - **Writes to different keys may change order.** If rows refer to each other, defer that constraint, or make a plan for the parents first.
 - **Records that leave their key to the database are written last,** so that SQLite can't give one of them an id that another record has. Those are inserts that lack a key column, and on SQLite, records that have a null in one. So name the key even for an insert, if only some records have it.
+- **On Postgres, each record with a null key takes a statement of its own,** since an index may say `nulls not distinct`. So 50,000 of them take 50,000 statements. Plan such records apart, as inserts with `key: []`.
 - **Keys count as the same** if they differ only in case, in spaces at either end, or in how a number is written, as `7` and `"7.0"` do. So do an RFC 3339 time in any zone, a UUID with or without its hyphens, and a value and the text that's sent for it, such as `true` and `"true"`. That only keeps them in separate statements, and changes no value.
 - **If your column finds other keys equal, give each key in one form,** or an update can keep the earlier write with no error. Examples are dates in two formats, two times in a `date` column, `:bytes` and `:text` with the same contents, and numbers that the column rounds.
+
+### Rules for existing rows
+
+`bulkwrite.plan_with_rules` also takes `Rules`, which say what an upsert or an update does to a row that already exists. A new row is written as it would be without them, and a row that an earlier record added counts as existing. This sync keeps creation dates, adds to a counter and ignores older data, so it's safe to run twice. It's also in demo/sync.stet.
+
+```stet
+import local/bulkwrite { Column, Limits, Rules, Table }
+
+data Member { id: Int, name: Text, created: Text, new_visits: Int, revision: Int }
+
+fn columns_of(member: Member) -> List<Column> {
+  [
+    ("id", :int(member.id)),
+    ("name", :text(member.name)),
+    ("created", :text(member.created)),
+    ("visits", :int(member.new_visits)),
+    ("revision", :int(member.revision)),
+  ]
+}
+
+fn main() {
+  feed = [
+    Member { id: 1, name: "Anna", created: "2027-01-07", new_visits: 2, revision: 8 },
+    Member { id: 2, name: "Bo", created: "2027-01-07", new_visits: 1, revision: 1 },
+  ]
+
+  members = Table { dialect: :postgres, name: "member", key: ["id"] }
+  limits = Limits { max_parameters: 65_535, max_bytes: 4_000_000 }
+  existing = Rules { columns: [("created", :keep), ("visits", :add)], version: "revision" }
+  plan = bulkwrite.plan_with_rules(:upsert, members, feed, columns_of, limits, existing)
+  for statement in plan.statements() { Console.print(statement.text) }
+}
+```
+```text
+insert into "member" as target ("created", "id", "name", "revision", "visits")
+values ($1, $2, $3, $4, $5), ($6, $7, $8, $9, $10) on conflict ("id") do update
+set "name" = excluded."name", "revision" = excluded."revision",
+"visits" = coalesce(target."visits" + excluded."visits", target."visits", excluded."visits")
+where (target."revision" is null or target."revision" < excluded."revision")
+```
+
+| In `columns` | The column becomes |
+|-|-|
+| `:keep` | The stored value, even if it's null |
+| `:fill` | The stored value, or the given one if that's null |
+| `:add` | The stored value plus the given one |
+| `:greatest`, `:least` | The greater, or the lesser, of the two |
+
+- **For add, greatest and least,** if one value is null the other is the result. No rule touches a column that the record omits, and a rule for a column that no record gives is harmless. An upsert of only key and kept columns adds a missing row, and otherwise does nothing.
+- **With a `version`,** an existing row changes only if the record's version is greater than the stored one, or the stored one is null. It then takes the record's version. Otherwise none of its columns change. Where an update matches several rows, each is judged by itself. Without a version, running a plan again adds again.
+- **With `skip: true`,** an upsert leaves existing rows wholly alone, so the first write to a key wins, and you can resume a half-finished load. A clash on another unique column is still the database's error.
+- **Versions, greatest and least compare as the column does,** by its type and collation, so the text "10" beats 9 in an integer column. The exception is an integer over 2^53 for a SQLite `real` column, which an update compares before it's rounded.
+- **Times that are kept as text compare as text,** as they usually are on SQLite. So write them all, stored and given, in one zone and one fixed-width format that starts with the year, such as `2027-01-07T09:00:00.000Z`. Otherwise `10:00+02:00` beats the later `09:00Z`, and `09:00:00Z` beats `09:00:00.5Z`.
+- **An upsert's record has to be fit to be a new row,** whatever its rules. So it gives a required column even if that's kept, and not as null, and it can't add -3 to a column that has `check (stock >= 0)`. An update can.
+- **Rules add no parameters,** and a statement still carries its kept columns' values. Their text counts toward `max_bytes`.
+
+It fails with a `Problem` as `plan` does, and names in rules are checked and matched as column names are. It fails with a `RuleProblem`, which names any column and record concerned, for:
+- any of these on an insert, or skip on an update or together with another rule
+- a rule on a key column or the version column, or a version column in the key
+- two rules for one column
+- a record that omits the version, or gives it as null
+- an update of only key and kept columns, which has nothing to update.
 
 ### Limits
 
@@ -86,17 +149,19 @@ fn send(edit tx: db.Tx, statement: bulkwrite.Statement) {
 
 That driver refuses names with unusual punctuation. It also sends a type with each value but a text, bytes or `:null`, and in an update Postgres picks one type for all of a column's values. So in an update:
 - Give a text or `money` column `:text` values, and clear it with a plain `:null`. A number or a `:null_of` is refused there.
+- Give an integer version column whole numbers. A `:float` or a `:decimal` that's written with a point is refused there.
 - Don't mix `:time` and `:text` in a `timestamp` or `date` column. Beside a `:time`, a text's offset from UTC is applied, though alone it's ignored.
 
 ## What's proved
 
-These hold of `bulkwrite.plan` itself, for any table, any limits and any columns that your function returns:
+These hold of `bulkwrite.plan_with_rules` itself, for any table, limits and rules, and any columns that your function returns. They hold of `bulkwrite.plan` too, which is proved to give the same answer as it does with no rules.
 - Each record is in exactly one statement, or is reported once as too large. It's only reported if it would be over a limit by itself. `plan.statements()` fails if any record was reported, and otherwise returns every statement.
 - No statement has more values than `max_parameters`, or more `bytes` than `max_bytes`. Its bytes are counted as above, and are at least its text's size plus its values' sizes.
 - If two records have identical values in every key column, and both are written, the earlier one is in an earlier statement. That leaves out a key that has a null on SQLite, where it equals nothing.
 - A record that leaves its key to the database is in a later statement than every record that gives one.
 - A statement's `columns` are exactly those that your function gave each of its records, and its `values` are those records' own, row by row. So no null is made up.
-- A statement's text is exactly the SQL that src/grammar.stet gives for your table, the statement's `columns` and its number of rows. That SQL writes just those columns, has a placeholder for each value in order, and holds no value.
+- A statement's text is exactly the SQL that src/grammar.stet gives for your table and rules, the statement's `columns` and its number of rows. That SQL writes no other columns, has a placeholder for each value in order, and holds no value.
+- In that SQL, each column has the rule that you gave it, a kept column isn't set in an existing row, and a skip is `do nothing`. If you name a version, every statement has that column, overwrites it, and tests it in its `where`. What those do to a row is only tested.
 - It fails if your function does, or for the reasons that are listed above, and accepts everything else.
 - It always ends if your function does, and none of the package's own indexes or sums can go out of range.
 
@@ -106,15 +171,16 @@ The proofs take it that your function's answer depends only on the record. They'
 
 ## What's checked at run time
 
-That a record's size adds up to no more than 64 PiB. This is the package's one `panic`.
+That a record's size adds up to no more than 64 PiB. The package's only other `panic` is for a `RuleProblem` in `plan`, and it's proved that there is none without rules.
 
 ## What's only tested
 
 - What a database does with that SQL. test/sqlite.py runs plans of up to 50,000 records on a real SQLite, and compares each table with one that was written a record at a time. tests/postgres.tests does the same with small plans on a real Postgres, with every kind of value, both as the statements are written and through server/db. It also sends statements that have all 65,535 parameters.
+- That a record that's skipped or isn't newer changes nothing, that a kept column never changes, and that each row ends as if its records had been run one at a time under your rules. Both of those files run random rules, and compare each table with a plain model's. On SQLite, triggers also show that no other column was set. On Postgres, versions are tried in columns of 13 types.
 - Which keys count as the same without being identical, as `7` and `"7.0"` do, and that other keys don't.
 - That each record goes in the first statement that can take it, which keeps the statements few. Only the search for free space is proved.
 - That 32 bytes cover the text of a Bool, a number, a time or an interval.
 - That `pieces()` splits a statement at its placeholders.
 - That your function is called once for each record, in order.
-- Which `Problem` or `TooLarge` a failure has, and its message.
+- Which `Problem`, `RuleProblem` or `TooLarge` a failure has, and its message.
 - That a statement lists its columns in order of name.

@@ -623,3 +623,17 @@ test "Postgres takes all 65,535 parameters with rules too" {
     }
   })
 }
+
+// As with a required column, the database first checks the row that it would add.
+test "an upsert can't add an amount that a new row couldn't hold, while an update can" {
+  test_db.connect(f: connection => with db.Pool = db.new_pool(), db.Db = connection {
+    create_example("id integer primary key, hits integer check (hits >= 0)", "(1, 10)")
+    existing = Rules { columns: [("hits", :add)] }
+    expect written(:in_pieces, :upsert, existing, [hit(1, :int(-3))]) fails error.Error {
+      code: "23514",
+      ..,
+    }
+
+    expect written(:in_pieces, :update, existing, [hit(1, :int(-3))]) == "(1,7)"
+  })
+}
