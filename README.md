@@ -62,7 +62,7 @@ Run the statements one after another, in order. A statement's `values` are std's
 
 ### Rules for existing rows
 
-`bulkwrite.plan_with_rules` also takes `Rules`, which say what an upsert or an update does to a row that already exists. A new row is written as it would be without them, and a row that an earlier record added counts as existing. This sync keeps creation dates, adds to a counter and ignores older data, so it's safe to run twice. It's also in demo/sync.stet.
+`bulkwrite.plan_with_rules` also takes `Rules`, which say what an upsert or an update does to a row that already exists. A new row is written as it would be without them, and a row that an earlier record added counts as existing. This sync keeps creation dates, adds to a counter and ignores older data, so it's safe to run twice. It's also in demo/sync.stet, and prints one statement, which is wrapped here.
 
 ```stet
 import local/bulkwrite { Column, Limits, Rules, Table }

@@ -153,7 +153,8 @@ class Table:
         self.driver, self.database = driver, sqlite3.connect(":memory:")
         self.database.execute(f"create table t ({columns})")
         self.names = [column[1] for column in self.database.execute("pragma table_info(t)")]
-        self.database.executemany(f"insert into t values ({', '.join('?' * len(self.names))})", rows)
+        marks = ", ".join("?" * len(self.names))
+        self.database.executemany(f"insert into t values ({marks})", rows)
 
     def write(self, action, rows, **rules):
         """Returns the table's rows afterward. Its key is its first column."""
@@ -196,7 +197,8 @@ def check_column_rules(driver):
         columns = "id integer primary key, low integer, high integer, city text"
         table = Table(driver, columns, [(1, 5, 9, None), (2, None, None, "Oslo")])
         records = [(1, 7, "10", "Rome"), (1, None, None, "Bern"), (2, 3, 3, None)]
-        found = table.write(action, records, columns=dict(low="least", high="greatest", city="fill"))
+        rules = dict(low="least", high="greatest", city="fill")
+        found = table.write(action, records, columns=rules)
         assert found == [(1, 5, 10, "Rome"), (2, 3, 3, "Oslo")]
 
 
