@@ -13,6 +13,7 @@
 7. A record that's skipped or isn't newer changes nothing, and a kept column never changes in an existing row.
 8. Each row ends as if its key's records had been run one at a time, in order, under my rules.
 9. If I give no rules, my program needs no edit, and gets the plans that it got before there were any.
+10. A new program can add the package as README.md says, with no extra flag, grant or step, no failure, and nothing reported as not proved.
 
 ## Other rules
 - A record goes in the first statement that has its columns, has room, and comes after the last write to its key. Records with no key only share statements with each other. So the same input always gives the same plan.

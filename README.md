@@ -184,3 +184,4 @@ That a record's size adds up to no more than 64 PiB. The package's only other `p
 - That your function is called once for each record, in order.
 - Which `Problem`, `RuleProblem` or `TooLarge` a failure has, and its message.
 - That a statement lists its columns in order of name.
+- That a new program can add the package with nothing reported as not proved, and that both examples then print what's shown here. test/new_program.py follows those steps. slow/nothing_cached.sh, which is run by hand, does so with nothing cached, and then runs `stet prove deps`.

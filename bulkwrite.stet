@@ -204,6 +204,12 @@ pub fn plan_with_rules<T, E>(
       rules.suits_rules(action, checked_target, checked_rules, columns_of(done))
     }
 
+    // The invariants above call `columns_of` again, so they only hold if it gives the same answer.
+    // `stet add` proves the version's claim for any function, and needs this one to do so.
+    invariant if checked_rules.version is some(version) {
+      every done in checked { done.names.has(version) }
+    }
+
     found = input.read_record(action, checked_target, row, columns_of(record))
     proof row_rules.given_is_checked(
       action,
