@@ -122,6 +122,18 @@ test "a record that has no version is named" {
   )
 }
 
+test "every statement has the version, whatever other columns its records give" {
+  records: List<List<Column>> = [
+    [("id", :int(1)), ("name", :text("a")), ("version", :int(2))],
+    [("id", :int(2)), ("version", :int(3))],
+  ]
+
+  plan = planned(:update, each(Dialect.all), if_newer, records)
+  expect plan.statements().map(made => made.rows) == [[0], [1]]
+  expect plan.statements().map(made => made.columns)
+    == [["id", "name", "version"], ["id", "version"]]
+}
+
 test "only SQLite ignores the case of the version's name" {
   records = [versioned(1, :int(1))]
   upper = Rules { version: "Version" }
