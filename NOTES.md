@@ -1,7 +1,7 @@
 # Notes
 
 ## Open questions
-- **Should an upsert be able to add an amount that a new row couldn't hold?** Both databases check the row that they would add before they look for an existing one. So with `check (stock >= 0)`, an upsert that adds -3 is refused even if the stock is 10, as is a null for a required column, whatever its rule. An update isn't. It's left as the owner settled it for required columns.
+None.
 
 ## What must always hold
 1. Each of my records is in exactly one statement, or I'm told that it's too large. I'm only told that if it wouldn't fit in a statement by itself.

@@ -202,6 +202,20 @@ def check_column_rules(driver):
         assert found == [(1, 5, 10, "Rome"), (2, 3, 3, "Oslo")]
 
 
+def check_subtracting(driver):
+    """An upsert's record has to be fit to be a new row, while an update's doesn't."""
+    table = Table(driver, "id integer primary key, stock integer check (stock >= 0)", [(1, 10)])
+    try:
+        table.write("upsert", [(1, -3)], columns={"stock": "add"})
+    except sqlite3.IntegrityError as error:
+        assert "CHECK constraint failed" in str(error)
+    else:
+        assert False, "an upsert added an amount that a new row couldn't hold"
+
+    assert table.database.execute("select * from t").fetchall() == [(1, 10)]
+    assert table.write("update", [(1, -3)], columns={"stock": "add"}) == [(1, 7)]
+
+
 def check_versions(driver):
     columns = "id integer primary key, price integer, stock integer, version integer"
     records = [(1, 11, 1, 9), (1, 12, 2, "10"), (2, ..., 3, 1), (1, 13, 4, 8), (3, 30, 7, 1)]
@@ -329,6 +343,7 @@ with tempfile.TemporaryDirectory() as folder:
     check_made_keys(program)
     check_skip(program)
     check_column_rules(program)
+    check_subtracting(program)
     check_versions(program)
     check_any_rules(program, random.Random(3))
     check_large_loads(program, random.Random(2))

@@ -634,6 +634,7 @@ test "an upsert can't add an amount that a new row couldn't hold, while an updat
       ..,
     }
 
+    expect select("select t::text from t") == ["(1,10)"]
     expect written(:in_pieces, :update, existing, [hit(1, :int(-3))]) == "(1,7)"
   })
 }
