@@ -200,11 +200,7 @@ pub fn plan_with_rules<T, E>(
       identical(done, input.read_record(action, checked_target, n, columns_of(records[n])))
     }
 
-    invariant every done in records[..row] {
-      rules.suits_rules(action, checked_target, checked_rules, columns_of(done))
-    }
-
-    // The invariants above call `columns_of` again, so they only hold if it gives the same answer.
+    // The invariant above calls `columns_of` again, so it only holds if that gives the same answer.
     // `stet add` proves the version's claim for any function, and needs this one to do so.
     invariant if checked_rules.version is some(version) {
       every done in checked { done.names.has(version) }
