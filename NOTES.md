@@ -1,19 +1,23 @@
 # Notes
 
 ## Open questions
-None.
+- **Is a new field on `Statement` too much for rule 11?** A statement has to list what it replaces, so it gains `replaces`, which defaults to `[]`. Code that reads or builds a statement needs no edit, but a pattern that names all five old fields, with no `..`, does. The alternative is a second type of statement, which a program's own `send` wouldn't take.
+- **Should records with a version ever be replaced?** None is, since only the database knows which is newer: 10 beats 9 in an integer column, but not in a text one. Replacing them would take a promise from the caller that each row's versions rise.
 
 ## What must always hold
-1. Each of my records is in exactly one statement, or I'm told that it's too large. I'm only told that if it wouldn't fit in a statement by itself.
+1. Each of my records is in exactly one statement, or is replaced, or I'm told that it's too large. I'm told that just when it wouldn't fit in a statement by itself.
 2. No statement has more parameters or more bytes than I allowed.
 3. Two writes to one key are never in the same statement, and the earlier one's statement comes first.
 4. A column that I left out of a record is never written for it, as a null or as anything else.
 5. Each value goes to its own record's row and column, and never into the SQL's text.
 6. If I leave a record's key to the database, it's written after all the records that give theirs, so none of them can overwrite it.
 7. A record that's skipped or isn't newer changes nothing, and a kept column never changes in an existing row.
-8. Each row ends as if its key's records had been run one at a time, in order, under my rules.
+8. Each row ends as if its key's records had been run one at a time, in order, under my rules, whether or not some were replaced.
 9. If I give no rules, my program needs no edit, and gets the plans that it got before there were any.
 10. A new program can add the package as README.md says, with no extra flag, grant or step, no failure, and nothing reported as not proved.
+11. If I don't ask to leave out needless records, my program needs no edit, nothing is replaced, and I get the plans that I got before there was such an option.
+12. A record is only replaced by one later record for the same row, which is sent, and overwrites every column that it gives. Records are never merged.
+13. A replaced record is listed once, by the statement that holds the record that replaces it.
 
 ## Other rules
 - A record goes in the first statement that has its columns, has room, and comes after the last write to its key. Records with no key only share statements with each other. So the same input always gives the same plan.
@@ -29,3 +33,4 @@ None.
 - For greatest and least, a tie leaves the stored value, as with "a" and "A" in a column that ignores case.
 - A version counts as something to update, so an update of only the key, kept columns and the version is accepted.
 - A version is compared as its column would store it, so one that a Postgres column rounds to the stored value isn't newer. For that, an update with a version reads the whole row, and needs the right to select all of its columns.
+- An insert that asks to leave out needless records is refused after its table and rules are checked, and before any record is.
