@@ -27,6 +27,20 @@ pub type Plan = statements.Plan
 pub type Statement = statements.Statement
 pub type TooLarge = statements.TooLarge
 
+// `existing` has the rules for rows that already exist. With `leave_out_needless`, an upsert or an
+// update doesn't send a record if one later record is sure to overwrite every column that it gives.
+pub data Options { existing: Rules = Rules {}, leave_out_needless: Bool = false }
+
+// This isn't a case of `Problem` or `RuleProblem`, since a program that gives no options may match
+// all of those.
+pub data NeedlessInsert {}
+
+NeedlessInsert is Shown {
+  fn text(self) -> Text {
+    "an insert overwrites nothing, so none of its records is needless"
+  }
+}
+
 // Makes the statements that write `records` to `target`.
 //
 // `columns_of` is called once for each record, in order. A column that it leaves out isn't written,
@@ -68,6 +82,41 @@ pub fn plan_with_rules<T, E>(
 ) -> Plan fails Problem | RuleProblem | E {
   claim terminates
 
+  // So `plan` can't reach its panic.
+  claim if existing == Rules {} { never fails RuleProblem }
+
+  // So all that's claimed of `plan_with_options` holds here too.
+  claim succeeds
+    == (plan_with_options(action, target, records, columns_of, limits, Options {
+      existing,
+    }) returns _)
+
+  claim if succeeds {
+    identical(result, plan_with_options(action, target, records, columns_of, limits, Options {
+      existing,
+    }))
+  }
+
+  options = Options { existing }
+  plan_with_options(action, target, records, columns_of, limits, options) catch NeedlessInsert(_) {
+    panic("nothing was to be left out")
+  }
+}
+
+// Does as `plan_with_rules` does, and can also leave out needless records. Each of those is listed
+// in `replaces`, by the statement that holds the record that replaces it.
+pub fn plan_with_options<T, E>(
+  action: Action,
+  target: Table,
+  records: [T],
+  columns_of: fn(T) -> List<Column> fails E,
+  limits: Limits,
+  options: Options,
+) -> Plan fails Problem | RuleProblem | NeedlessInsert | E {
+  spec existing = options.existing
+
+  claim terminates
+
   // Nothing is refused without a reason, and nothing bad is let through.
   claim if every record in records { columns_of(record) returns _ } {
     succeeds
@@ -78,6 +127,7 @@ pub fn plan_with_rules<T, E>(
           input.read_table(action, target).key,
           existing,
         )
+        and not (action == :insert and options.leave_out_needless)
         and every record in records {
           standard = input.read_table(action, target)
           standard_rules = row_rules.read(action, standard, existing)
@@ -86,8 +136,9 @@ pub fn plan_with_rules<T, E>(
         })
   }
 
-  // So `plan` can't reach its panic.
+  // So `plan` and `plan_with_rules` can't reach their panics.
   claim if existing == Rules {} { never fails RuleProblem }
+  claim if not options.leave_out_needless { never fails NeedlessInsert }
 
   // The caller's own failure is never swallowed.
   claim if succeeds {
@@ -192,7 +243,9 @@ pub fn plan_with_rules<T, E>(
   }
 
   checked_target = input.read_table(action, target)
-  checked_rules = row_rules.read(action, checked_target, existing)
+  checked_rules = row_rules.read(action, checked_target, options.existing)
+  if action == :insert and options.leave_out_needless { fail NeedlessInsert {} }
+
   var checked = List<input.Record>()
   for row, record in records {
     invariant checked.size == row
@@ -228,5 +281,7 @@ pub fn plan_with_rules<T, E>(
     input.same_key_is_found(checked_target, target, columns_of(records[i]), columns_of(records[j]))
   }
 
-  statements.plan(action, checked_target, checked_rules, checked, limits)
+  statements.plan(
+    action, checked_target, checked_rules, checked, limits, options.leave_out_needless,
+  )
 }

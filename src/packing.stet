@@ -11,6 +11,7 @@ pub data Row {
   parameters: Size,  // This is the same for the whole group.
   base_bytes: Size,  // So is this, which is what a statement takes apart from its rows.
   bytes: Size,
+  is_replaced: Bool = false,  // If so, it goes in no batch.
 } where bytes > 0
 
 // The rows of one statement, by their numbers, with the statement's totals.
@@ -22,7 +23,8 @@ pub data Packing { batches: List<Batch>, too_large: List<Size> }
 // any earlier could get an id that another row gives, and be overwritten by it.
 pub fn pack(rows: [Row], limits: Limits) -> Packing {
   claim every number in 0..rows.size {
-    times_packed(result.batches, number) + result.too_large.count_of(number) == 1
+    times_packed(result.batches, number) + result.too_large.count_of(number)
+      == Int(not rows[number].is_replaced or is_too_large(rows[number], limits))
   }
 
   claim every number in result.too_large {
@@ -47,9 +49,9 @@ pub fn pack(rows: [Row], limits: Limits) -> Packing {
   Packing { batches: keyed + keyless, too_large }
 }
 
-// Packs either the rows that have a key or those that don't, apart from any that are too large.
-// Each goes in the first batch of its group that has room for it, and that comes after the last
-// write to its key. If there is none, the row starts a batch at the end.
+// Packs either the rows that have a key or those that don't, apart from any that are replaced or
+// too large. Each goes in the first batch of its group that has room for it, and that comes after
+// the last write to its key. If there is none, the row starts a batch at the end.
 fn first_fit(rows: [Row], limits: Limits, has_key: Bool) -> List<Batch> {
   claim every n in 0..rows.size {
     times_packed(result, n) == Int(is_due(rows[n], limits, has_key))
@@ -83,7 +85,9 @@ fn first_fit(rows: [Row], limits: Limits, has_key: Bool) -> List<Batch> {
       every position in known.batches { position < batches.size }
     }
 
-    if (row.key is not none) != has_key or not row.fits_alone(limits) { continue }
+    if (row.key is not none) != has_key or row.is_replaced or not row.fits_alone(limits) {
+      continue
+    }
 
     earliest = if row.key is some(key) and latest.get(key) is some(last) { last + 1 } else { 0 }
     edit group = groups.get_or_insert_by(row.group, () => Group {})
@@ -127,7 +131,7 @@ fn place(edit batches: List<Batch>, number: Size, row: Row, chosen: Size?) -> Si
   batches.size - 1
 }
 
-fn Row.fits_alone(self, limits: Limits) -> Bool {
+pub fn Row.fits_alone(self, limits: Limits) -> Bool {
   @parameters <= limits.max_parameters and @base_bytes + @bytes <= limits.max_bytes
 }
 
@@ -173,7 +177,7 @@ pub spec fn is_too_large(row: Row, limits: Limits) -> Bool {
 }
 
 spec fn is_due(row: Row, limits: Limits, has_key: Bool) -> Bool {
-  (row.key is not none) == has_key and not is_too_large(row, limits)
+  (row.key is not none) == has_key and not row.is_replaced and not is_too_large(row, limits)
 }
 
 // The batch has some rows, all of its group, and its totals are right and within the limits. A row

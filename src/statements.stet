@@ -2,6 +2,7 @@
 import sql { Value }
 import ./grammar
 import ./input { Record }
+import ./needless
 import ./packing { Batch, Limits, Row }
 import ./row_rules { Rules }
 import ./rules
@@ -10,13 +11,15 @@ import ./template { Action, Table, Template }
 
 // `values` has one value for each placeholder in `text`. They go row by row, in the order of
 // `columns`. `rows` has the indexes of the records that they came from, and `bytes` is the size
-// that was counted against the limit.
+// that was counted against the limit. `replaces` has the indexes of the records that were left out
+// because these overwrite them, in ascending order.
 pub data Statement {
   text: Text,
   values: List<Value>,
   rows: List<Size>,
   columns: List<Text>,
   bytes: Size,
+  replaces: List<Size> = [],
 }
 
 // Returns the text before, between and after the placeholders, which is one more piece than there
@@ -33,7 +36,7 @@ TooLarge is Shown {
   }
 }
 
-// `statements_that_fit` has every record that isn't in `too_large`.
+// `statements_that_fit` holds or replaces every record that isn't in `too_large`.
 pub data Plan { statements_that_fit: List<Statement>, too_large: List<TooLarge> }
 
 // Returns the statements, which have to be run in this order. Fails with the first record that's
@@ -52,8 +55,9 @@ pub fn plan(
   existing: Rules,
   records: [Record],
   limits: Limits,
+  leave_out_needless: Bool,
 ) -> Plan {
-  // Each record is in one statement, or is reported once, and then only if it doesn't fit alone.
+  // Each record is listed once, and is only reported if it doesn't fit alone.
   claim every row in 0..records.size { result.times_listed(row) == 1 }
   claim every large in result.too_large {
     large.row < records.size
@@ -73,14 +77,24 @@ pub fn plan(
   claim keeps_key_order(result.statements_that_fit, records)
   claim has_keyless_last(result.statements_that_fit, records)
 
-  (rows, templates) = measure(action, target, existing, records)
+  var (rows, templates) = measure(action, target, existing, records)
+  replacers = if leave_out_needless {
+    needless.replacers(action, target, existing, records, rows.map(row => row.fits_alone(limits)))
+  } else {
+    List<Size?>.filled(records.size, none)
+  }
+
+  for number, edit row in rows { row.is_replaced = replacers[number] is not none }
+
   packed = packing.pack(rows, limits)
   prove every batch in packed.batches { has_totals(batch, records, templates) } by {
     totals_agree(batch, rows, records, templates, limits)
   }
 
-  statements_that_fit =
-    packed.batches.map(batch => statement(target, templates.value_at(batch.group), records, batch))
+  replaced = needless.replaced_by_each(replacers)
+  statements_that_fit = packed.batches.map(
+    batch => statement(target, templates.value_at(batch.group), records, replaced, batch)
+  )
 
   reported = packed.too_large.map(row => too_large(row, rows[row]))
 
@@ -137,7 +151,14 @@ fn measure(
   (rows, templates)
 }
 
-fn statement(target: Table, form: Template, records: [Record], batch: Batch) -> Statement {
+fn statement(
+  target: Table,
+  form: Template,
+  records: [Record],
+  replaced: [List<Size>],
+  batch: Batch,
+) -> Statement {
+  proved require replaced.size == records.size
   proved require batch.rows.size > 0 and every row in batch.rows { row < records.size }
   claim result.text
     == form.head
@@ -156,6 +177,7 @@ fn statement(target: Table, form: Template, records: [Record], batch: Batch) -> 
     rows: batch.rows,
     columns,
     bytes: batch.bytes,
+    replaces: batch.rows.flat_map(row => replaced[row]).sorted(),
   }
 }
 
@@ -167,6 +189,7 @@ fn too_large(number: Size, row: Row) -> TooLarge {
 
 pub spec fn Plan.times_listed(self, row: Int) -> Int {
   @statements_that_fit.sum(made => made.rows.count_of(row))
+    + @statements_that_fit.sum(made => made.replaces.count_of(row))
     + @too_large.count(large => large.row == row)
 }
 

@@ -1,0 +1,129 @@
+// Which records a plan leaves out. postgres.tests and test/sqlite.py run such plans.
+import bulkwrite { Action, Column, Dialect, Limits, NeedlessInsert, Options, Plan, Table, Value }
+
+const roomy = Limits { max_parameters: 32_766, max_bytes: 10_000_000 }
+const leave_out = Options { leave_out_needless: true }
+
+// The test that calls this is run for each database.
+fn planned(
+  action: Action,
+  records: [List<Column>],
+  options: Options = leave_out,
+  limits: Limits = roomy,
+  key: List<Text> = ["id"],
+) -> Plan {
+  target = Table { dialect: each(Dialect.all), name: "t", key }
+  bulkwrite.plan_with_options(action, target, records, record => record, limits, options)
+}
+
+// Each statement's rows, and those that it replaces.
+fn listed(plan: Plan) -> Text {
+  plan.statements_that_fit.map(made => "{made.rows} for {made.replaces}").join(", ")
+}
+
+fn keyed(id: Value, name: Str) -> List<Column> { [("id", id), ("name", :text(name))] }
+
+fn named(id: Int, name: Str) -> List<Column> { keyed(:int(id), name) }
+
+fn member(id: Int, name: Str, city: Value) -> List<Column> { named(id, name) + [("city", city)] }
+
+test "only the last write to each row is sent, if that's asked for" {
+  records = [named(1, "Ann"), named(2, "Bo"), named(1, "Anna"), named(1, "Annie")]
+  plan = planned(:upsert, records)
+  expect listed(plan) == "[1, 3] for [0, 2]"
+  expect plan.statements()[0].values == [:int(2), :text("Bo"), :int(1), :text("Annie")]
+  expect listed(planned(:upsert, records, Options {})) == "[0, 1] for [], [2] for [], [3] for []"
+}
+
+test "a later record may give more columns, even as null, but not fewer" {
+  records = [
+    named(1, "Ann"),
+    member(1, "Anna", :null),
+    member(2, "Bob", :text("Oslo")),
+    named(2, "Bobby"),
+  ]
+  expect listed(planned(:update, records)) == "[1, 2] for [0], [3] for []"
+}
+
+test "a record is replaced by the first later one that overwrites it and is sent" {
+  aged = named(1, "d") + [("age", :int(30))]
+  records = [named(1, "a"), named(1, "b"), member(1, "c", :text("Oslo")), aged]
+  expect listed(planned(:upsert, records)) == "[2] for [0, 1], [3] for []"
+}
+
+test "a record that only two later ones overwrite between them is sent" {
+  moved: List<Column> = [("id", :int(1)), ("city", :text("Rome"))]
+  records = [member(1, "Ann", :text("Oslo")), named(1, "Anna"), moved]
+  expect listed(planned(:update, records)) == "[0] for [], [1] for [], [2] for []"
+}
+
+test "the whole key counts, and a replaced record takes no parameters" {
+  records = [("a", "x"), ("b", "y"), ("a", "z")].map(
+    ((team, note)) => keyed(:int(1), note) + [("team", :text(team))]
+  )
+  plan =
+    planned(:upsert, records, limits: Limits { ..roomy, max_parameters: 3 }, key: ["team", "id"])
+  expect listed(plan) == "[1] for [], [2] for [0]"
+}
+
+test "a record that's too large is reported, and neither is replaced nor replaces" {
+  small = Limits { ..roomy, max_bytes: 500 }
+  long = named(1, "a".repeat(1000))
+  first = planned(:upsert, [long, named(1, "Ann")], limits: small)
+  expect first.too_large.map(large => large.row) == [0] and listed(first) == "[1] for []"
+
+  last = planned(:upsert, [named(1, "Al"), long, named(1, "Ann"), long], limits: small)
+  expect last.too_large.map(large => large.row) == [1, 3] and listed(last) == "[2] for [0]"
+}
+
+test "an insert can't leave out records, even if it has none" {
+  expect planned(:insert, []) fails NeedlessInsert {}
+  expect "{NeedlessInsert {}}" == "an insert overwrites nothing, so none of its records is needless"
+}
+
+test "a bad record fails the plan, though a later one would replace it" {
+  twice = named(1, "Al") + [("name", :text("Alf"))]
+  expect planned(:upsert, [twice, named(1, "Ann")]) fails :repeated_column(0, "name")
+}
+
+test "keys that only some columns find equal don't replace each other" {
+  pairs: List<(Value, Value)> = [
+    (:text("a"), :text("A")),
+    (:text("a"), :text("a ")),
+    (:int(7), :text("7")),
+    (:text("7"), :decimal("7")),
+    (:decimal("7.0"), :decimal("7.00")),
+    (:float(0.0), :float(-0.0)),
+    (:float(106923238089316368.0), :int(106923238089316370)),
+  ]
+
+  (first, second) = each(pairs)
+  plan = planned(each(Action.upsert, Action.update), [keyed(first, "x"), keyed(second, "y")])
+  expect listed(plan) == "[0] for [], [1] for []"
+}
+
+test "a key of any kind is for one row, unless it's null or NaN" (id: Value) {
+  is_unsure = id is :null | :null_of(_) or (id is :float(number) and number.is_nan())
+  plan = planned(:upsert, [keyed(id, "x"), keyed(id, "y")])
+  expect plan.statements().flat_map(made => made.replaces) == if is_unsure { [] } else { [0] }
+}
+
+// In a column that ignores case, the row would otherwise be added as "A".
+test "an upsert still adds its row with the first spelling of the key" {
+  records = ["a", "a", "A", "a", "A", "a"].map(id => keyed(:text(id), "x"))
+  expect listed(planned(:upsert, records)) == "[1] for [0], [2] for [], [4] for [], [5] for [3]"
+  expect listed(planned(:update, records)) == "[4] for [2], [5] for [0, 1, 3]"
+}
+
+test "50,000 upserts of 500 rows, or of one, take one statement" {
+  set_time_limit(120s)
+  ids = each(500, 1)
+  others = List<Column>.filled_by(8, n => ("c{n}", :int(n)))
+  records = List.filled_by(50_000, n => named(n % ids, "Ann") + others)
+  [made] = planned(:upsert, records).statements() else panic("there isn't just one statement")
+  expect made.rows == List.filled_by(ids, n => Size(50_000 - ids + n))
+  expect made.replaces == List.filled_by(50_000 - ids, n => Size(n))
+  if ids == 500 {
+    expect planned(:upsert, records, Options {}).statements().size == 100
+  }
+}
