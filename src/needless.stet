@@ -19,12 +19,14 @@ pub fn replacers(
   claim result.size == records.size
 
   var found = List<Size?>.filled(records.size, none)
-  if existing != Rules {} { return found }
 
-  for _, history in histories(target, records, fits) {
+  // A later record may be skipped, or not be newer, and only the database can tell.
+  if existing.skip or existing.version is not none { return found }
+
+  for _, history in histories(target, existing, records, fits) {
     var sent = List<Size>()
     for row in reverse history.rows {
-      may_go = action == :update or row != history.adder
+      may_go = not has_rule(existing, records[row]) and (action == :update or row != history.adder)
       if may_go and sent.last_where(later => covers(records[later], records[row])) is some(later) {
         found[row] = later
       } else {
@@ -48,12 +50,18 @@ pub fn replaced_by_each(replacers: [Size?]) -> List<List<Size>> {
 
 // The numbers of the records that have one exact key, in order.
 //
-// An upsert's first record may add the row, which then keeps that spelling of its key. Those that
-// follow would add it just as well, until one spells the key another way. `adder` is the last
-// before that, and is always sent.
+// An upsert's first record may add the row, which then keeps that spelling of its key, and has the
+// defaults that later rules start from. Those that follow would add it just as well, until one
+// spells the key another way or gives a column that has a rule. `adder` is the last before that,
+// and is always sent.
 data History { rows: List<Size>, adder: Size }
 
-fn histories(target: Table, records: [Record], fits: [Bool]) -> Map<ExactKey, History> {
+fn histories(
+  target: Table,
+  existing: Rules,
+  records: [Record],
+  fits: [Bool],
+) -> Map<ExactKey, History> {
   proved require fits.size == records.size
 
   var found = Map<ExactKey, History>(), latest = Map<Text, Size>()
@@ -64,11 +72,21 @@ fn histories(target: Table, records: [Record], fits: [Bool]) -> Map<ExactKey, Hi
     previous = latest.put(record.key else continue, row)
     key = exact_key(target, record) else continue
     edit history = found.get_or_insert(key, History { rows: [], adder: row })
-    if previous == history.adder { history.adder = row }
+    if previous == history.adder
+        and not has_rule(existing, records[history.adder])
+        and not has_rule(existing, record) {
+      history.adder = row
+    }
+
     history.rows.push(row)
   }
 
   found
+}
+
+// A column that has a rule is never simply overwritten.
+fn has_rule(existing: Rules, record: Record) -> Bool {
+  existing.columns.any(column => record.names.has(column.0))
 }
 
 // Whether the later record gives every column that the earlier one does.

@@ -1,5 +1,8 @@
 // Which records a plan leaves out. postgres.tests and test/sqlite.py run such plans.
-import bulkwrite { Action, Column, Dialect, Limits, NeedlessInsert, Options, Plan, Table, Value }
+import bulkwrite {
+  Action, Column, Dialect, Limits, NeedlessInsert, Options, Plan, Rule, Rules, Statement, Table,
+  TooLarge, Value,
+}
 
 const roomy = Limits { max_parameters: 32_766, max_bytes: 10_000_000 }
 const leave_out = Options { leave_out_needless: true }
@@ -113,6 +116,123 @@ test "an upsert still adds its row with the first spelling of the key" {
   records = ["a", "a", "A", "a", "A", "a"].map(id => keyed(:text(id), "x"))
   expect listed(planned(:upsert, records)) == "[1] for [0], [2] for [], [4] for [], [5] for [3]"
   expect listed(planned(:update, records)) == "[4] for [2], [5] for [0, 1, 3]"
+}
+
+fn counted(id: Int, hits: Int) -> List<Column> { named(id, "x") + [("hits", :int(hits))] }
+
+fn with_rule(rule: Rule) -> Options {
+  Options { ..leave_out, existing: Rules { columns: [("hits", rule)] } }
+}
+
+test "nothing is replaced with skip or a version" {
+  (action, existing) = each(
+    (Action.upsert, Rules { skip: true }),
+    (Action.upsert, Rules { version: "hits" }),
+    (Action.update, Rules { version: "hits" }),
+  )
+
+  plan = planned(action, [counted(1, 9), counted(1, 10)], Options { ..leave_out, existing })
+  expect listed(plan) == "[0] for [], [1] for []"
+}
+
+test "a record that gives a column with a rule is sent, and others are still replaced" {
+  records = [counted(1, 1), named(1, "a"), counted(1, 2), named(2, "b"), named(2, "c")]
+  plan = planned(each(Action.upsert, Action.update), records, with_rule(each(Rule.all)))
+  expect listed(plan) == "[0] for [], [2] for [1], [4] for [3]"
+}
+
+// If hits defaults to 100 and is added to, the row would otherwise end with 1 and not 101.
+test "an upsert still adds its row with the default that a rule starts from" {
+  records = [named(1, "a"), named(1, "b"), counted(1, 1), named(1, "c"), named(1, "d")]
+  options = with_rule(each(Rule.all))
+  expect listed(planned(:upsert, records, options)) == "[1] for [0], [2] for [], [4] for [3]"
+  expect listed(planned(:update, records, options)) == "[2] for [0, 1], [4] for [3]"
+}
+
+type Few = Int where 0 <= it <= 3
+
+// The first two ids may be one row. The last is null in an upsert.
+data Write { id: Few, a: Bool, b: Bool, hits: Bool, is_large: Bool }
+
+fn Write.columns(self, action: Action) -> List<Column> {
+  ids: List<Value> = [
+    :text("k"),
+    :text("K"),
+    :int(1),
+    if action == :upsert { :null } else { :int(2) },
+  ]
+  given = [("a", @a), ("b", @b), ("hits", @hits)].filter(column => column.1)
+  keyed(ids[@id], "x".repeat(if @is_large and @a { 2000 } else { 1 }))
+    + given.map(column => (column.0, Value.null))
+}
+
+// The plain version follows README.md, and compares each record with every other.
+fn plain_replacers(action: Action, writes: [Write], has_rule: Bool) -> List<Size?> {
+  fitting =
+    List.filled_by(writes.size, n => Size(n)).filter(n => not (writes[n].is_large and writes[n].a))
+  var found = List<Size?>.filled(writes.size, none)
+  for row in reverse fitting {
+    write = writes[row]
+    if (has_rule and write.hits) or (action == :upsert and write.id == 3) { continue }
+
+    opening = fitting.filter(n => writes[n].id == write.id or max(writes[n].id, write.id) <= 1)
+    from = opening.find_where(n => writes[n].id == write.id) else panic("it has the row itself")
+    to = opening[from..].find_where(n => writes[n].id != write.id or (has_rule and writes[n].hits))
+    if action == :upsert and to is some(count) and count > 0 and opening[from + count - 1] == row {
+      continue
+    }
+
+    found[row] = fitting.first_where(n => {
+      later = writes[n]
+      n > row
+        and found[n] is none
+        and later.id == write.id
+        and later.a >= write.a
+        and later.b >= write.b
+        and later.hits >= write.hits
+    })
+  }
+
+  found
+}
+
+test "the plan is that of the records that the plain version sends" (
+  writes: List<Write>,
+  has_rule: Bool,
+) {
+  action = each(Action.upsert, Action.update)
+  target = Table { dialect: each(Dialect.all), name: "t", key: ["id"] }
+  limits = Limits { max_parameters: each(7, 100), max_bytes: 2000 }
+  options = if has_rule { with_rule(:add) } else { leave_out }
+  plan = bulkwrite.plan_with_options(
+    action,
+    target,
+    writes,
+    write => write.columns(action),
+    limits,
+    options,
+  )
+
+  replacers = plain_replacers(action, writes, has_rule)
+  all = List.filled_by(writes.size, n => Size(n))
+  sent = all.filter(row => replacers[row] is none)
+  alone = bulkwrite.plan_with_rules(
+    action,
+    target,
+    sent,
+    row => writes[row].columns(action),
+    limits,
+    options.existing,
+  )
+  expect plan.too_large == alone.too_large.map(large => TooLarge { ..large, row: sent[large.row] })
+  expect plan.statements_that_fit == alone.statements_that_fit.map(made => {
+    rows = made.rows.map(at => sent[at])
+    Statement {
+      ..made,
+      rows,
+      replaces: all.filter(row => replacers[row] is some(later) and rows.has(later)),
+    }
+  })
 }
 
 test "50,000 upserts of 500 rows, or of one, take one statement" {
