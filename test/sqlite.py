@@ -73,11 +73,11 @@ def make_plan(driver, action, name, key, records, max_parameters, max_bytes, **r
     return json.loads(subprocess.check_output(driver, input=json.dumps(load).encode(), timeout=60))
 
 
-def check(driver, action, name, records, existing_ids, max_parameters, max_bytes):
+def check(driver, action, name, records, existing_ids, max_parameters, max_bytes, **options):
     """Returns how many statements there were, and the rows that were too large."""
-    plan = make_plan(driver, action, name, KEY, records, max_parameters, max_bytes)
+    plan = make_plan(driver, action, name, KEY, records, max_parameters, max_bytes, **options)
     statements, too_large = plan["statements"], plan["too_large"]
-    written = sorted(row for statement in statements for row in statement["rows"])
+    written = sorted(row for made in statements for row in made["rows"] + made["replaces"])
     assert sorted(written + too_large) == list(range(len(records)))
 
     bulk, plain = new_database(name, existing_ids), new_database(name, existing_ids)
@@ -113,6 +113,7 @@ def check_small_loads(driver, rng):
                 ids = [rng.choice([int, float, str])(rng.randrange(5)) for _ in shops]
                 records = [random_record(rng, action, *key) for key in zip(shops, ids)]
                 check(driver, action, name, records, range(3), *limits)
+                check(driver, action, name, records, range(3), *limits, leave_out=True)
 
 
 def check_made_keys(driver):
@@ -144,6 +145,8 @@ def check_large_loads(driver, rng):
 
     one_key = [random_record(rng, "upsert", "a", 1) for _ in range(size)]
     assert check(driver, "upsert", "item", one_key, [], *limits) == (size, [])
+    count, _ = check(driver, "upsert", "item", one_key, [], *limits, leave_out=True)
+    assert count <= 2 ** len(OPTIONAL), count
 
 
 class Table:
@@ -230,6 +233,25 @@ def check_versions(driver):
     assert found == [("a", 3, "y"), ("a", 5, "x")]
 
 
+def check_needless(driver):
+    table = Table(driver, "id integer primary key, name", [])
+    records = [(1, "Ann"), (2, "Bo"), (1, "Anna"), (1, "Annie")]
+    assert table.write("upsert", records, leave_out=True) == [(1, "Annie"), (2, "Bo")]
+
+    table = Table(driver, "id primary key, name, city", [(1, "Al", "Bern"), (2, "Bo", "Rome")])
+    records = [(1, "Ann"), (1, "Anna", None), (2, "Bob", "Oslo"), (2, "Bobby")]
+    found = table.write("update", records, leave_out=True)
+    assert found == [(1, "Anna", None), (2, "Bobby", "Oslo")]
+
+    table = Table(driver, "id integer primary key, name check (name > 'b'), city, age", [])
+    records = [(1, "a"), (1, "b"), (1, "c", "Oslo"), (1, "d", ..., 30)]
+    assert table.write("upsert", records, leave_out=True) == [(1, "d", "Oslo", 30)]
+
+    for collation, rows in [("nocase", [("a", 3)]), ("binary", [("A", 2), ("a", 3)])]:
+        table = Table(driver, f"id text collate {collation} primary key, n", [])
+        assert table.write("upsert", [("a", 1), ("A", 2), ("a", 3)], leave_out=True) == rows
+
+
 NUMBERS = [-3, 2, 9, 10, "9", "10", 11.0]
 
 # Each column's type, how it converts a value, how it orders them, and some values to give it.
@@ -296,8 +318,12 @@ def typed_records(rng, action, count, keys, columns={}, version=None, skip=False
     return records
 
 
-def check_rules(driver, rng, action, name, rules, count, keys, max_parameters):
-    """Triggers record each column that's set, so that even a write of the same value is seen."""
+def check_rules(driver, rng, action, name, rules, count, keys, max_parameters, leave_out=False):
+    """Triggers record each column that's set, so that even a write of the same value is seen.
+
+    Returns how many records were replaced. The table ends as if they'd been run, but no trigger
+    sees them.
+    """
     database, rows = sqlite3.connect(":memory:"), {}
     # SQLite converts a row's values at another step if its key is the rowid.
     key = rng.choice(["integer", "int"])
@@ -310,18 +336,25 @@ def check_rules(driver, rng, action, name, rules, count, keys, max_parameters):
             f"begin insert into touched values (new.id, '{column}'); end"
         )
 
-    touched = []
+    touched, rows_if_sent = [], {}
     for step, given, size in [("upsert", {}, keys), (action, rules, count)]:
         records = typed_records(rng, step, size, keys, **given)
-        plan = make_plan(driver, step, name, ["id"], records, max_parameters, 1_000_000, **given)
+        limits = max_parameters, 1_000_000
+        plan = make_plan(driver, step, name, ["id"], records, *limits, leave_out=leave_out, **given)
         for statement in plan["statements"]:
             database.execute(statement["text"], [*map(from_cell, statement["values"])])
-        for record in records:
-            touched += model_write(rows, step, record, **given)
+
+        replaced = {row for statement in plan["statements"] for row in statement["replaces"]}
+        assert leave_out or not replaced
+        for row, record in enumerate(records):
+            model_write(rows, step, record, **given)
+            if row not in replaced:
+                touched += model_write(rows_if_sent, step, record, **given)
 
     found = database.execute(f"select * from {quoted(name)} order by id").fetchall()
     assert found == [(n, *rows[n].values()) for n in sorted(rows)], (action, name, rules)
     assert sorted(database.execute("select * from touched")) == sorted(touched), (action, rules)
+    return len(replaced)
 
 
 def check_any_rules(driver, rng):
@@ -336,6 +369,18 @@ def check_any_rules(driver, rng):
         check_rules(driver, rng, action, "item", rules, 50_000, 30_000, 32_766)
 
 
+def check_needless_with_rules(driver, rng):
+    for action in ["upsert", "update"]:
+        for _ in range(40):
+            rules = random_rules(rng, action)
+            check_rules(driver, rng, action, "item", rules, 100, 20, 15, leave_out=True)
+
+        # With just one rule, many records don't give its column, and so can be replaced.
+        for rule in ["keep", "fill", "add", "greatest", "least"]:
+            rules = dict(columns={"order": rule})
+            assert check_rules(driver, rng, action, "item", rules, 5000, 1000, 999, leave_out=True)
+
+
 with tempfile.TemporaryDirectory() as folder:
     program = os.path.join(folder, "driver")
     subprocess.check_call(["stet", "build", "test/driver/main.stet", "-o", program])
@@ -346,4 +391,6 @@ with tempfile.TemporaryDirectory() as folder:
     check_subtracting(program)
     check_versions(program)
     check_any_rules(program, random.Random(3))
+    check_needless(program)
+    check_needless_with_rules(program, random.Random(4))
     check_large_loads(program, random.Random(2))

@@ -1,5 +1,5 @@
 // Runs plans on a real Postgres, and compares each table with one written a record at a time.
-import bulkwrite { Action, Column, Limits, Rule, Rules, Statement, Table, Value }
+import bulkwrite { Action, Column, Limits, Options, Rule, Rules, Statement, Table, Value }
 import codec
 import error
 import fake_net
@@ -331,9 +331,16 @@ fn create_example(columns: Str, rows: Str) {
 }
 
 // Returns the example's rows after the write. Its key is each record's first column.
-fn written(sender: Sender, action: Action, existing: Rules, records: [List<Column>]) -> Text {
+fn written(
+  sender: Sender,
+  action: Action,
+  existing: Rules,
+  records: [List<Column>],
+  leave_out_needless: Bool = false,
+) -> Text {
   target = Table { dialect: :postgres, name: "t", key: [records[0][0].0] }
-  planned = bulkwrite.plan_with_rules(action, target, records, record => record, roomy, existing)
+  options = Options { existing, leave_out_needless }
+  planned = bulkwrite.plan_with_options(action, target, records, record => record, roomy, options)
   for statement in planned.statements() { send(sender, statement) }
   select("select t::text from t order by t").join(" ")
 }
@@ -554,17 +561,14 @@ fn as_row(id: Int, cells: Cells) -> Text {
 }
 
 // A new table is filled with no rules, and then written to with some.
-fn check_rules(edit rng: random.Rng, sender: Sender, action: Action, name: Str) {
+fn check_rules(edit rng: random.Rng, sender: Sender, action: Action, name: Str, given: Options) {
   execute("drop table if exists {name}")
   columns = one_at_a_time.names.map(column => "{column} integer default 5")
   execute("create table {name} (id integer primary key, {columns.join(", ")})")
 
   target = Table { dialect: :postgres, name, key: ["id"] }
   var rows = Map<Int, Cells>()
-  for (step, existing, count) in [
-    (Action.upsert, Rules {}, 6),
-    (action, random_rules(edit rng, action), 25),
-  ] {
+  for (step, existing, count) in [(Action.upsert, Rules {}, 6), (action, given.existing, 25)] {
     var records = List<List<Column>>()
     for _ in 0..count {
       id = rng.below(8)
@@ -578,7 +582,8 @@ fn check_rules(edit rng: random.Rng, sender: Sender, action: Action, name: Str) 
     }
 
     limits = Limits { ..roomy, max_parameters: [8, 65_535][rng.below(2)] }
-    planned = bulkwrite.plan_with_rules(step, target, records, record => record, limits, existing)
+    options = Options { ..given, existing }
+    planned = bulkwrite.plan_with_options(step, target, records, record => record, limits, options)
     for statement in planned.statements() { send(sender, statement) }
     expect select("select found::text from {name} as found order by id")
       == rows.keys().sorted().map(id => as_row(id, rows[id]))
@@ -595,7 +600,10 @@ test "under any rules, each row ends as if its records had been run one at a tim
 
     // The names are the ones that the statements use as aliases.
     for name in ["item", "excluded", "source", "target", "given"] {
-      for _ in 0..8 { check_rules(edit rng, sender, action, name) }
+      for _ in 0..8 {
+        options = Options { existing: random_rules(edit rng, action) }
+        check_rules(edit rng, sender, action, name, options)
+      }
     }
   })
 }
@@ -636,5 +644,65 @@ test "an upsert can't add an amount that a new row couldn't hold, while an updat
 
     expect select("select t::text from t") == ["(1,10)"]
     expect written(:in_pieces, :update, existing, [hit(1, :int(-3))]) == "(1,7)"
+  })
+}
+
+fn named(id: Int, name: Str, others: List<Column> = []) -> List<Column> {
+  given: List<Column> = [("id", :int(id)), ("name", :text(name))]
+  given + others
+}
+
+test "needless records are left out, so a constraint never sees them" {
+  sender = each(Sender.all)
+  test_db.connect(f: connection => with db.Pool = db.new_pool(), db.Db = connection {
+    columns = "id integer primary key, name text check (length(name) > 1 or name > 'b'), city text"
+    create_example("{columns}, age integer", "(1, 'Al', 'Bern'), (2, 'Bo', 'Rome')")
+    oslo: List<Column> = [("city", :text("Oslo"))]
+    moves = [
+      named(1, "Ann"),
+      named(1, "Anna", [("city", :null)]),
+      named(2, "Bob", oslo),
+      named(2, "Bobby"),
+    ]
+    expect written(sender, :update, Rules {}, moves, leave_out_needless: true)
+      == "(1,Anna,,) (2,Bobby,Oslo,)"
+
+    execute("delete from t")
+    names = [named(1, "Ann"), named(2, "Bo"), named(1, "Anna"), named(1, "Annie")]
+    expect written(sender, :upsert, Rules {}, names, leave_out_needless: true)
+      == "(1,Annie,,) (2,Bo,,)"
+
+    execute("delete from t")
+    shapes = [named(1, "a"), named(1, "b"), named(1, "c", oslo), named(1, "d", [("age", :int(30))])]
+    expect written(sender, :upsert, Rules {}, shapes, leave_out_needless: true) == "(1,d,Oslo,30)"
+  })
+}
+
+test "leaving out records loses no row with a null key, nor a key's first spelling" {
+  sender = each(Sender.all)
+  test_db.connect(f: connection => with db.Pool = db.new_pool(), db.Db = connection {
+    create_example("id numeric unique, n integer", "(1, 0)")
+    ids: List<Value> = [:null, :null, :decimal("7.0"), :decimal("7.00"), :decimal("7.0")]
+    records = List<List<Column>>.filled_by(ids.size, n => [("id", ids[n]), ("n", :int(n))])
+    expect written(sender, :upsert, Rules {}, records, leave_out_needless: true)
+      == "(,0) (,1) (1,0) (7.0,4)"
+  })
+}
+
+test "each row ends the same when needless records are left out, under any rules" {
+  set_time_limit(120s)
+  action = each(Action.upsert, Action.update)
+  test_db.connect(f: connection => with db.Pool = db.new_pool(), db.Db = connection {
+    execute(create_run)
+    var rng = random.new(5)
+
+    // With at most one rule, many records don't give its column, and so can be replaced.
+    few = Rule.all.map(rule => Rules { columns: [("given", rule)] }) + [Rules {}]
+    for _ in 0..6 {
+      for existing in few + [random_rules(edit rng, action)] {
+        options = Options { existing, leave_out_needless: true }
+        check_rules(edit rng, :as_written, action, "item", options)
+      }
+    }
   })
 }

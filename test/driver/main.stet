@@ -1,5 +1,5 @@
 // Reads a load as JSON and prints its plan as JSON, so that a script can run it on a real database.
-import bulkwrite { Action, Column, Limits, Rule, Rules, Table, Value }
+import bulkwrite { Action, Column, Limits, Options, Rule, Rules, Table, Value }
 import io
 import json { Json }
 
@@ -14,10 +14,11 @@ data Load is Json {
   columns: Map<Text, Rule> = Map(),
   version: Text? = none,
   skip: Bool = false,
+  leave_out: Bool = false,
   records: List<Map<Text, Cell>>,
 }
 
-data Printed { text: Text, values: List<Cell>, rows: List<Size> }
+data Printed { text: Text, values: List<Cell>, rows: List<Size>, replaces: List<Size> }
 data Answer is Json { statements: List<Printed>, too_large: List<Size> }
 
 fn columns_of(record: Map<Text, Cell>) -> List<Column> {
@@ -54,11 +55,13 @@ fn main() {
     skip: load.skip,
   }
 
-  plan = bulkwrite.plan_with_rules(action, target, load.records, columns_of, limits, existing)
+  options = Options { existing, leave_out_needless: load.leave_out }
+  plan = bulkwrite.plan_with_options(action, target, load.records, columns_of, limits, options)
   statements = plan.statements_that_fit.map(made => Printed {
     text: made.text,
     values: made.values.map(to_cell),
     rows: made.rows,
+    replaces: made.replaces,
   })
 
   Console.print(json.encode(Answer {
