@@ -2,6 +2,7 @@
 //
 // Leaving out a record by mistake loses a write, so wherever there's doubt the record is sent.
 import sql { Value }
+import ./column_index { ColumnIndex }
 import ./input { Record }
 import ./row_rules { Rules }
 import ./template { Action, Table }
@@ -24,12 +25,16 @@ pub fn replacers(
   if existing.skip or existing.version is not none { return found }
 
   for _, history in histories(target, existing, records, fits) {
-    var sent = List<Size>()
+    if history.rows.size == 1 { continue }
+
+    var sent = List<Size>(), index = ColumnIndex.new()
     for row in reverse history.rows {
-      may_go = not has_rule(existing, records[row]) and (action == :update or row != history.adder)
-      if may_go and sent.last_where(later => covers(records[later], records[row])) is some(later) {
-        found[row] = later
+      record = records[row]
+      may_go = not has_rule(existing, record) and (action == :update or row != history.adder)
+      if may_go and index.last_with(record.names) is some(position) {
+        found[row] = sent[position]
       } else {
+        index.add(sent.size, record.names)
         sent.push(row)
       }
     }
@@ -87,11 +92,6 @@ fn histories(
 // A column that has a rule is never simply overwritten.
 fn has_rule(existing: Rules, record: Record) -> Bool {
   existing.columns.any(column => record.names.has(column.0))
-}
-
-// Whether the later record gives every column that the earlier one does.
-fn covers(later: Record, earlier: Record) -> Bool {
-  earlier.names.all(name => later.names.has(name))
 }
 
 // `Record.key` won't do to say that two records are for one row. It's the same for "a" and "A", or

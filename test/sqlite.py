@@ -381,6 +381,18 @@ def check_needless_with_rules(driver, rng):
             assert check_rules(driver, rng, action, "item", rules, 5000, 1000, 999, leave_out=True)
 
 
+def check_many_shapes(driver, rng):
+    """Each record is for one row, and gives 20 of 40 columns, so none overwrites another.
+
+    Comparing their names two at a time would take minutes, and go over `make_plan`'s time limit.
+    """
+    names = [f"c{n}" for n in range(40)]
+    shapes = {tuple(sorted(rng.sample(names, 20))): None for _ in range(50_000)}
+    records = [{"id": 1, **dict.fromkeys(shape)} for shape in shapes]
+    plan = make_plan(driver, "upsert", "t", ["id"], records, 999, 10_000, leave_out=True)
+    assert [made["rows"] for made in plan["statements"]] == [[n] for n in range(len(shapes))]
+
+
 with tempfile.TemporaryDirectory() as folder:
     program = os.path.join(folder, "driver")
     subprocess.check_call(["stet", "build", "test/driver/main.stet", "-o", program])
@@ -393,4 +405,5 @@ with tempfile.TemporaryDirectory() as folder:
     check_any_rules(program, random.Random(3))
     check_needless(program)
     check_needless_with_rules(program, random.Random(4))
+    check_many_shapes(program, random.Random(5))
     check_large_loads(program, random.Random(2))
