@@ -7,6 +7,7 @@ must only panic explicitly
 
 import sql
 import ./src/input
+import ./src/needless
 import ./src/packing
 import ./src/row_rules
 import ./src/rules
@@ -149,6 +150,42 @@ pub fn plan_with_options<T, E>(
     every row in 0..records.size { result.times_listed(row) == 1 }
   }
 
+  // Nothing is replaced unless the caller asks for that.
+  claim if succeeds and not options.leave_out_needless {
+    every made in result.statements_that_fit { made.replaces.size == 0 }
+  }
+
+  // No write is lost. A statement that replaces a record holds a later one that overwrites it.
+  claim if succeeds {
+    every made in result.statements_that_fit {
+      made.replaces.is_sorted() and every row in made.replaces {
+        any later in made.rows {
+          row < later < records.size
+            and rules.overwrites(
+              target,
+              existing,
+              columns_of(records[later]),
+              columns_of(records[row]),
+            )
+        }
+      }
+    }
+  }
+
+  // A record that's too large is never replaced, so it's still reported.
+  claim if succeeds {
+    standard = input.read_table(action, target)
+    standard_rules = row_rules.read(action, standard, existing)
+    every made in result.statements_that_fit {
+      every row in made.replaces {
+        row < records.size and {
+          alone = input.read_record(action, standard, row, columns_of(records[row]))
+          rules.fits_alone(action, standard, standard_rules, alone, limits)
+        }
+      }
+    }
+  }
+
   // A record is only reported if it would be over a limit in a statement by itself. `alone` has
   // its columns in the order that such a statement would list them.
   claim if succeeds {
@@ -279,6 +316,25 @@ pub fn plan_with_options<T, E>(
     }
   } by {
     input.same_key_is_found(checked_target, target, columns_of(records[i]), columns_of(records[j]))
+  }
+
+  prove every i, later in checked {
+    every j, earlier in checked {
+      if action != :insert and needless.overwrites(checked_target, checked_rules, later, earlier) {
+        rules.overwrites(target, existing, columns_of(records[i]), columns_of(records[j]))
+      }
+    }
+  } by {
+    needless.given_is_overwritten(
+      target,
+      checked_target,
+      existing,
+      checked_rules,
+      columns_of(records[i]),
+      later,
+      columns_of(records[j]),
+      earlier,
+    )
   }
 
   statements.plan(

@@ -98,6 +98,19 @@ pub spec fn is_rightly_reported(
     and (large.parameters > limits.max_parameters or large.bytes > limits.max_bytes)
 }
 
+// `target` and `existing` have to be in their standard form.
+pub spec fn fits_alone(
+  action: Action,
+  target: Table,
+  existing: Rules,
+  record: Record,
+  limits: Limits,
+) -> Bool {
+  record.values.size <= limits.max_parameters
+    and base_bytes(action, target, existing, record.names) + row_bytes(record.values)
+      <= limits.max_bytes
+}
+
 // The value that a record gives a column, whose name is already spelled as the database takes it.
 pub spec fn value_for(dialect: Dialect, given: [Column], name: [u8]) -> Value? {
   at = given.find_where(column => spelled(dialect, column.0) == name) else return none
@@ -127,6 +140,33 @@ pub spec fn have_same_key(target: Table, first: [Column], second: [Column]) -> B
         value_for(dialect, second, spelled(dialect, name)),
       )
   }
+}
+
+// A null equals nothing, and SQLite takes a NaN for a null.
+pub spec fn equals_itself(value: Value) -> Bool {
+  value is not :null | :null_of(_) and not (value is :float(number) and number.is_nan())
+}
+
+// Both records are for one row, and the later one sets each column that the earlier one gives,
+// whatever that row holds. `existing` has the caller's own rules.
+pub spec fn overwrites(target: Table, existing: Rules, later: [Column], earlier: [Column]) -> Bool {
+  dialect = target.dialect
+  has_sure_key = every name in target.key {
+    value_for(dialect, later, spelled(dialect, name)) is some(value) and equals_itself(value)
+  }
+
+  sets_all = every column in earlier {
+    (any other in later { spelled(dialect, other.0) == spelled(dialect, column.0) })
+      and every ruled in existing.columns {
+        spelled(dialect, ruled.0) != spelled(dialect, column.0)
+      }
+  }
+
+  have_same_key(target, later, earlier)
+    and has_sure_key
+    and sets_all
+    and not existing.skip
+    and existing.version is none
 }
 
 // `standard` is the same table, with its names as the database takes them, and each key column

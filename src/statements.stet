@@ -64,6 +64,18 @@ pub fn plan(
       and rules.is_rightly_reported(large, action, target, existing, records[large.row], limits)
   }
 
+  claim every made in result.statements_that_fit {
+    made.replaces.is_sorted() and every row in made.replaces {
+      leave_out_needless
+        and row < records.size
+        and rules.fits_alone(action, target, existing, records[row], limits)
+        and any later in made.rows {
+          row < later < records.size
+            and needless.overwrites(target, existing, records[later], records[row])
+        }
+    }
+  }
+
   claim every made in result.statements_that_fit { made.is_within(limits) }
   claim every made in result.statements_that_fit {
     rules.is_rightly_counted(made, action, target, existing)
@@ -84,17 +96,40 @@ pub fn plan(
     List<Size?>.filled(records.size, none)
   }
 
-  for number, edit row in rows { row.is_replaced = replacers[number] is not none }
+  mark_replaced(edit rows, replacers)
+  prove every n, row in rows { is_measure_of(row, records[n], templates) }
+
+  prove every row, replacer in replacers {
+    if replacer is some(later) {
+      leave_out_needless
+        and row < later < records.size
+        and replacers[later] is none
+        and rules.fits_alone(action, target, existing, records[row], limits)
+        and needless.overwrites(target, existing, records[later], records[row])
+    }
+  }
 
   packed = packing.pack(rows, limits)
   prove every batch in packed.batches { has_totals(batch, records, templates) } by {
     totals_agree(batch, rows, records, templates, limits)
   }
 
-  replaced = needless.replaced_by_each(replacers)
-  statements_that_fit = packed.batches.map(
-    batch => statement(target, templates.value_at(batch.group), records, replaced, batch)
-  )
+  replaced = needless.replaced_by_batches(packed.batches, replacers)
+  statements_that_fit = List.filled_by(packed.batches.size, at => {
+    batch = packed.batches[at]
+    statement(target, templates.value_at(batch.group), records, batch, replaced[at])
+  })
+
+  prove every at, made in statements_that_fit { made.rows == packed.batches[at].rows }
+  prove every made in statements_that_fit { made.has_just_its_records(records) }
+  prove every made in statements_that_fit { made.is_within(limits) }
+  prove every made in statements_that_fit {
+    rules.is_rightly_counted(made, action, target, existing)
+  }
+
+  prove every made in statements_that_fit { rules.has_right_text(made, action, target, existing) }
+  prove keeps_key_order(statements_that_fit, records)
+  prove has_keyless_last(statements_that_fit, records)
 
   reported = packed.too_large.map(row => too_large(row, rows[row]))
 
@@ -102,6 +137,28 @@ pub fn plan(
   prove every row in 0..records.size {
     statements_that_fit.sum(made => made.rows.count_of(row))
       == packing.times_packed(packed.batches, row)
+  }
+
+  // They list a row as replaced as often as the batches held its replacer.
+  prove every at, made in statements_that_fit {
+    made.rows == packed.batches[at].rows
+      and made.replaces.is_sorted()
+      and needless.are_replaced_by(made.replaces, made.rows, replacers)
+  }
+
+  prove every row in 0..records.size {
+    statements_that_fit.sum(made => made.replaces.count_of(row))
+      == if replacers[row] is some(later) { packing.times_packed(packed.batches, later) } else { 0 }
+  } by {
+    listed_with_replacer(statements_that_fit, packed.batches, replacers, row)
+  }
+
+  prove every made in statements_that_fit {
+    every row in made.replaces {
+      row < records.size and replacers[row] is some(later) and made.rows.has(later)
+    }
+  } by {
+    needless.replacer_is_held(made.replaces, made.rows, replacers)
   }
 
   // Likewise for the rows that are reported.
@@ -151,14 +208,22 @@ fn measure(
   (rows, templates)
 }
 
+fn mark_replaced(edit rows: [Row], replacers: [Size?]) {
+  proved require replacers.size == rows.size
+  claim every n, row in rows {
+    row == Row { ..(old rows)[n], is_replaced: replacers[n] is not none }
+  }
+
+  for number, edit row in rows { row.is_replaced = replacers[number] is not none }
+}
+
 fn statement(
   target: Table,
   form: Template,
   records: [Record],
-  replaced: [List<Size>],
   batch: Batch,
+  replaces: [Size],
 ) -> Statement {
-  proved require replaced.size == records.size
   proved require batch.rows.size > 0 and every row in batch.rows { row < records.size }
   claim result.text
     == form.head
@@ -177,7 +242,7 @@ fn statement(
     rows: batch.rows,
     columns,
     bytes: batch.bytes,
-    replaces: batch.rows.flat_map(row => replaced[row]).sorted(),
+    replaces,
   }
 }
 
@@ -306,4 +371,18 @@ proof fn rows_line_up(numbers: [Size], records: [Record], width: Int) {
   }
 
   if numbers.size > 0 { rows_line_up(numbers[..numbers.size - 1], records, width) }
+}
+
+proof fn listed_with_replacer(made: [Statement], batches: [Batch], replacers: [Size?], row: Size) {
+  require made.size == batches.size, row < replacers.size
+  require every at, one in made {
+    one.rows == batches[at].rows and needless.are_replaced_by(one.replaces, one.rows, replacers)
+  }
+
+  claim made.sum(one => one.replaces.count_of(row))
+    == if replacers[row] is some(later) { packing.times_packed(batches, later) } else { 0 }
+
+  if made.size > 0 {
+    listed_with_replacer(made[..made.size - 1], batches[..made.size - 1], replacers, row)
+  }
 }
