@@ -135,9 +135,6 @@ pub fn replaced_by_batches(batches: [Batch], replacers: [Size?]) -> List<List<Si
   var found = List<List<Size>>()
   for at, batch in batches {
     invariant found.size == at
-    invariant every n, listed in found {
-      listed.is_sorted() and are_replaced_by(listed, batches[n].rows, replacers)
-    }
 
     listed = batch.rows.flat_map(row => replaced[row]).sorted()
     prove are_replaced_by(listed, batch.rows, replacers) by {
@@ -160,7 +157,6 @@ fn replaced_by_each(replacers: [Size?]) -> List<List<Size>> {
 
   var replaced = List<List<Size>>.filled(replacers.size, [])
   for row, replacer in replacers {
-    invariant replaced.size == replacers.size
     invariant every later, rows in replaced {
       every n: Size { rows.count_of(n) == Int(n < row and replacers[n] == later) }
     }
@@ -235,10 +231,7 @@ fn exact_key(target: Table, record: Record) -> ExactKey? {
   claim if result is some(key) { has_key(target, record, key) }
 
   var key = ExactKey()
-  for at, name in target.key {
-    invariant key.size == at
-    invariant every n, part in key { has_part(record, target.key[n], part) }
-
+  for name in target.key {
     key.push(try exact_value(record.values[try record.names.find(name)]))
   }
 
@@ -375,8 +368,5 @@ pub proof fn replacer_is_held(listed: [Size], rows: [Size], replacers: [Size?]) 
   require are_replaced_by(listed, rows, replacers)
   claim every row in listed {
     row < replacers.size and replacers[row] is some(later) and rows.has(later)
-  } by {
-    count_of_positive(listed, row)
-    if replacers.get(row) is some(some(later)) { count_of_positive(rows, later) }
   }
 }
