@@ -1,7 +1,7 @@
 // A generic function's claims are only proved for the types and closures that the package gives it.
 // Here each record is its own list of columns, so `plan` is proved for whatever a caller's function
 // may return.
-import ./bulkwrite { Action, Column, Limits, Plan, Rules, Table }
+import ./bulkwrite { Action, Column, Limits, Options, Plan, Rules, Table }
 
 pub fn plan_any_columns(
   action: Action,
@@ -38,5 +38,22 @@ pub fn plan_any_rules(
     record => record else fail Unreadable {},
     limits,
     existing,
+  )
+}
+
+pub fn plan_any_options(
+  action: Action,
+  target: Table,
+  records: [List<Column>?],
+  limits: Limits,
+  options: Options,
+) -> Plan {
+  bulkwrite.plan_with_options(
+    action,
+    target,
+    records,
+    record => record else fail Unreadable {},
+    limits,
+    options,
   )
 }
