@@ -122,11 +122,59 @@ It fails with a `Problem` as `plan` does, and names in rules are checked and mat
 - a record that omits the version, or gives it as null
 - an update of only key and kept columns, which has nothing to update.
 
+### Leaving out needless records
+
+`bulkwrite.plan_with_options` takes `Options`, which hold any rules as `existing`. With `leave_out_needless: true`, an upsert or an update doesn't send a record if one later record for the same row overwrites every column that it gives. The later one may give more columns, and a null counts as given. Records are never merged. This example is also in demo/feed.stet.
+
+```stet
+import local/bulkwrite { Column, Limits, Options, Table }
+
+data Change { id: Int, name: Text }
+
+fn columns_of(change: Change) -> List<Column> {
+  [("id", :int(change.id)), ("name", :text(change.name))]
+}
+
+fn main() {
+  feed = [
+    Change { id: 1, name: "Ann" },
+    Change { id: 2, name: "Bo" },
+    Change { id: 1, name: "Anna" },
+    Change { id: 1, name: "Annie" },
+  ]
+
+  members = Table { dialect: :postgres, name: "member", key: ["id"] }
+  limits = Limits { max_parameters: 65_535, max_bytes: 4_000_000 }
+  options = Options { leave_out_needless: true }
+  plan = bulkwrite.plan_with_options(:upsert, members, feed, columns_of, limits, options)
+  for statement in plan.statements() {
+    // A real program sends the statement here, and then acknowledges both lists.
+    Console.print("rows {statement.rows}, which replace {statement.replaces}")
+  }
+}
+```
+```text
+rows [1, 3], which replace [0, 2]
+```
+
+A record is replaced by the first later record that overwrites it and is sent. The statement that holds that record lists it in `replaces`, in ascending order. Without the option, that list is empty. The records that are sent make the statements that they would make by themselves, and keep their row numbers.
+
+- **Triggers and constraints never see a replaced record.** So an audit trigger misses it, and a value that the database would refuse goes unnoticed. They may also see a row that still has an older value, until the statement that replaces it has run.
+- **Every record is still checked.** A bad one fails the plan. One that's too large is reported, and neither is replaced nor replaces another.
+- **An insert with the option fails** with `NeedlessInsert`, since it overwrites nothing.
+
+Where it isn't sure that a record is needless, the plan sends it. That's when:
+- **The keys aren't identical.** `7` and `"7"`, or `"a"` and `"A"`, may be two rows, so neither replaces the other.
+- **The key has a null or a NaN,** since each such record may add a row of its own.
+- **The rules have `skip` or a `version`.** The later record may change nothing, so nothing is replaced.
+- **The record gives a column that has a rule,** even `:keep`. A rule for a column that it omits doesn't matter, apart from the next case.
+- **It may add its row, and the next record would add that differently.** A key's first upserts can stand in for each other, up to the first record that gives a column with a rule, or spells the key another way. The last one before that is sent. So the row keeps the first spelling of its key, and an `:add` still starts from the column's default. That's at most one record for each spelling of a key, and none in an update.
+
 ### Limits
 
 Postgres takes 65,535 parameters, and SQLite 32,766 by default. A statement's `bytes` are counted as its text apart from the rows, plus 2 for each row, plus 24 and the value's size for each value. A text, a decimal or bytes has its length as its size, a null has 0, and any other value has 32. If your driver escapes values or sends bytes as hex, allow for that in `max_bytes`.
 
-The whole plan is kept in memory. Planning 50,000 records of ten columns takes about 0.15 s, and a million take 2 s.
+The whole plan is kept in memory. Planning 50,000 records of ten columns takes about 0.15 s, and a million take 2 s. Leaving out needless records changes that little, unless thousands of one row's records all give different columns. For 50,000 of those it adds a second or two, which grows with the square of their number.
 
 ### With server/db
 
@@ -154,8 +202,9 @@ That driver refuses names with unusual punctuation. It also sends a type with ea
 
 ## What's proved
 
-These hold of `bulkwrite.plan_with_rules` itself, for any table, limits and rules, and any columns that your function returns. They hold of `bulkwrite.plan` too, which is proved to give the same answer as it does with no rules.
-- Each record is in exactly one statement, or is reported once as too large. It's only reported if it would be over a limit by itself. `plan.statements()` fails if any record was reported, and otherwise returns every statement.
+These hold of `bulkwrite.plan_with_options` itself, for any table, limits, rules and options, and any columns that your function returns. They hold of `bulkwrite.plan_with_rules` and `bulkwrite.plan` too, which are proved to give the same answer as it does with the rest left at their defaults.
+- Each record is listed exactly once: in a statement's `rows`, in a statement's `replaces`, or as too large. It's only reported if it would be over a limit by itself, and is only replaced if it wouldn't. `plan.statements()` fails if any record was reported, and otherwise returns every statement.
+- Nothing is replaced without the option, or with a skip or a version. A statement's `replaces` is in ascending order, and for each record there, the statement holds a later one that gives all of its columns. None of those has a rule, and the two have identical keys, with no null or NaN. Which needless records are left out is only tested.
 - No statement has more values than `max_parameters`, or more `bytes` than `max_bytes`. Its bytes are counted as above, and are at least its text's size plus its values' sizes.
 - If two records have identical values in every key column, and both are written, the earlier one is in an earlier statement. That leaves out a key that has a null on SQLite, where it equals nothing.
 - A record that leaves its key to the database is in a later statement than every record that gives one.
@@ -171,12 +220,13 @@ The proofs take it that your function's answer depends only on the record. They'
 
 ## What's checked at run time
 
-That a record's size adds up to no more than 64 PiB. The package's only other `panic` is for a `RuleProblem` in `plan`, and it's proved that there is none without rules.
+That a record's size adds up to no more than 64 PiB. The package's only other `panic`s are for a `RuleProblem` in `plan` and a `NeedlessInsert` in `plan_with_rules`, and it's proved that neither can happen.
 
 ## What's only tested
 
 - What a database does with that SQL. test/sqlite.py runs plans of up to 50,000 records on a real SQLite, and compares each table with one that was written a record at a time. tests/postgres.tests does the same with small plans on a real Postgres, with every kind of value, both as the statements are written and through server/db. It also sends statements that have all 65,535 parameters.
 - That a record that's skipped or isn't newer changes nothing, that a kept column never changes, and that each row ends as if its records had been run one at a time under your rules. Both of those files run random rules, and compare each table with a plain model's. On SQLite, triggers also show that no other column was set. On Postgres, versions are tried in columns of 13 types.
+- That each needless record is left out, apart from the cases above, that it's replaced by the first record that can, that the one which may add its row is sent, and that the rest make the statements that they would by themselves. tests/needless_records.tests compares random plans with a plain version's. On both databases, each table ends as if every record had been run.
 - Which keys count as the same without being identical, as `7` and `"7.0"` do, and that other keys don't.
 - That each record goes in the first statement that can take it, which keeps the statements few. Only the search for free space is proved.
 - That 32 bytes cover the text of a Bool, a number, a time or an interval.
@@ -184,4 +234,4 @@ That a record's size adds up to no more than 64 PiB. The package's only other `p
 - That your function is called once for each record, in order.
 - Which `Problem`, `RuleProblem` or `TooLarge` a failure has, and its message.
 - That a statement lists its columns in order of name.
-- That a new program can add the package with nothing reported as not proved, and that both examples then print what's shown here. test/new_program.py follows those steps. slow/nothing_cached.sh, which is run by hand, does so with nothing cached, and then runs `stet prove deps`.
+- That a new program can add the package with nothing reported as not proved, and that the three examples then print what's shown here. test/new_program.py follows those steps. slow/nothing_cached.sh, which is run by hand, does so with nothing cached, and then runs `stet prove deps`.

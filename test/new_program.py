@@ -46,8 +46,9 @@ def run_example(program, source):
 
 
 def check_examples(program):
-    first, sync = re.findall(r"```stet\n([^`]*)```\n```text\n([^`]*)```", README)
+    first, sync, feed = re.findall(r"```stet\n([^`]*)```\n```text\n([^`]*)```", README)
     assert run_example(program, first[0]) == first[1].splitlines()
+    assert run_example(program, feed[0]) == feed[1].splitlines()
 
     # README.md wraps this one's statement.
     assert run_example(program, sync[0]) == [" ".join(sync[1].splitlines())]
