@@ -202,21 +202,21 @@ That driver refuses names with unusual punctuation. It also sends a type with ea
 
 ## What's proved
 
-These hold of `bulkwrite.plan_with_options` itself, for any table, limits, rules and options, and any columns that your function returns. They hold of `bulkwrite.plan_with_rules` and `bulkwrite.plan` too, which are proved to give the same answer as it does with the rest left at their defaults.
-- Each record is listed exactly once: in a statement's `rows`, in a statement's `replaces`, or as too large. It's only reported if it would be over a limit by itself, and is only replaced if it wouldn't. `plan.statements()` fails if any record was reported, and otherwise returns every statement.
-- Nothing is replaced without the option, or with a skip or a version. A statement's `replaces` is in ascending order, and for each record there, the statement holds a later one that gives all of its columns. None of those has a rule, and the two have identical keys, with no null or NaN. Which needless records are left out is only tested.
-- No statement has more values than `max_parameters`, or more `bytes` than `max_bytes`. Its bytes are counted as above, and are at least its text's size plus its values' sizes.
-- If two records have identical values in every key column, and both are written, the earlier one is in an earlier statement. That leaves out a key that has a null on SQLite, where it equals nothing.
-- A record that leaves its key to the database is in a later statement than every record that gives one.
-- A statement's `columns` are exactly those that your function gave each of its records, and its `values` are those records' own, row by row. So no null is made up.
-- A statement's text is exactly the SQL that src/grammar.stet gives for your table and rules, the statement's `columns` and its number of rows. That SQL writes no other columns, has a placeholder for each value in order, and holds no value.
-- In that SQL, each column has the rule that you gave it, a kept column isn't set in an existing row, and a skip is `do nothing`. If you name a version, every statement has that column, overwrites it, and tests it in its `where`. What those do to a row is only tested.
-- It fails if your function does, or for the reasons that are listed above, and accepts everything else.
-- It always ends if your function does, and none of the package's own indexes or sums can go out of range.
+The proofs are about the plan. What a database does with it is only tested, and that includes how each row ends, with rules or with records left out.
 
-It's also proved that a quoted name reads back as that name by SQL's rule for quotes, so no name can end its own quotes.
+These hold of `plan`, `plan_with_rules` and `plan_with_options`, for any table, limits, rules, options and columns.
+- **Each record is listed exactly once:** in a statement's `rows`, in a statement's `replaces`, or as too large. It's too large just when it would be over a limit by itself. `plan.statements()` fails if any record is too large, and otherwise returns every statement.
+- **No statement is over your limits,** with its bytes counted as under [Limits](#limits). That count is at least its text's size plus its values' sizes.
+- **Writes to one key keep their order, and never share a statement.** That's proved for keys with identical values, apart from those that have a null on SQLite. For keys that only count as the same, such as `7` and `"7.0"`, it's only tested.
+- **Records that leave their key to the database are written after all that give one.** That's proved for a record that lacks a key column, or has a null in one on SQLite. It doesn't hold for a NaN, though SQLite takes that for a null, so give `:null` for a missing id.
+- **No null is made up.** A statement's `columns` are exactly those of each record in its `rows`, and its `values` are those records' own, row by row.
+- **A record is only replaced by a later one that gives all of its columns,** and that's in the statement that lists it. The two have identical keys, with no null or NaN, and the replaced one gives no column that has a rule. `replaces` is in ascending order, and is empty without the option, or with a skip or a version. Which of those records are left out is only tested.
+- **A statement's text is exactly the SQL that src/grammar.stet describes.** That SQL writes just the statement's `columns`, with a placeholder for each value, in order. No value is in the text, and no name can end its own quotes.
+- **That SQL has your rules.** Each column has the rule that you gave it, a kept column isn't set in an existing row, and a skip is `do nothing`. If you name a version, every statement sets that column, and tests it in its `where`.
+- **Planning fails just when your function does, or for a reason that's listed above.**
+- **Planning ends if your function does,** and none of the package's own indexes or sums can go out of range. How long it takes isn't proved.
 
-The proofs take it that your function's answer depends only on the record. They're made for records that are lists of columns, with a function that may fail (proved.stet), and `plan` does nothing with a record but pass it to your function.
+The proofs assume that your function's answer depends only on the record. They're made for records that are lists of columns (proved.stet). That stands for any type of record, since the package does nothing with one but pass it to your function.
 
 ## What's checked at run time
 
