@@ -1,8 +1,7 @@
 # Notes
 
 ## Open questions
-- **Is a new field on `Statement` too much for rule 11?** A statement has to list what it replaces, so it gains `replaces`, which defaults to `[]`. Code that reads or builds a statement needs no edit, but a pattern that names all five old fields, with no `..`, does. The alternative is a second type of statement, which a program's own `send` wouldn't take.
-- **Should records with a version ever be replaced?** None is, since only the database knows which is newer: 10 beats 9 in an integer column, but not in a text one. Replacing them would take a promise from the caller that each row's versions rise.
+None.
 
 ## What must always hold
 1. Each of my records is in exactly one statement, or is replaced, or I'm told that it's too large. I'm told that just when it wouldn't fit in a statement by itself.
