@@ -1,6 +1,7 @@
 #!/usr/bin/env python3
 """Runs plans on a real SQLite, and compares each table with one written a record at a time."""
 import json
+import math
 import os
 import random
 import sqlite3
@@ -50,12 +51,16 @@ def write_one(database, action, name, record):
 def to_cell(value):
     if value is None:
         return "null"
+    if value != value:
+        return "nan"
     return {{int: "int", float: "float", str: "text"}[type(value)]: value}
 
 
 def from_cell(cell):
     if cell == "null":
         return None
+    if cell == "nan":
+        return math.nan
     [(kind, value)] = cell.items()
     return float(value) if kind == "float" else value
 
@@ -166,6 +171,12 @@ class Table:
         for statement in plan["statements"]:
             self.database.execute(statement["text"], [*map(from_cell, statement["values"])])
         return self.database.execute("select * from t order by 1, 2").fetchall()
+
+
+def check_nan_key(driver):
+    for action in ["upsert", "insert"]:
+        table = Table(driver, "k integer primary key, v", [])
+        assert table.write(action, [(math.nan, "new"), (1.0, "one")]) == [(1, "one"), (2, "new")]
 
 
 MEMBER = "id integer primary key, name text not null unique, created integer not null"
@@ -398,6 +409,7 @@ with tempfile.TemporaryDirectory() as folder:
     subprocess.check_call(["stet", "build", "test/driver/main.stet", "-o", program])
     check_small_loads(program, random.Random(1))
     check_made_keys(program)
+    check_nan_key(program)
     check_skip(program)
     check_column_rules(program)
     check_subtracting(program)

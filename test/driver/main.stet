@@ -3,7 +3,8 @@ import bulkwrite { Action, Column, Limits, Options, Rule, Rules, Table, Value }
 import io
 import json { Json }
 
-type Cell = null | int(Int) | float(F64) | text(Text)
+// JSON has no number for a NaN.
+type Cell = null | nan | int(Int) | float(F64) | text(Text)
 
 data Load is Json {
   action: Text,
@@ -28,6 +29,7 @@ fn columns_of(record: Map<Text, Cell>) -> List<Column> {
 fn to_value(cell: Cell) -> Value {
   match cell {
     :null => :null
+    :nan => :float(F64.nan())
     :int(number) => :int(number)
     :float(number) => :float(number)
     :text(text) => :text(text)
@@ -38,7 +40,7 @@ fn to_cell(value: Value) -> Cell {
   match value {
     :null => :null
     :int(number) => :int(number)
-    :float(number) => :float(number)
+    :float(number) => if number.is_nan() { :nan } else { :float(number) }
     :text(text) => :text(text)
     else => panic("no record had a value of this kind")
   }
