@@ -98,7 +98,7 @@ fn read_key(action: Action, target: Table, row: Size, columns: [Column]) -> Text
   claim succeeds
     == (action == :insert or every name in target.key {
       found_value(columns, name) is some(value)
-        and not (action == :update and value is :null | :null_of(_))
+        and not (action == :update and rules.is_null(target.dialect, value))
     })
 
   claim if succeeds {
@@ -117,7 +117,7 @@ fn read_key(action: Action, target: Table, row: Size, columns: [Column]) -> Text
     invariant identical(values, target.key[..at].map(done => found_value(columns, done) else :null))
     invariant every done in target.key[..at] {
       found_value(columns, done) is some(value)
-        and not (action == :update and value is :null | :null_of(_))
+        and not (action == :update and rules.is_null(target.dialect, value))
     }
 
     column = columns.first_where(column => column.0 == name) else {

@@ -112,7 +112,7 @@ pub fn rule_for(existing: Rules, name: Str) -> Rule? {
 // An update of nothing but its key is left to `input.read_record`.
 spec fn is_suitable(action: Action, target: Table, existing: Rules, record: Record) -> Bool {
   has_its_version = if existing.version is some(name) {
-    record.names.find(name) is some(at) and record.values[at] is not :null | :null_of(_)
+    record.names.find(name) is some(at) and not rules.is_null(target.dialect, record.values[at])
   } else {
     true
   }

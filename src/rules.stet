@@ -117,9 +117,18 @@ pub spec fn value_for(dialect: Dialect, given: [Column], name: [u8]) -> Value? {
   given[at].1
 }
 
+// Whether the database takes this value for a null. SQLite has no NaN.
+pub spec fn is_null(dialect: Dialect, value: Value) -> Bool {
+  match value {
+    :null | :null_of(_) => true
+    :float(number) => dialect == :sqlite and number.is_nan()
+    else => false
+  }
+}
+
 // Whether a value of a key can be the same as another. In SQLite a null equals nothing.
 pub spec fn can_match(dialect: Dialect, value: Value?) -> Bool {
-  value is some(present) and (dialect == :postgres or present is not :null | :null_of(_))
+  value is some(present) and (dialect == :postgres or not is_null(dialect, present))
 }
 
 // The record says which row it's for, and leaves no part of that to the database.
@@ -208,7 +217,10 @@ pub spec fn is_good_record(action: Action, dialect: Dialect, key: [Text], given:
   }
 
   has_its_key = every name in key { value_for(dialect, given, name) is not none }
-  has_null_key = any name in key { value_for(dialect, given, name) is some(:null | :null_of(_)) }
+  has_null_key = any name in key {
+    value_for(dialect, given, name) is some(value) and is_null(dialect, value)
+  }
+
   sets_something = any column in given {
     every name in key { spelled(dialect, column.0) != name }
   }
@@ -277,7 +289,7 @@ pub spec fn is_set(key: [Text], existing: Rules, name: [u8]) -> Bool {
 // What the rules ask of a record that's otherwise good.
 pub spec fn suits_rules(action: Action, target: Table, existing: Rules, given: [Column]) -> Bool {
   has_its_version = if existing.version is some(name) {
-    value_for(target.dialect, given, name) is some(value) and value is not :null | :null_of(_)
+    value_for(target.dialect, given, name) is some(value) and not is_null(target.dialect, value)
   } else {
     true
   }
