@@ -17,6 +17,7 @@ None.
 11. If I don't ask to leave out needless records, my program needs no edit, nothing is replaced, and I get the plans that I got before there was such an option.
 12. A record is only replaced by one later record for the same row, which is sent, and overwrites every column that it gives. Records are never merged.
 13. A replaced record is listed once, by the statement that holds the record that replaces it.
+14. On SQLite, a NaN key is as safe as a null one.
 
 ## Other rules
 - A record goes in the first statement that has its columns, has room, and comes after the last write to its key. Records with no key only share statements with each other. So the same input always gives the same plan.

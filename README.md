@@ -56,6 +56,7 @@ Run the statements one after another, in order. A statement's `values` are std's
 - **If a record can't be written at all,** `bulkwrite.plan` fails with a `Problem`. That happens for a column that's given twice, an upsert or an update that lacks its key, or an update with a null key or nothing to set. It also refuses a name that's empty, has a NUL, or is over 63 bytes on Postgres.
 - **Writes to different keys may change order.** If rows refer to each other, defer that constraint, or make a plan for the parents first.
 - **Records that leave their key to the database are written last,** so that SQLite can't give one of them an id that another record has. Those are inserts that lack a key column, and on SQLite, records that have a null in one. So name the key even for an insert, if only some records have it.
+- **On SQLite, a `:float` NaN in a key or a version counts as a null,** since SQLite takes it for one. It's still sent as a NaN.
 - **On Postgres, each record with a null key takes a statement of its own,** since an index may say `nulls not distinct`. So 50,000 of them take 50,000 statements. Plan such records apart, as inserts with `key: []`.
 - **Keys count as the same** if they differ only in case, in spaces at either end, or in how a number is written, as `7` and `"7.0"` do. So do an RFC 3339 time in any zone, a UUID with or without its hyphens, and a value and the text that's sent for it, such as `true` and `"true"`. That only keeps them in separate statements, and changes no value.
 - **If your column finds other keys equal, give each key in one form,** or an update can keep the earlier write with no error. Examples are dates in two formats, two times in a `date` column, `:bytes` and `:text` with the same contents, and numbers that the column rounds.
@@ -207,8 +208,8 @@ The proofs are about the plan. What a database does with it is only tested, and 
 These hold of `plan`, `plan_with_rules` and `plan_with_options`, for any table, limits, rules, options and columns.
 - **Each record is listed exactly once:** in a statement's `rows`, in a statement's `replaces`, or as too large. It's too large just when it would be over a limit by itself. `plan.statements()` fails if any record is too large, and otherwise returns every statement.
 - **No statement is over your limits,** with its bytes counted as under [Limits](#limits). That count is at least its text's size plus its values' sizes.
-- **Writes to one key keep their order, and never share a statement.** That's proved for keys with identical values, apart from those that have a null on SQLite. For keys that only count as the same, such as `7` and `"7.0"`, it's only tested.
-- **Records that leave their key to the database are written after all that give one.** That's proved for a record that lacks a key column, or has a null in one on SQLite. It doesn't hold for a NaN, though SQLite takes that for a null, so give `:null` for a missing id.
+- **Writes to one key keep their order, and never share a statement.** That's proved for keys with identical values, apart from those that have a null or a NaN on SQLite. For keys that only count as the same, such as `7` and `"7.0"`, it's only tested.
+- **Records that leave their key to the database are written after all that give one.** That's proved for a record that lacks a key column, or has a null or a NaN in one on SQLite.
 - **No null is made up.** A statement's `columns` are exactly those of each record in its `rows`, and its `values` are those records' own, row by row.
 - **A record is only replaced by a later one that gives all of its columns,** and that's in the statement that lists it. The two have identical keys, with no null or NaN, and the replaced one gives no column that has a rule. `replaces` is in ascending order, and is empty without the option, or with a skip or a version. Which of those records are left out is only tested.
 - **A statement's text is exactly the SQL that src/grammar.stet describes.** That SQL writes just the statement's `columns`, with a placeholder for each value, in order. No value is in the text, and no name can end its own quotes.

@@ -127,17 +127,22 @@ fn read_key(action: Action, target: Table, row: Size, columns: [Column]) -> Text
       fail Problem.missing_key(row, name)
     }
 
-    if action == :update and is_null(column.1) { fail Problem.null_key(row, name) }
+    if action == :update and is_null(target.dialect, column.1) { fail Problem.null_key(row, name) }
     values.push(column.1)
   }
 
   // In SQLite a null equals nothing, or is replaced by a new id. A Postgres index may say `nulls
   // not distinct`.
-  if values.is_empty() or (target.dialect == :sqlite and values.any(is_null)) { return none }
+  if values.is_empty() { return none }
+  if target.dialect == :sqlite and values.any(value => is_null(:sqlite, value)) { return none }
   identity.of_key(values)
 }
 
-pub fn is_null(value: Value) -> Bool { value is :null | :null_of(_) }
+// SQLite turns a NaN into a null as it's sent.
+pub fn is_null(dialect: Dialect, value: Value) -> Bool {
+  value is :null | :null_of(_)
+    or (dialect == :sqlite and value is :float(number) and number.is_nan())
+}
 
 pub fn read_name(dialect: Dialect, name: Str) -> Text {
   is_too_long = dialect == :postgres and name.size > max_postgres_name_bytes

@@ -83,7 +83,7 @@ pub fn check_record(action: Action, target: Table, existing: Rules, row: Size, r
 
   if existing.version is some(name) {
     at = record.names.find(name) else fail RuleProblem.missing_version(row, name)
-    if input.is_null(record.values[at]) { fail RuleProblem.null_version(row, name) }
+    if input.is_null(target.dialect, record.values[at]) { fail RuleProblem.null_version(row, name) }
   }
 
   if action == :update
