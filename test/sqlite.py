@@ -7,6 +7,7 @@ import random
 import sqlite3
 import subprocess
 import tempfile
+import time
 
 # The names are the ones that the statements use as aliases, or that need quoting.
 TABLES = ["item", "excluded", "source", "target", 'odd "?" name']
@@ -404,6 +405,43 @@ def check_many_shapes(driver, rng):
     assert [made["rows"] for made in plan["statements"]] == [[n] for n in range(len(shapes))]
 
 
+def check_update_cost(driver, key, table_size, count, limits, **rules):
+    """Updates `count` rows, and returns the seconds of processor time that the statements took.
+
+    SQLite stops if it takes over 200 steps for each row, which is the same on any machine. Reading
+    the table once for each record takes thousands.
+    """
+    database = sqlite3.connect(":memory:")
+    database.execute(f"create table t (k {key}, a)")
+    database.executemany("insert into t values (?, 0)", [(n,) for n in range(table_size)])
+    records = [{"k": n, "a": n + 1} for n in range(count)]
+    plan = make_plan(driver, "update", "t", ["k"], records, *limits, **rules)
+    sent = [(made["text"], [*map(from_cell, made["values"])]) for made in plan["statements"]]
+
+    turns = iter(range(200 * table_size // 1000))
+    database.set_progress_handler(lambda: next(turns, None) is None, 1000)
+    start = time.process_time()
+    try:
+        for text, values in sent:
+            database.execute(text, values)
+    except sqlite3.OperationalError as error:
+        assert False, (error, key, count, limits, rules)
+
+    seconds = time.process_time() - start
+    database.set_progress_handler(None, 0)
+    assert database.execute("select count(*) from t where a = k + 1").fetchone() == (count,)
+    return seconds
+
+
+def check_large_updates(driver):
+    loads = [(50_000, count, (65_535, 4_000_000)) for count in [50_000, 32_600, 32_767]]
+    for load in loads + [(98_304, 98_304, (250_000, 100_000_000))]:
+        for key in ["integer primary key", "integer"]:
+            for columns in [{}, {"a": "add"}]:
+                seconds = check_update_cost(driver, key, *load, columns=columns)
+                assert seconds < 2, (seconds, key, load, columns)
+
+
 with tempfile.TemporaryDirectory() as folder:
     program = os.path.join(folder, "driver")
     subprocess.check_call(["stet", "build", "test/driver/main.stet", "-o", program])
@@ -419,3 +457,4 @@ with tempfile.TemporaryDirectory() as folder:
     check_needless_with_rules(program, random.Random(4))
     check_many_shapes(program, random.Random(5))
     check_large_loads(program, random.Random(2))
+    check_large_updates(program)
