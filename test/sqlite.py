@@ -442,6 +442,16 @@ def check_large_updates(driver):
                 assert seconds < 2, (seconds, key, load, columns)
 
 
+def check_any_update_size(driver, rng):
+    """Tries sizes all through what SQLite allows, and those at which a count could overflow."""
+    edges = [2**power + step for power in [8, 14, 15, 16] for step in [-100, 0, 1]]
+    for count in edges + [rng.randrange(n, n + 12_000) for n in range(100, 113_000, 12_000)]:
+        for key in ["integer primary key", "integer"]:
+            columns = rng.choice([{}, {"a": "add"}])
+            limits = 2 * count, 100_000_000
+            check_update_cost(driver, key, max(count, 20_000), count, limits, columns=columns)
+
+
 with tempfile.TemporaryDirectory() as folder:
     program = os.path.join(folder, "driver")
     subprocess.check_call(["stet", "build", "test/driver/main.stet", "-o", program])
@@ -457,4 +467,5 @@ with tempfile.TemporaryDirectory() as folder:
     check_needless_with_rules(program, random.Random(4))
     check_many_shapes(program, random.Random(5))
     check_large_loads(program, random.Random(2))
+    check_any_update_size(program, random.Random(6))
     check_large_updates(program)
