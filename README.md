@@ -173,7 +173,7 @@ Where it isn't sure that a record is needless, the plan sends it. That's when:
 
 ### Limits
 
-Postgres takes 65,535 parameters, and SQLite 32,766 by default. A statement's `bytes` are counted as its text apart from the rows, plus 2 for each row, plus 24 and the value's size for each value. A text, a decimal or bytes has its length as its size, a null has 0, and any other value has 32. If your driver escapes values or sends bytes as hex, allow for that in `max_bytes`.
+Postgres takes 65,535 parameters, and SQLite 32,766 by default. Whatever your limits, an update on SQLite has at most 30,000 rows in a statement, since SQLite can run a larger one hundreds of times more slowly. A statement's `bytes` are counted as its text apart from the rows, plus 2 for each row, plus 24 and the value's size for each value. A text, a decimal or bytes has its length as its size, a null has 0, and any other value has 32. If your driver escapes values or sends bytes as hex, allow for that in `max_bytes`.
 
 The whole plan is kept in memory. Planning 50,000 records of ten columns takes about 0.15 s, and a million take 2 s. Leaving out needless records changes that little, unless thousands of one row's records all give different columns. For 50,000 of those it adds from half a second to a few seconds, which grows with the square of their number.
 

@@ -52,6 +52,16 @@ test "each record that has no columns gets a statement" {
   expect planned.statements().all(made => made.text == `insert into "member" default values`)
 }
 
+test "only an update on SQLite stops at 30,000 rows" {
+  set_time_limit(120s)
+  action = each(Action.all)
+  dialect = each(Dialect.all)
+  records = List.filled_by(30_001, id => Member { id, name: "Ann" })
+  planned = plan(action, Table { ..members, dialect }, records, columns_of, roomy)
+  expect rows_of(planned).map(rows => rows.size)
+    == if action == :update and dialect == :sqlite { [30_000, 1] } else { [30_001] }
+}
+
 test "a bad record is named by its row" {
   records = [Member { id: 1, name: "Ann" }, Member { id: 2 }]
   expect plan(:update, members, records, columns_of, roomy) fails :nothing_to_update(1)

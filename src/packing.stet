@@ -12,6 +12,7 @@ pub data Row {
   base_bytes: Size,  // So is this, which is what a statement takes apart from its rows.
   bytes: Size,
   is_replaced: Bool = false,  // If so, it goes in no batch.
+  max_rows: Size? = none,     // It joins no batch that already has this many.
 } where bytes > 0
 
 // The rows of one statement, by their numbers, with the statement's totals.
@@ -147,6 +148,7 @@ fn Batch.space_for(self, row: Row, limits: Limits) -> Size {
 
   // SQL can't list rows that have no values, so each of those needs its own statement.
   if row.parameters == 0 { return 0 }
+  if row.max_rows is some(most) and @rows.size >= most { return 0 }
   if @parameters + row.parameters <= limits.max_parameters { limits.max_bytes - @bytes } else { 0 }
 }
 

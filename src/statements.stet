@@ -202,6 +202,7 @@ fn measure(
       parameters: record.values.size,
       base_bytes: templates.value_at(group).bytes(),
       bytes: sizes.of_row(record.values),
+      max_rows: template.max_rows(action, target.dialect),
     })
   }
 

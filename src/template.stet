@@ -31,6 +31,14 @@ pub fn Template.new(
   }
 }
 
+// The most rows that a statement should have, whatever the caller's limits allow.
+//
+// SQLite 3.40 takes the number of rows in a `values` list for their logarithm, and adds to it in 16
+// bits. From about 32,560 rows that overflows, and an update reads the whole table for each row.
+pub fn max_rows(action: Action, dialect: Dialect) -> Size? {
+  if action == :update and dialect == :sqlite { 30_000 } else { none }
+}
+
 pub fn Template.bytes(self) -> Size { @head.size + @tail.size }
 
 // Returns a statement for `rows` rows, of `width` parameters each.

@@ -1,13 +1,10 @@
 #!/usr/bin/env python3
 """Runs plans on a real SQLite, and compares each table with one written a record at a time."""
-import json
 import math
-import os
 import random
 import sqlite3
-import subprocess
-import tempfile
-import time
+
+from driver.plans import built_driver, from_cell, make_plan
 
 # The names are the ones that the statements use as aliases, or that need quoting.
 TABLES = ["item", "excluded", "source", "target", 'odd "?" name']
@@ -47,36 +44,6 @@ def write_one(database, action, name, record):
 
     names, marks = ", ".join(map(quoted, record)), ", ".join("?" * len(record))
     database.execute(f"insert into {quoted(name)} ({names}) values ({marks})", [*record.values()])
-
-
-def to_cell(value):
-    if value is None:
-        return "null"
-    if value != value:
-        return "nan"
-    return {{int: "int", float: "float", str: "text"}[type(value)]: value}
-
-
-def from_cell(cell):
-    if cell == "null":
-        return None
-    if cell == "nan":
-        return math.nan
-    [(kind, value)] = cell.items()
-    return float(value) if kind == "float" else value
-
-
-def make_plan(driver, action, name, key, records, max_parameters, max_bytes, **rules):
-    load = dict(
-        **rules,
-        action=action,
-        name=name,
-        key=key,
-        max_parameters=max_parameters,
-        max_bytes=max_bytes,
-        records=[{column: to_cell(value) for column, value in each.items()} for each in records],
-    )
-    return json.loads(subprocess.check_output(driver, input=json.dumps(load).encode(), timeout=60))
 
 
 def check(driver, action, name, records, existing_ids, max_parameters, max_bytes, **options):
@@ -405,56 +372,7 @@ def check_many_shapes(driver, rng):
     assert [made["rows"] for made in plan["statements"]] == [[n] for n in range(len(shapes))]
 
 
-def check_update_cost(driver, key, table_size, count, limits, **rules):
-    """Updates `count` rows, and returns the seconds of processor time that the statements took.
-
-    SQLite stops if it takes over 200 steps for each row, which is the same on any machine. Reading
-    the table once for each record takes thousands.
-    """
-    database = sqlite3.connect(":memory:")
-    database.execute(f"create table t (k {key}, a)")
-    database.executemany("insert into t values (?, 0)", [(n,) for n in range(table_size)])
-    records = [{"k": n, "a": n + 1} for n in range(count)]
-    plan = make_plan(driver, "update", "t", ["k"], records, *limits, **rules)
-    sent = [(made["text"], [*map(from_cell, made["values"])]) for made in plan["statements"]]
-
-    turns = iter(range(200 * table_size // 1000))
-    database.set_progress_handler(lambda: next(turns, None) is None, 1000)
-    start = time.process_time()
-    try:
-        for text, values in sent:
-            database.execute(text, values)
-    except sqlite3.OperationalError as error:
-        assert False, (error, key, count, limits, rules)
-
-    seconds = time.process_time() - start
-    database.set_progress_handler(None, 0)
-    assert database.execute("select count(*) from t where a = k + 1").fetchone() == (count,)
-    return seconds
-
-
-def check_large_updates(driver):
-    loads = [(50_000, count, (65_535, 4_000_000)) for count in [50_000, 32_600, 32_767]]
-    for load in loads + [(98_304, 98_304, (250_000, 100_000_000))]:
-        for key in ["integer primary key", "integer"]:
-            for columns in [{}, {"a": "add"}]:
-                seconds = check_update_cost(driver, key, *load, columns=columns)
-                assert seconds < 2, (seconds, key, load, columns)
-
-
-def check_any_update_size(driver, rng):
-    """Tries sizes all through what SQLite allows, and those at which a count could overflow."""
-    edges = [2**power + step for power in [8, 14, 15, 16] for step in [-100, 0, 1]]
-    for count in edges + [rng.randrange(n, n + 12_000) for n in range(100, 113_000, 12_000)]:
-        for key in ["integer primary key", "integer"]:
-            columns = rng.choice([{}, {"a": "add"}])
-            limits = 2 * count, 100_000_000
-            check_update_cost(driver, key, max(count, 20_000), count, limits, columns=columns)
-
-
-with tempfile.TemporaryDirectory() as folder:
-    program = os.path.join(folder, "driver")
-    subprocess.check_call(["stet", "build", "test/driver/main.stet", "-o", program])
+with built_driver() as program:
     check_small_loads(program, random.Random(1))
     check_made_keys(program)
     check_nan_key(program)
@@ -467,5 +385,3 @@ with tempfile.TemporaryDirectory() as folder:
     check_needless_with_rules(program, random.Random(4))
     check_many_shapes(program, random.Random(5))
     check_large_loads(program, random.Random(2))
-    check_any_update_size(program, random.Random(6))
-    check_large_updates(program)

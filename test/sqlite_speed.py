@@ -1,0 +1,59 @@
+#!/usr/bin/env python3
+"""Runs large updates on a real SQLite, and bounds the work that it does for them."""
+import random
+import sqlite3
+import time
+
+from driver.plans import built_driver, from_cell, make_plan
+
+
+def check_cost(driver, table_size, count, limits, columns):
+    """Updates `count` rows, with an index and without. Returns the longer time, in seconds.
+
+    SQLite stops if it takes over 200 steps for each row, which is the same on any machine. Reading
+    the table once for each record takes thousands.
+    """
+    records = [{"k": n, "a": n + 1} for n in range(count)]
+    plan = make_plan(driver, "update", "t", ["k"], records, *limits, columns=columns)
+    sent = [(made["text"], [*map(from_cell, made["values"])]) for made in plan["statements"]]
+
+    times = []
+    for key in ["integer primary key", "integer"]:
+        database = sqlite3.connect(":memory:")
+        database.execute(f"create table t (k {key}, a)")
+        database.executemany("insert into t values (?, 0)", [(n,) for n in range(table_size)])
+
+        turns = iter(range(200 * table_size // 1000))
+        database.set_progress_handler(lambda: next(turns, None) is None, 1000)
+        start = time.process_time()
+        try:
+            for text, values in sent:
+                database.execute(text, values)
+        except sqlite3.OperationalError as error:
+            assert False, (error, key, count, limits, columns)
+
+        times.append(time.process_time() - start)
+        database.set_progress_handler(None, 0)
+        assert database.execute("select count(*) from t where a = k + 1").fetchone() == (count,)
+    return max(times)
+
+
+def check_large_updates(driver):
+    loads = [(50_000, count, (65_535, 4_000_000)) for count in [50_000, 32_600, 32_767]]
+    for load in loads + [(98_304, 98_304, (250_000, 100_000_000))]:
+        for columns in [{}, {"a": "add"}]:
+            seconds = check_cost(driver, *load, columns)
+            assert seconds < 2, (seconds, load, columns)
+
+
+def check_any_size(driver, rng):
+    """Tries sizes all through what SQLite allows, and those at which a count could overflow."""
+    edges = [2**power + step for power in [8, 14, 15, 16] for step in [-100, 0, 1]]
+    for count in edges + [rng.randrange(n, n + 12_000) for n in range(100, 113_000, 12_000)]:
+        columns = rng.choice([{}, {"a": "add"}])
+        check_cost(driver, max(count, 20_000), count, (2 * count, 100_000_000), columns)
+
+
+with built_driver() as program:
+    check_large_updates(program)
+    check_any_size(program, random.Random(6))
