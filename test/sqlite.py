@@ -198,6 +198,16 @@ def check_subtracting(driver):
     assert table.write("update", [(1, -3)], columns={"stock": "add"}) == [(1, 7)]
 
 
+def check_parent_total(driver):
+    for records in [[(1, ..., 5), (2, ..., 1)], [(2, ..., 1), (1, ..., 5)]]:
+        table = Table(driver, "k integer primary key, parent, n", [(1, 2, 0), (2, None, 0)])
+        table.database.execute(
+            "create trigger r after update of n on t "
+            "begin update t set n = n + new.n - old.n where k = new.parent; end"
+        )
+        assert table.write("update", records, columns={"n": "add"}) == [(1, 2, 5), (2, None, 6)]
+
+
 def check_versions(driver):
     columns = "id integer primary key, price integer, stock integer, version integer"
     records = [(1, 11, 1, 9), (1, 12, 2, "10"), (2, ..., 3, 1), (1, 13, 4, 8), (3, 30, 7, 1)]
@@ -379,6 +389,7 @@ with built_driver() as program:
     check_skip(program)
     check_column_rules(program)
     check_subtracting(program)
+    check_parent_total(program)
     check_versions(program)
     check_any_rules(program, random.Random(3))
     check_needless(program)
