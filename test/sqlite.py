@@ -358,6 +358,48 @@ def check_any_rules(driver, rng):
         check_rules(driver, rng, action, "item", rules, 50_000, 30_000, 32_766)
 
 
+# The key is always (shop, id). The last table has two rows for each key.
+KEYED_TABLES = [
+    ("(shop, id integer primary key, n, m, v)", 1),
+    ("(shop text, id int, n, m, v, primary key (shop, id)) without rowid", 1),
+    ("(shop text collate nocase, id integer, n, m, v)", 2),
+]
+
+
+def check_stored_value_is_fresh(driver, rng, action, rule, definition, copies):
+    """Each write makes a trigger change all the other rows, so any value read earlier is stale."""
+    name, size = rng.choice(TABLES), rng.choice([2, 10, 150])
+    database = sqlite3.connect(":memory:")
+    database.execute(f"create table {quoted(name)} {definition}")
+    rows = [(n, rng.choice([None, rng.randrange(9)])) for n in range(size)] * copies
+    database.executemany(f"insert into {quoted(name)} values ('7', ?, ?, 0, 1)", rows)
+    database.execute("create table written (id, before, after, m)")
+    database.execute(
+        f"create trigger stir after update of n on {quoted(name)} begin "
+        "insert into written values (new.id, old.n, new.n, new.m); "
+        f"update {quoted(name)} set n = nullif(coalesce(n + 1, 0), 9) where id != new.id; end"
+    )
+
+    given = {n: rng.choice([None, rng.randrange(9)]) for n in rng.sample(range(size), size)}
+    records = [{"shop": "7", "id": str(n), "n": given[n], "m": n, "v": 2} for n in given]
+    key = ["id"] if "integer primary key" in definition else KEY
+    rules = dict(columns={"n": rule}, version=rng.choice([None, "v"]))
+    for made in make_plan(driver, action, name, key, records, 999, 100_000, **rules)["statements"]:
+        database.execute(made["text"], [*map(from_cell, made["values"])])
+
+    written = database.execute("select * from written").fetchall()
+    assert sorted(row[0] for row in written) == sorted([*given] * copies)
+    for n, before, after, m in written:
+        assert (after, m) == (merged(rule, int, before, given[n]), n), (action, rule, definition)
+
+
+def check_any_triggers(driver, rng):
+    for rule in ["fill", "add", "greatest", "least"] * 5:
+        for definition, copies in KEYED_TABLES:
+            for action in ["upsert", "update"] if copies == 1 else ["update"]:
+                check_stored_value_is_fresh(driver, rng, action, rule, definition, copies)
+
+
 def check_needless_with_rules(driver, rng):
     for action in ["upsert", "update"]:
         for _ in range(40):
@@ -389,6 +431,7 @@ with built_driver() as program:
     check_skip(program)
     check_column_rules(program)
     check_subtracting(program)
+    check_any_triggers(program, random.Random(6))
     check_parent_total(program)
     check_versions(program)
     check_any_rules(program, random.Random(3))
