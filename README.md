@@ -109,6 +109,7 @@ where (target."revision" is null or target."revision" < excluded."revision")
 | `:greatest`, `:least` | The greater, or the lesser, of the two |
 
 - **For add, greatest and least,** if one value is null the other is the result. No rule touches a column that the record omits, and a rule for a column that no record gives is harmless. An upsert of only key and kept columns adds a missing row, and otherwise does nothing.
+- **Add, fill, greatest and least work from the value that the row holds when it's written,** so they see what a trigger did to it earlier in the statement. On SQLite an update with one of them starts with `with`, and takes about twice as long as one without. There a view's rows are all read before any is written, and so are versions.
 - **With a `version`,** an existing row changes only if the record's version is greater than the stored one, or the stored one is null. It then takes the record's version. Otherwise none of its columns change. Where an update matches several rows, each is judged by itself. Without a version, running a plan again adds again.
 - **With `skip: true`,** an upsert leaves existing rows wholly alone, so the first write to a key wins, and you can resume a half-finished load. A clash on another unique column is still the database's error.
 - **Versions, greatest and least compare as the column does,** by its type and collation, so the text "10" beats 9 in an integer column. The exception is an integer over 2^53 for a SQLite `real` column, which an update compares before it's rounded.

@@ -24,12 +24,8 @@ pub spec fn head(action: Action, target: Table, existing: Rules, columns: [Text]
     :insert if columns.size == 0 => "insert into " + name + " default values"
     :insert => "insert into " + name + " (" + name_list(columns) + ") values "
     :upsert => "insert into " + name + " as target (" + name_list(columns) + ") values "
-    :update => "update "
-      + name
-      + " as target set "
-      + assignments(target, existing, columns, columns.size).join(", ")
-      + " from (values "
-      + typed_row(target, columns)
+    :update if needs_lookup(target, existing, columns) => lookup_head(target, existing, columns)
+    :update => update_head(target, existing, columns)
   }
 }
 
@@ -40,9 +36,85 @@ pub spec fn tail(action: Action, target: Table, existing: Rules, columns: [Text]
       + name_list(target.key)
       + ") do "
       + conflict_action(target, existing, columns)
-    :update =>
-      ") as source where " + conditions(target, existing, columns, columns.size).join(" and ")
+    :update if needs_lookup(target, existing, columns) => lookup_tail(target, existing, columns)
+    :update => update_tail(target, existing, columns)
   }
+}
+
+pub spec fn update_head(target: Table, existing: Rules, columns: [Text]) -> [u8] {
+  "update "
+    + table_name(target)
+    + " as target set "
+    + assignments(target, existing, columns, columns.size).join(", ")
+    + " from (values "
+    + typed_row(target, columns)
+}
+
+pub spec fn update_tail(target: Table, existing: Rules, columns: [Text]) -> [u8] {
+  ") as source where " + conditions(target, existing, columns, columns.size).join(" and ")
+}
+
+// On SQLite, an update that works from a stored value looks up each row's record as it writes it.
+pub spec fn needs_lookup(target: Table, existing: Rules, columns: [Text]) -> Bool {
+  target.dialect == :sqlite and any name in columns {
+    rules.rule_for(existing, name) is some(:fill | :add | :greatest | :least)
+  }
+}
+
+// The list of matches has each row's key and version, and then its record's values, in the order
+// of `columns`.
+pub spec fn lookup_head(target: Table, existing: Rules, columns: [Text]) -> [u8] {
+  listed = if existing.version is some(name) { target.key + [name] } else { target.key }
+  aliases = alias_list("stored_", listed) + ", " + alias_list("given_", columns)
+  ("with recursive " + many(target))
+    + (" as (select 1 union all select 1 from " + many(target) + " where false), ")
+    + (matches(target) + " (" + aliases + ") as (select " + stored_list(listed) + ", source.*")
+    + " from (select 1 as yes limit 1) as once cross join (values "
+}
+
+pub spec fn lookup_tail(target: Table, existing: Rules, columns: [Text]) -> [u8] {
+  changed = columns.filter(name => rules.is_set(target.key, existing, name))
+  (") as source, " + table_name(target) + " as target where likelihood(once.yes, 0.03) and ")
+    + conditions(target, existing, columns, columns.size).join(" and ")
+    + (") update " + table_name(target) + " as target set (" + name_list(changed) + ")")
+    + (" = (" + lookup(target, existing, changed) + ")")
+    + (" where (" + row_marks("", target, existing) + ")")
+    + (" in (select " + row_marks("stored_", target, existing) + " from " + matches(target) + ")")
+}
+
+// The new values of the columns that change, or else their old ones.
+spec fn lookup(target: Table, existing: Rules, changed: [Text]) -> [u8] {
+  values = changed.map(name => new_value(existing, name, "source." + quoted("given_" + name)))
+  same_key =
+    target.key.map(name => "target." + quoted(name) + " = source." + quoted("stored_" + name))
+  ("select " + values.join(", "))
+    + (" from " + many(target) + " cross join " + matches(target) + " as source")
+    + (" where " + same_key.join(" and "))
+    + (" union all select " + stored_list(changed))
+}
+
+pub spec fn row_marks(prefix: [u8], target: Table, existing: Rules) -> [u8] {
+  names = alias_list(prefix, target.key)
+  key = if target.key.size > 1 {
+    "+" + quoted(prefix + target.key[0]) + ", " + names
+  } else {
+    names
+  }
+
+  version = existing.version else return key
+  key + ", quote(" + quoted(prefix + version) + ")"
+}
+
+spec fn many(target: Table) -> [u8] { quoted(target.name + "_many") }
+
+spec fn matches(target: Table) -> [u8] { quoted(target.name + "_matches") }
+
+pub spec fn alias_list(prefix: [u8], names: [Text]) -> [u8] {
+  names.map(name => quoted(prefix + name)).join(", ")
+}
+
+pub spec fn stored_list(names: [Text]) -> [u8] {
+  names.map(name => "target." + quoted(name)).join(", ")
 }
 
 // A column is set from the new row's column of the same name.
@@ -63,10 +135,14 @@ pub spec fn is_newer(version: [u8], given: [u8]) -> [u8] {
   is_null_or("target." + quoted(version), "<", given)
 }
 
-// `given` is the SQL for the record's value. A sum or a comparison with a null is null.
 pub spec fn assignment(existing: Rules, name: [u8], given: [u8]) -> [u8] {
+  quoted(name) + " = " + new_value(existing, name, given)
+}
+
+// `given` is the SQL for the record's value. A sum or a comparison with a null is null.
+pub spec fn new_value(existing: Rules, name: [u8], given: [u8]) -> [u8] {
   stored = "target." + quoted(name)
-  quoted(name) + " = " + match rules.rule_for(existing, name) {
+  match rules.rule_for(existing, name) {
     none => given
     some(:keep) => stored
     some(:fill) => "coalesce(" + stored + ", " + given + ")"

@@ -27,6 +27,7 @@ pub fn Template.new(
   match action {
     :insert => for_insert(target, columns)
     :upsert => for_upsert(target, existing, columns)
+    :update if needs_lookup(target, existing, columns) => for_lookup(target, existing, columns)
     :update => for_update(target, existing, columns)
   }
 }
@@ -138,21 +139,14 @@ fn for_upsert(target: Table, existing: Rules, columns: [Text]) -> Template {
 
 // Both databases call the columns of a `values` list column1, column2 and so on.
 fn for_update(target: Table, existing: Rules, columns: [Text]) -> Template {
-  claim result.head == grammar.head(:update, target, existing, columns)
-  claim result.tail == grammar.tail(:update, target, existing, columns)
+  claim result.head == grammar.update_head(target, existing, columns)
+  claim result.tail == grammar.update_tail(target, existing, columns)
 
-  var changes = List<Text>(), matches = List<Text>()
+  var changes = List<Text>()
   for index, name in columns {
     invariant changes == grammar.assignments(target, existing, columns, index)
-    invariant matches == grammar.conditions(target, existing, columns, index)
 
     given = "source.column{index + 1}"
-    if existing.version == name {
-      matches.push(is_newer(name, as_stored(target.dialect, name, given)))
-    } else if target.key.has(name) {
-      matches.push("target.{quoted(name)} = {given}")
-    }
-
     if row_rules.is_set(target, existing, name) { changes.push(assignment(existing, name, given)) }
   }
 
@@ -163,16 +157,115 @@ fn for_update(target: Table, existing: Rules, columns: [Text]) -> Template {
 
   Template {
     head: "update {target.full_name()} as target set {changes.join(", ")} from (values {first_row}",
-    tail: ") as source where {matches.join(" and ")}",
+    tail: ") as source where {conditions(target, existing, columns)}",
   }
+}
+
+// What has to hold of a stored row and a row of the `values` list, for one to update the other.
+fn conditions(target: Table, existing: Rules, columns: [Text]) -> Text {
+  claim result == grammar.conditions(target, existing, columns, columns.size).join(" and ")
+
+  var matches = List<Text>()
+  for index, name in columns {
+    invariant matches == grammar.conditions(target, existing, columns, index)
+
+    given = "source.column{index + 1}"
+    if existing.version == name {
+      matches.push(is_newer(name, as_stored(target.dialect, name, given)))
+    } else if target.key.has(name) {
+      matches.push("target.{quoted(name)} = {given}")
+    }
+  }
+
+  matches.join(" and ")
+}
+
+// If an update has a `from`, SQLite works out all of its new values before it writes any. So a rule
+// that reads the stored value would miss what a trigger did to it in the meantime.
+fn needs_lookup(target: Table, existing: Rules, columns: [Text]) -> Bool {
+  claim result == grammar.needs_lookup(target, existing, columns)
+
+  target.dialect == :sqlite
+    and columns.any(name => row_rules.rule_for(existing, name) is some(rule) and rule != :keep)
+}
+
+// An update with no `from`, in which each row looks up its record as it's written.
+//
+// `matches` first lists each row that's to change, by its stored key and version, beside its
+// record. A stored key has its column's type, and without that SQLite can't index the list.
+fn for_lookup(target: Table, existing: Rules, columns: [Text]) -> Template {
+  claim result.head == grammar.lookup_head(target, existing, columns)
+  claim result.tail == grammar.lookup_tail(target, existing, columns)
+
+  // These names can't hide the table's own.
+  matches = quoted("{target.name}_matches")
+  many = quoted("{target.name}_many")
+
+  var listed = copy target.key
+  if existing.version is some(name) { listed.push(name) }
+  aliases = "{alias_list("stored_", listed)}, {alias_list("given_", columns)}"
+
+  // SQLite only indexes a list that it expects to search many times. `many` has one row, but it's
+  // recursive, so SQLite expects billions. It also expects to make `matches` 28 times, and would
+  // index a whole table to find one row, but for `once`.
+  head = "with recursive {many} as (select 1 union all select 1 from {many} where false),"
+    + " {matches} ({aliases}) as (select {stored_list(listed)}, source.*"
+    + " from (select 1 as yes limit 1) as once cross join (values "
+
+  changed = columns.filter(name => row_rules.is_set(target, existing, name))
+  values = changed.map(name => new_value(existing, name, "source.{quoted("given_{name}")}"))
+  same_key = target.key.map(name => "target.{quoted(name)} = source.{quoted("stored_{name}")}")
+
+  // A row finds no record if a trigger has changed its key, and then it keeps what it has.
+  lookup = "select {values.join(", ")} from {many} cross join {matches} as source"
+    + " where {same_key.join(" and ")} union all select {stored_list(changed)}"
+
+  // The last `where` can't use the alias, or SQLite refuses it for a view.
+  tail = ") as source, {target.full_name()} as target"
+    + " where likelihood(once.yes, 0.03) and {conditions(target, existing, columns)})"
+    + " update {target.full_name()} as target set ({name_list(changed)}) = ({lookup})"
+    + " where ({row_marks("", target, existing)})"
+    + " in (select {row_marks("stored_", target, existing)} from {matches})"
+
+  Template { head, tail }
+}
+
+// What tells a row that's to change from one that isn't. Rows that share a key may differ in their
+// versions, and `quote` lets a null version equal itself.
+fn row_marks(prefix: Str, target: Table, existing: Rules) -> Text {
+  claim result == grammar.row_marks(prefix, target, existing)
+
+  // SQLite 3.40 only searches an index by those of a list's columns that have the type of its
+  // first. With a plus sign, that has no type, and then any will do.
+  names = alias_list(prefix, target.key)
+  key = if target.key.size > 1 { "+{quoted("{prefix}{target.key[0]}")}, {names}" } else { names }
+  if existing.version is some(name) { "{key}, quote({quoted("{prefix}{name}")})" } else { key }
+}
+
+fn alias_list(prefix: Str, names: [Text]) -> Text {
+  claim result == grammar.alias_list(prefix, names)
+
+  names.map(name => quoted("{prefix}{name}")).join(", ")
+}
+
+fn stored_list(names: [Text]) -> Text {
+  claim result == grammar.stored_list(names)
+
+  names.map(name => "target.{quoted(name)}").join(", ")
 }
 
 // Sets a column of an existing row by its rule. `given` is the SQL for the record's value.
 fn assignment(existing: Rules, name: Str, given: Str) -> Text {
   claim result == grammar.assignment(existing, name, given)
 
+  "{quoted(name)} = {new_value(existing, name, given)}"
+}
+
+fn new_value(existing: Rules, name: Str, given: Str) -> Text {
+  claim result == grammar.new_value(existing, name, given)
+
   stored = "target.{quoted(name)}"
-  value: Text = match row_rules.rule_for(existing, name) {
+  match row_rules.rule_for(existing, name) {
     none => given
     some(:keep) => stored
     some(:fill) => "coalesce({stored}, {given})"
@@ -180,8 +273,6 @@ fn assignment(existing: Rules, name: Str, given: Str) -> Text {
     some(:greatest) => "case when {is_null_or(stored, "<", given)} then {given} else {stored} end"
     some(:least) => "case when {is_null_or(stored, ">", given)} then {given} else {stored} end"
   }
-
-  "{quoted(name)} = {value}"
 }
 
 fn is_newer(version: Str, given: Str) -> Text {

@@ -48,3 +48,16 @@ test "the pieces make up the statement" (action: Action, name: Text, rows: u8) {
   split = pieces(form.text(each(Dialect.all), rows, 2))
   expect split.size == 2 * Int(rows) + 1 and split.join("?") == form.text(:sqlite, rows, 2)
 }
+
+test "on SQLite, an update that reads a stored value looks up each row's record" {
+  target = Table { dialect: :sqlite, name: "t", key: ["id"] }
+  form = Template.new(:update, target, ["id", "n"], Rules { columns: [("n", :fill)] })
+  expect form.text(:sqlite, 2, 2)
+    == `with recursive "t_many" as (select 1 union all select 1 from "t_many" where false),`
+      + ` "t_matches" ("stored_id", "given_id", "given_n") as (select target."id", source.*`
+      + ` from (select 1 as yes limit 1) as once cross join (values (?, ?), (?, ?)) as source,`
+      + ` "t" as target where likelihood(once.yes, 0.03) and target."id" = source.column1)`
+      + ` update "t" as target set ("n") = (select coalesce(target."n", source."given_n")`
+      + ` from "t_many" cross join "t_matches" as source where target."id" = source."stored_id"`
+      + ` union all select target."n") where ("id") in (select "stored_id" from "t_matches")`
+}

@@ -208,6 +208,28 @@ def check_parent_total(driver):
         assert table.write("update", records, columns={"n": "add"}) == [(1, 2, 5), (2, None, 6)]
 
 
+def check_moved_row(driver):
+    """A row that a trigger has given another key no longer matches, so it keeps its values."""
+    table = Table(driver, "k, n, note", [(1, 0, "old"), (2, 0, "old")])
+    table.database.execute(
+        "create trigger r after update of n on t begin update t set k = 3 where k = 2; end"
+    )
+    found = table.write("update", [(1, 5, "new"), (2, 5, "new")], columns={"n": "add"})
+    assert found == [(1, 5, "new"), (3, 0, "old")]
+
+
+def check_view(driver):
+    for columns, n in [({}, 2), ({"n": "add"}, 7)]:
+        table = Table(driver, "k, n, v", [(1, 5, None), (2, 5, 9)])
+        table.database.executescript(
+            "alter table t rename to base; create view t as select * from base; "
+            "create trigger r instead of update on t "
+            "begin update base set n = new.n, v = new.v where k = old.k; end"
+        )
+        found = table.write("update", [(1, 2, 3), (2, 2, 3)], columns=columns, version="v")
+        assert found == [(1, n, 3), (2, 5, 9)]
+
+
 def check_versions(driver):
     columns = "id integer primary key, price integer, stock integer, version integer"
     records = [(1, 11, 1, 9), (1, 12, 2, "10"), (2, ..., 3, 1), (1, 13, 4, 8), (3, 30, 7, 1)]
@@ -217,9 +239,11 @@ def check_versions(driver):
             found = table.write(action, records, version="version", columns={"stock": "add"})
             assert found == [(1, 12, 7, 10), (2, 20, 8, 1), *added]
 
-    table = Table(driver, "team text, version integer, note text", [("a", 1, "x"), ("a", 5, "x")])
-    found = table.write("update", [("a", 3, "y")], version="version")
-    assert found == [("a", 3, "y"), ("a", 5, "x")]
+    for columns in [{}, {"note": "greatest"}]:
+        rows = [("a", 1, "x"), ("a", 5, "x")]
+        table = Table(driver, "team text, version integer, note text", rows)
+        found = table.write("update", [("a", 3, "y")], version="version", columns=columns)
+        assert found == [("a", 3, "y"), ("a", 5, "x")]
 
 
 def check_needless(driver):
@@ -433,6 +457,8 @@ with built_driver() as program:
     check_subtracting(program)
     check_any_triggers(program, random.Random(6))
     check_parent_total(program)
+    check_moved_row(program)
+    check_view(program)
     check_versions(program)
     check_any_rules(program, random.Random(3))
     check_needless(program)

@@ -1,5 +1,6 @@
 #!/usr/bin/env python3
 """Runs large updates on a real SQLite, and bounds the work that it does for them."""
+import itertools
 import random
 import sqlite3
 import time
@@ -7,7 +8,7 @@ import time
 from driver.plans import built_driver, from_cell, make_plan
 
 
-def check_cost(driver, table_size, count, limits, columns):
+def check_cost(driver, table_size, count, limits, columns, has_trigger=False):
     """Updates `count` rows, with an index and without. Returns the longer time, in seconds.
 
     SQLite stops if it takes over 200 steps for each row, which is the same on any machine. Reading
@@ -22,6 +23,10 @@ def check_cost(driver, table_size, count, limits, columns):
         database = sqlite3.connect(":memory:")
         database.execute(f"create table t (k {key}, a)")
         database.executemany("insert into t values (?, 0)", [(n,) for n in range(table_size)])
+
+        # With a trigger, SQLite finds all the rows before it writes any, and plans differently.
+        if has_trigger:
+            database.execute("create trigger r after update on t begin select 1; end")
 
         turns = iter(range(200 * table_size // 1000))
         database.set_progress_handler(lambda: next(turns, None) is None, 1000)
@@ -50,10 +55,28 @@ def check_any_size(driver, rng):
     """Tries sizes all through what SQLite allows, and those at which a count could overflow."""
     edges = [2**power + step for power in [8, 14, 15, 16] for step in [-100, 0, 1]]
     for count in edges + [rng.randrange(n, n + 12_000) for n in range(100, 113_000, 12_000)]:
-        columns = rng.choice([{}, {"a": "add"}])
-        check_cost(driver, max(count, 20_000), count, (2 * count, 100_000_000), columns)
+        columns, limits = rng.choice([{}, {"a": "add"}]), (2 * count, 100_000_000)
+        check_cost(driver, max(count, 20_000), count, limits, columns, rng.choice([False, True]))
+
+
+def check_index_is_used(driver):
+    """A small update searches by the whole key, whatever its types, and doesn't read the table."""
+    for types in itertools.product(["integer", "text", ""], repeat=2):
+        database = sqlite3.connect(":memory:")
+        database.execute("create table t (j %s, k %s, a, v, primary key (j, k))" % types)
+        database.executemany("insert into t values (1, ?, 0, 0)", [(n,) for n in range(5000)])
+
+        # This makes a statement fail if it takes 2,000 steps.
+        database.set_progress_handler(lambda: True, 2000)
+        for key in [["j", "k"], ["k", "j"]]:
+            for rules in [dict(columns={"a": "add"}), dict(columns={"a": "add"}, version="v"), {}]:
+                records = [{"j": 1, "k": 7, "a": 1, "v": 1}]
+                plan = make_plan(driver, "update", "t", key, records, 999, 10_000, **rules)
+                [made] = plan["statements"]
+                database.execute(made["text"], [*map(from_cell, made["values"])])
 
 
 with built_driver() as program:
     check_large_updates(program)
     check_any_size(program, random.Random(6))
+    check_index_is_used(program)
