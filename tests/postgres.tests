@@ -706,3 +706,36 @@ test "each row ends the same when needless records are left out, under any rules
     }
   })
 }
+
+fn setting(k: Value, a: Value) -> List<Column> { [("k", k), ("a", a)] }
+
+test "a text's offset is ignored in a timestamp, even beside a time" {
+  other = each(Value.time(Moment.epoch()), Value.null_of(:time))
+  test_db.connect(f: connection => with db.Pool = db.new_pool(), db.Db = connection {
+    create_example("k int primary key, a timestamp", "(1, null), (2, null)")
+    records = [setting(:int(1), :text("2027-01-07T10:00:00+02:00")), setting(:int(2), other)]
+    second = if other is :time(_) { `"1970-01-01 00:00:00"` } else { "" }
+    expect written(:in_pieces, :update, Rules {}, records)
+      == `(1,"2027-01-07 10:00:00") ` + "(2,{second})"
+  })
+}
+
+test "a text that isn't an integer is refused, even beside a float" {
+  test_db.connect(f: connection => with db.Pool = db.new_pool(), db.Db = connection {
+    create_example("k int primary key, a integer", "(1, null), (2, null)")
+    records = [setting(:int(1), :text("0.1")), setting(:int(2), :float(2.0))]
+    expect written(:in_pieces, :update, Rules {}, records) fails error.Error { code: "22P02", .. }
+    expect select("select t::text from t where k = 1") == ["(1,)"]
+  })
+}
+
+test "a text matches a date key, even beside a time" {
+  test_db.connect(f: connection => with db.Pool = db.new_pool(), db.Db = connection {
+    create_example("k date primary key, a int", "('2027-01-07', 0), ('1970-01-01', 0)")
+    records = [
+      setting(:text("2027-01-07T10:00:00Z"), :int(1)),
+      setting(:time(Moment.epoch()), :int(2)),
+    ]
+    expect written(:in_pieces, :update, Rules {}, records) == "(1970-01-01,2) (2027-01-07,1)"
+  })
+}
