@@ -4,7 +4,7 @@ import codec
 import error
 import fake_net
 import random
-import sql { Sql }
+import sql { NullOf, Sql }
 import server/db
 import server/test_db
 import ./one_at_a_time { Cells }
@@ -737,5 +737,62 @@ test "a text matches a date key, even beside a time" {
       setting(:time(Moment.epoch()), :int(2)),
     ]
     expect written(:in_pieces, :update, Rules {}, records) == "(1970-01-01,2) (2027-01-07,1)"
+  })
+}
+
+// Each kind of value, in forms that some types read differently from others.
+fn values_of_every_kind() -> List<Value> {
+  texts = ["0.1", "2", "3000000000", "2027-01-07T10:00:00+02:00", "10:00"]
+  others: List<Value> = [
+    :null,
+    :bool(true),
+    :int(2),
+    :float(2.5),
+    :float(F64.nan()),
+    :decimal("2.5"),
+    :bytes([0x32]),
+    :time(Moment.epoch() + 90m),
+    :interval(90m),
+  ]
+
+  texts.map(text => Value.text(text)) + others + NullOf.all.map(kind => Value.null_of(kind))
+}
+
+// Gives each value to a row of its own. Returns what each row then holds, or none for those whose
+// statement was refused, and the rows of each statement.
+fn outcomes(values: [Value]) -> (List<Text?>, List<List<Size>>) {
+  execute("update t set a = null")
+  target = Table { dialect: :postgres, name: "t", key: ["k"] }
+  ids = List.filled_by(values.size, id => id)
+  planned = bulkwrite.plan(:update, target, ids, id => setting(:int(id), values[id]), roomy)
+  var refused = List<Size>()
+  for statement in planned.statements() {
+    send(:in_pieces, statement) catch error.Error(_) { refused.extend(statement.rows) }
+  }
+
+  stored = select("select coalesce(a::text, 'null') from t order by k")
+  (
+    List<Text?>.filled_by(values.size, id => if refused.has(id) { none } else { stored[id] }),
+    planned.statements().map(statement => statement.rows),
+  )
+}
+
+test "each value is stored or refused as it is alone, whatever is beside it" {
+  set_time_limit(120s)
+  kind = each("integer", "real", "text", "timestamp", "date", "time", "interval", "bytea")
+  test_db.connect(f: connection => with db.Pool = db.new_pool(), db.Db = connection {
+    create_example("k int primary key, a {kind}", "(0), (1)")
+    values = values_of_every_kind()
+    alone = values.map(value => outcomes([value]).0[0])
+    for i in 0..values.size {
+      for j in i + 1..values.size {
+        (found, statements) = outcomes([values[i], values[j]])
+        var expected: List<Text?> = [alone[i], alone[j]]
+
+        // A refusal takes its whole statement with it.
+        if statements.size == 1 and expected.has(none) { expected = [none, none] }
+        expect (i, j, found) == (i, j, expected)
+      }
+    }
   })
 }
