@@ -18,9 +18,11 @@ None.
 12. A record is only replaced by one later record for the same row, which is sent, and overwrites every column that it gives. Records are never merged.
 13. A replaced record is listed once, by the statement that holds the record that replaces it.
 14. On SQLite, a NaN key is as safe as a null one.
+15. How a record's values are read doesn't depend on which records share its statement.
 
 ## Other rules
 - A record goes in the first statement that has its columns, has room, and comes after the last write to its key. Records with no key only share statements with each other. So the same input always gives the same plan.
+- In an update on Postgres, a statement also has to have the record's kinds of value. A plain null counts as the first kind that its column has, among the records that are sent with the same columns.
 - A statement lists its columns by name, whatever order the record gave them in.
 - Names are always quoted. On Postgres their case counts. SQLite ignores the case of ASCII letters, so there they're written in lower case.
 - A dot in a table's name is part of that name. The schema has a field of its own.

@@ -58,6 +58,7 @@ Run the statements one after another, in order. A statement's `values` are std's
 - **Records that leave their key to the database are written last,** so that SQLite can't give one of them an id that another record has. Those are inserts that lack a key column, and on SQLite, records that have a null in one. So name the key even for an insert, if only some records have it.
 - **On SQLite, a `:float` NaN in a key or a version counts as a null,** since SQLite takes it for one. It's still sent as a NaN.
 - **On Postgres, each record with a null key takes a statement of its own,** since an index may say `nulls not distinct`. So 50,000 of them take 50,000 statements. Plan such records apart, as inserts with `key: []`.
+- **An update on Postgres reads each value as it would alone.** For that, records that give one column different kinds of value, such as a `:text` and a `:time`, go in separate statements. A plain `:null` goes with any kind, a `:null_of` with its own, and a `:float` with a `:decimal`.
 - **Keys count as the same** if they differ only in case, in spaces at either end, or in how a number is written, as `7` and `"7.0"` do. So do an RFC 3339 time in any zone, a UUID with or without its hyphens, and a value and the text that's sent for it, such as `true` and `"true"`. That only keeps them in separate statements, and changes no value.
 - **If your column finds other keys equal, give each key in one form,** or an update can keep the earlier write with no error. Examples are dates in two formats, two times in a `date` column, `:bytes` and `:text` with the same contents, and numbers that the column rounds.
 
@@ -197,10 +198,9 @@ fn send(edit tx: db.Tx, statement: bulkwrite.Statement) {
 }
 ```
 
-That driver refuses names with unusual punctuation. It also sends a type with each value but a text, bytes or `:null`, and in an update Postgres picks one type for all of a column's values. So in an update:
+That driver refuses names with unusual punctuation. It also sends a type with each value but a text, bytes or `:null`, and in an update Postgres has to find one type for that and the column's. So in an update:
 - Give a text or `money` column `:text` values, and clear it with a plain `:null`. A number or a `:null_of` is refused there.
 - Give an integer version column whole numbers. A `:float` or a `:decimal` that's written with a point is refused there.
-- Don't mix `:time` and `:text` in a `timestamp` or `date` column. Beside a `:time`, a text's offset from UTC is applied, though alone it's ignored.
 
 ## What's proved
 

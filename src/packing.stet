@@ -12,11 +12,12 @@ pub data Row {
   base_bytes: Size,  // So is this, which is what a statement takes apart from its rows.
   bytes: Size,
   is_replaced: Bool = false,  // If so, it goes in no batch.
+  subgroup: Size = 0,         // Rows of a group only share a statement if this is the same too.
   max_rows: Size? = none,     // It joins no batch that already has this many.
 } where bytes > 0
 
 // The rows of one statement, by their numbers, with the statement's totals.
-pub data Batch { group: Size, rows: List<Size>, parameters: Size, bytes: Size }
+pub data Batch { group: Size, subgroup: Size, rows: List<Size>, parameters: Size, bytes: Size }
 
 pub data Packing { batches: List<Batch>, too_large: List<Size> }
 
@@ -65,7 +66,7 @@ fn first_fit(rows: [Row], limits: Limits, has_key: Bool) -> List<Batch> {
 
   claim keeps_key_order(result, rows)
 
-  var batches = List<Batch>(), latest = Map<Text, Size>(), groups = Map<Size, Group>()
+  var batches = List<Batch>(), latest = Map<Text, Size>(), groups = Map<(Size, Size), Group>()
   for number, row in rows {
     invariant every n in 0..rows.size {
       times_packed(batches, n) == Int(n < number and is_due(rows[n], limits, has_key))
@@ -86,12 +87,10 @@ fn first_fit(rows: [Row], limits: Limits, has_key: Bool) -> List<Batch> {
       every position in known.batches { position < batches.size }
     }
 
-    if (row.key is not none) != has_key or row.is_replaced or not row.fits_alone(limits) {
-      continue
-    }
+    if (row.key is not none) != has_key or not row.is_sent(limits) { continue }
 
     earliest = if row.key is some(key) and latest.get(key) is some(last) { last + 1 } else { 0 }
-    edit group = groups.get_or_insert_by(row.group, () => Group {})
+    edit group = groups.get_or_insert_by((row.group, row.subgroup), () => Group {})
 
     // The index only proposes a batch, so a mistake in it could cost statements, but break no rule.
     var chosen: Size? = none
@@ -128,7 +127,14 @@ fn place(edit batches: List<Batch>, number: Size, row: Row, chosen: Size?) -> Si
   }
 
   bytes = row.base_bytes + row.bytes
-  batches.push(Batch { group: row.group, rows: [number], parameters: row.parameters, bytes })
+  batches.push(Batch {
+    group: row.group,
+    subgroup: row.subgroup,
+    rows: [number],
+    parameters: row.parameters,
+    bytes,
+  })
+
   batches.size - 1
 }
 
@@ -136,10 +142,12 @@ pub fn Row.fits_alone(self, limits: Limits) -> Bool {
   @parameters <= limits.max_parameters and @base_bytes + @bytes <= limits.max_bytes
 }
 
+pub fn Row.is_sent(self, limits: Limits) -> Bool { not @is_replaced and @fits_alone(limits) }
+
 fn Batch.can_take(self, row: Row, limits: Limits) -> Bool {
   proved require @bytes <= limits.max_bytes
 
-  @group == row.group and row.bytes <= @space_for(row, limits)
+  @group == row.group and @subgroup == row.subgroup and row.bytes <= @space_for(row, limits)
 }
 
 // Returns the bytes that are left for another row with as many parameters as this one.
@@ -186,7 +194,9 @@ spec fn is_due(row: Row, limits: Limits, has_key: Bool) -> Bool {
 // with no parameters never joins another.
 pub spec fn is_sound(batch: Batch, rows: [Row], limits: Limits) -> Bool {
   batch.rows.size > 0
-    and (every n in batch.rows { n < rows.size and rows[n].group == batch.group })
+    and (every n in batch.rows {
+      n < rows.size and rows[n].group == batch.group and rows[n].subgroup == batch.subgroup
+    })
     and (batch.rows.size == 1 or batch.parameters > 0)
     and batch.parameters == batch.rows.sum(n => rows[n].parameters)
     and batch.bytes == rows[batch.rows[0]].base_bytes + batch.rows.sum(n => rows[n].bytes)

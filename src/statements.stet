@@ -2,6 +2,7 @@
 import sql { Value }
 import ./grammar
 import ./input { Record }
+import ./kinds
 import ./needless
 import ./packing { Batch, Limits, Row }
 import ./row_rules { Rules }
@@ -97,6 +98,11 @@ pub fn plan(
   }
 
   mark_replaced(edit rows, replacers)
+  if action == :update and target.dialect == :postgres {
+    groups = rows.map(row => if row.is_sent(limits) { some(row.group) } else { none })
+    mark_subgroups(edit rows, kinds.subgroups(records, groups))
+  }
+
   prove every n, row in rows { is_measure_of(row, records[n], templates) }
 
   prove every row, replacer in replacers {
@@ -216,6 +222,13 @@ fn mark_replaced(edit rows: [Row], replacers: [Size?]) {
   }
 
   for number, edit row in rows { row.is_replaced = replacers[number] is not none }
+}
+
+fn mark_subgroups(edit rows: [Row], subgroups: [Size]) {
+  proved require subgroups.size == rows.size
+  claim every n, row in rows { row == Row { ..(old rows)[n], subgroup: subgroups[n] } }
+
+  for number, edit row in rows { row.subgroup = subgroups[number] }
 }
 
 fn statement(

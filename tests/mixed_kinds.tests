@@ -1,0 +1,53 @@
+// Which kinds of value share a statement. postgres.tests runs such plans.
+import bulkwrite { Action, Column, Dialect, Limits, Options, Table, Value }
+
+// Returns the rows of each statement. Each record is a key and a value.
+fn rows_of(
+  records: [(Int, Value)],
+  action: Action = :update,
+  dialect: Dialect = :postgres,
+) -> List<List<Size>> {
+  target = Table { dialect, name: "t", key: ["k"] }
+  limits = Limits { max_parameters: 65_535, max_bytes: 2000 }
+  options = Options { leave_out_needless: action != :insert }
+  plan = bulkwrite.plan_with_options(action, target, records, columns_of, limits, options)
+  plan.statements_that_fit.map(made => made.rows)
+}
+
+fn columns_of(record: (Int, Value)) -> List<Column> { [("k", :int(record.0)), ("a", record.1)] }
+
+test "only an update on Postgres keeps kinds apart" {
+  action = each(Action.all)
+  dialect = each(Dialect.all)
+  records: List<(Int, Value)> = [
+    (1, :text("a")),
+    (2, :int(1)),
+    (3, :text("b")),
+    (4, :null_of(:int)),
+  ]
+  is_split = action == :update and dialect == :postgres
+  expect rows_of(records, action, dialect)
+    == if is_split { [[0, 2], [1, 3]] } else { [[0, 1, 2, 3]] }
+}
+
+test "a null isn't a mix if it's plain, or of its column's own kind" {
+  pairs: List<(Value, Value)> = [
+    (:text("a"), :null),
+    (:bytes([1]), :null),
+    (:bool(true), :null_of(:bool)),
+    (:int(1), :null_of(:int)),
+    (:float(0.5), :null_of(:real)),
+    (:decimal("0.5"), :null_of(:real)),
+    (:time(Moment.epoch()), :null_of(:time)),
+    (:interval(1h), :null_of(:interval)),
+  ]
+
+  for (value, null) in pairs {
+    expect rows_of([(1, :null), (2, null), (3, value), (4, :null)]) == [[0, 1, 2, 3]]
+  }
+}
+
+test "a record that isn't sent doesn't make a mix" {
+  expect rows_of([(1, :text("replaced")), (1, :null), (2, :int(1))]) == [[1, 2]]
+  expect rows_of([(1, :text("large".repeat(1000))), (2, :null), (3, :int(1))]) == [[1, 2]]
+}
