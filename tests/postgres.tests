@@ -5,6 +5,7 @@ import error
 import fake_net
 import random
 import sql { NullOf, Sql }
+import time
 import server/db
 import server/test_db
 import ./one_at_a_time { Cells }
@@ -794,5 +795,66 @@ test "each value is stored or refused as it is alone, whatever is beside it" {
         expect (i, j, found) == (i, j, expected)
       }
     }
+  })
+}
+
+// A key's type, and two keys that it finds equal, though the plan doesn't.
+fn keys_for_one_row() -> List<(Text, Text, Text)> {
+  [
+    ("date", "2027-01-07T09:00:00Z", "2027-01-07T10:00:00Z"),
+    ("date", "2027-01-07", "2027-01-07T00:00:00Z"),
+    ("timestamptz", "2027-01-07T09:00:00.123456789Z", "2027-01-07T09:00:00.123457Z"),
+    ("real", "0.1", "0.10000000001"),
+  ]
+}
+
+// This is Postgres's code for an upsert that would change a row twice, too.
+const two_writes = "21000"
+
+test "an update is refused if two of a statement's records match one row" {
+  sender = each(Sender.all)
+  (kind, first, second) = each(keys_for_one_row())
+  test_db.connect(f: connection => with db.Pool = db.new_pool(), db.Db = connection {
+    create_example("k {kind} primary key, a int", "('{first}', 0)")
+    records = [setting(:text(first), :int(1)), setting(:text(second), :int(2))]
+    existing = each(Rules {}, Rules { columns: [("a", :add)] })
+    expect written(sender, :update, existing, records) fails error.Error { code: two_writes, .. }
+    expect select("select a from t") == ["0"]
+  })
+}
+
+test "it isn't refused if they match no row, or if one record matches two" {
+  sender = each(Sender.all)
+  test_db.connect(f: connection => with db.Pool = db.new_pool(), db.Db = connection {
+    create_example("k date, a int", "('2027-01-08', 0), ('2027-01-08', 0)")
+    keys = ["2027-01-07T09:00:00Z", "2027-01-07T10:00:00Z", "2027-01-08"]
+    expect written(sender, :update, Rules {}, keys.map(key => setting(:text(key), :int(1))))
+      == "(2027-01-08,1) (2027-01-08,1)"
+
+    execute("create table twice as select 'a' as k, 0 as a from generate_series(1, 2)")
+    target = Table { dialect: :postgres, name: "twice", key: ["k"] }
+    planned = bulkwrite.plan(:update, target, ["a"], key => setting(:text(key), :int(1)), roomy)
+    send(sender, planned.statements()[0])
+    expect select("select twice::text from twice") == ["(a,1)", "(a,1)"]
+  })
+}
+
+test "50,000 times as keys still take two statements, and neither is refused" {
+  set_time_limit(120s)
+  test_db.connect(f: connection => with db.Pool = db.new_pool(), db.Db = connection {
+    execute("create table t (k timestamptz primary key, a int)")
+    execute("""
+      insert into t
+      select timestamptz '2027-01-07 00:00Z' + n * interval '1s', 0 from generate_series(0, 49999) n
+      """)
+
+    start = time.parse("2027-01-07T00:00:00Z") else panic("that's a time")
+    records = List.filled_by(50_000, n => setting(:text(time.format(start + 1s * n)), :int(1)))
+    target = Table { dialect: :postgres, name: "t", key: ["k"] }
+    limits = Limits { ..roomy, max_bytes: 4_000_000 }
+    planned = bulkwrite.plan(:update, target, records, record => record, limits)
+    expect planned.statements().size == 2
+    for statement in planned.statements() { send(:in_pieces, statement) }
+    expect select("select count(*) from t where a = 1") == ["50000"]
   })
 }
