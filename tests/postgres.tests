@@ -808,9 +808,7 @@ fn keys_for_one_row() -> List<(Text, Text, Text)> {
   ]
 }
 
-// This is Postgres's code for an upsert that would change a row twice, too.
-const two_writes = "21000"
-
+// Postgres has the same code for an upsert that would change a row twice.
 test "an update is refused if two of a statement's records match one row" {
   sender = each(Sender.all)
   (kind, first, second) = each(keys_for_one_row())
@@ -818,7 +816,7 @@ test "an update is refused if two of a statement's records match one row" {
     create_example("k {kind} primary key, a int", "('{first}', 0)")
     records = [setting(:text(first), :int(1)), setting(:text(second), :int(2))]
     existing = each(Rules {}, Rules { columns: [("a", :add)] })
-    expect written(sender, :update, existing, records) fails error.Error { code: two_writes, .. }
+    expect written(sender, :update, existing, records) fails error.Error { code: "21000", .. }
     expect select("select a from t") == ["0"]
   })
 }
@@ -856,5 +854,79 @@ test "50,000 times as keys still take two statements, and neither is refused" {
     expect planned.statements().size == 2
     for statement in planned.statements() { send(:in_pieces, statement) }
     expect select("select count(*) from t where a = 1") == ["50000"]
+  })
+}
+
+// A key's type, and for each of some rows, keys that match it.
+fn keys_by_row() -> List<(Text, List<List<Text>>)> {
+  [
+    (
+      "date",
+      [["2027-01-07", "2027-01-07T09:00:00Z", "Jan-07-2027", "J2461413"], ["epoch", "19700101"]],
+    ),
+    ("time", [["09:00", "9:00 am", "T0900", "2027-01-07 09:00"], ["allballs", "00:00"]]),
+    ("interval", [["1 day", "24 hours", "P1D", "PT24H"], ["60", "1 minute"]]),
+    ("real", [["16777216", "16777217"], ["1", "0.99999999999"], ["2"], ["3"]]),
+    ("boolean", [["yes", "on", "1"], ["no", "off"]]),
+    ("jsonb", [[`{"a": 1, "b": 2}`, `{"b":2,"a":1.0}`], ["[1]", "[ 1 ]"]]),
+    ("macaddr", [["aa-bb-cc-dd-ee-01", "aabb.ccdd.ee01", "aa:bb:cc:dd:ee:1"], ["aabbccddee02"]]),
+    ("name", [["k".repeat(63), "k".repeat(64)], ["k1"], ["k2"]]),
+    (
+      "text collate loose",
+      [["resume", "résumé", "re-sume"], ["k7", "k007"], ["k70"], ["ann@example.org"]],
+    ),
+  ]
+}
+
+// Updates `t` by random spellings of its keys. Returns false if that was rightly refused.
+fn check_spellings(edit rng: random.Rng, spellings: [List<Text>]) -> Bool {
+  execute("update t set column1 = 5, given = 5, target = 5")
+  var rows = Map<Int, Cells>()
+  for id in 0..spellings.size {
+    one_at_a_time.write(edit rows, :upsert, Rules {}, id, Cells())
+  }
+
+  existing = if rng.below(2) == 0 { Rules {} } else { random_rules(edit rng, :update) }
+  var records = List<List<Column>>(), ids = List<Int>()
+  for _ in 0..2 + rng.below(4) {
+    id = rng.below(spellings.size)
+    cells: Cells = Map.of(one_at_a_time.names, column => (column, some(rng.below(16))))
+    if cells.all((column, _) => existing.columns.has((column, :keep))) { continue }
+
+    key: List<Column> = [("k", :text(spellings[id][rng.below(spellings[id].size)]))]
+    records.push(key + as_columns(0, cells)[1..])
+    ids.push(id)
+    one_at_a_time.write(edit rows, :update, existing, id, cells)
+  }
+
+  target = Table { dialect: :postgres, name: "t", key: ["k"] }
+  planned = bulkwrite.plan_with_rules(:update, target, records, record => record, roomy, existing)
+  for statement in planned.statements() {
+    send(:in_pieces, statement) catch error.Error { code: "21000", .. } {
+      expect Set.of(statement.rows.map(row => ids[row])).size < statement.rows.size
+      return false
+    }
+  }
+
+  expect select("select (id, column1, given, target)::text from t order by id")
+    == rows.map((id, cells) => as_row(id, cells))
+  true
+}
+
+test "whatever the key's type, a row gets all of its writes in order, or a statement is refused" {
+  set_time_limit(120s)
+  (kind, spellings) = each(keys_by_row())
+  test_db.connect(f: connection => with db.Pool = db.new_pool(), db.Db = connection {
+    // It ignores case, accents and punctuation, and reads digits as numbers.
+    execute("""
+      create collation loose
+        (provider = icu, locale = 'und-u-ks-level1-ka-shifted-kn-true', deterministic = false)
+      """)
+    execute("create table t (k {kind} unique, id int, column1 int, given int, target int)")
+    for id, keys in spellings { execute("insert into t values ('{keys[0]}', {id})") }
+
+    var rng = random.new(7)
+    were_taken = List.filled_by(150, _ => check_spellings(edit rng, spellings))
+    expect were_taken.has(true) and were_taken.has(false)
   })
 }
