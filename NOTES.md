@@ -19,6 +19,7 @@ None.
 13. A replaced record is listed once, by the statement that holds the record that replaces it.
 14. On SQLite, a NaN key is as safe as a null one.
 15. How a record's values are read doesn't depend on which records share its statement.
+16. On Postgres, an update never drops one of two writes to a row without an error.
 
 ## Other rules
 - A record goes in the first statement that has its columns, has room, and comes after the last write to its key. Records with no key only share statements with each other. So the same input always gives the same plan.

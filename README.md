@@ -1,6 +1,6 @@
 # bulkwrite
 
-A Stet package that turns many records into parameterized inserts, upserts and updates that stay within a database's parameter and size limits. It writes SQL for Postgres, and for SQLite 3.33 or later. It only makes the statements, and you run them.
+A Stet package that turns many records into parameterized inserts, upserts and updates that stay within a database's parameter and size limits. It writes SQL for Postgres 12 or later, and for SQLite 3.33 or later. It only makes the statements, and you run them.
 
 ## Using it
 
@@ -60,7 +60,17 @@ Run the statements one after another, in order. A statement's `values` are std's
 - **On Postgres, each record with a null key takes a statement of its own,** since an index may say `nulls not distinct`. So 50,000 of them take 50,000 statements. Plan such records apart, as inserts with `key: []`.
 - **An update on Postgres reads each value as it would alone.** For that, records that give one column different kinds of value, such as a `:text` and a `:time`, go in separate statements. A plain `:null` goes with any kind, a `:null_of` with its own, and a `:float` with a `:decimal`.
 - **Keys count as the same** if they differ only in case, in spaces at either end, or in how a number is written, as `7` and `"7.0"` do. So do an RFC 3339 time in any zone, a UUID with or without its hyphens, and a value and the text that's sent for it, such as `true` and `"true"`. That only keeps them in separate statements, and changes no value.
-- **If your column finds other keys equal, give each key in one form,** or an update can keep the earlier write with no error. Examples are dates in two formats, two times in a `date` column, `:bytes` and `:text` with the same contents, and numbers that the column rounds.
+- **If your column finds other keys equal, give each key in one form.** Examples are dates in two formats, two times in a `date` column, `:bytes` and `:text` with the same contents, and numbers that the column rounds. Otherwise an update on Postgres [may be refused](#two-records-for-one-row-on-postgres), and one on SQLite can keep the earlier write with no error.
+
+### Two records for one row on Postgres
+
+If two records of an update match one row and are in one statement, **Postgres refuses that statement,** which then changes nothing. The error has the code 21000, as it does for an upsert:
+```text
+ERROR: more than one row returned by a subquery used as an expression
+```
+It means that two of the statement's `rows` have keys that only the column finds equal, such as 09:00 and 10:00 of one day in a `date`. Give each key as the column stores it, here as just the date, and the plan will keep the two apart and in order. Then roll back and plan the whole load again, or plan just the records of the statements that haven't run.
+
+A statement isn't refused for two records that match no row or are both too old, nor for one record that matches several rows. To find repeats, Postgres has to group the keys, so it refuses any update whose key has a geometric type, such as `box`.
 
 ### Rules for existing rows
 

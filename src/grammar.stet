@@ -42,16 +42,23 @@ pub spec fn tail(action: Action, target: Table, existing: Rules, columns: [Text]
 }
 
 pub spec fn update_head(target: Table, existing: Rules, columns: [Text]) -> [u8] {
-  "update "
-    + table_name(target)
-    + " as target set "
-    + assignments(target, existing, columns, columns.size).join(", ")
-    + " from (values "
-    + typed_row(target, columns)
+  match target.dialect {
+    :postgres => "with source as not materialized (values " + typed_row(target, columns) + ", "
+    :sqlite => update_and_set(target, existing, columns) + " from (values "
+  }
 }
 
 pub spec fn update_tail(target: Table, existing: Rules, columns: [Text]) -> [u8] {
-  ") as source where " + conditions(target, existing, columns, columns.size).join(" and ")
+  matching = conditions(target, existing, columns, columns.size).join(" and ")
+  match target.dialect {
+    :postgres => ") " + update_and_set(target, existing, columns) + " from source where " + matching
+    :sqlite => ") as source where " + matching
+  }
+}
+
+spec fn update_and_set(target: Table, existing: Rules, columns: [Text]) -> [u8] {
+  changes = assignments(target, existing, columns, columns.size)
+  "update " + table_name(target) + " as target set " + changes.join(", ")
 }
 
 // On SQLite, an update that works from a stored value looks up each row's record as it writes it.
@@ -159,13 +166,32 @@ pub spec fn is_null_or(stored: [u8], operator: [u8], given: [u8]) -> [u8] {
 }
 
 // Of an update's first `count` columns, those in the key are matched, and the rest are set unless
-// they're kept. The version is compared too.
+// they're kept. The version is compared too. On Postgres, the first that's set looks for repeats.
 pub spec fn assignments(target: Table, existing: Rules, columns: [Text], count: Int) -> [[u8]] {
   if not 0 < count <= columns.size { return [] }
   earlier = assignments(target, existing, columns, count - 1)
   name = columns[count - 1]
   if not rules.is_set(target.key, existing, name) { return earlier }
-  earlier + [assignment(existing, name, source(count))]
+  given = source(count)
+  if target.dialect == :sqlite or earlier.size > 0 {
+    return earlier + [assignment(existing, name, given)]
+  }
+
+  [quoted(name) + " = " + unless_repeated(target, columns, given, new_value(existing, name, given))]
+}
+
+pub spec fn unless_repeated(target: Table, columns: [Text], given: [u8], value: [u8]) -> [u8] {
+  key = given_key(target, columns, columns.size).join(", ")
+  ("case when (" + key + ") in (select " + key + " from source group by " + key)
+    + (" having count(*) > 1) then (select " + given + " union all select " + given + ")")
+    + (" else " + value + " end")
+}
+
+// The values that a record has for the key, among its first `count` columns.
+pub spec fn given_key(target: Table, columns: [Text], count: Int) -> [[u8]] {
+  if not 0 < count <= columns.size { return [] }
+  earlier = given_key(target, columns, count - 1)
+  if target.key.has(columns[count - 1]) { earlier + [source(count)] } else { earlier }
 }
 
 pub spec fn conditions(target: Table, existing: Rules, columns: [Text], count: Int) -> [[u8]] {
@@ -196,10 +222,9 @@ pub spec fn as_stored(dialect: Dialect, name: [u8], given: [u8]) -> [u8] {
 pub spec fn source(place: Int) -> [u8] { "source.column" + signed_decimal(place) }
 
 pub spec fn typed_row(target: Table, columns: [Text]) -> [u8] {
-  if target.dialect == :sqlite { return "" }
   nulls =
     columns.map(name => "(select " + quoted(name) + " from " + table_name(target) + " where false)")
-  "(" + nulls.join(", ") + "), "
+  "(" + nulls.join(", ") + ")"
 }
 
 pub spec fn row_list(dialect: Dialect, rows: Int, width: Int) -> [u8] {

@@ -138,27 +138,60 @@ fn for_upsert(target: Table, existing: Rules, columns: [Text]) -> Template {
 }
 
 // Both databases call the columns of a `values` list column1, column2 and so on.
+//
+// On Postgres the list has a name, so that it can be searched for repeats too. If it were
+// materialized, the planner would expect few keys in it, and would index the table instead.
 fn for_update(target: Table, existing: Rules, columns: [Text]) -> Template {
   claim result.head == grammar.update_head(target, existing, columns)
   claim result.tail == grammar.update_tail(target, existing, columns)
+
+  update = "update {target.full_name()} as target set {assignments(target, existing, columns)}"
+  matching = conditions(target, existing, columns)
+  match target.dialect {
+    :postgres => Template {
+      head: "with source as not materialized (values {typed_nulls(target, columns)}, ",
+      tail: ") {update} from source where {matching}",
+    }
+    :sqlite => Template { head: "{update} from (values ", tail: ") as source where {matching}" }
+  }
+}
+
+fn assignments(target: Table, existing: Rules, columns: [Text]) -> Text {
+  claim result == grammar.assignments(target, existing, columns, columns.size).join(", ")
 
   var changes = List<Text>()
   for index, name in columns {
     invariant changes == grammar.assignments(target, existing, columns, index)
 
+    if not row_rules.is_set(target, existing, name) { continue }
     given = "source.column{index + 1}"
-    if row_rules.is_set(target, existing, name) { changes.push(assignment(existing, name, given)) }
+    if target.dialect == :postgres and changes.is_empty() {
+      value = unless_repeated(target, columns, given, new_value(existing, name, given))
+      changes.push("{quoted(name)} = {value}")
+    } else {
+      changes.push(assignment(existing, name, given))
+    }
   }
 
-  first_row = match target.dialect {
-    :postgres => "{typed_nulls(target, columns)}, "
-    :sqlite => ""
+  changes.join(", ")
+}
+
+// If two records match one row, Postgres writes either and drops the other. So this is `value`,
+// unless the key's own type finds the record's key twice in the list. Then it's a subquery of two
+// rows, which fails the statement. As part of a new value, it only runs for a row that's to change.
+fn unless_repeated(target: Table, columns: [Text], given: Str, value: Str) -> Text {
+  claim result == grammar.unless_repeated(target, columns, given, value)
+
+  var parts = List<Text>()
+  for index, name in columns {
+    invariant parts == grammar.given_key(target, columns, index)
+
+    if target.key.has(name) { parts.push("source.column{index + 1}") }
   }
 
-  Template {
-    head: "update {target.full_name()} as target set {changes.join(", ")} from (values {first_row}",
-    tail: ") as source where {conditions(target, existing, columns)}",
-  }
+  key = parts.join(", ")
+  "case when ({key}) in (select {key} from source group by {key} having count(*) > 1)"
+    + " then (select {given} union all select {given}) else {value} end"
 }
 
 // What has to hold of a stored row and a row of the `values` list, for one to update the other.
@@ -304,7 +337,7 @@ fn as_stored(dialect: Dialect, name: Str, given: Str) -> Text {
 // a uuid or an enum. This row gives the list the table's own types. Its key is null, so it matches
 // no row, and is never written.
 fn typed_nulls(target: Table, columns: [Text]) -> Text {
-  claim if target.dialect == :postgres { result + ", " == grammar.typed_row(target, columns) }
+  claim result == grammar.typed_row(target, columns)
 
   nulls = columns.map(name => "(select {quoted(name)} from {target.full_name()} where false)")
   "({nulls.join(", ")})"

@@ -25,11 +25,14 @@ test "an update matches on the whole key" {
       + ` where target."id" = source.column1 and target."shop" = source.column3`
 }
 
-test "an update on Postgres takes its types from the table" {
+test "an update on Postgres takes its types from the table, and looks for repeated keys" {
   expect two_rows(:update, :postgres, ["id", "n"])
-    == `update "t" as target set "n" = source.column2 from (values`
+    == `with source as not materialized (values`
       + ` ((select "id" from "t" where false), (select "n" from "t" where false)),`
-      + ` ($1, $2), ($3, $4)) as source where target."id" = source.column1`
+      + ` ($1, $2), ($3, $4)) update "t" as target set "n" = case when (source.column1) in`
+      + ` (select source.column1 from source group by source.column1 having count(*) > 1)`
+      + ` then (select source.column2 union all select source.column2) else source.column2 end`
+      + ` from source where target."id" = source.column1`
 }
 
 test "a name can't end its quotes" {
