@@ -857,6 +857,20 @@ test "50,000 times as keys still take two statements, and neither is refused" {
   })
 }
 
+test "a write doesn't overtake an earlier one to its row, to join records that have its columns" {
+  sender = each(Sender.all)
+  test_db.connect(f: connection => with db.Pool = db.new_pool(), db.Db = connection {
+    create_example("k date primary key, a int, b int", "('2027-01-06', 0), ('2027-01-07', 0)")
+    records = [
+      setting(:text("2027-01-06"), :int(9)),
+      setting(:text("2027-01-07T09:00:00Z"), :int(1)) + [("b", :int(1))],
+      setting(:text("2027-01-07T10:00:00Z"), :int(2)),
+    ]
+
+    expect written(sender, :update, Rules {}, records) == "(2027-01-06,9,) (2027-01-07,2,1)"
+  })
+}
+
 // A key's type, and for each of some rows, keys that match it.
 fn keys_by_row() -> List<(Text, List<List<Text>>)> {
   [
