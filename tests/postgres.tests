@@ -901,20 +901,25 @@ fn check_spellings(edit rng: random.Rng, spellings: [List<Text>]) -> Bool {
   }
 
   existing = if rng.below(2) == 0 { Rules {} } else { random_rules(edit rng, :update) }
+  shapes = List.filled_by(1 + rng.below(3), _ => random_cells(edit rng, existing))
   var records = List<List<Column>>(), ids = List<Int>()
-  for _ in 0..2 + rng.below(4) {
+  for _ in 0..2 + rng.below(6) {
     id = rng.below(spellings.size)
-    cells: Cells = Map.of(one_at_a_time.names, column => (column, some(rng.below(16))))
+    cells = Map.of(shapes[rng.below(shapes.size)].keys(), column => (column, some(rng.below(16))))
     if cells.all((column, _) => existing.columns.has((column, :keep))) { continue }
 
     key: List<Column> = [("k", :text(spellings[id][rng.below(spellings[id].size)]))]
-    records.push(key + as_columns(0, cells)[1..])
+
+    // For an odd id, the numbers are given as texts.
+    records.push(key + as_columns(Int(rng.below(8) == 0), cells)[1..])
     ids.push(id)
     one_at_a_time.write(edit rows, :update, existing, id, cells)
   }
 
   target = Table { dialect: :postgres, name: "t", key: ["k"] }
-  planned = bulkwrite.plan_with_rules(:update, target, records, record => record, roomy, existing)
+  limits = Limits { ..roomy, max_parameters: [4, 8, 65_535][rng.below(3)] }
+  options = Options { existing, leave_out_needless: rng.below(4) == 0 }
+  planned = bulkwrite.plan_with_options(:update, target, records, record => record, limits, options)
   for statement in planned.statements() {
     send(:in_pieces, statement) catch error.Error { code: "21000", .. } {
       expect Set.of(statement.rows.map(row => ids[row])).size < statement.rows.size
