@@ -24,6 +24,7 @@ None.
 ## Other rules
 - A record goes in the first statement that has its columns, has room, and comes after the last write to its key. Records with no key only share statements with each other. So the same input always gives the same plan.
 - In an update on Postgres, a statement also has to have the record's kinds of value. A plain null counts as the first kind that its column has, among the records that are sent with the same columns.
+- In an update on Postgres, a record also goes in no statement before an earlier record's, unless their keys are plainly different, or that statement has the very same key as the earlier one and so would be refused. A column of the key only counts as plain if over half of the sent records' values in it are.
 - A statement lists its columns by name, whatever order the record gave them in.
 - Names are always quoted. On Postgres their case counts. SQLite ignores the case of ASCII letters, so there they're written in lower case.
 - A dot in a table's name is part of that name. The schema has a field of its own.

@@ -70,6 +70,10 @@ ERROR: more than one row returned by a subquery used as an expression
 ```
 It means that two of the statement's `rows` have keys that only the column finds equal, such as 09:00 and 10:00 of one day in a `date`. Give each key as the column stores it, here as just the date, and the plan will keep the two apart and in order. Then roll back and plan the whole load again, or plan just the records of the statements that haven't run.
 
+If the two are in different statements, **the row ends as it would a record at a time.** For that, an update's records only change places if their keys are plainly different: whole numbers, UUIDs, hashes, e-mail addresses, or ASCII codes that start with a letter, such as `SKU-17`. One such column of the key is enough. The exception is a column that reads two different ones of those as one, such as a `"char"`, or a `date` that's given as both 270107 and 20270107.
+
+Records with other keys, such as times or free text, stay in order. So do large numbers that a `real` would round to one. If such records keep changing their columns or their kinds of value, each change starts a statement, and 50,000 can take nearly as many statements. If you know that they're all for different rows, sort them by their columns first.
+
 A statement isn't refused for two records that match no row or are both too old, nor for one record that matches several rows. To find repeats, Postgres has to group the keys, so it refuses any update whose key has a geometric type, such as `box`.
 
 ### Rules for existing rows

@@ -3,6 +3,7 @@ import sql { Value }
 import ./grammar
 import ./input { Record }
 import ./kinds
+import ./lanes
 import ./needless
 import ./packing { Batch, Limits, Row }
 import ./row_rules { Rules }
@@ -99,8 +100,7 @@ pub fn plan(
 
   mark_replaced(edit rows, replacers)
   if action == :update and target.dialect == :postgres {
-    groups = rows.map(row => if row.is_sent(limits) { some(row.group) } else { none })
-    mark_subgroups(edit rows, kinds.subgroups(records, groups))
+    keep_apart(edit rows, target, records, limits)
   }
 
   prove every n, row in rows { is_measure_of(row, records[n], templates) }
@@ -224,11 +224,20 @@ fn mark_replaced(edit rows: [Row], replacers: [Size?]) {
   for number, edit row in rows { row.is_replaced = replacers[number] is not none }
 }
 
-fn mark_subgroups(edit rows: [Row], subgroups: [Size]) {
-  proved require subgroups.size == rows.size
-  claim every n, row in rows { row == Row { ..(old rows)[n], subgroup: subgroups[n] } }
+// Marks the rows of an update on Postgres that mustn't share a statement, or change places.
+fn keep_apart(edit rows: [Row], target: Table, records: [Record], limits: Limits) {
+  proved require records.size == rows.size
+  claim every n, row in rows {
+    row == Row { ..(old rows)[n], subgroup: row.subgroup, place: row.place }
+  }
 
-  for number, edit row in rows { row.subgroup = subgroups[number] }
+  groups = rows.map(row => if row.is_sent(limits) { some(row.group) } else { none })
+  subgroups = kinds.subgroups(records, groups)
+  places = lanes.places(target, records, groups.map(group => group is not none))
+  for number, edit row in rows {
+    row.subgroup = subgroups[number]
+    row.place = places[number]
+  }
 }
 
 fn statement(
