@@ -90,7 +90,7 @@ pub spec fn lookup_tail(target: Table, existing: Rules, columns: [Text]) -> [u8]
 }
 
 // The new values of the columns that change, or else their old ones.
-spec fn lookup(target: Table, existing: Rules, changed: [Text]) -> [u8] {
+pub spec fn lookup(target: Table, existing: Rules, changed: [Text]) -> [u8] {
   values = changed.map(name => new_value(existing, name, "source." + quoted("given_" + name)))
   same_key =
     target.key.map(name => "target." + quoted(name) + " = source." + quoted("stored_" + name))

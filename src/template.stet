@@ -230,9 +230,8 @@ fn for_lookup(target: Table, existing: Rules, columns: [Text]) -> Template {
   claim result.head == grammar.lookup_head(target, existing, columns)
   claim result.tail == grammar.lookup_tail(target, existing, columns)
 
-  // These names can't hide the table's own.
-  matches = quoted("{target.name}_matches")
-  many = quoted("{target.name}_many")
+  matches = target.matches_name()
+  many = target.many_name()
 
   var listed = copy target.key
   if existing.version is some(name) { listed.push(name) }
@@ -246,22 +245,33 @@ fn for_lookup(target: Table, existing: Rules, columns: [Text]) -> Template {
     + " from (select 1 as yes limit 1) as once cross join (values "
 
   changed = columns.filter(name => row_rules.is_set(target, existing, name))
-  values = changed.map(name => new_value(existing, name, "source.{quoted("given_{name}")}"))
-  same_key = target.key.map(name => "target.{quoted(name)} = source.{quoted("stored_{name}")}")
-
-  // A row finds no record if a trigger has changed its key, and then it keeps what it has.
-  lookup = "select {values.join(", ")} from {many} cross join {matches} as source"
-    + " where {same_key.join(" and ")} union all select {stored_list(changed)}"
 
   // The last `where` can't use the alias, or SQLite refuses it for a view.
   tail = ") as source, {target.full_name()} as target"
     + " where likelihood(once.yes, 0.03) and {conditions(target, existing, columns)})"
-    + " update {target.full_name()} as target set ({name_list(changed)}) = ({lookup})"
+    + " update {target.full_name()} as target set ({name_list(changed)})"
+    + " = ({lookup(target, existing, changed)})"
     + " where ({row_marks("", target, existing)})"
     + " in (select {row_marks("stored_", target, existing)} from {matches})"
 
   Template { head, tail }
 }
+
+// Finds the new values of the `changed` columns. A row has no record if a trigger has changed its
+// key, and then it keeps what it has.
+fn lookup(target: Table, existing: Rules, changed: [Text]) -> Text {
+  claim result == grammar.lookup(target, existing, changed)
+
+  values = changed.map(name => new_value(existing, name, "source.{quoted("given_{name}")}"))
+  same_key = target.key.map(name => "target.{quoted(name)} = source.{quoted("stored_{name}")}")
+  "select {values.join(", ")} from {target.many_name()} cross join {target.matches_name()} as source"
+    + " where {same_key.join(" and ")} union all select {stored_list(changed)}"
+}
+
+// These names can't hide the table's own.
+fn Table.matches_name(self) -> Text { quoted("{@name}_matches") }
+
+fn Table.many_name(self) -> Text { quoted("{@name}_many") }
 
 // What tells a row that's to change from one that isn't. Rows that share a key may differ in their
 // versions, and `quote` lets a null version equal itself.
