@@ -226,6 +226,11 @@ pub fn plan_with_options<T, E>(
     }
   }
 
+  // Postgres picks one type for each column of an update, so no record's value may sway another's.
+  claim if succeeds and action == :update and target.dialect == :postgres {
+    every made in result.statements_that_fit { rules.mixes_no_kinds(made) }
+  }
+
   // Its text writes just those columns of the given table, with a placeholder for each value.
   claim if succeeds {
     standard = input.read_table(action, target)

@@ -3,6 +3,7 @@
 import sql { Value }
 import ./grammar
 import ./input { Column, Record }
+import ./kinds
 import ./packing { Limits }
 import ./row_rules { Rule, Rules }
 import ./statements { Statement, TooLarge }
@@ -37,6 +38,20 @@ pub spec fn values_at(made: Statement, place: Int) -> [Value] {
   from = place * made.columns.size
   to = from + made.columns.size
   if 0 <= from <= to <= made.values.size { made.values[from..to] } else { [] }
+}
+
+// Two rows have the same kind of value in each column, unless either has a plain null there. Which
+// values are of one kind is left to the tests on a real Postgres.
+pub spec fn are_alike(first: [Value], second: [Value]) -> Bool {
+  first.size == second.size and every at, value in first {
+    value is :null or second[at] is :null or kinds.kind_of(value) == kinds.kind_of(second[at])
+  }
+}
+
+pub spec fn mixes_no_kinds(made: Statement) -> Bool {
+  every a in 0..made.rows.size {
+    every b in 0..made.rows.size { are_alike(values_at(made, a), values_at(made, b)) }
+  }
 }
 
 // `target` and `existing` have to be in their standard form. SQL can only write `default values`

@@ -88,6 +88,10 @@ pub fn plan(
     rules.has_right_text(made, action, target, existing)
   }
 
+  claim if action == :update and target.dialect == :postgres {
+    every made in result.statements_that_fit { rules.mixes_no_kinds(made) }
+  }
+
   claim keeps_key_order(result.statements_that_fit, records)
   claim has_keyless_last(result.statements_that_fit, records)
 
@@ -128,6 +132,14 @@ pub fn plan(
 
   prove every at, made in statements_that_fit { made.rows == packed.batches[at].rows }
   prove every made in statements_that_fit { made.has_just_its_records(records) }
+  prove if action == :update and target.dialect == :postgres {
+    every made in statements_that_fit { rules.mixes_no_kinds(made) }
+  } by {
+    prove every at, made in statements_that_fit { rules.mixes_no_kinds(made) } by {
+      subgroup_is_alike(made, packed.batches[at].subgroup, rows, records)
+    }
+  }
+
   prove every made in statements_that_fit { made.is_within(limits) }
   prove every made in statements_that_fit {
     rules.is_rightly_counted(made, action, target, existing)
@@ -230,6 +242,8 @@ fn keep_apart(edit rows: [Row], target: Table, records: [Record], limits: Limits
   claim every n, row in rows {
     row == Row { ..(old rows)[n], subgroup: row.subgroup, place: row.place }
   }
+
+  claim are_kinds_apart(rows, records)
 
   groups = rows.map(row => if row.is_sent(limits) { some(row.group) } else { none })
   subgroups = kinds.subgroups(records, groups)
@@ -336,6 +350,20 @@ spec fn is_measure_of(row: Row, record: Record, templates: Templates) -> Bool {
     and row.parameters == record.values.size
     and row.base_bytes == templates.value_at(row.group).bytes()
     and row.bytes == rules.row_bytes(record.values)
+}
+
+spec fn are_kinds_apart(rows: [Row], records: [Record]) -> Bool {
+  rows.size == records.size and every i, first in rows {
+    every j, second in rows {
+      if first.subgroup == second.subgroup { rules.are_alike(records[i].values, records[j].values) }
+    }
+  }
+}
+
+proof fn subgroup_is_alike(made: Statement, subgroup: Size, rows: [Row], records: [Record]) {
+  require are_kinds_apart(rows, records), made.has_just_its_records(records)
+  require every n in made.rows { n < rows.size and rows[n].subgroup == subgroup }
+  claim rules.mixes_no_kinds(made)
 }
 
 // A batch's totals, in terms of the statement that's made from it.
