@@ -302,6 +302,8 @@ pub fn plan_with_options<T, E>(
     }
 
     found = input.read_record(action, checked_target, row, columns_of(record))
+
+    // The claims are about the given columns, while `check_record` sees the record that was read.
     proof row_rules.given_is_checked(
       action,
       checked_target,

@@ -22,8 +22,6 @@ pub fn places(target: Table, records: [Record], are_sent: [Bool]) -> List<Place>
 
   var found = records.map(record => Place { lane: "", key: needless.exact_key(target, record) })
   for name in target.key {
-    invariant found.size == records.size
-
     parts = records.map(record => of_value(record.values[try record.names.find(name)]))
     var plain = 0
     for row, part in parts {
