@@ -1,7 +1,9 @@
 # Notes
 
 ## Open questions
-None.
+- **On Postgres, how much speed is rule 16 worth, across statements?** No statement can refuse a clash with another's record, so an update's records keep their order unless their keys are plainly different. If their columns keep changing, 50,000 records take about 44,000 statements, not 8, when the keys are times, free text or consecutive 13-digit numbers. Keeping all keys in order would close rule 16's one exception, which README.md gives, but would do that to every such load. An option by which the caller promises that different keys are different rows would get the speed back.
+- **May an update on Postgres refuse a `box` key, or a table with a `do also` rule?** Both worked before the check for repeats, and now get an error. The other checks that were tried made some ordinary updates three times slower.
+- **Should SQLite index a table for a small update too?** Where the key has no index, 80 rows take ten times as long as 90, since SQLite only makes one from about 85. That's left alone, because in 3.40 its index loses writes to a `collate rtrim` key, and more loads would then meet that.
 
 ## What must always hold
 1. Each of my records is in exactly one statement, or is replaced, or I'm told that it's too large. I'm told that just when it wouldn't fit in a statement by itself.
@@ -12,9 +14,9 @@ None.
 6. If I leave a record's key to the database, it's written after all the records that give theirs, so none of them can overwrite it.
 7. A record that's skipped or isn't newer changes nothing, and a kept column never changes in an existing row.
 8. Each row ends as if its key's records had been run one at a time, in order, under my rules, whether or not some were replaced.
-9. If I give no rules, my program needs no edit, and gets the plans that it got before there were any.
+9. If I give no rules, my program needs no edit, and gets the plans that it would if there were no such thing.
 10. A new program can add the package as README.md says, with no extra flag, grant or step, no failure, and nothing reported as not proved.
-11. If I don't ask to leave out needless records, my program needs no edit, nothing is replaced, and I get the plans that I got before there was such an option.
+11. If I don't ask to leave out needless records, my program needs no edit, nothing is replaced, and I get the plans that I would if there were no such option.
 12. A record is only replaced by one later record for the same row, which is sent, and overwrites every column that it gives. Records are never merged.
 13. A replaced record is listed once, by the statement that holds the record that replaces it.
 14. On SQLite, a NaN key is as safe as a null one.
@@ -30,6 +32,7 @@ None.
 - A dot in a table's name is part of that name. The schema has a field of its own.
 - An upsert of just the key adds the row if it's missing, and otherwise does nothing.
 - An inserted record with no columns gets a `default values` statement to itself.
+- On SQLite, a row whose key a trigger changes before an update with add, fill, greatest or least reaches it keeps its values.
 - Keys that have a null are repeats of each other on Postgres, where an index may say `nulls not distinct`. On SQLite they never are.
 - A whole float that fits in an Int counts as the same key as both its exact value and the rounded number that it's printed as, since a driver may send either.
 - If a write is too large, later writes to its key go ahead. With skip, the first of those wins.

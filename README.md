@@ -70,11 +70,11 @@ ERROR: more than one row returned by a subquery used as an expression
 ```
 It means that two of the statement's `rows` have keys that only the column finds equal, such as 09:00 and 10:00 of one day in a `date`. Give each key as the column stores it, here as just the date, and the plan will keep the two apart and in order. Then roll back and plan the whole load again, or plan just the records of the statements that haven't run.
 
-If the two are in different statements, **the row ends as it would a record at a time.** For that, an update's records only change places if their keys are plainly different: whole numbers, UUIDs, hashes, e-mail addresses, or ASCII codes that start with a letter, such as `SKU-17`. One such column of the key is enough. The exception is a column that reads two different ones of those as one, such as a `"char"`, or a `date` that's given as both 270107 and 20270107.
+If the two are in different statements, **the row ends as it would a record at a time.** For that, an update's records only change places if their keys are plainly different: whole numbers, UUIDs, hashes, e-mail addresses, or ASCII codes such as `SKU-17`, which start with letters that couldn't start a date or another value, as `Jan` or `P` could. One such column of the key is enough. The exception is a column that reads two different ones of those as one, such as a `"char"`, or a `date` that's given as both 270107 and 20270107.
 
 Records with other keys, such as times or free text, stay in order. So do large numbers that a `real` would round to one. If such records keep changing their columns or their kinds of value, each change starts a statement, and 50,000 can take nearly as many statements. If you know that they're all for different rows, sort them by their columns first.
 
-A statement isn't refused for two records that match no row or are both too old, nor for one record that matches several rows. To find repeats, Postgres has to group the keys, so it refuses any update whose key has a geometric type, such as `box`.
+A statement isn't refused for two records that match no row or are both too old, nor for one record that matches several rows. To find repeats, the statement starts with `with` and groups its keys. So Postgres refuses any update whose key has a geometric type, such as `box`, or whose table has a `create rule` that makes several statements of one.
 
 ### Rules for existing rows
 
@@ -124,7 +124,7 @@ where (target."revision" is null or target."revision" < excluded."revision")
 | `:greatest`, `:least` | The greater, or the lesser, of the two |
 
 - **For add, greatest and least,** if one value is null the other is the result. No rule touches a column that the record omits, and a rule for a column that no record gives is harmless. An upsert of only key and kept columns adds a missing row, and otherwise does nothing.
-- **Add, fill, greatest and least work from the value that the row holds when it's written,** so they see what a trigger did to it earlier in the statement. On SQLite an update with one of them starts with `with`, and takes about twice as long as one without. There a view's rows are all read before any is written, and so are versions.
+- **Add, fill, greatest and least work from the value that the row holds when it's written,** so they see what a trigger did to it earlier in the statement. On SQLite an update with one of them starts with `with`, and takes two or three times as long as one without. It judges all of a statement's versions before it writes any row. In a view, it reads the stored values then too, so there a trigger's change can still be lost.
 - **With a `version`,** an existing row changes only if the record's version is greater than the stored one, or the stored one is null. It then takes the record's version. Otherwise none of its columns change. Where an update matches several rows, each is judged by itself. Without a version, running a plan again adds again.
 - **With `skip: true`,** an upsert leaves existing rows wholly alone, so the first write to a key wins, and you can resume a half-finished load. A clash on another unique column is still the database's error.
 - **Versions, greatest and least compare as the column does,** by its type and collation, so the text "10" beats 9 in an integer column. The exception is an integer over 2^53 for a SQLite `real` column, which an update compares before it's rounded.
@@ -191,7 +191,9 @@ Where it isn't sure that a record is needless, the plan sends it. That's when:
 
 Postgres takes 65,535 parameters, and SQLite 32,766 by default. Whatever your limits, an update on SQLite has at most 30,000 rows in a statement, since SQLite can run a larger one hundreds of times more slowly. A statement's `bytes` are counted as its text apart from the rows, plus 2 for each row, plus 24 and the value's size for each value. A text, a decimal or bytes has its length as its size, a null has 0, and any other value has 32. If your driver escapes values or sends bytes as hex, allow for that in `max_bytes`.
 
-The whole plan is kept in memory. Planning 50,000 records of ten columns takes about 0.15 s, and a million take 2 s. Leaving out needless records changes that little, unless thousands of one row's records all give different columns. For 50,000 of those it adds from half a second to a few seconds, which grows with the square of their number.
+On SQLite, give an update's key an index if you can. Without one, a statement of up to about 85 rows reads the whole table for each, which can take ten times as long as a larger one, for which SQLite makes an index of its own. In SQLite 3.40 that index misses keys that are only equal by `collate rtrim`, with no error.
+
+The whole plan is kept in memory. Planning 50,000 records of ten columns takes about 0.15 s, and a million take 2 s, or half as long again for an update on Postgres. Leaving out needless records changes that little, unless thousands of one row's records all give different columns. For 50,000 of those it adds from half a second to a few seconds, which grows with the square of their number.
 
 ### With server/db
 
@@ -225,10 +227,11 @@ These hold of `plan`, `plan_with_rules` and `plan_with_options`, for any table, 
 - **No statement is over your limits,** with its bytes counted as under [Limits](#limits). That count is at least its text's size plus its values' sizes.
 - **Writes to one key keep their order, and never share a statement.** That's proved for keys with identical values, apart from those that have a null or a NaN on SQLite. For keys that only count as the same, such as `7` and `"7.0"`, it's only tested.
 - **Records that leave their key to the database are written after all that give one.** That's proved for a record that lacks a key column, or has a null or a NaN in one on SQLite.
+- **No statement of an update on Postgres has two kinds of value in a column,** apart from plain nulls. Which values are of one kind, and that each is then read as it is alone, is only tested.
 - **No null is made up.** A statement's `columns` are exactly those of each record in its `rows`, and its `values` are those records' own, row by row.
 - **A record is only replaced by a later one that gives all of its columns,** and that's in the statement that lists it. The two have identical keys, with no null or NaN, and the replaced one gives no column that has a rule. `replaces` is in ascending order, and is empty without the option, or with a skip or a version. Which of those records are left out is only tested.
 - **A statement's text is exactly the SQL that src/grammar.stet describes.** That SQL writes just the statement's `columns`, with a placeholder for each value, in order. No value is in the text, and no name can end its own quotes.
-- **That SQL has your rules.** Each column has the rule that you gave it, a kept column isn't set in an existing row, and a skip is `do nothing`. If you name a version, every statement sets that column, and tests it in its `where`.
+- **That SQL has your rules.** Each column has the rule that you gave it, a kept column isn't set in an existing row, and a skip is `do nothing`. If you name a version, every statement sets that column, and tests it in a `where`.
 - **Planning fails just when your function does, or for a reason that's listed above.**
 - **Planning ends if your function does,** and none of the package's own indexes or sums can go out of range. How long it takes isn't proved.
 
@@ -242,6 +245,10 @@ That a record's size adds up to no more than 64 PiB. The package's only other `p
 
 - What a database does with that SQL. test/sqlite.py runs plans of up to 50,000 records on a real SQLite, and compares each table with one that was written a record at a time. tests/postgres.tests does the same with small plans on a real Postgres, with every kind of value, both as the statements are written and through server/db. It also sends statements that have all 65,535 parameters.
 - That a record that's skipped or isn't newer changes nothing, that a kept column never changes, and that each row ends as if its records had been run one at a time under your rules. Both of those files run random rules, and compare each table with a plain model's. On SQLite, triggers also show that no other column was set. On Postgres, versions are tried in columns of 13 types.
+- That a row gets all of an update's writes in order on Postgres, or else a statement is refused. tests/postgres.tests draws loads whose keys spell one row in several ways, for nine types of key. Which keys are plainly different, and that other records keep their order, is only tested too.
+- That each value is stored or refused as it is alone. That file sends every pair of 19 values through server/db, to columns of eight types.
+- That a rule on SQLite works from the value that its row holds when it's written, under a trigger that changes every other row.
+- That SQLite's work grows with the rows and no faster. test/sqlite_speed.py counts its steps for updates of 156 to over 100,000 rows, with and without an index. Only SQLite 3.40 and Postgres 15 have been tried.
 - That each needless record is left out, apart from the cases above, that it's replaced by the first record that can, that the one which may add its row is sent, and that the rest make the statements that they would by themselves. tests/needless_records.tests compares random plans with a plain version's. On both databases, each table ends as if every record had been run.
 - Which keys count as the same without being identical, as `7` and `"7.0"` do, and that other keys don't.
 - That each record goes in the first statement that can take it, which keeps the statements few. Only the search for free space is proved.
