@@ -191,7 +191,7 @@ Where it isn't sure that a record is needless, the plan sends it. That's when:
 
 Postgres takes 65,535 parameters, and SQLite 32,766 by default. Whatever your limits, an update on SQLite has at most 30,000 rows in a statement, since SQLite can run a larger one hundreds of times more slowly. A statement's `bytes` are counted as its text apart from the rows, plus 2 for each row, plus 24 and the value's size for each value. A text, a decimal or bytes has its length as its size, a null has 0, and any other value has 32. If your driver escapes values or sends bytes as hex, allow for that in `max_bytes`.
 
-On SQLite, give an update's key an index if you can. Without one, a statement of up to about 85 rows reads the whole table for each, which can take ten times as long as a larger one, for which SQLite makes an index of its own. In SQLite 3.40 that index misses keys that are only equal by `collate rtrim`, with no error.
+On SQLite, give an update's key an index if you can. Without one, a statement of up to about 85 rows reads the whole table for each, which can take ten times as long as a larger one, for which SQLite makes an index of its own. It makes that again for each statement, so adding to a million rows takes about 18 s, against 3 s with an index. In SQLite 3.40 that index misses keys that are only equal by `collate rtrim`, with no error.
 
 The whole plan is kept in memory. Planning 50,000 records of ten columns takes about 0.15 s, and a million take 2 s, or half as long again for an update on Postgres. Leaving out needless records changes that little, unless thousands of one row's records all give different columns. For 50,000 of those it adds from half a second to a few seconds, which grows with the square of their number.
 
@@ -248,7 +248,7 @@ That a record's size adds up to no more than 64 PiB. The package's only other `p
 - That a row gets all of an update's writes in order on Postgres, or else a statement is refused. tests/postgres.tests draws loads whose keys spell one row in several ways, for nine types of key. Which keys are plainly different, and that other records keep their order, is only tested too.
 - That each value is stored or refused as it is alone. That file sends every pair of 19 values through server/db, to columns of eight types.
 - That a rule on SQLite works from the value that its row holds when it's written, under a trigger that changes every other row.
-- That SQLite's work grows with the rows and no faster. test/sqlite_speed.py counts its steps for updates of 156 to over 100,000 rows, with and without an index. Only SQLite 3.40 and Postgres 15 have been tried.
+- That no size of update makes SQLite far slower, apart from the small ones under [Limits](#limits). test/sqlite_speed.py counts its steps for updates of 156 to over 100,000 rows, with and without an index. Only SQLite 3.40 and Postgres 15 have been tried.
 - That each needless record is left out, apart from the cases above, that it's replaced by the first record that can, that the one which may add its row is sent, and that the rest make the statements that they would by themselves. tests/needless_records.tests compares random plans with a plain version's. On both databases, each table ends as if every record had been run.
 - Which keys count as the same without being identical, as `7` and `"7.0"` do, and that other keys don't.
 - That each record goes in the first statement that can take it, which keeps the statements few. Only the search for free space is proved.
