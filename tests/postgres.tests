@@ -857,6 +857,32 @@ test "50,000 times as keys still take two statements, and neither is refused" {
   })
 }
 
+test "50,000 pages that each get one of two columns are updated by their URLs in two statements" {
+  set_time_limit(120s)
+  test_db.connect(f: connection => with db.Pool = db.new_pool(), db.Db = connection {
+    execute("create table t (k text primary key, a int, b int)")
+    execute("""
+      insert into t select 'https://example.org/item/' || n, 0, 0 from generate_series(0, 49999) n
+      """)
+
+    target = Table { dialect: :postgres, name: "t", key: ["k"] }
+    limits = Limits { ..roomy, max_bytes: 4_000_000 }
+    planned = bulkwrite.plan(
+      :update,
+      target,
+      List.filled_by(50_000, n => n),
+      n => [("k", :text("https://example.org/item/{n}")), (["a", "b"][n % 2], :int(1))],
+      limits,
+    )
+
+    expect planned.statements().size == 2
+    for statement in planned.statements() { send(:in_pieces, statement) }
+    expect select("select (sum(a), sum(b))::text from t") == ["(25000,25000)"]
+    expect select("select count(*) from t where b = right(k, 1)::int % 2 and a = 1 - b")
+      == ["50000"]
+  })
+}
+
 test "a write doesn't overtake an earlier one to its row, to join records that have its columns" {
   sender = each(Sender.all)
   test_db.connect(f: connection => with db.Pool = db.new_pool(), db.Db = connection {

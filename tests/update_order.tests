@@ -1,14 +1,17 @@
 // Which of an update's records change places on Postgres. postgres.tests runs such plans.
-import bulkwrite { Action, Column, Dialect, Limits, Table }
+import bulkwrite { Action, Column, Dialect, Limits, Table, Value }
+import time
 
-// Returns the rows of each statement. The key is an id and a day.
+// Returns the rows of each statement. The key is all of a record's columns but the last.
 fn rows_of(
   records: [List<Column>],
   action: Action = :update,
   dialect: Dialect = :postgres,
 ) -> List<List<Size>> {
-  target = Table { dialect, name: "t", key: ["id", "day"] }
-  limits = Limits { max_parameters: 65_535, max_bytes: 100_000_000 }
+  first = records.first() else return []
+  key = first[..first.size - 1].map(column => column.0)
+  target = Table { dialect, name: "t", key }
+  limits = Limits { max_parameters: 65_535, max_bytes: 4_000_000 }
   bulkwrite
     .plan(action, target, records, record => record, limits)
     .statements()
@@ -17,6 +20,62 @@ fn rows_of(
 
 fn write(id: Str, day: Int, column: Str) -> List<Column> {
   [("id", :text(id)), ("day", :text("2027-01-{day.zero_pad(2)}")), (column, :int(1))]
+}
+
+fn setting(k: Value, column: Str, value: Value = :int(1)) -> List<Column> {
+  [("k", k), (column, value)]
+}
+
+type KeyStyle = url | name | code | product_number | ten_digits | time_text
+
+fn KeyStyle.key(self, n: Int) -> Value {
+  match self {
+    :url => :text("https://example.org/item/{n}")
+    :name => :text("Shop {n}")
+    :code => :text("P-{n}")
+    :product_number => :int(9_780_000_000_000 + n)
+    :ten_digits => :int(1_000_000_000 + n)
+    :time_text => {
+      start = time.parse("2027-01-07T00:00:00Z") else panic("that's a time")
+      :text(time.format(start + 1s * n))
+    }
+  }
+}
+
+fn expect_even_then_odd(records: [List<Column>]) {
+  statements = rows_of(records)
+  expect statements.size == 2
+  for first, rows in statements {
+    expect rows == List.filled_by(records.size / 2, n => Size(first + 2 * n))
+  }
+}
+
+test "50,000 records that each give one of two columns take two statements" {
+  set_time_limit(120s)
+  style = each(KeyStyle.all)
+  expect_even_then_odd(List.filled_by(50_000, n => setting(style.key(n), ["a", "b"][n % 2])))
+}
+
+test "so do 50,000 that each give one of two kinds of value" {
+  set_time_limit(120s)
+  values: List<Value> = [:int(10), :float(10.5)]
+  expect_even_then_odd(List.filled_by(50_000, n => setting(:text("Shop {n}"), "a", values[n % 2])))
+}
+
+test "records for one id on different days are gathered" {
+  records = [write("1", 1, "a"), write("1", 2, "b"), write("1", 3, "a"), write("1", 4, "a")]
+  expect rows_of(records, each(Action.all), each(Dialect.all)) == [[0, 2, 3], [1]]
+}
+
+test "a record only waits for a key that counts as the same" {
+  records = [
+    setting(:text("Shop 1"), "a", :int(1)),
+    setting(:text("Shop 2"), "b", :int(2)),
+    setting(:text("shop 2"), "a", :int(3)),
+    setting(:text("Shop 3"), "a", :int(4)),
+  ]
+
+  expect rows_of(records, each(Action.all), each(Dialect.all)) == [[0, 3], [1], [2]]
 }
 
 test "only an update on Postgres keeps doubtful keys in order" {
