@@ -1,17 +1,19 @@
 // Which of an update's records change places on Postgres. postgres.tests runs such plans.
 import bulkwrite { Action, Column, Dialect, Limits, Table, Value }
 import time
+import /src/kinds
 
 // Returns the rows of each statement. The key is all of a record's columns but the last.
 fn rows_of(
   records: [List<Column>],
   action: Action = :update,
   dialect: Dialect = :postgres,
+  max_parameters: Size = 65_535,
 ) -> List<List<Size>> {
   first = records.first() else return []
   key = first[..first.size - 1].map(column => column.0)
   target = Table { dialect, name: "t", key }
-  limits = Limits { max_parameters: 65_535, max_bytes: 4_000_000 }
+  limits = Limits { max_parameters, max_bytes: 4_000_000 }
   bulkwrite
     .plan(action, target, records, record => record, limits)
     .statements()
@@ -105,6 +107,66 @@ test "repeats of doubtful keys still need only a statement for each round" {
 }
 
 type Few = Int where 0 <= it <= 2
+
+// Two changes have keys that count as the same just if they have the same `style` and `number`.
+data Change { style: KeyStyle, number: Few, is_respelled: Bool, is_a: Bool, is_float: Bool }
+
+fn Change.key(self) -> Value {
+  match @style.key(@number) {
+    :text(text) if @is_respelled => :text(text.upper_ascii() + " ")
+    :int(number) if @is_respelled => :text("{number}.0")
+    key => key
+  }
+}
+
+fn Change.record(self) -> List<Column> {
+  setting(@key(), if @is_a { "a" } else { "b" }, if @is_float { :float(0.5) } else { :int(1) })
+}
+
+fn Change.has_columns_and_kinds_of(self, other: Change) -> Bool {
+  @is_a == other.is_a
+    and @is_float == other.is_float
+    and (@key() is :int(_)) == (other.key() is :int(_))
+}
+
+// The plain version tries each statement in turn, from the one after the last write to the key.
+fn plain_rows(changes: [Change], max_rows: Size) -> List<List<Size>> {
+  var statements = List<List<Size>>()
+  for row, change in changes {
+    last_write = statements.find_last_where(
+      rows => rows.any(n => changes[n].style == change.style and changes[n].number == change.number)
+    )
+
+    start = last_write.map(at => at + 1) else 0
+    found = statements[start..].find_where(
+      rows => rows.size < max_rows and change.has_columns_and_kinds_of(changes[rows[0]])
+    )
+
+    if found is some(at) { statements[start + at].push(row) } else { statements.push([row]) }
+  }
+
+  statements
+}
+
+test "a record goes in the first statement that has its columns and kinds, and can take it" (
+  changes: List<Change>,
+) {
+  records = changes.map(change => change.record())
+  for max_rows in [2, 3, 1000] {
+    expect rows_of(records, max_parameters: 2 * max_rows) == plain_rows(changes, max_rows)
+  }
+}
+
+// An upsert doesn't keep kinds apart, so here each kind of key comes with columns of its own.
+test "whatever its keys are, an update is gathered as an upsert is" (drawn: List<(Value, Few)>) {
+  records = drawn
+    .filter(((key, _)) => key is not :null | :null_of(_))
+    .map(
+      ((key, column)) => setting(key, "{kinds.kind_of(key) else panic("it isn't null")} {column}")
+    )
+
+  expect rows_of(records, :update) == rows_of(records, :upsert)
+}
 
 // Any two days may be one row, and so may the id "1.0" and any other.
 test "a record only passes one that may be for its row if its statement would then be refused" (
