@@ -1,19 +1,17 @@
 # Notes
 
 ## Open questions
-- **On Postgres, how much speed is rule 16 worth, across statements?** No statement can refuse a clash with another's record, so an update's records keep their order unless their keys are plainly different. If their columns keep changing, 50,000 records take about 44,000 statements, not 8, when the keys are times, free text or consecutive 13-digit numbers. Keeping all keys in order would close rule 16's one exception, which README.md gives, but would do that to every such load. An option by which the caller promises that different keys are different rows would get the speed back.
-- **May an update on Postgres refuse a `box` key, or a table with a `do also` rule?** Both worked before the check for repeats, and now get an error. The other checks that were tried made some ordinary updates three times slower.
-- **Should SQLite index a table for a small update too?** Where the key has no index, 80 rows take ten times as long as 90, since SQLite only makes one from about 85. That's left alone, because in 3.40 its index loses writes to a `collate rtrim` key, and more loads would then meet that.
+None.
 
 ## What must always hold
 1. Each of my records is in exactly one statement, or is replaced, or I'm told that it's too large. I'm told that just when it wouldn't fit in a statement by itself.
 2. No statement has more parameters or more bytes than I allowed.
-3. Two writes to one key are never in the same statement, and the earlier one's statement comes first.
+3. Two writes to keys that count as the same are never in the same statement, and the earlier one's statement comes first.
 4. A column that I left out of a record is never written for it, as a null or as anything else.
 5. Each value goes to its own record's row and column, and never into the SQL's text.
 6. If I leave a record's key to the database, it's written after all the records that give theirs, so none of them can overwrite it.
 7. A record that's skipped or isn't newer changes nothing, and a kept column never changes in an existing row.
-8. Each row ends as if its key's records had been run one at a time, in order, under my rules, whether or not some were replaced.
+8. Each row ends as if its key's records had been run one at a time, in order, under my rules, whether or not some were replaced. If I give a row's key in forms that don't count as the same, an earlier write may win.
 9. If I give no rules, my program needs no edit, and gets the plans that it would if there were no such thing.
 10. A new program can add the package as README.md says, with no extra flag, grant or step, no failure, and nothing reported as not proved.
 11. If I don't ask to leave out needless records, my program needs no edit, nothing is replaced, and I get the plans that I would if there were no such option.
@@ -21,12 +19,12 @@
 13. A replaced record is listed once, by the statement that holds the record that replaces it.
 14. On SQLite, a NaN key is as safe as a null one.
 15. How a record's values are read doesn't depend on which records share its statement.
-16. On Postgres, an update never drops one of two writes to a row without an error.
+16. Postgres refuses a statement in which two records would change one row.
+17. Records that have the same columns and kinds of value share statements, whatever their keys look like.
 
 ## Other rules
 - A record goes in the first statement that has its columns, has room, and comes after the last write to its key. Records with no key only share statements with each other. So the same input always gives the same plan.
 - In an update on Postgres, a statement also has to have the record's kinds of value. A plain null counts as the first kind that its column has, among the records that are sent with the same columns.
-- In an update on Postgres, a record also goes in no statement before an earlier record's, unless their keys are plainly different, or that statement has the very same key as the earlier one and so would be refused. A column of the key only counts as plain if over half of the sent records' values in it are.
 - A statement lists its columns by name, whatever order the record gave them in.
 - Names are always quoted. On Postgres their case counts. SQLite ignores the case of ASCII letters, so there they're written in lower case.
 - A dot in a table's name is part of that name. The schema has a field of its own.

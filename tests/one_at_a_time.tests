@@ -16,18 +16,19 @@ pub fn write(edit rows: Map<Int, Cells>, action: Action, existing: Rules, id: In
     return
   }
 
-  if existing.skip { return }
-  if existing.version is some(name)
-      and row[name] is some(stored)
-      and record[name] is some(given)
-      and given <= stored {
-    return
-  }
+  if existing.skip or is_too_old(existing, row, record) { return }
 
   for name, given in record {
     rule = existing.columns.first_where(column => column.0 == name).map(column => column.1)
     row[name] = if rule is some(chosen) { merged(chosen, row[name], given) } else { given }
   }
+}
+
+pub fn is_too_old(existing: Rules, row: Cells, record: Cells) -> Bool {
+  existing.version is some(name)
+    and row[name] is some(stored)
+    and record[name] is some(given)
+    and given <= stored
 }
 
 fn merged(rule: Rule, stored: Int?, given: Int?) -> Int? {

@@ -816,6 +816,7 @@ test "an update is refused if two of a statement's records match one row" {
     create_example("k {kind} primary key, a int", "('{first}', 0)")
     records = [setting(:text(first), :int(1)), setting(:text(second), :int(2))]
     existing = each(Rules {}, Rules { columns: [("a", :add)] })
+    expect planned_rows(:update, records) == [[0, 1]]
     expect written(sender, :update, existing, records) fails error.Error { code: "21000", .. }
     expect select("select a from t") == ["0"]
   })
@@ -883,17 +884,36 @@ test "50,000 pages that each get one of two columns are updated by their URLs in
   })
 }
 
-test "a write doesn't overtake an earlier one to its row, to join records that have its columns" {
-  sender = each(Sender.all)
-  test_db.connect(f: connection => with db.Pool = db.new_pool(), db.Db = connection {
-    create_example("k date primary key, a int, b int", "('2027-01-06', 0), ('2027-01-07', 0)")
-    records = [
-      setting(:text("2027-01-06"), :int(9)),
-      setting(:text("2027-01-07T09:00:00Z"), :int(1)) + [("b", :int(1))],
-      setting(:text("2027-01-07T10:00:00Z"), :int(2)),
-    ]
+// The last two records are for one row. The last has the columns of the first.
+fn daily_records(earlier: Str, later: Str) -> List<List<Column>> {
+  [
+    setting(:text("2027-01-06"), :int(9)),
+    setting(:text(earlier), :int(1)) + [("b", :int(1))],
+    setting(:text(later), :int(2)),
+  ]
+}
 
-    expect written(sender, :update, Rules {}, records) == "(2027-01-06,9,) (2027-01-07,2,1)"
+fn create_days() {
+  create_example("k date primary key, a int, b int", "('2027-01-06', 0, 0), ('2027-01-07', 0, 0)")
+}
+
+// Returns the rows of each statement. The key is `k`.
+fn planned_rows(action: Action, records: [List<Column>]) -> List<List<Size>> {
+  target = Table { dialect: :postgres, name: "t", key: ["k"] }
+  bulkwrite
+    .plan(action, target, records, record => record, roomy)
+    .statements()
+    .map(made => made.rows)
+}
+
+test "if a key is given in one form, a write doesn't overtake an earlier one to its row" {
+  sender = each(Sender.all)
+  action = each(Action.update, Action.upsert)
+  records = daily_records("2027-01-07", "2027-01-07")
+  expect planned_rows(action, records) == [[0], [1], [2]]
+  test_db.connect(f: connection => with db.Pool = db.new_pool(), db.Db = connection {
+    create_days()
+    expect written(sender, action, Rules {}, records) == "(2027-01-06,9,0) (2027-01-07,2,1)"
   })
 }
 
@@ -918,7 +938,7 @@ fn keys_by_row() -> List<(Text, List<List<Text>>)> {
   ]
 }
 
-// Updates `t` by random spellings of its keys. Returns false if that was rightly refused.
+// Updates `t` by random spellings of its keys. Returns false if a statement was rightly refused.
 fn check_spellings(edit rng: random.Rng, spellings: [List<Text>]) -> Bool {
   execute("update t set column1 = 5, given = 5, target = 5")
   var rows = Map<Int, Cells>()
@@ -926,9 +946,10 @@ fn check_spellings(edit rng: random.Rng, spellings: [List<Text>]) -> Bool {
     one_at_a_time.write(edit rows, :upsert, Rules {}, id, Cells())
   }
 
+  var in_order = copy rows
   existing = if rng.below(2) == 0 { Rules {} } else { random_rules(edit rng, :update) }
   shapes = List.filled_by(1 + rng.below(3), _ => random_cells(edit rng, existing))
-  var records = List<List<Column>>(), ids = List<Int>()
+  var records = List<List<Column>>(), ids = List<Int>(), changes = List<Cells>()
   for _ in 0..2 + rng.below(6) {
     id = rng.below(spellings.size)
     cells = Map.of(shapes[rng.below(shapes.size)].keys(), column => (column, some(rng.below(16))))
@@ -939,26 +960,45 @@ fn check_spellings(edit rng: random.Rng, spellings: [List<Text>]) -> Bool {
     // For an odd id, the numbers are given as texts.
     records.push(key + as_columns(Int(rng.below(8) == 0), cells)[1..])
     ids.push(id)
-    one_at_a_time.write(edit rows, :update, existing, id, cells)
+    changes.push(cells)
+    one_at_a_time.write(edit in_order, :update, existing, id, cells)
   }
 
   target = Table { dialect: :postgres, name: "t", key: ["k"] }
   limits = Limits { ..roomy, max_parameters: [4, 8, 65_535][rng.below(3)] }
   options = Options { existing, leave_out_needless: rng.below(4) == 0 }
   planned = bulkwrite.plan_with_options(:update, target, records, record => record, limits, options)
+  var was_taken = true
   for statement in planned.statements() {
-    send(:in_pieces, statement) catch error.Error { code: "21000", .. } {
-      expect Set.of(statement.rows.map(row => ids[row])).size < statement.rows.size
-      return false
+    has_clash = statement.rows.any(
+      row => statement.rows.count(other => ids[other] == ids[row]) > 1
+        and not one_at_a_time.is_too_old(existing, rows[ids[row]], changes[row])
+    )
+
+    if has_clash {
+      expect send(:in_pieces, statement) fails error.Error { code: "21000", .. }
+      was_taken = false
+      continue
+    }
+
+    send(:in_pieces, statement)
+    for row in statement.rows {
+      one_at_a_time.write(edit rows, :update, existing, ids[row], changes[row])
     }
   }
 
-  expect select("select (id, column1, given, target)::text from t order by id")
-    == rows.map((id, cells) => as_row(id, cells))
-  true
+  stored = select("select (id, column1, given, target)::text from t order by id")
+  expect stored == rows.map((id, cells) => as_row(id, cells))
+
+  // Where each row's key is given in one form, the plan's order is as good as the records' own.
+  if Set.of(records.map(record => as_argument(record[0].1))).size == Set.of(ids).size {
+    expect was_taken and stored == in_order.map((id, cells) => as_row(id, cells))
+  }
+
+  was_taken
 }
 
-test "whatever the key's type, a row gets all of its writes in order, or a statement is refused" {
+test "whatever the key's type, a statement makes all of its writes, or is refused for a repeat" {
   set_time_limit(120s)
   (kind, spellings) = each(keys_by_row())
   test_db.connect(f: connection => with db.Pool = db.new_pool(), db.Db = connection {
@@ -973,5 +1013,8 @@ test "whatever the key's type, a row gets all of its writes in order, or a state
     var rng = random.new(7)
     were_taken = List.filled_by(150, _ => check_spellings(edit rng, spellings))
     expect were_taken.has(true) and were_taken.has(false)
+
+    as_stored = select("select format('%s', k) from t order by id").map(key => List.filled(1, key))
+    for _ in 0..50 { expect check_spellings(edit rng, as_stored) }
   })
 }
