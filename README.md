@@ -60,7 +60,7 @@ Run the statements one after another, in order. A statement's `values` are std's
 - **On Postgres, each record with a null key takes a statement of its own,** since an index may say `nulls not distinct`. So 50,000 of them take 50,000 statements. Plan such records apart, as inserts with `key: []`.
 - **An update on Postgres reads each value as it would alone.** For that, records that give one column different kinds of value, such as a `:text` and a `:time`, go in separate statements. A plain `:null` goes with any kind, a `:null_of` with its own, and a `:float` with a `:decimal`.
 - **Keys count as the same** if they differ only in case, in spaces at either end, or in how a number is written, as `7` and `"7.0"` do. So do an RFC 3339 time in any zone, a UUID with or without its hyphens, and a value and the text that's sent for it, such as `true` and `"true"`. That only keeps them in separate statements, and changes no value.
-- **If your column finds other keys equal, give each key in one form.** Examples are dates in two formats, two times in a `date` column, `:bytes` and `:text` with the same contents, and numbers that the column rounds. Otherwise an update on Postgres [may be refused](#two-records-for-one-row-on-postgres), and one on SQLite can keep the earlier write with no error.
+- **If your column finds other keys equal, give each key in one form, as the column stores it.** Examples are dates in two formats, two times in a `date` column, `:bytes` and `:text` with the same contents, and numbers that the column rounds. Only keys that count as the same are sure to keep their order. For others, **the earlier write may win, with no error,** in an upsert or an update, on either database. If the two are in one statement, Postgres [refuses it](#two-records-for-one-row-on-postgres), while an update on SQLite can drop one of the writes.
 
 ### Two records for one row on Postgres
 
@@ -68,11 +68,9 @@ If two records of an update match one row and are in one statement, **Postgres r
 ```text
 ERROR: more than one row returned by a subquery used as an expression
 ```
-It means that two of the statement's `rows` have keys that only the column finds equal, such as 09:00 and 10:00 of one day in a `date`. Give each key as the column stores it, here as just the date, and the plan will keep the two apart and in order. Then roll back and plan the whole load again, or plan just the records of the statements that haven't run.
+It means that two of the statement's `rows` have keys that only the column finds equal, such as 09:00 and 10:00 of one day in a `date`. Give each key as the column stores it, here as just the date, and the plan will keep the two apart and in order. Then roll back and plan the whole load again, since the statements that have run may already have written such keys out of order.
 
-If the two are in different statements, **the row ends as it would a record at a time.** For that, an update's records only change places if their keys are plainly different: whole numbers, UUIDs, hashes, e-mail addresses, or ASCII codes such as `SKU-17`, which start with letters that couldn't start a date or another value, as `Jan` or `P` could. One such column of the key is enough. The exception is a column that reads two different ones of those as one, such as a `"char"`, or a `date` that's given as both 270107 and 20270107.
-
-Records with other keys, such as times or free text, stay in order. So do large numbers that a `real` would round to one. If such records keep changing their columns or their kinds of value, each change starts a statement, and 50,000 can take nearly as many statements. If you know that they're all for different rows, sort them by their columns first.
+If the two are in different statements, nothing is refused. Both statements run, but the later record's may come first, as in an upsert. So the earlier write may win, though with `:add` both amounts are added. The cure is the same.
 
 A statement isn't refused for two records that match no row or are both too old, nor for one record that matches several rows. To find repeats, the statement starts with `with` and groups its keys. So Postgres refuses any update whose key has a geometric type, such as `box`, or whose table has a `create rule` that makes several statements of one.
 
@@ -245,13 +243,13 @@ That a record's size adds up to no more than 64 PiB. The package's only other `p
 
 - What a database does with that SQL. test/sqlite.py runs plans of up to 50,000 records on a real SQLite, and compares each table with one that was written a record at a time. tests/postgres.tests does the same with small plans on a real Postgres, with every kind of value, both as the statements are written and through server/db. It also sends statements that have all 65,535 parameters.
 - That a record that's skipped or isn't newer changes nothing, that a kept column never changes, and that each row ends as if its records had been run one at a time under your rules. Both of those files run random rules, and compare each table with a plain model's. On SQLite, triggers also show that no other column was set. On Postgres, versions are tried in columns of 13 types.
-- That a row gets all of an update's writes in order on Postgres, or else a statement is refused. tests/postgres.tests draws loads whose keys spell one row in several ways, for nine types of key. Which keys are plainly different, and that other records keep their order, is only tested too.
+- That Postgres refuses a statement in which two records would change one row, and that a row gets all of an update's writes in order if its key is given in one form. tests/postgres.tests draws loads whose keys spell one row in several ways, for nine types of key.
 - That each value is stored or refused as it is alone. That file sends every pair of 19 values through server/db, to columns of eight types.
 - That a rule on SQLite works from the value that its row holds when it's written, under a trigger that changes every other row.
 - That no size of update makes SQLite far slower, apart from the small ones under [Limits](#limits). test/sqlite_speed.py counts its steps for updates of 156 to over 100,000 rows, with and without an index. Only SQLite 3.40 and Postgres 15 have been tried.
 - That each needless record is left out, apart from the cases above, that it's replaced by the first record that can, that the one which may add its row is sent, and that the rest make the statements that they would by themselves. tests/needless_records.tests compares random plans with a plain version's. On both databases, each table ends as if every record had been run.
 - Which keys count as the same without being identical, as `7` and `"7.0"` do, and that other keys don't.
-- That each record goes in the first statement that can take it, which keeps the statements few. Only the search for free space is proved.
+- That each record goes in the first statement that can take it, whatever its key looks like, which keeps the statements few. tests/update_order.tests compares random updates on Postgres with a plain version's, and with upserts. Only the search for free space is proved.
 - That 32 bytes cover the text of a Bool, a number, a time or an interval.
 - That `pieces()` splits a statement at its placeholders.
 - That your function is called once for each record, in order.

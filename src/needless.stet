@@ -214,9 +214,9 @@ fn has_rule(existing: Rules, record: Record) -> Bool {
 
 // `Record.key` won't do to say that two records are for one row. It's the same for "a" and "A", or
 // for 7 and "07", which a text column keeps apart.
-pub type ExactKey = List<ExactValue>
+type ExactKey = List<ExactValue>
 
-pub type ExactValue =
+type ExactValue =
   | bool(Bool)
   | int(Int)
   | float_bits(u64)
@@ -227,7 +227,7 @@ pub type ExactValue =
   | interval(Duration)
 
 // Returns none if even the same key might be for another row.
-pub fn exact_key(target: Table, record: Record) -> ExactKey? {
+fn exact_key(target: Table, record: Record) -> ExactKey? {
   claim if result is some(key) { has_key(target, record, key) }
 
   var key = ExactKey()

@@ -1,7 +1,6 @@
 // Decides which rows share a statement, and in what order the statements run. It sees only sizes,
 // groups and keys.
 import ./free_space { FreeSpace }
-import ./lanes { Floors, Place }
 
 // The most that one statement may have.
 pub data Limits { max_parameters: Size, max_bytes: Size }
@@ -15,7 +14,6 @@ pub data Row {
   is_replaced: Bool = false,  // If so, it goes in no batch.
   subgroup: Size = 0,         // Rows of a group only share a statement if this is the same too.
   max_rows: Size? = none,     // It joins no batch that already has this many.
-  place: Place? = none,       // With none, it may pass any row that has another key.
 } where bytes > 0
 
 // The rows of one statement, by their numbers, with the statement's totals.
@@ -55,8 +53,7 @@ pub fn pack(rows: [Row], limits: Limits) -> Packing {
 
 // Packs either the rows that have a key or those that don't, apart from any that are replaced or
 // too large. Each goes in the first batch of its group that has room for it, and that comes after
-// the last write to its key, and before no row that it mustn't pass. If there is none, the row
-// starts a batch at the end.
+// the last write to its key. If there is none, the row starts a batch at the end.
 fn first_fit(rows: [Row], limits: Limits, has_key: Bool) -> List<Batch> {
   claim every n in 0..rows.size {
     times_packed(result, n) == Int(is_due(rows[n], limits, has_key))
@@ -70,7 +67,6 @@ fn first_fit(rows: [Row], limits: Limits, has_key: Bool) -> List<Batch> {
   claim keeps_key_order(result, rows)
 
   var batches = List<Batch>(), latest = Map<Text, Size>(), groups = Map<(Size, Size), Group>()
-  var floors = Floors.new()
   for number, row in rows {
     invariant every n in 0..rows.size {
       times_packed(batches, n) == Int(n < number and is_due(rows[n], limits, has_key))
@@ -93,13 +89,7 @@ fn first_fit(rows: [Row], limits: Limits, has_key: Bool) -> List<Batch> {
 
     if (row.key is not none) != has_key or not row.is_sent(limits) { continue }
 
-    after_key = if row.key is some(key) and latest.get(key) is some(last) { last + 1 } else { 0 }
-    earliest = if row.place is some(known) {
-      max(after_key, floors.earliest(known))
-    } else {
-      after_key
-    }
-
+    earliest = if row.key is some(key) and latest.get(key) is some(last) { last + 1 } else { 0 }
     edit group = groups.get_or_insert_by((row.group, row.subgroup), () => Group {})
 
     // The index only proposes a batch, so a mistake in it could cost statements, but break no rule.
@@ -113,7 +103,6 @@ fn first_fit(rows: [Row], limits: Limits, has_key: Bool) -> List<Batch> {
     at = place(edit batches, number, row, chosen)
     group.update(at, batches[at].space_for(row, limits))
     if row.key is some(key) { latest[key] = at }
-    if row.place is some(known) { floors.add(known, at) }
   }
 
   batches

@@ -3,7 +3,6 @@ import sql { Value }
 import ./grammar
 import ./input { Record }
 import ./kinds
-import ./lanes
 import ./needless
 import ./packing { Batch, Limits, Row }
 import ./row_rules { Rules }
@@ -104,7 +103,7 @@ pub fn plan(
 
   mark_replaced(edit rows, replacers)
   if action == :update and target.dialect == :postgres {
-    keep_apart(edit rows, target, records, limits)
+    keep_kinds_apart(edit rows, records, limits)
   }
 
   prove every n, row in rows { is_measure_of(row, records[n], templates) }
@@ -236,22 +235,15 @@ fn mark_replaced(edit rows: [Row], replacers: [Size?]) {
   for number, edit row in rows { row.is_replaced = replacers[number] is not none }
 }
 
-// Marks the rows of an update on Postgres that mustn't share a statement, or change places.
-fn keep_apart(edit rows: [Row], target: Table, records: [Record], limits: Limits) {
+// Marks the rows of an update on Postgres that mustn't share a statement.
+fn keep_kinds_apart(edit rows: [Row], records: [Record], limits: Limits) {
   proved require records.size == rows.size
-  claim every n, row in rows {
-    row == Row { ..(old rows)[n], subgroup: row.subgroup, place: row.place }
-  }
-
+  claim every n, row in rows { row == Row { ..(old rows)[n], subgroup: row.subgroup } }
   claim are_kinds_apart(rows, records)
 
   groups = rows.map(row => if row.is_sent(limits) { some(row.group) } else { none })
   subgroups = kinds.subgroups(records, groups)
-  places = lanes.places(target, records, groups.map(group => group is not none))
-  for number, edit row in rows {
-    row.subgroup = subgroups[number]
-    row.place = places[number]
-  }
+  for number, edit row in rows { row.subgroup = subgroups[number] }
 }
 
 fn statement(

@@ -917,6 +917,19 @@ test "if a key is given in one form, a write doesn't overtake an earlier one to 
   })
 }
 
+// This is the limit that README.md gives.
+test "if only the column finds two keys equal, the earlier write can win, but both are made" {
+  sender = each(Sender.all)
+  action = each(Action.update, Action.upsert)
+  (existing, a) = each((Rules {}, 1), (Rules { columns: [("a", :add)] }, 3))
+  records = daily_records("2027-01-07T09:00:00Z", "2027-01-07T10:00:00Z")
+  expect planned_rows(action, records) == [[0, 2], [1]]
+  test_db.connect(f: connection => with db.Pool = db.new_pool(), db.Db = connection {
+    create_days()
+    expect written(sender, action, existing, records) == "(2027-01-06,9,0) (2027-01-07,{a},1)"
+  })
+}
+
 // A key's type, and for each of some rows, keys that match it.
 fn keys_by_row() -> List<(Text, List<List<Text>>)> {
   [
