@@ -52,6 +52,17 @@ test "each record that has no columns gets a statement" {
   expect planned.statements().all(made => made.text == `insert into "member" default values`)
 }
 
+test "a dot is part of a table's name, and only SQLite writes names in lower case" {
+  (dialect, text) = each(
+    (Dialect.postgres, `insert into "Shop.Item" ("ID") values ($1)`),
+    (Dialect.sqlite, `insert into "shop.item" ("id") values (?)`),
+  )
+
+  target = Table { dialect, name: "Shop.Item", key: [] }
+  planned = plan(:insert, target, [1], id => [("ID", :int(id))], roomy)
+  expect planned.statements().map(made => made.text) == [text]
+}
+
 test "only an update on SQLite stops at 30,000 rows" {
   set_time_limit(120s)
   action = each(Action.all)
@@ -65,6 +76,47 @@ test "only an update on SQLite stops at 30,000 rows" {
 test "a bad record is named by its row" {
   records = [Member { id: 1, name: "Ann" }, Member { id: 2 }]
   expect plan(:update, members, records, columns_of, roomy) fails :nothing_to_update(1)
+}
+
+test "the table is checked first, then the rules, then the option, and then the records" {
+  records: List<List<Column>> = [[("k", :int(1)), ("a", :int(2)), ("a", :int(3))]]
+  target = Table { dialect: each(Dialect.all), name: "t", key: ["k"] }
+  unnamed = Table { ..target, name: "" }
+  leave_out = Options { leave_out_needless: true }
+  both = Options { ..leave_out, existing: Rules { columns: [("a", :add)] } }
+
+  expect plan_with_options(
+    :insert,
+    unnamed,
+    records,
+    record => record,
+    roomy,
+    both,
+  ) fails :bad_name("")
+  expect plan_with_options(
+    :insert,
+    target,
+    records,
+    record => record,
+    roomy,
+    both,
+  ) fails :rule_on_insert("a")
+  expect plan_with_options(
+    :insert,
+    target,
+    records,
+    record => record,
+    roomy,
+    leave_out,
+  ) fails NeedlessInsert {}
+  expect plan_with_options(
+    :insert,
+    target,
+    records,
+    record => record,
+    roomy,
+    Options {},
+  ) fails :repeated_column(0, "a")
 }
 
 data NotANumber {}

@@ -164,6 +164,35 @@ def check_skip(driver):
         assert False, "a clash on another unique column was skipped"
 
 
+def check_skip_after_too_large(driver):
+    database = sqlite3.connect(":memory:")
+    database.execute("create table t (k int primary key, name text)")
+    records = [{"k": 1, "name": name} for name in ["a" * 1000, "Ann", "Anna"]]
+    plan = make_plan(driver, "upsert", "t", ["k"], records, 32_766, 500, skip=True)
+    assert plan["too_large"] == [0]
+    assert [made["rows"] for made in plan["statements"]] == [[1], [2]]
+    for made in plan["statements"]:
+        database.execute(made["text"], [*map(from_cell, made["values"])])
+    assert database.execute("select * from t").fetchall() == [(1, "Ann")]
+
+
+def check_attached_database(driver):
+    add = {"n": "add"}
+    for action, columns, n in [("update", {}, 2), ("update", add, 7), ("upsert", add, 7)]:
+        database = sqlite3.connect(":memory:")
+        database.execute("attach ':memory:' as shop")
+        for schema, row in [("main", (9, 9)), ("shop", (1, 5))]:
+            database.execute(f"create table {schema}.t (k integer primary key, n integer)")
+            database.execute(f"insert into {schema}.t values (?, ?)", row)
+
+        records, options = [{"k": 1, "n": 2}], dict(schema="shop", columns=columns)
+        plan = make_plan(driver, action, "t", ["k"], records, 32_766, 4_000_000, **options)
+        for made in plan["statements"]:
+            database.execute(made["text"], [*map(from_cell, made["values"])])
+        assert database.execute("select * from shop.t").fetchall() == [(1, n)]
+        assert database.execute("select * from main.t").fetchall() == [(9, 9)]
+
+
 def check_column_rules(driver):
     table = Table(driver, MEMBER, [(1, "Ann", 2020)])
     found = table.write("upsert", MEMBERS, columns={"created": "keep"})
@@ -453,6 +482,8 @@ with built_driver() as program:
     check_made_keys(program)
     check_nan_key(program)
     check_skip(program)
+    check_skip_after_too_large(program)
+    check_attached_database(program)
     check_column_rules(program)
     check_subtracting(program)
     check_any_triggers(program, random.Random(6))

@@ -19,12 +19,14 @@ with fake_net.Network = test_db.network(),
 const create_run = """
   create function run(statement text, arguments text[]) returns void language plpgsql as $$
   begin
+    if exists (select from pg_prepared_statements where name = 'planned') then
+      deallocate planned;
+    end if;
     execute 'prepare planned as ' || statement;
     execute 'execute planned' || coalesce(
       (select '(' || string_agg(quote_nullable(argument), ', ' order by position) || ')'
         from unnest(arguments) with ordinality as given (argument, position)),
       '');
-    deallocate planned;
   end $$
   """
 
@@ -372,6 +374,27 @@ test "with skip the first write to a key wins, and another unique column can sti
   })
 }
 
+test "with skip, if the first write to a key is too large, the next one wins" {
+  sender = each(Sender.all)
+  test_db.connect(f: connection => with db.Pool = db.new_pool(), db.Db = connection {
+    execute(create_run)
+    execute("create table t (k int primary key, name text)")
+    planned = bulkwrite.plan_with_rules(
+      :upsert,
+      Table { dialect: :postgres, name: "t", key: ["k"] },
+      ["a".repeat(1000), "Ann", "Anna"],
+      name => [("k", :int(1)), ("name", :text(name))],
+      Limits { max_parameters: 32_766, max_bytes: 500 },
+      Rules { skip: true },
+    )
+
+    expect planned.too_large.map(large => large.row) == [0]
+    expect planned.statements_that_fit.map(made => made.rows) == [[1], [2]]
+    for statement in planned.statements_that_fit { send(sender, statement) }
+    expect select("select t::text from t") == ["(1,Ann)"]
+  })
+}
+
 test "a kept column only gets the value of the record that adds its row" {
   sender = each(Sender.all)
   test_db.connect(f: connection => with db.Pool = db.new_pool(), db.Db = connection {
@@ -421,6 +444,17 @@ test "least, greatest and fill pass over nulls, and compare as the column does" 
     ]
 
     expect written(sender, action, existing, records) == "(1,5,10,Rome) (2,3,3,Oslo)"
+  })
+}
+
+test "for least and greatest, a tie leaves the stored value" {
+  sender = each(Sender.all)
+  action = each(Action.upsert, Action.update)
+  test_db.connect(f: connection => with db.Pool = db.new_pool(), db.Db = connection {
+    create_example("k int primary key, low numeric, high numeric", "(1, 1.0, 1.0)")
+    existing = Rules { columns: [("low", :least), ("high", :greatest)] }
+    record: List<Column> = [("k", :int(1)), ("low", :decimal("1.00")), ("high", :decimal("1.00"))]
+    expect written(sender, action, existing, [record]) == "(1,1.0,1.0)"
   })
 }
 
@@ -819,6 +853,49 @@ test "an update is refused if two of a statement's records match one row" {
     expect planned_rows(:update, records) == [[0, 1]]
     expect written(sender, :update, existing, records) fails error.Error { code: "21000", .. }
     expect select("select a from t") == ["0"]
+  })
+}
+
+// An update of two times on one day. The first is for the id 1.
+fn same_day_update(second_id: Int) -> Statement {
+  planned = bulkwrite.plan(
+    :update,
+    Table { dialect: :postgres, name: "t", key: ["id", "day"] },
+    [(1, "2027-01-07T09:00:00Z", 1), (second_id, "2027-01-07T10:00:00Z", 2)],
+    ((id, day, n)) => [("id", :int(id)), ("day", :text(day)), ("n", :int(n))],
+    roomy,
+  )
+
+  expect planned.statements().size == 1
+  planned.statements()[0]
+}
+
+test "it's only refused if they match in every column of the key" {
+  sender = each(Sender.all)
+  test_db.connect(f: connection => with db.Pool = db.new_pool(), db.Db = connection {
+    columns = "id int, day date, n int, primary key (id, day)"
+    create_example(columns, "(1, '2027-01-07', 0), (2, '2027-01-07', 0)")
+    expect send(sender, same_day_update(second_id: 1)) fails error.Error { code: "21000", .. }
+    expect select("select n from t order by id") == ["0", "0"]
+
+    send(sender, same_day_update(second_id: 2))
+    expect select("select n from t order by id") == ["1", "2"]
+  })
+}
+
+test "null keys are kept apart and in order, for an index that finds them equal" {
+  sender = each(Sender.all)
+  records: List<List<Column>> = [
+    [("k", :null), ("n", :int(1))],
+    [("k", :int(1)), ("n", :int(2))],
+    [("k", :null), ("n", :int(3))],
+  ]
+
+  expect planned_rows(:upsert, records) == [[0, 1], [2]]
+  test_db.connect(f: connection => with db.Pool = db.new_pool(), db.Db = connection {
+    execute(create_run)
+    execute("create table t (k int unique nulls not distinct, n int)")
+    expect written(sender, :upsert, Rules {}, records) == "(,3) (1,2)"
   })
 }
 

@@ -8,6 +8,7 @@ type Cell = null | nan | int(Int) | float(F64) | text(Text)
 
 data Load is Json {
   action: Text,
+  schema: Text = "main",
   name: Text,
   key: List<Text>,
   max_parameters: Size,
@@ -49,7 +50,7 @@ fn to_cell(value: Value) -> Cell {
 fn main() {
   load = json.decode<Load>(io.read_stdin())
   action = Action.from_name(load.action) else panic("the script names an action")
-  target = Table { dialect: :sqlite, schema: "main", name: load.name, key: load.key }
+  target = Table { dialect: :sqlite, schema: load.schema, name: load.name, key: load.key }
   limits = Limits { max_parameters: load.max_parameters, max_bytes: load.max_bytes }
   existing = Rules {
     columns: load.columns.map((name, rule) => (name, rule)),
