@@ -9,20 +9,20 @@ import sql
 import ./src/input
 import ./src/needless
 import ./src/packing
+import ./src/request
 import ./src/row_rules
 import ./src/rules
 import ./src/statements
-import ./src/template
 
-pub type Action = template.Action
-pub type Dialect = template.Dialect
-pub type Table = template.Table
+pub type Action = request.Action
+pub type Dialect = request.Dialect
+pub type Table = request.Table
 pub type Limits = packing.Limits
 pub type Value = sql.Value
 pub type Column = input.Column
 pub type Problem = input.Problem
-pub type Rule = row_rules.Rule
-pub type Rules = row_rules.Rules
+pub type Rule = request.Rule
+pub type Rules = request.Rules
 pub type RuleProblem = row_rules.RuleProblem
 pub type Plan = statements.Plan
 pub type Statement = statements.Statement

@@ -1,8 +1,7 @@
 // The SQL that a statement has to have. It's only for claims, and doesn't call the code that writes
 // it. Whether a database takes this SQL to mean what we do is left to the tests.
-import ./row_rules { Rules }
+import ./request { Action, Dialect, Rules, Table }
 import ./rules
-import ./template { Action, Dialect, Table }
 
 // The text names `columns` and no others, and has a row of placeholders for each record. No value
 // is a parameter of this function, so none can be in the text.

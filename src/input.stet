@@ -1,8 +1,8 @@
 // Checks what the caller gave, and puts it in one standard form.
 import sql { Value }
 import ./identity
+import ./request { Action, Dialect, Table }
 import ./rules
-import ./template { Action, Dialect, Table }
 
 // Postgres silently cuts a longer name, which could make two columns one.
 const max_postgres_name_bytes = 63

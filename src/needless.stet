@@ -5,9 +5,8 @@ import sql { Value }
 import ./column_index { ColumnIndex }
 import ./input { Column, Record }
 import ./packing { Batch }
-import ./row_rules { Rules }
+import ./request { Action, Rules, Table }
 import ./rules
-import ./template { Action, Table }
 
 // Returns, for each record, the number of the one that replaces it, if any does. `fits` says which
 // records fit in a statement. The others are never sent, so they play no part.

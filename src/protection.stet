@@ -1,9 +1,8 @@
 // The SQL in grammar.stet can't lose a rule that the caller gave. In each of these, `target` is in
 // its standard form, `given` has the caller's rules, and `standard` is their standard form.
 import ./grammar
-import ./row_rules { Rules }
+import ./request { Action, Rules, Table }
 import ./rules
-import ./template { Action, Table }
 
 // Each column gets the rule that it was given, and a kept one is never among those that are set.
 pub proof fn rule_is_followed(

@@ -1,21 +1,7 @@
-// What a write does to a row that already exists, and which such rules are refused.
+// Checks the caller's rules for rows that already exist, and each record against them.
 import ./input { Column, Record }
+import ./request { Action, Rule, Rules, Table }
 import ./rules
-import ./template { Action, Table }
-
-// What a column of an existing row becomes, if the record gives that column. For the last three, if
-// either value is null, the other is the result.
-pub type Rule =
-  | keep      // The stored value, even if it's null.
-  | fill      // The stored value, or the given one if that's null.
-  | add       // Their sum.
-  | greatest  // The greater, as the column compares them.
-  | least     // The lesser.
-
-// A new row is written in the same way whatever these say. A column that isn't in `columns` is
-// overwritten. If `version` names a column, an existing row only changes if the record's value
-// there is greater, or the row's is null. With `skip`, an upsert leaves existing rows alone.
-pub data Rules { columns: List<(Text, Rule)> = [], version: Text? = none, skip: Bool = false }
 
 // Why the rules can't be followed. `name` is a column's, and `row` is a record's index, from 0.
 // These aren't cases of `Problem`, since a program that gives no rules may match all of those.

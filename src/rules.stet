@@ -5,9 +5,8 @@ import ./grammar
 import ./input { Column, Record }
 import ./kinds
 import ./packing { Limits }
-import ./row_rules { Rule, Rules }
+import ./request { Action, Dialect, Rule, Rules, Table }
 import ./statements { Statement, TooLarge }
-import ./template { Action, Dialect, Table }
 
 // The name as the database takes it. SQLite ignores the case of ASCII letters.
 pub spec fn spelled(dialect: Dialect, name: Str) -> [u8] {

@@ -5,10 +5,10 @@ import ./input { Record }
 import ./kinds
 import ./needless
 import ./packing { Batch, Limits, Row }
-import ./row_rules { Rules }
+import ./request { Action, Rules, Table }
 import ./rules
 import ./sizes
-import ./template { Action, Table, Template }
+import ./template { Template }
 
 // `values` has one value for each placeholder in `text`. They go row by row, in the order of
 // `columns`. `rows` has the indexes of the records that they came from, and `bytes` is the size

@@ -1,14 +1,7 @@
 // Writes the SQL for rows that have the same columns.
 import ./grammar
-import ./row_rules { Rules }
-
-pub type Dialect = postgres | sqlite
-pub type Action = insert | upsert | update
-
-// The table to write to. `key` names the columns that identify a row. For an upsert, they have to
-// be its primary key or have a unique index. An insert may have no key, as when the database makes
-// the ids, and its records then have no order to keep.
-pub data Table { dialect: Dialect, schema: Text? = none, name: Text, key: List<Text> }
+import ./request { Action, Dialect, Rules, Table }
+import ./row_rules
 
 // The text that goes before and after a statement's rows.
 pub data Template { head: Text, tail: Text }
@@ -107,7 +100,7 @@ fn for_insert(target: Table, columns: [Text]) -> Template {
   claim result.tail == grammar.tail(:insert, target, Rules {}, columns)
 
   values = if columns.is_empty() { "default values" } else { "({name_list(columns)}) values " }
-  Template { head: "insert into {target.full_name()} {values}", tail: "" }
+  Template { head: "insert into {full_name(target)} {values}", tail: "" }
 }
 
 // Without the alias, a table that's named "excluded" would hide the new values.
@@ -132,7 +125,7 @@ fn for_upsert(target: Table, existing: Rules, columns: [Text]) -> Template {
   }
 
   Template {
-    head: "insert into {target.full_name()} as target ({name_list(columns)}) values ",
+    head: "insert into {full_name(target)} as target ({name_list(columns)}) values ",
     tail: " on conflict ({name_list(target.key)}) do {outcome}",
   }
 }
@@ -145,7 +138,7 @@ fn for_update(target: Table, existing: Rules, columns: [Text]) -> Template {
   claim result.head == grammar.update_head(target, existing, columns)
   claim result.tail == grammar.update_tail(target, existing, columns)
 
-  update = "update {target.full_name()} as target set {assignments(target, existing, columns)}"
+  update = "update {full_name(target)} as target set {assignments(target, existing, columns)}"
   matching = conditions(target, existing, columns)
   match target.dialect {
     :postgres => Template {
@@ -230,8 +223,8 @@ fn for_lookup(target: Table, existing: Rules, columns: [Text]) -> Template {
   claim result.head == grammar.lookup_head(target, existing, columns)
   claim result.tail == grammar.lookup_tail(target, existing, columns)
 
-  matches = target.matches_name()
-  many = target.many_name()
+  matches = matches_name(target)
+  many = many_name(target)
 
   var listed = copy target.key
   if existing.version is some(name) { listed.push(name) }
@@ -247,9 +240,9 @@ fn for_lookup(target: Table, existing: Rules, columns: [Text]) -> Template {
   changed = columns.filter(name => row_rules.is_set(target, existing, name))
 
   // The last `where` can't use the alias, or SQLite refuses it for a view.
-  tail = ") as source, {target.full_name()} as target"
+  tail = ") as source, {full_name(target)} as target"
     + " where likelihood(once.yes, 0.03) and {conditions(target, existing, columns)})"
-    + " update {target.full_name()} as target set ({name_list(changed)})"
+    + " update {full_name(target)} as target set ({name_list(changed)})"
     + " = ({lookup(target, existing, changed)})"
     + " where ({row_marks("", target, existing)})"
     + " in (select {row_marks("stored_", target, existing)} from {matches})"
@@ -264,14 +257,14 @@ fn lookup(target: Table, existing: Rules, changed: [Text]) -> Text {
 
   values = changed.map(name => new_value(existing, name, "source.{quoted("given_{name}")}"))
   same_key = target.key.map(name => "target.{quoted(name)} = source.{quoted("stored_{name}")}")
-  "select {values.join(", ")} from {target.many_name()} cross join {target.matches_name()} as source"
+  "select {values.join(", ")} from {many_name(target)} cross join {matches_name(target)} as source"
     + " where {same_key.join(" and ")} union all select {stored_list(changed)}"
 }
 
 // These names can't hide the table's own.
-fn Table.matches_name(self) -> Text { quoted("{@name}_matches") }
+fn matches_name(target: Table) -> Text { quoted("{target.name}_matches") }
 
-fn Table.many_name(self) -> Text { quoted("{@name}_many") }
+fn many_name(target: Table) -> Text { quoted("{target.name}_many") }
 
 // What tells a row that's to change from one that isn't. Rows that share a key may differ in their
 // versions, and `quote` lets a null version equal itself.
@@ -349,14 +342,18 @@ fn as_stored(dialect: Dialect, name: Str, given: Str) -> Text {
 fn typed_nulls(target: Table, columns: [Text]) -> Text {
   claim result == grammar.typed_row(target, columns)
 
-  nulls = columns.map(name => "(select {quoted(name)} from {target.full_name()} where false)")
+  nulls = columns.map(name => "(select {quoted(name)} from {full_name(target)} where false)")
   "({nulls.join(", ")})"
 }
 
-fn Table.full_name(self) -> Text {
-  claim result == grammar.table_name(self)
+fn full_name(target: Table) -> Text {
+  claim result == grammar.table_name(target)
 
-  if @schema is some(schema) { "{quoted(schema)}.{quoted(@name)}" } else { quoted(@name) }
+  if target.schema is some(schema) {
+    "{quoted(schema)}.{quoted(target.name)}"
+  } else {
+    quoted(target.name)
+  }
 }
 
 fn name_list(names: [Text]) -> Text {
