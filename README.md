@@ -228,7 +228,7 @@ These hold of `plan`, `plan_with_rules` and `plan_with_options`, for any table, 
 - **No statement of an update on Postgres has two kinds of value in a column,** apart from plain nulls. Which values are of one kind, and that each is then read as it is alone, is only tested.
 - **No null is made up.** A statement's `columns` are exactly those of each record in its `rows`, and its `values` are those records' own, row by row.
 - **A record is only replaced by a later one that gives all of its columns,** and that's in the statement that lists it. The two have identical keys, with no null or NaN, and the replaced one gives no column that has a rule. `replaces` is in ascending order, and is empty without the option, or with a skip or a version. Which of those records are left out is only tested.
-- **A statement's text is exactly the SQL that src/grammar.stet describes.** That SQL writes just the statement's `columns`, with a placeholder for each value, in order. No value is in the text, and no name can end its own quotes.
+- **A statement's text is exactly the SQL that src/specs/grammar.stet describes.** That SQL writes just the statement's `columns`, with a placeholder for each value, in order. No value is in the text, and no name can end its own quotes.
 - **That SQL has your rules.** Each column has the rule that you gave it, a kept column isn't set in an existing row, and a skip is `do nothing`. If you name a version, every statement sets that column, and tests it in a `where`.
 - **Planning fails just when your function does, or for a reason that's listed above.**
 - **Planning ends if your function does,** and none of the package's own indexes or sums can go out of range. How long it takes isn't proved.

@@ -10,8 +10,8 @@ import ./src/input
 import ./src/needless
 import ./src/packing
 import ./src/request
-import ./src/row_rules
-import ./src/rules
+import ./src/rule_checks
+import ./src/specs/promises
 import ./src/statements
 
 pub type Action = request.Action
@@ -23,7 +23,7 @@ pub type Column = input.Column
 pub type Problem = input.Problem
 pub type Rule = request.Rule
 pub type Rules = request.Rules
-pub type RuleProblem = row_rules.RuleProblem
+pub type RuleProblem = rule_checks.RuleProblem
 pub type Plan = statements.Plan
 pub type Statement = statements.Statement
 pub type TooLarge = statements.TooLarge
@@ -121,8 +121,8 @@ pub fn plan_with_options<T, E>(
   // Nothing is refused without a reason, and nothing bad is let through.
   claim if every record in records { columns_of(record) returns _ } {
     succeeds
-      == (rules.is_good_table(action, target)
-        and rules.are_good_rules(
+      == (promises.is_good_table(action, target)
+        and promises.are_good_rules(
           action,
           target.dialect,
           input.read_table(action, target).key,
@@ -131,9 +131,9 @@ pub fn plan_with_options<T, E>(
         and not (action == :insert and options.leave_out_needless)
         and every record in records {
           standard = input.read_table(action, target)
-          standard_rules = row_rules.read(action, standard, existing)
-          rules.is_good_record(action, target.dialect, standard.key, columns_of(record))
-            and rules.suits_rules(action, standard, standard_rules, columns_of(record))
+          standard_rules = rule_checks.read(action, standard, existing)
+          promises.is_good_record(action, target.dialect, standard.key, columns_of(record))
+            and promises.suits_rules(action, standard, standard_rules, columns_of(record))
         })
   }
 
@@ -161,7 +161,7 @@ pub fn plan_with_options<T, E>(
       made.replaces.is_sorted() and every row in made.replaces {
         any later in made.rows {
           row < later < records.size
-            and rules.overwrites(
+            and promises.overwrites(
               target,
               existing,
               columns_of(records[later]),
@@ -175,12 +175,12 @@ pub fn plan_with_options<T, E>(
   // A record that's too large is never replaced, so it's still reported.
   claim if succeeds {
     standard = input.read_table(action, target)
-    standard_rules = row_rules.read(action, standard, existing)
+    standard_rules = rule_checks.read(action, standard, existing)
     every made in result.statements_that_fit {
       every row in made.replaces {
         row < records.size and {
           alone = input.read_record(action, standard, row, columns_of(records[row]))
-          rules.fits_alone(action, standard, standard_rules, alone, limits)
+          promises.fits_alone(action, standard, standard_rules, alone, limits)
         }
       }
     }
@@ -190,22 +190,22 @@ pub fn plan_with_options<T, E>(
   // its columns in the order that such a statement would list them.
   claim if succeeds {
     standard = input.read_table(action, target)
-    standard_rules = row_rules.read(action, standard, existing)
+    standard_rules = rule_checks.read(action, standard, existing)
     every large in result.too_large {
       large.row < records.size and {
         given = columns_of(records[large.row])
         alone = input.read_record(action, standard, large.row, given)
-        rules.is_just(target.dialect, given, alone.names, alone.values)
-          and rules.is_rightly_reported(large, action, standard, standard_rules, alone, limits)
+        promises.is_just(target.dialect, given, alone.names, alone.values)
+          and promises.is_rightly_reported(large, action, standard, standard_rules, alone, limits)
       }
     }
   }
 
   claim if succeeds {
     standard = input.read_table(action, target)
-    standard_rules = row_rules.read(action, standard, existing)
+    standard_rules = rule_checks.read(action, standard, existing)
     every made in result.statements_that_fit {
-      made.is_within(limits) and rules.is_rightly_counted(made, action, standard, standard_rules)
+      made.is_within(limits) and promises.is_rightly_counted(made, action, standard, standard_rules)
     }
   }
 
@@ -216,11 +216,11 @@ pub fn plan_with_options<T, E>(
         and made.values.size == made.rows.size * made.columns.size
         and every place, row in made.rows {
           row < records.size
-            and rules.is_just(
+            and promises.is_just(
               target.dialect,
               columns_of(records[row]),
               made.columns,
-              rules.values_at(made, place),
+              promises.values_at(made, place),
             )
         }
     }
@@ -228,24 +228,24 @@ pub fn plan_with_options<T, E>(
 
   // Postgres picks one type for each column of an update, so no record's value may sway another's.
   claim if succeeds and action == :update and target.dialect == :postgres {
-    every made in result.statements_that_fit { rules.mixes_no_kinds(made) }
+    every made in result.statements_that_fit { promises.mixes_no_kinds(made) }
   }
 
   // Its text writes just those columns of the given table, with a placeholder for each value.
   claim if succeeds {
     standard = input.read_table(action, target)
-    standard_rules = row_rules.read(action, standard, existing)
-    rules.is_standard_form(standard, target)
-      and rules.are_standard_rules(target.dialect, standard_rules, existing)
+    standard_rules = rule_checks.read(action, standard, existing)
+    promises.is_standard_form(standard, target)
+      and promises.are_standard_rules(target.dialect, standard_rules, existing)
       and every made in result.statements_that_fit {
-        rules.has_right_text(made, action, standard, standard_rules)
+        promises.has_right_text(made, action, standard, standard_rules)
       }
   }
 
   // No statement lacks the version, which its text needs in order to test it.
   claim if succeeds and existing.version is some(version) {
     every made in result.statements_that_fit {
-      any name in made.columns { name == rules.spelled(target.dialect, version) }
+      any name in made.columns { name == promises.spelled(target.dialect, version) }
     }
   }
 
@@ -256,7 +256,7 @@ pub fn plan_with_options<T, E>(
         every i in first.rows {
           every j in second.rows {
             if i < j < records.size
-                and rules.have_same_key(target, columns_of(records[i]), columns_of(records[j])) {
+                and promises.have_same_key(target, columns_of(records[i]), columns_of(records[j])) {
               a < b
             }
           }
@@ -274,8 +274,8 @@ pub fn plan_with_options<T, E>(
           every j in second.rows {
             if i < records.size
                 and j < records.size
-                and rules.gives_its_key(target, columns_of(records[i]))
-                and not rules.gives_its_key(target, columns_of(records[j])) {
+                and promises.gives_its_key(target, columns_of(records[i]))
+                and not promises.gives_its_key(target, columns_of(records[j])) {
               a < b
             }
           }
@@ -285,7 +285,7 @@ pub fn plan_with_options<T, E>(
   }
 
   checked_target = input.read_table(action, target)
-  checked_rules = row_rules.read(action, checked_target, options.existing)
+  checked_rules = rule_checks.read(action, checked_target, options.existing)
   if action == :insert and options.leave_out_needless { fail NeedlessInsert {} }
 
   var checked = List<input.Record>()
@@ -304,20 +304,20 @@ pub fn plan_with_options<T, E>(
     found = input.read_record(action, checked_target, row, columns_of(record))
 
     // The claims are about the given columns, while `check_record` sees the record that was read.
-    proof row_rules.given_is_checked(
+    proof rule_checks.given_is_checked(
       action,
       checked_target,
       checked_rules,
       columns_of(record),
       found,
     )
-    row_rules.check_record(action, checked_target, checked_rules, row, found)
+    rule_checks.check_record(action, checked_target, checked_rules, row, found)
     checked.push(found)
   }
 
   prove every i, first in checked {
     every j, second in checked {
-      if rules.have_same_key(target, columns_of(records[i]), columns_of(records[j])) {
+      if promises.have_same_key(target, columns_of(records[i]), columns_of(records[j])) {
         first.key is not none and first.key == second.key
       }
     }
@@ -328,7 +328,7 @@ pub fn plan_with_options<T, E>(
   prove every i, later in checked {
     every j, earlier in checked {
       if action != :insert and needless.overwrites(checked_target, checked_rules, later, earlier) {
-        rules.overwrites(target, existing, columns_of(records[i]), columns_of(records[j]))
+        promises.overwrites(target, existing, columns_of(records[i]), columns_of(records[j]))
       }
     }
   } by {

@@ -150,7 +150,7 @@ fn patch_columns(patch: Patch) -> List<Column> {
   columns
 }
 
-test "any plan keeps the rules" (
+test "any plan keeps the promises" (
   action: Action,
   dialect: Dialect,
   patches: List<Patch>,

@@ -2,7 +2,7 @@
 import sql { Value }
 import ./identity
 import ./request { Action, Dialect, Table }
-import ./rules
+import ./specs/promises
 
 // Postgres silently cuts a longer name, which could make two columns one.
 const max_postgres_name_bytes = 63
@@ -34,8 +34,8 @@ Problem is Shown {
 
 // Returns the table with its names in their standard spelling, and each key column once.
 pub fn read_table(action: Action, given: Table) -> Table {
-  claim succeeds == rules.is_good_table(action, given)
-  claim if succeeds { rules.is_standard_form(result, given) }
+  claim succeeds == promises.is_good_table(action, given)
+  claim if succeeds { promises.is_standard_form(result, given) }
 
   if action != :insert and given.key.is_empty() { fail Problem.no_key }
 
@@ -55,12 +55,12 @@ pub data Record { names: List<Text>, values: List<Value>, key: Text? }
 // `target` has to come from `read_table`.
 pub fn read_record(action: Action, target: Table, row: Size, given: [Column]) -> Record {
   claim if target.key.all_distinct(name => name) {
-    succeeds == rules.is_good_record(action, target.dialect, target.key, given)
+    succeeds == promises.is_good_record(action, target.dialect, target.key, given)
   }
 
   // No column is added or lost, and each keeps its value.
   claim if succeeds {
-    rules.is_just(target.dialect, given, result.names, result.values)
+    promises.is_just(target.dialect, given, result.names, result.values)
   }
 
   claim if succeeds { (result.key is not none) == has_key(target, given) }
@@ -79,7 +79,7 @@ pub fn read_record(action: Action, target: Table, row: Size, given: [Column]) ->
   }
 
   prove every name in target.key {
-    identical(found_value(columns, name), rules.value_for(target.dialect, given, name))
+    identical(found_value(columns, name), promises.value_for(target.dialect, given, name))
   }
 
   key = read_key(action, target, row, columns)
@@ -98,13 +98,13 @@ fn read_key(action: Action, target: Table, row: Size, columns: [Column]) -> Text
   claim succeeds
     == (action == :insert or every name in target.key {
       found_value(columns, name) is some(value)
-        and not (action == :update and rules.is_null(target.dialect, value))
+        and not (action == :update and promises.is_null(target.dialect, value))
     })
 
   claim if succeeds {
     (result is not none)
       == (target.key.size > 0 and every name in target.key {
-        rules.can_match(target.dialect, found_value(columns, name))
+        promises.can_match(target.dialect, found_value(columns, name))
       })
   }
 
@@ -117,7 +117,7 @@ fn read_key(action: Action, target: Table, row: Size, columns: [Column]) -> Text
     invariant identical(values, target.key[..at].map(done => found_value(columns, done) else :null))
     invariant every done in target.key[..at] {
       found_value(columns, done) is some(value)
-        and not (action == :update and rules.is_null(target.dialect, value))
+        and not (action == :update and promises.is_null(target.dialect, value))
     }
 
     column = columns.first_where(column => column.0 == name) else {
@@ -167,18 +167,18 @@ spec fn found_value(columns: [Column], name: Str) -> Value? {
 
 pub spec fn has_key(target: Table, given: [Column]) -> Bool {
   target.key.size > 0 and every name in target.key {
-    rules.can_match(target.dialect, rules.value_for(target.dialect, given, name))
+    promises.can_match(target.dialect, promises.value_for(target.dialect, given, name))
   }
 }
 
 pub spec fn key_values(target: Table, given: [Column]) -> [Value] {
-  target.key.map(name => rules.value_for(target.dialect, given, name) else :null)
+  target.key.map(name => promises.value_for(target.dialect, given, name) else :null)
 }
 
 // Identical keys give `identity.of_key` identical values, so they're found to be the same.
 pub proof fn same_key_is_found(standard: Table, target: Table, first: [Column], second: [Column]) {
-  require rules.is_standard_form(standard, target)
-  claim if rules.have_same_key(target, first, second) {
+  require promises.is_standard_form(standard, target)
+  claim if promises.have_same_key(target, first, second) {
     has_key(standard, first)
       and has_key(standard, second)
       and identical(key_values(standard, first), key_values(standard, second))

@@ -4,7 +4,7 @@
 // table's and from those that the driver sends. So beside a time, a text would be read as a time.
 import sql { Value }
 import ./input { Record }
-import ./rules
+import ./specs/promises
 
 // A float and a decimal are both sent as a numeric.
 pub type Kind = text | bytes | bool | int | real | time | interval
@@ -17,7 +17,7 @@ pub fn subgroups(records: [Record], groups: [Size?]) -> List<Size> {
   claim result.size == records.size
   claim every i, first in records {
     every j, second in records {
-      if result[i] == result[j] { rules.are_alike(first.values, second.values) }
+      if result[i] == result[j] { promises.are_alike(first.values, second.values) }
     }
   }
 

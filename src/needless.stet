@@ -6,7 +6,7 @@ import ./column_index { ColumnIndex }
 import ./input { Column, Record }
 import ./packing { Batch }
 import ./request { Action, Rules, Table }
-import ./rules
+import ./specs/promises
 
 // Returns, for each record, the number of the one that replaces it, if any does. `fits` says which
 // records fit in a statement. The others are never sent, so they play no part.
@@ -264,7 +264,7 @@ pub spec fn overwrites(target: Table, existing: Rules, later: Record, earlier: R
       later.names.find(name) is some(i)
         and earlier.names.find(name) is some(j)
         and identical(later.values[i], earlier.values[j])
-        and rules.equals_itself(later.values[i])
+        and promises.equals_itself(later.values[i])
     }
 }
 
@@ -344,12 +344,12 @@ pub proof fn given_is_overwritten(
   earlier_given: [Column],
   earlier: Record,
 ) {
-  require rules.is_standard_form(standard, target)
-  require rules.are_standard_rules(target.dialect, standard_rules, existing)
-  require rules.is_just(target.dialect, later_given, later.names, later.values)
-  require rules.is_just(target.dialect, earlier_given, earlier.names, earlier.values)
+  require promises.is_standard_form(standard, target)
+  require promises.are_standard_rules(target.dialect, standard_rules, existing)
+  require promises.is_just(target.dialect, later_given, later.names, later.values)
+  require promises.is_just(target.dialect, earlier_given, earlier.names, earlier.values)
   claim if target.key.size > 0 and overwrites(standard, standard_rules, later, earlier) {
-    rules.overwrites(target, existing, later_given, earlier_given)
+    promises.overwrites(target, existing, later_given, earlier_given)
   }
 }
 

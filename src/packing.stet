@@ -92,7 +92,8 @@ fn first_fit(rows: [Row], limits: Limits, has_key: Bool) -> List<Batch> {
     earliest = if row.key is some(key) and latest.get(key) is some(last) { last + 1 } else { 0 }
     edit group = groups.get_or_insert_by((row.group, row.subgroup), () => Group {})
 
-    // The index only proposes a batch, so a mistake in it could cost statements, but break no rule.
+    // The index only proposes a batch, so a mistake in it could cost statements, but break no
+    // claim.
     var chosen: Size? = none
     if group.first_with_room(row, earliest) is some(proposed)
         and proposed >= earliest

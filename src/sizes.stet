@@ -1,6 +1,6 @@
 // Counts the bytes that rows add to a statement. Drivers differ, so it errs on the large side.
 import sql { Value }
-import ./rules
+import ./specs/promises
 
 // The comma and space between rows.
 const separator_bytes = 2
@@ -12,7 +12,7 @@ const parameter_bytes = 24
 const scalar_bytes = 32
 
 pub fn of_row(values: [Value]) -> Size {
-  claim result == rules.row_bytes(values)
+  claim result == promises.row_bytes(values)
 
   var bytes: Size = separator_bytes
   for value in values { bytes = add(add(bytes, parameter_bytes), of_value(value)) }
@@ -25,7 +25,7 @@ pub fn add(a: Size, b: Size) -> Size {
 }
 
 fn of_value(value: Value) -> Size {
-  claim result == rules.value_bytes(value)
+  claim result == promises.value_bytes(value)
 
   match value {
     :null | :null_of(_) => 0

@@ -1,13 +1,13 @@
 // Groups checked records by their columns, and turns each batch of them into a statement.
 import sql { Value }
-import ./grammar
 import ./input { Record }
 import ./kinds
 import ./needless
 import ./packing { Batch, Limits, Row }
 import ./request { Action, Rules, Table }
-import ./rules
 import ./sizes
+import ./specs/grammar
+import ./specs/promises
 import ./template { Template }
 
 // `values` has one value for each placeholder in `text`. They go row by row, in the order of
@@ -62,14 +62,14 @@ pub fn plan(
   claim every row in 0..records.size { result.times_listed(row) == 1 }
   claim every large in result.too_large {
     large.row < records.size
-      and rules.is_rightly_reported(large, action, target, existing, records[large.row], limits)
+      and promises.is_rightly_reported(large, action, target, existing, records[large.row], limits)
   }
 
   claim every made in result.statements_that_fit {
     made.replaces.is_sorted() and every row in made.replaces {
       leave_out_needless
         and row < records.size
-        and rules.fits_alone(action, target, existing, records[row], limits)
+        and promises.fits_alone(action, target, existing, records[row], limits)
         and any later in made.rows {
           row < later < records.size
             and needless.overwrites(target, existing, records[later], records[row])
@@ -79,16 +79,16 @@ pub fn plan(
 
   claim every made in result.statements_that_fit { made.is_within(limits) }
   claim every made in result.statements_that_fit {
-    rules.is_rightly_counted(made, action, target, existing)
+    promises.is_rightly_counted(made, action, target, existing)
   }
 
   claim every made in result.statements_that_fit { made.has_just_its_records(records) }
   claim every made in result.statements_that_fit {
-    rules.has_right_text(made, action, target, existing)
+    promises.has_right_text(made, action, target, existing)
   }
 
   claim if action == :update and target.dialect == :postgres {
-    every made in result.statements_that_fit { rules.mixes_no_kinds(made) }
+    every made in result.statements_that_fit { promises.mixes_no_kinds(made) }
   }
 
   claim keeps_key_order(result.statements_that_fit, records)
@@ -113,7 +113,7 @@ pub fn plan(
       leave_out_needless
         and row < later < records.size
         and replacers[later] is none
-        and rules.fits_alone(action, target, existing, records[row], limits)
+        and promises.fits_alone(action, target, existing, records[row], limits)
         and needless.overwrites(target, existing, records[later], records[row])
     }
   }
@@ -132,19 +132,22 @@ pub fn plan(
   prove every at, made in statements_that_fit { made.rows == packed.batches[at].rows }
   prove every made in statements_that_fit { made.has_just_its_records(records) }
   prove if action == :update and target.dialect == :postgres {
-    every made in statements_that_fit { rules.mixes_no_kinds(made) }
+    every made in statements_that_fit { promises.mixes_no_kinds(made) }
   } by {
-    prove every at, made in statements_that_fit { rules.mixes_no_kinds(made) } by {
+    prove every at, made in statements_that_fit { promises.mixes_no_kinds(made) } by {
       subgroup_is_alike(made, packed.batches[at].subgroup, rows, records)
     }
   }
 
   prove every made in statements_that_fit { made.is_within(limits) }
   prove every made in statements_that_fit {
-    rules.is_rightly_counted(made, action, target, existing)
+    promises.is_rightly_counted(made, action, target, existing)
   }
 
-  prove every made in statements_that_fit { rules.has_right_text(made, action, target, existing) }
+  prove every made in statements_that_fit {
+    promises.has_right_text(made, action, target, existing)
+  }
+
   prove keeps_key_order(statements_that_fit, records)
   prove has_keyless_last(statements_that_fit, records)
 
@@ -290,7 +293,7 @@ pub spec fn Plan.times_listed(self, row: Int) -> Int {
 // This goes by the text and the values themselves, so it doesn't depend on how rows were counted.
 pub spec fn Statement.is_within(self, limits: Limits) -> Bool {
   @values.size <= limits.max_parameters
-    and @text.size + @values.sum(value => rules.value_bytes(value)) <= @bytes <= limits.max_bytes
+    and @text.size + @values.sum(value => promises.value_bytes(value)) <= @bytes <= limits.max_bytes
 }
 
 // No record gains or loses a column, and its values are passed on untouched.
@@ -299,7 +302,9 @@ spec fn Statement.has_just_its_records(self, records: [Record]) -> Bool {
     and (every row in @rows { row < records.size and records[row].names == @columns })
     and identical(@values, @rows.flat_map(row => records[row].values))
     and @values.size == @rows.size * @columns.size
-    and every place, row in @rows { identical(rules.values_at(self, place), records[row].values) }
+    and every place, row in @rows {
+      identical(promises.values_at(self, place), records[row].values)
+    }
 }
 
 spec fn keeps_key_order(made: [Statement], records: [Record]) -> Bool {
@@ -341,13 +346,15 @@ spec fn is_measure_of(row: Row, record: Record, templates: Templates) -> Bool {
     and row.key == record.key
     and row.parameters == record.values.size
     and row.base_bytes == templates.value_at(row.group).bytes()
-    and row.bytes == rules.row_bytes(record.values)
+    and row.bytes == promises.row_bytes(record.values)
 }
 
 spec fn are_kinds_apart(rows: [Row], records: [Record]) -> Bool {
   rows.size == records.size and every i, first in rows {
     every j, second in rows {
-      if first.subgroup == second.subgroup { rules.are_alike(records[i].values, records[j].values) }
+      if first.subgroup == second.subgroup {
+        promises.are_alike(records[i].values, records[j].values)
+      }
     }
   }
 }
@@ -355,7 +362,7 @@ spec fn are_kinds_apart(rows: [Row], records: [Record]) -> Bool {
 proof fn subgroup_is_alike(made: Statement, subgroup: Size, rows: [Row], records: [Record]) {
   require are_kinds_apart(rows, records), made.has_just_its_records(records)
   require every n in made.rows { n < rows.size and rows[n].subgroup == subgroup }
-  claim rules.mixes_no_kinds(made)
+  claim promises.mixes_no_kinds(made)
 }
 
 // A batch's totals, in terms of the statement that's made from it.
@@ -366,7 +373,7 @@ spec fn has_totals(batch: Batch, records: [Record], templates: Templates) -> Boo
     and batch.bytes
       == templates.value_at(batch.group).bytes()
         + batch.rows.size * (2 + 24 * width)
-        + values.sum(value => rules.value_bytes(value))
+        + values.sum(value => promises.value_bytes(value))
 }
 
 proof fn totals_agree(
@@ -389,13 +396,13 @@ proof fn rows_add_up(numbers: [Size], rows: [Row], records: [Record], width: Int
     n < rows.size
       and records[n].values.size == width
       and rows[n].parameters == width
-      and rows[n].bytes == rules.row_bytes(records[n].values)
+      and rows[n].bytes == promises.row_bytes(records[n].values)
   }
 
   spec values = numbers.flat_map(row => records[row].values)
   claim numbers.sum(n => rows[n].parameters) == values.size
   claim numbers.sum(n => rows[n].bytes)
-    == numbers.size * (2 + 24 * width) + values.sum(value => rules.value_bytes(value))
+    == numbers.size * (2 + 24 * width) + values.sum(value => promises.value_bytes(value))
 
   if numbers.size > 0 {
     rows_add_up(numbers[..numbers.size - 1], rows, records, width)

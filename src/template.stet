@@ -1,13 +1,13 @@
 // Writes the SQL for rows that have the same columns.
-import ./grammar
 import ./request { Action, Dialect, Rules, Table }
-import ./row_rules
+import ./rule_checks
+import ./specs/grammar
 
 // The text that goes before and after a statement's rows.
 pub data Template { head: Text, tail: Text }
 
 // Unless it's for an insert, `columns` has to include the key and any version, and for an update
-// something to set. `existing` has to come from `row_rules.read`.
+// something to set. `existing` has to come from `rule_checks.read`.
 pub fn Template.new(
   action: Action,
   target: Table,
@@ -109,7 +109,7 @@ fn for_upsert(target: Table, existing: Rules, columns: [Text]) -> Template {
   claim result.tail == grammar.tail(:upsert, target, existing, columns)
 
   changes = columns
-    .filter(name => row_rules.is_set(target, existing, name))
+    .filter(name => rule_checks.is_set(target, existing, name))
     .map(name => assignment(existing, name, "excluded.{quoted(name)}"))
 
   condition = if existing.version is some(name) {
@@ -156,7 +156,7 @@ fn assignments(target: Table, existing: Rules, columns: [Text]) -> Text {
   for index, name in columns {
     invariant changes == grammar.assignments(target, existing, columns, index)
 
-    if not row_rules.is_set(target, existing, name) { continue }
+    if not rule_checks.is_set(target, existing, name) { continue }
     given = "source.column{index + 1}"
     if target.dialect == :postgres and changes.is_empty() {
       value = unless_repeated(target, columns, given, new_value(existing, name, given))
@@ -212,7 +212,7 @@ fn needs_lookup(target: Table, existing: Rules, columns: [Text]) -> Bool {
   claim result == grammar.needs_lookup(target, existing, columns)
 
   target.dialect == :sqlite
-    and columns.any(name => row_rules.rule_for(existing, name) is some(rule) and rule != :keep)
+    and columns.any(name => rule_checks.rule_for(existing, name) is some(rule) and rule != :keep)
 }
 
 // An update with no `from`, in which each row looks up its record as it's written.
@@ -237,7 +237,7 @@ fn for_lookup(target: Table, existing: Rules, columns: [Text]) -> Template {
     + " {matches} ({aliases}) as (select {stored_list(listed)}, source.*"
     + " from (select 1 as yes limit 1) as once cross join (values "
 
-  changed = columns.filter(name => row_rules.is_set(target, existing, name))
+  changed = columns.filter(name => rule_checks.is_set(target, existing, name))
 
   // The last `where` can't use the alias, or SQLite refuses it for a view.
   tail = ") as source, {full_name(target)} as target"
@@ -301,7 +301,7 @@ fn new_value(existing: Rules, name: Str, given: Str) -> Text {
   claim result == grammar.new_value(existing, name, given)
 
   stored = "target.{quoted(name)}"
-  match row_rules.rule_for(existing, name) {
+  match rule_checks.rule_for(existing, name) {
     none => given
     some(:keep) => stored
     some(:fill) => "coalesce({stored}, {given})"

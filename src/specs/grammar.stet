@@ -1,7 +1,7 @@
 // The SQL that a statement has to have. It's only for claims, and doesn't call the code that writes
 // it. Whether a database takes this SQL to mean what we do is left to the tests.
-import ./request { Action, Dialect, Rules, Table }
-import ./rules
+import ../request { Action, Dialect, Rules, Table }
+import ./promises
 
 // The text names `columns` and no others, and has a row of placeholders for each record. No value
 // is a parameter of this function, so none can be in the text.
@@ -63,7 +63,7 @@ spec fn update_and_set(target: Table, existing: Rules, columns: [Text]) -> [u8] 
 // On SQLite, an update that works from a stored value looks up each row's record as it writes it.
 pub spec fn needs_lookup(target: Table, existing: Rules, columns: [Text]) -> Bool {
   target.dialect == :sqlite and any name in columns {
-    rules.rule_for(existing, name) is some(:fill | :add | :greatest | :least)
+    promises.rule_for(existing, name) is some(:fill | :add | :greatest | :least)
   }
 }
 
@@ -79,7 +79,7 @@ pub spec fn lookup_head(target: Table, existing: Rules, columns: [Text]) -> [u8]
 }
 
 pub spec fn lookup_tail(target: Table, existing: Rules, columns: [Text]) -> [u8] {
-  changed = columns.filter(name => rules.is_set(target.key, existing, name))
+  changed = columns.filter(name => promises.is_set(target.key, existing, name))
   (") as source, " + table_name(target) + " as target where likelihood(once.yes, 0.03) and ")
     + conditions(target, existing, columns, columns.size).join(" and ")
     + (") update " + table_name(target) + " as target set (" + name_list(changed) + ")")
@@ -125,7 +125,7 @@ pub spec fn stored_list(names: [Text]) -> [u8] {
 
 // A column is set from the new row's column of the same name.
 spec fn conflict_action(target: Table, existing: Rules, columns: [Text]) -> [u8] {
-  changed = columns.filter(name => rules.is_set(target.key, existing, name))
+  changed = columns.filter(name => promises.is_set(target.key, existing, name))
   if changed.size == 0 { return "nothing" }
   "update set "
     + changed.map(name => assignment(existing, name, "excluded." + quoted(name))).join(", ")
@@ -148,7 +148,7 @@ pub spec fn assignment(existing: Rules, name: [u8], given: [u8]) -> [u8] {
 // `given` is the SQL for the record's value. A sum or a comparison with a null is null.
 pub spec fn new_value(existing: Rules, name: [u8], given: [u8]) -> [u8] {
   stored = "target." + quoted(name)
-  match rules.rule_for(existing, name) {
+  match promises.rule_for(existing, name) {
     none => given
     some(:keep) => stored
     some(:fill) => "coalesce(" + stored + ", " + given + ")"
@@ -170,7 +170,7 @@ pub spec fn assignments(target: Table, existing: Rules, columns: [Text], count: 
   if not 0 < count <= columns.size { return [] }
   earlier = assignments(target, existing, columns, count - 1)
   name = columns[count - 1]
-  if not rules.is_set(target.key, existing, name) { return earlier }
+  if not promises.is_set(target.key, existing, name) { return earlier }
   given = source(count)
   if target.dialect == :sqlite or earlier.size > 0 {
     return earlier + [assignment(existing, name, given)]

@@ -1,12 +1,12 @@
-// The rules in SPEC.md and NOTES.md, in terms of what the caller gives and gets. They're only for
+// What SPEC.md and NOTES.md promise, in terms of what the caller gives and gets. These are only for
 // claims, and don't call the code that they judge.
 import sql { Value }
+import ../input { Column, Record }
+import ../kinds
+import ../packing { Limits }
+import ../request { Action, Dialect, Rule, Rules, Table }
+import ../statements { Statement, TooLarge }
 import ./grammar
-import ./input { Column, Record }
-import ./kinds
-import ./packing { Limits }
-import ./request { Action, Dialect, Rule, Rules, Table }
-import ./statements { Statement, TooLarge }
 
 // The name as the database takes it. SQLite ignores the case of ASCII letters.
 pub spec fn spelled(dialect: Dialect, name: Str) -> [u8] {

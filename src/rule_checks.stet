@@ -1,7 +1,7 @@
 // Checks the caller's rules for rows that already exist, and each record against them.
 import ./input { Column, Record }
 import ./request { Action, Rule, Rules, Table }
-import ./rules
+import ./specs/promises
 
 // Why the rules can't be followed. `name` is a column's, and `row` is a record's index, from 0.
 // These aren't cases of `Problem`, since a program that gives no rules may match all of those.
@@ -37,8 +37,8 @@ RuleProblem is Shown {
 // Returns the rules with their names in their standard spelling. `target` has to come from
 // `input.read_table`.
 pub fn read(action: Action, target: Table, given: Rules) -> Rules {
-  claim succeeds == rules.are_good_rules(action, target.dialect, target.key, given)
-  claim if succeeds { rules.are_standard_rules(target.dialect, result, given) }
+  claim succeeds == promises.are_good_rules(action, target.dialect, target.key, given)
+  claim if succeeds { promises.are_standard_rules(target.dialect, result, given) }
 
   if given.skip and action != :upsert { fail RuleProblem.skip_without_upsert }
 
@@ -81,13 +81,13 @@ pub fn check_record(action: Action, target: Table, existing: Rules, row: Size, r
 
 // Whether a write to an existing row may change this column, if its record gives it.
 pub fn is_set(target: Table, existing: Rules, name: Str) -> Bool {
-  claim result == rules.is_set(target.key, existing, name)
+  claim result == promises.is_set(target.key, existing, name)
 
   not existing.skip and not target.key.has(name) and rule_for(existing, name) != :keep
 }
 
 pub fn rule_for(existing: Rules, name: Str) -> Rule? {
-  claim result == rules.rule_for(existing, name)
+  claim result == promises.rule_for(existing, name)
 
   at = try existing.columns.find_where(column => column.0 == name)
   existing.columns[at].1
@@ -98,12 +98,12 @@ pub fn rule_for(existing: Rules, name: Str) -> Rule? {
 // An update of nothing but its key is left to `input.read_record`.
 spec fn is_suitable(action: Action, target: Table, existing: Rules, record: Record) -> Bool {
   has_its_version = if existing.version is some(name) {
-    record.names.find(name) is some(at) and not rules.is_null(target.dialect, record.values[at])
+    record.names.find(name) is some(at) and not promises.is_null(target.dialect, record.values[at])
   } else {
     true
   }
 
-  sets_something = any name in record.names { rules.is_set(target.key, existing, name) }
+  sets_something = any name in record.names { promises.is_set(target.key, existing, name) }
   has_only_its_key = every name in record.names { target.key.has(name) }
   has_its_version and (action != :update or sets_something or has_only_its_key)
 }
@@ -116,8 +116,8 @@ pub proof fn given_is_checked(
   given: [Column],
   record: Record,
 ) {
-  require rules.is_good_record(action, target.dialect, target.key, given)
-  require rules.is_just(target.dialect, given, record.names, record.values)
+  require promises.is_good_record(action, target.dialect, target.key, given)
+  require promises.is_just(target.dialect, given, record.names, record.values)
   claim is_suitable(action, target, existing, record)
-    == rules.suits_rules(action, target, existing, given)
+    == promises.suits_rules(action, target, existing, given)
 }

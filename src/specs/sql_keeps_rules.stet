@@ -1,8 +1,9 @@
-// The SQL in grammar.stet can't lose a rule that the caller gave. In each of these, `target` is in
-// its standard form, `given` has the caller's rules, and `standard` is their standard form.
+// Proves that the SQL in grammar.stet can't lose a column's rule, a skip or a version that the
+// caller gave. In each of these, `target` is in its standard form,
+// `given` has the caller's rules, and `standard` is their standard form.
+import ../request { Action, Rules, Table }
 import ./grammar
-import ./request { Action, Rules, Table }
-import ./rules
+import ./promises
 
 // Each column gets the rule that it was given, and a kept one is never among those that are set.
 pub proof fn rule_is_followed(
@@ -12,13 +13,13 @@ pub proof fn rule_is_followed(
   standard: Rules,
   at: Size,
 ) {
-  require rules.are_good_rules(action, target.dialect, target.key, given)
-  require rules.are_standard_rules(target.dialect, standard, given)
+  require promises.are_good_rules(action, target.dialect, target.key, given)
+  require promises.are_standard_rules(target.dialect, standard, given)
   require at < given.columns.size
 
-  spec name = rules.spelled(target.dialect, given.columns[at].0)
-  claim rules.rule_for(standard, name) == given.columns[at].1
-  claim rules.is_set(target.key, standard, name) == (given.columns[at].1 != :keep)
+  spec name = promises.spelled(target.dialect, given.columns[at].0)
+  claim promises.rule_for(standard, name) == given.columns[at].1
+  claim promises.is_set(target.key, standard, name) == (given.columns[at].1 != :keep)
 }
 
 pub proof fn skip_does_nothing(target: Table, standard: Rules, columns: [Text]) {
@@ -37,12 +38,12 @@ pub proof fn version_is_tested(
   columns: [Text],
   at: Size,
 ) {
-  require rules.are_good_rules(action, target.dialect, target.key, given)
-  require rules.are_standard_rules(target.dialect, standard, given)
+  require promises.are_good_rules(action, target.dialect, target.key, given)
+  require promises.are_standard_rules(target.dialect, standard, given)
   require at < columns.size and standard.version == columns[at]
 
   spec name = columns[at]
-  claim rules.is_set(target.key, standard, name) and rules.rule_for(standard, name) is none
+  claim promises.is_set(target.key, standard, name) and promises.rule_for(standard, name) is none
   claim grammar.tail(:upsert, target, standard, columns)
     .ends_with(" where " + grammar.is_newer(name, "excluded." + grammar.quoted(name)))
   claim grammar.conditions(target, standard, columns, columns.size)
