@@ -2,7 +2,6 @@
 // claims, and don't call the code that they judge.
 import sql { Value }
 import ../input { Column, Record }
-import ../kinds
 import ../packing { Limits }
 import ../request { Action, Dialect, Rule, Rules, Table }
 import ../statements { Statement, TooLarge }
@@ -39,12 +38,24 @@ pub spec fn values_at(made: Statement, place: Int) -> [Value] {
   if 0 <= from <= to <= made.values.size { made.values[from..to] } else { [] }
 }
 
-// Two rows have the same kind of value in each column, unless either has a plain null there. Which
-// values are of one kind is left to the tests on a real Postgres.
-pub spec fn are_alike(first: [Value], second: [Value]) -> Bool {
-  first.size == second.size and every at, value in first {
-    value is :null or second[at] is :null or kinds.kind_of(value) == kinds.kind_of(second[at])
+// A plain null goes with any kind of value, a typed null with its own, and a float with a decimal.
+// That Postgres then reads each value as it would alone is left to the tests.
+pub spec fn are_one_kind(first: Value, second: Value) -> Bool {
+  second is :null or match first {
+    :null => true
+    :text(_) => second is :text(_)
+    :bytes(_) => second is :bytes(_)
+    :bool(_) | :null_of(:bool) => second is :bool(_) | :null_of(:bool)
+    :int(_) | :null_of(:int) => second is :int(_) | :null_of(:int)
+    :float(_) | :decimal(_) | :null_of(:real) => second is :float(_) | :decimal(_) | :null_of(:real)
+    :time(_) | :null_of(:time) => second is :time(_) | :null_of(:time)
+    :interval(_) | :null_of(:interval) => second is :interval(_) | :null_of(:interval)
   }
+}
+
+// Two rows have one kind of value in each column.
+pub spec fn are_alike(first: [Value], second: [Value]) -> Bool {
+  first.size == second.size and every at, value in first { are_one_kind(value, second[at]) }
 }
 
 pub spec fn mixes_no_kinds(made: Statement) -> Bool {
