@@ -7,6 +7,7 @@ must only panic explicitly
 
 import sql
 import ./src/input
+import ./src/jobs { Job }
 import ./src/needless
 import ./src/packing
 import ./src/request
@@ -122,18 +123,12 @@ pub fn plan_with_options<T, E>(
   claim if every record in records { columns_of(record) returns _ } {
     succeeds
       == (promises.is_good_table(action, target)
-        and promises.are_good_rules(
-          action,
-          target.dialect,
-          input.read_table(action, target).key,
-          existing,
-        )
+        and promises.are_good_rules(input.read_table(action, target), existing)
         and not (action == :insert and options.leave_out_needless)
         and every record in records {
-          standard = input.read_table(action, target)
-          standard_rules = rule_checks.read(action, standard, existing)
-          promises.is_good_record(action, target.dialect, standard.key, columns_of(record))
-            and promises.suits_rules(action, standard, standard_rules, columns_of(record))
+          job = Job.new(action, target, existing)
+          promises.is_good_record(job, columns_of(record))
+            and promises.suits_rules(job, columns_of(record))
         })
   }
 
@@ -174,13 +169,12 @@ pub fn plan_with_options<T, E>(
 
   // A record that's too large is never replaced, so it's still reported.
   claim if succeeds {
-    standard = input.read_table(action, target)
-    standard_rules = rule_checks.read(action, standard, existing)
+    job = Job.new(action, target, existing)
     every made in result.statements_that_fit {
       every row in made.replaces {
         row < records.size and {
-          alone = input.read_record(action, standard, row, columns_of(records[row]))
-          promises.fits_alone(action, standard, standard_rules, alone, limits)
+          alone = input.read_record(job, row, columns_of(records[row]))
+          promises.fits_alone(job, alone, limits)
         }
       }
     }
@@ -189,23 +183,21 @@ pub fn plan_with_options<T, E>(
   // A record is only reported if it would be over a limit in a statement by itself. `alone` has
   // its columns in the order that such a statement would list them.
   claim if succeeds {
-    standard = input.read_table(action, target)
-    standard_rules = rule_checks.read(action, standard, existing)
+    job = Job.new(action, target, existing)
     every large in result.too_large {
       large.row < records.size and {
         given = columns_of(records[large.row])
-        alone = input.read_record(action, standard, large.row, given)
+        alone = input.read_record(job, large.row, given)
         promises.is_just(target.dialect, given, alone.names, alone.values)
-          and promises.is_rightly_reported(large, action, standard, standard_rules, alone, limits)
+          and promises.is_rightly_reported(large, job, alone, limits)
       }
     }
   }
 
   claim if succeeds {
-    standard = input.read_table(action, target)
-    standard_rules = rule_checks.read(action, standard, existing)
+    job = Job.new(action, target, existing)
     every made in result.statements_that_fit {
-      made.is_within(limits) and promises.is_rightly_counted(made, action, standard, standard_rules)
+      made.is_within(limits) and promises.is_rightly_counted(made, job)
     }
   }
 
@@ -233,13 +225,11 @@ pub fn plan_with_options<T, E>(
 
   // Its text writes just those columns of the given table, with a placeholder for each value.
   claim if succeeds {
-    standard = input.read_table(action, target)
-    standard_rules = rule_checks.read(action, standard, existing)
-    promises.is_standard_form(standard, target)
-      and promises.are_standard_rules(target.dialect, standard_rules, existing)
-      and every made in result.statements_that_fit {
-        promises.has_right_text(made, action, standard, standard_rules)
-      }
+    job = Job.new(action, target, existing)
+    job.action == action
+      and promises.has_table(job, target)
+      and promises.has_rules(job, existing)
+      and every made in result.statements_that_fit { promises.has_right_text(made, job) }
   }
 
   // No statement lacks the version, which its text needs in order to test it.
@@ -284,34 +274,27 @@ pub fn plan_with_options<T, E>(
     }
   }
 
-  checked_target = input.read_table(action, target)
-  checked_rules = rule_checks.read(action, checked_target, options.existing)
+  job = Job.new(action, target, options.existing)
   if action == :insert and options.leave_out_needless { fail NeedlessInsert {} }
 
   var checked = List<input.Record>()
   for row, record in records {
     invariant checked.size == row
     invariant every n, done in checked {
-      identical(done, input.read_record(action, checked_target, n, columns_of(records[n])))
+      identical(done, input.read_record(job, n, columns_of(records[n])))
     }
 
     // The invariant above calls `columns_of` again, so it only holds if that gives the same answer.
     // `stet add` proves the version's claim for any function, and needs this one to do so.
-    invariant if checked_rules.version is some(version) {
+    invariant if job.version is some(version) {
       every done in checked { done.names.has(version) }
     }
 
-    found = input.read_record(action, checked_target, row, columns_of(record))
+    found = input.read_record(job, row, columns_of(record))
 
     // The claims are about the given columns, while `check_record` sees the record that was read.
-    proof rule_checks.given_is_checked(
-      action,
-      checked_target,
-      checked_rules,
-      columns_of(record),
-      found,
-    )
-    rule_checks.check_record(action, checked_target, checked_rules, row, found)
+    proof rule_checks.given_is_checked(job, columns_of(record), found)
+    rule_checks.check_record(job, row, found)
     checked.push(found)
   }
 
@@ -322,21 +305,20 @@ pub fn plan_with_options<T, E>(
       }
     }
   } by {
-    input.same_key_is_found(checked_target, target, columns_of(records[i]), columns_of(records[j]))
+    input.same_key_is_found(job, target, columns_of(records[i]), columns_of(records[j]))
   }
 
   prove every i, later in checked {
     every j, earlier in checked {
-      if action != :insert and needless.overwrites(checked_target, checked_rules, later, earlier) {
+      if action != :insert and needless.overwrites(job, later, earlier) {
         promises.overwrites(target, existing, columns_of(records[i]), columns_of(records[j]))
       }
     }
   } by {
     needless.given_is_overwritten(
+      job,
       target,
-      checked_target,
       existing,
-      checked_rules,
       columns_of(records[i]),
       later,
       columns_of(records[j]),
@@ -344,7 +326,5 @@ pub fn plan_with_options<T, E>(
     )
   }
 
-  statements.plan(
-    action, checked_target, checked_rules, checked, limits, options.leave_out_needless,
-  )
+  statements.plan(job, checked, limits, options.leave_out_needless)
 }

@@ -1,6 +1,7 @@
 // Checks what the caller gave, and puts it in one standard form.
 import sql { Value }
 import ./identity
+import ./jobs { Job }
 import ./request { Action, Dialect, Table }
 import ./specs/promises
 
@@ -32,19 +33,22 @@ Problem is Shown {
   }
 }
 
-// Returns the table with its names in their standard spelling, and each key column once.
-pub fn read_table(action: Action, given: Table) -> Table {
-  claim succeeds == promises.is_good_table(action, given)
-  claim if succeeds { promises.is_standard_form(result, given) }
+// Returns a job that has no rules yet.
+pub fn read_table(action: Action, target: Table) -> Job {
+  claim succeeds == promises.is_good_table(action, target)
+  claim if succeeds {
+    result.action == action and promises.has_table(result, target)
+  }
 
-  if action != :insert and given.key.is_empty() { fail Problem.no_key }
+  if action != :insert and target.key.is_empty() { fail Problem.no_key }
 
-  dialect = given.dialect
-  Table {
+  dialect = target.dialect
+  Job {
+    action,
     dialect,
-    schema: given.schema.map(name => read_name(dialect, name)),
-    name: read_name(dialect, given.name),
-    key: Set.of(given.key.map(name => read_name(dialect, name))).keys(),
+    schema: target.schema.map(name => read_name(dialect, name)),
+    table_name: read_name(dialect, target.name),
+    key: Set.of(target.key.map(name => read_name(dialect, name))).keys(),
   }
 }
 
@@ -52,23 +56,18 @@ pub fn read_table(action: Action, given: Table) -> Table {
 pub data Record { names: List<Text>, values: List<Value>, key: Text? }
   where names.size == values.size
 
-// `target` has to come from `read_table`.
-pub fn read_record(action: Action, target: Table, row: Size, given: [Column]) -> Record {
-  claim if target.key.all_distinct(name => name) {
-    succeeds == promises.is_good_record(action, target.dialect, target.key, given)
-  }
+pub fn read_record(job: Job, row: Size, given: [Column]) -> Record {
+  claim if job.key.all_distinct(name => name) { succeeds == promises.is_good_record(job, given) }
 
   // No column is added or lost, and each keeps its value.
   claim if succeeds {
-    promises.is_just(target.dialect, given, result.names, result.values)
+    promises.is_just(job.dialect, given, result.names, result.values)
   }
 
-  claim if succeeds { (result.key is not none) == has_key(target, given) }
-  claim if succeeds and result.key is some(key) {
-    key == identity.of_key(key_values(target, given))
-  }
+  claim if succeeds { (result.key is not none) == has_key(job, given) }
+  claim if succeeds and result.key is some(key) { key == identity.of_key(key_values(job, given)) }
 
-  var columns = given.map(((name, value)) => (read_name(target.dialect, name), value))
+  var columns = given.map(((name, value)) => (read_name(job.dialect, name), value))
   columns.sort_by(column => column.0[..])
   for at in 1..columns.size {
     invariant every i in 0..at {
@@ -78,63 +77,62 @@ pub fn read_record(action: Action, target: Table, row: Size, given: [Column]) ->
     if columns[at - 1].0 == columns[at].0 { fail Problem.repeated_column(row, columns[at].0) }
   }
 
-  prove every name in target.key {
-    identical(found_value(columns, name), promises.value_for(target.dialect, given, name))
+  prove every name in job.key {
+    identical(found_value(columns, name), promises.value_for(job.dialect, given, name))
   }
 
-  key = read_key(action, target, row, columns)
-  prove if action == :update and target.key.all_distinct(name => name) {
-    (columns.size == target.key.size) == every column in columns { target.key.has(column.0) }
+  key = read_key(job, row, columns)
+  prove if job.action == :update and job.key.all_distinct(name => name) {
+    (columns.size == job.key.size) == every column in columns { job.key.has(column.0) }
   } by {
-    only_key_if_as_many(columns.map(column => column.0), target.key)
+    only_key_if_as_many(columns.map(column => column.0), job.key)
   }
 
-  if action == :update and columns.size == target.key.size { fail Problem.nothing_to_update(row) }
+  if job.action == :update and columns.size == job.key.size { fail Problem.nothing_to_update(row) }
 
   Record { names: columns.map(column => column.0), values: columns.map(column => column.1), key }
 }
 
-fn read_key(action: Action, target: Table, row: Size, columns: [Column]) -> Text? {
+fn read_key(job: Job, row: Size, columns: [Column]) -> Text? {
   claim succeeds
-    == (action == :insert or every name in target.key {
+    == (job.action == :insert or every name in job.key {
       found_value(columns, name) is some(value)
-        and not (action == :update and promises.is_null(target.dialect, value))
+        and not (job.action == :update and promises.is_null(job.dialect, value))
     })
 
   claim if succeeds {
     (result is not none)
-      == (target.key.size > 0 and every name in target.key {
-        promises.can_match(target.dialect, found_value(columns, name))
-      })
+      == (job.key.size > 0
+        and every name in job.key { promises.can_match(job.dialect, found_value(columns, name)) })
   }
 
   claim if succeeds and result is some(key) {
-    key == identity.of_key(target.key.map(name => found_value(columns, name) else :null))
+    key == identity.of_key(job.key.map(name => found_value(columns, name) else :null))
   }
 
   var values = List<Value>()
-  for at, name in target.key {
-    invariant identical(values, target.key[..at].map(done => found_value(columns, done) else :null))
-    invariant every done in target.key[..at] {
+  for at, name in job.key {
+    invariant identical(values, job.key[..at].map(done => found_value(columns, done) else :null))
+    invariant every done in job.key[..at] {
       found_value(columns, done) is some(value)
-        and not (action == :update and promises.is_null(target.dialect, value))
+        and not (job.action == :update and promises.is_null(job.dialect, value))
     }
 
     column = columns.first_where(column => column.0 == name) else {
       // The database makes an insert's key. For any other write, the column's default could pick an
       // existing row, and we couldn't tell which.
-      if action == :insert { return none }
+      if job.action == :insert { return none }
       fail Problem.missing_key(row, name)
     }
 
-    if action == :update and is_null(target.dialect, column.1) { fail Problem.null_key(row, name) }
+    if job.action == :update and is_null(job.dialect, column.1) { fail Problem.null_key(row, name) }
     values.push(column.1)
   }
 
   // In SQLite a null equals nothing, or is replaced by a new id. A Postgres index may say `nulls
   // not distinct`.
   if values.is_empty() { return none }
-  if target.dialect == :sqlite and values.any(value => is_null(:sqlite, value)) { return none }
+  if job.dialect == :sqlite and values.any(value => is_null(:sqlite, value)) { return none }
   identity.of_key(values)
 }
 
@@ -158,30 +156,30 @@ fn spelling(dialect: Dialect, name: Str) -> Text {
   }
 }
 
-// The claims above are written in these terms. Each `target` has to come from `read_table`.
+// The claims above are written in these terms.
 
 spec fn found_value(columns: [Column], name: Str) -> Value? {
   at = columns.find_where(column => column.0 == name) else return none
   columns[at].1
 }
 
-pub spec fn has_key(target: Table, given: [Column]) -> Bool {
-  target.key.size > 0 and every name in target.key {
-    promises.can_match(target.dialect, promises.value_for(target.dialect, given, name))
+pub spec fn has_key(job: Job, given: [Column]) -> Bool {
+  job.key.size > 0 and every name in job.key {
+    promises.can_match(job.dialect, promises.value_for(job.dialect, given, name))
   }
 }
 
-pub spec fn key_values(target: Table, given: [Column]) -> [Value] {
-  target.key.map(name => promises.value_for(target.dialect, given, name) else :null)
+pub spec fn key_values(job: Job, given: [Column]) -> [Value] {
+  job.key.map(name => promises.value_for(job.dialect, given, name) else :null)
 }
 
 // Identical keys give `identity.of_key` identical values, so they're found to be the same.
-pub proof fn same_key_is_found(standard: Table, target: Table, first: [Column], second: [Column]) {
-  require promises.is_standard_form(standard, target)
+pub proof fn same_key_is_found(job: Job, target: Table, first: [Column], second: [Column]) {
+  require promises.has_table(job, target)
   claim if promises.have_same_key(target, first, second) {
-    has_key(standard, first)
-      and has_key(standard, second)
-      and identical(key_values(standard, first), key_values(standard, second))
+    has_key(job, first)
+      and has_key(job, second)
+      and identical(key_values(job, first), key_values(job, second))
   }
 }
 

@@ -1,5 +1,5 @@
 fn record(action: Action, columns: [Column], dialect: Dialect = :postgres) -> Record {
-  read_record(action, read_table(action, Table { dialect, name: "t", key: ["id"] }), 7, columns)
+  read_record(read_table(action, Table { dialect, name: "t", key: ["id"] }), 7, columns)
 }
 
 test "columns are sorted, and keep their values" {
@@ -16,7 +16,7 @@ test "only SQLite ignores the case of a name" {
 
 test "only an insert may do without a key" {
   keyless = Table { dialect: :postgres, name: "t", key: [] }
-  expect read_record(:insert, read_table(:insert, keyless), 0, [("n", :int(1))]).key is none
+  expect read_record(read_table(:insert, keyless), 0, [("n", :int(1))]).key is none
   expect record(:insert, [("n", :int(1))]).key is none
 
   action = each(Action.upsert, Action.update)

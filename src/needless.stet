@@ -4,19 +4,14 @@
 import sql { Value }
 import ./column_index { ColumnIndex }
 import ./input { Column, Record }
+import ./jobs { Job }
 import ./packing { Batch }
-import ./request { Action, Rules, Table }
+import ./request { Rules, Table }
 import ./specs/promises
 
 // Returns, for each record, the number of the one that replaces it, if any does. `fits` says which
 // records fit in a statement. The others are never sent, so they play no part.
-pub fn replacers(
-  action: Action,
-  target: Table,
-  existing: Rules,
-  records: [Record],
-  fits: [Bool],
-) -> List<Size?> {
+pub fn replacers(job: Job, records: [Record], fits: [Bool]) -> List<Size?> {
   proved require fits.size == records.size
   claim result.size == records.size
   claim every row, replacer in result {
@@ -25,16 +20,16 @@ pub fn replacers(
         and result[later] is none
         and fits[row]
         and fits[later]
-        and overwrites(target, existing, records[later], records[row])
+        and overwrites(job, records[later], records[row])
     }
   }
 
   var found = List<Size?>.filled(records.size, none)
 
   // A later record may be skipped, or not be newer, and only the database can tell.
-  if existing.skip or existing.version is not none { return found }
+  if job.skip or job.version is not none { return found }
 
-  all = histories(target, existing, records, fits)
+  all = histories(job, records, fits)
   for at in 0..all.size {
     invariant found.size == records.size
     invariant every next in at..all.size {
@@ -47,25 +42,19 @@ pub fn replacers(
           and found[later] is none
           and fits[row]
           and fits[later]
-          and overwrites(target, existing, records[later], records[row])
+          and overwrites(job, records[later], records[row])
           and every next in at..all.size { not all.value_at(next).rows.has(later) }
       }
     }
 
-    replace_within(edit found, action, existing, records, all.value_at(at))
+    replace_within(edit found, job, records, all.value_at(at))
   }
 
   found
 }
 
 // Goes back through one row's records, so that it's known which of the later ones are sent.
-fn replace_within(
-  edit found: [Size?],
-  action: Action,
-  existing: Rules,
-  records: [Record],
-  history: History,
-) {
+fn replace_within(edit found: [Size?], job: Job, records: [Record], history: History) {
   proved require found.size == records.size and is_ascending(history.rows)
   proved require every row in history.rows { row < found.size and found[row] is none }
   claim every row, replacer in found {
@@ -75,7 +64,7 @@ fn replace_within(
         and history.rows.has(later)
         and row < later
         and found[later] is none
-        and sets_all(existing, records[later], records[row]))
+        and sets_all(job, records[later], records[row]))
   }
 
   if history.rows.size == 1 { return }
@@ -101,11 +90,11 @@ fn replace_within(
           and history.rows[at..].has(later)
           and n < later
           and found[later] is none
-          and sets_all(existing, records[later], records[n]))
+          and sets_all(job, records[later], records[n]))
     }
 
     record = records[row]
-    may_go = not has_rule(existing, record) and (action == :update or row != history.adder)
+    may_go = not has_rule(job, record) and (job.action == :update or row != history.adder)
     if may_go and index.last_with(record.names) is some(position) {
       found[row] = sent[position]
     } else {
@@ -174,29 +163,24 @@ fn replaced_by_each(replacers: [Size?]) -> List<List<Size>> {
 // and is always sent.
 data History { rows: List<Size>, adder: Size }
 
-fn histories(
-  target: Table,
-  existing: Rules,
-  records: [Record],
-  fits: [Bool],
-) -> Map<ExactKey, History> {
+fn histories(job: Job, records: [Record], fits: [Bool]) -> Map<ExactKey, History> {
   proved require fits.size == records.size
-  claim are_histories(result, target, records, fits, records.size)
+  claim are_histories(result, job, records, fits, records.size)
 
   var found = Map<ExactKey, History>(), latest = Map<Text, Size>()
   for row, record in records {
-    invariant are_histories(found, target, records, fits, row)
+    invariant are_histories(found, job, records, fits, row)
     invariant every _, history in found { history.adder < row }
 
     if not fits[row] { continue }
 
     // This is the last record that may be for the same row, however it spells the key.
     previous = latest.put(record.key else continue, row)
-    key = exact_key(target, record) else continue
+    key = exact_key(job, record) else continue
     edit history = found.get_or_insert(key, History { rows: [], adder: row })
     if previous == history.adder
-        and not has_rule(existing, records[history.adder])
-        and not has_rule(existing, record) {
+        and not has_rule(job, records[history.adder])
+        and not has_rule(job, record) {
       history.adder = row
     }
 
@@ -207,8 +191,8 @@ fn histories(
 }
 
 // A column that has a rule is never simply overwritten.
-fn has_rule(existing: Rules, record: Record) -> Bool {
-  existing.columns.any(column => record.names.has(column.0))
+fn has_rule(job: Job, record: Record) -> Bool {
+  job.column_rules.any(column => record.names.has(column.0))
 }
 
 // `Record.key` won't do to say that two records are for one row. It's the same for "a" and "A", or
@@ -226,11 +210,11 @@ type ExactValue =
   | interval(Duration)
 
 // Returns none if even the same key might be for another row.
-fn exact_key(target: Table, record: Record) -> ExactKey? {
-  claim if result is some(key) { has_key(target, record, key) }
+fn exact_key(job: Job, record: Record) -> ExactKey? {
+  claim if result is some(key) { has_key(job, record, key) }
 
   var key = ExactKey()
-  for name in target.key {
+  for name in job.key {
     key.push(try exact_value(record.values[try record.names.find(name)]))
   }
 
@@ -255,17 +239,13 @@ fn exact_value(value: Value) -> ExactValue? {
 
 // The claims above are written in these terms.
 
-// `target` and `existing` have to be in their standard form.
-pub spec fn overwrites(target: Table, existing: Rules, later: Record, earlier: Record) -> Bool {
-  not existing.skip
-    and existing.version is none
-    and sets_all(existing, later, earlier)
-    and every name in target.key {
-      later.names.find(name) is some(i)
-        and earlier.names.find(name) is some(j)
-        and identical(later.values[i], earlier.values[j])
-        and promises.equals_itself(later.values[i])
-    }
+pub spec fn overwrites(job: Job, later: Record, earlier: Record) -> Bool {
+  not job.skip and job.version is none and sets_all(job, later, earlier) and every name in job.key {
+    later.names.find(name) is some(i)
+      and earlier.names.find(name) is some(j)
+      and identical(later.values[i], earlier.values[j])
+      and promises.equals_itself(later.values[i])
+  }
 }
 
 // `replaced` lists each record once under its replacer, and lists nothing else.
@@ -285,9 +265,9 @@ pub spec fn are_replaced_by(listed: [Size], rows: [Size], replacers: [Size?]) ->
   }
 }
 
-spec fn sets_all(existing: Rules, later: Record, earlier: Record) -> Bool {
+spec fn sets_all(job: Job, later: Record, earlier: Record) -> Bool {
   every name in earlier.names {
-    later.names.has(name) and every column in existing.columns { column.0 != name }
+    later.names.has(name) and every column in job.column_rules { column.0 != name }
   }
 }
 
@@ -302,7 +282,7 @@ spec fn is_ascending(rows: [Size]) -> Bool {
 // They hold records before `end` that fit, each under its own key.
 spec fn are_histories(
   found: Map<ExactKey, History>,
-  target: Table,
+  job: Job,
   records: [Record],
   fits: [Bool],
   end: Int,
@@ -313,7 +293,7 @@ spec fn are_histories(
         and row < records.size
         and row < fits.size
         and fits[row]
-        and has_key(target, records[row], key)
+        and has_key(job, records[row], key)
     }
   })
     and every a, first in found {
@@ -325,8 +305,8 @@ spec fn are_histories(
     }
 }
 
-spec fn has_key(target: Table, record: Record, key: [ExactValue]) -> Bool {
-  key.size == target.key.size and every n, part in key { has_part(record, target.key[n], part) }
+spec fn has_key(job: Job, record: Record, key: [ExactValue]) -> Bool {
+  key.size == job.key.size and every n, part in key { has_part(record, job.key[n], part) }
 }
 
 spec fn has_part(record: Record, name: Str, part: ExactValue) -> Bool {
@@ -335,20 +315,18 @@ spec fn has_part(record: Record, name: Str, part: ExactValue) -> Bool {
 
 // What holds of two records that were read holds of the columns that they were read from.
 pub proof fn given_is_overwritten(
+  job: Job,
   target: Table,
-  standard: Table,
   existing: Rules,
-  standard_rules: Rules,
   later_given: [Column],
   later: Record,
   earlier_given: [Column],
   earlier: Record,
 ) {
-  require promises.is_standard_form(standard, target)
-  require promises.are_standard_rules(target.dialect, standard_rules, existing)
+  require promises.has_table(job, target), promises.has_rules(job, existing)
   require promises.is_just(target.dialect, later_given, later.names, later.values)
   require promises.is_just(target.dialect, earlier_given, earlier.names, earlier.values)
-  claim if target.key.size > 0 and overwrites(standard, standard_rules, later, earlier) {
+  claim if target.key.size > 0 and overwrites(job, later, earlier) {
     promises.overwrites(target, existing, later_given, earlier_given)
   }
 }

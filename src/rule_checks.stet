@@ -1,6 +1,7 @@
 // Checks the caller's rules for rows that already exist, and each record against them.
 import ./input { Column, Record }
-import ./request { Action, Rule, Rules, Table }
+import ./jobs { Job }
+import ./request { Rules }
 import ./specs/promises
 
 // Why the rules can't be followed. `name` is a column's, and `row` is a record's index, from 0.
@@ -34,90 +35,64 @@ RuleProblem is Shown {
   }
 }
 
-// Returns the rules with their names in their standard spelling. `target` has to come from
-// `input.read_table`.
-pub fn read(action: Action, target: Table, given: Rules) -> Rules {
-  claim succeeds == promises.are_good_rules(action, target.dialect, target.key, given)
-  claim if succeeds { promises.are_standard_rules(target.dialect, result, given) }
+pub fn add_rules(job: Job, existing: Rules) -> Job {
+  claim succeeds == promises.are_good_rules(job, existing)
+  claim if succeeds { promises.has_rules(result, existing) }
 
-  if given.skip and action != :upsert { fail RuleProblem.skip_without_upsert }
+  if existing.skip and job.action != :upsert { fail RuleProblem.skip_without_upsert }
 
-  version = given.version.map(name => input.read_name(target.dialect, name))
+  version = existing.version.map(name => input.read_name(job.dialect, name))
   if version is some(name) {
-    if action == :insert { fail RuleProblem.rule_on_insert(name) }
-    if given.skip { fail RuleProblem.skip_with_rule(name) }
-    if target.key.has(name) { fail RuleProblem.version_in_key(name) }
+    if job.action == :insert { fail RuleProblem.rule_on_insert(name) }
+    if existing.skip { fail RuleProblem.skip_with_rule(name) }
+    if job.key.has(name) { fail RuleProblem.version_in_key(name) }
   }
 
-  columns = given.columns.map(((name, rule)) => (input.read_name(target.dialect, name), rule))
+  columns = existing.columns.map(((name, rule)) => (input.read_name(job.dialect, name), rule))
   for at, (name, _) in columns {
-    if action == :insert { fail RuleProblem.rule_on_insert(name) }
-    if given.skip { fail RuleProblem.skip_with_rule(name) }
-    if target.key.has(name) { fail RuleProblem.rule_on_key(name) }
+    if job.action == :insert { fail RuleProblem.rule_on_insert(name) }
+    if existing.skip { fail RuleProblem.skip_with_rule(name) }
+    if job.key.has(name) { fail RuleProblem.rule_on_key(name) }
     if version == name { fail RuleProblem.rule_on_version(name) }
     if columns[..at].any(earlier => earlier.0 == name) { fail RuleProblem.repeated_rule(name) }
   }
 
-  Rules { columns, version, skip: given.skip }
+  Job { ..job, column_rules: columns, version, skip: existing.skip }
 }
 
-// From here on, `existing` has to come from `read`, and names be in their standard spelling. These
-// aren't methods, since those would be exported along with `Rules`.
+pub fn check_record(job: Job, row: Size, record: Record) {
+  claim succeeds == is_suitable(job, record)
 
-pub fn check_record(action: Action, target: Table, existing: Rules, row: Size, record: Record) {
-  claim succeeds == is_suitable(action, target, existing, record)
-
-  if existing.version is some(name) {
+  if job.version is some(name) {
     at = record.names.find(name) else fail RuleProblem.missing_version(row, name)
-    if input.is_null(target.dialect, record.values[at]) { fail RuleProblem.null_version(row, name) }
+    if input.is_null(job.dialect, record.values[at]) { fail RuleProblem.null_version(row, name) }
   }
 
-  if action == :update
-      and not record.names.any(name => is_set(target, existing, name))
-      and record.names.first_where(name => not target.key.has(name)) is some(kept) {
+  if job.action == :update
+      and not record.names.any(name => job.sets(name))
+      and record.names.first_where(name => not job.key.has(name)) is some(kept) {
     fail RuleProblem.only_kept(row, kept)
   }
-}
-
-// Whether a write to an existing row may change this column, if its record gives it.
-pub fn is_set(target: Table, existing: Rules, name: Str) -> Bool {
-  claim result == promises.is_set(target.key, existing, name)
-
-  not existing.skip and not target.key.has(name) and rule_for(existing, name) != :keep
-}
-
-pub fn rule_for(existing: Rules, name: Str) -> Rule? {
-  claim result == promises.rule_for(existing, name)
-
-  at = try existing.columns.find_where(column => column.0 == name)
-  existing.columns[at].1
 }
 
 // The claims above are written in these terms.
 
 // An update of nothing but its key is left to `input.read_record`.
-spec fn is_suitable(action: Action, target: Table, existing: Rules, record: Record) -> Bool {
-  has_its_version = if existing.version is some(name) {
-    record.names.find(name) is some(at) and not promises.is_null(target.dialect, record.values[at])
+spec fn is_suitable(job: Job, record: Record) -> Bool {
+  has_its_version = if job.version is some(name) {
+    record.names.find(name) is some(at) and not promises.is_null(job.dialect, record.values[at])
   } else {
     true
   }
 
-  sets_something = any name in record.names { promises.is_set(target.key, existing, name) }
-  has_only_its_key = every name in record.names { target.key.has(name) }
-  has_its_version and (action != :update or sets_something or has_only_its_key)
+  sets_something = any name in record.names { promises.is_set(job, name) }
+  has_only_its_key = every name in record.names { job.key.has(name) }
+  has_its_version and (job.action != :update or sets_something or has_only_its_key)
 }
 
 // Checking a record that was read is checking the columns that it was read from.
-pub proof fn given_is_checked(
-  action: Action,
-  target: Table,
-  existing: Rules,
-  given: [Column],
-  record: Record,
-) {
-  require promises.is_good_record(action, target.dialect, target.key, given)
-  require promises.is_just(target.dialect, given, record.names, record.values)
-  claim is_suitable(action, target, existing, record)
-    == promises.suits_rules(action, target, existing, given)
+pub proof fn given_is_checked(job: Job, given: [Column], record: Record) {
+  require promises.is_good_record(job, given)
+  require promises.is_just(job.dialect, given, record.names, record.values)
+  claim is_suitable(job, record) == promises.suits_rules(job, given)
 }

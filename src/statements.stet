@@ -1,10 +1,10 @@
 // Groups checked records by their columns, and turns each batch of them into a statement.
 import sql { Value }
 import ./input { Record }
+import ./jobs { Job }
 import ./kinds
 import ./needless
 import ./packing { Batch, Limits, Row }
-import ./request { Action, Rules, Table }
 import ./sizes
 import ./specs/grammar
 import ./specs/promises
@@ -50,59 +50,47 @@ pub fn Plan.statements(self) -> [Statement] fails TooLarge {
   @statements_that_fit
 }
 
-pub fn plan(
-  action: Action,
-  target: Table,
-  existing: Rules,
-  records: [Record],
-  limits: Limits,
-  leave_out_needless: Bool,
-) -> Plan {
+pub fn plan(job: Job, records: [Record], limits: Limits, leave_out_needless: Bool) -> Plan {
   // Each record is listed once, and is only reported if it doesn't fit alone.
   claim every row in 0..records.size { result.times_listed(row) == 1 }
   claim every large in result.too_large {
     large.row < records.size
-      and promises.is_rightly_reported(large, action, target, existing, records[large.row], limits)
+      and promises.is_rightly_reported(large, job, records[large.row], limits)
   }
 
   claim every made in result.statements_that_fit {
     made.replaces.is_sorted() and every row in made.replaces {
       leave_out_needless
         and row < records.size
-        and promises.fits_alone(action, target, existing, records[row], limits)
+        and promises.fits_alone(job, records[row], limits)
         and any later in made.rows {
-          row < later < records.size
-            and needless.overwrites(target, existing, records[later], records[row])
+          row < later < records.size and needless.overwrites(job, records[later], records[row])
         }
     }
   }
 
   claim every made in result.statements_that_fit { made.is_within(limits) }
-  claim every made in result.statements_that_fit {
-    promises.is_rightly_counted(made, action, target, existing)
-  }
+  claim every made in result.statements_that_fit { promises.is_rightly_counted(made, job) }
 
   claim every made in result.statements_that_fit { made.has_just_its_records(records) }
-  claim every made in result.statements_that_fit {
-    promises.has_right_text(made, action, target, existing)
-  }
+  claim every made in result.statements_that_fit { promises.has_right_text(made, job) }
 
-  claim if action == :update and target.dialect == :postgres {
+  claim if job.action == :update and job.dialect == :postgres {
     every made in result.statements_that_fit { promises.mixes_no_kinds(made) }
   }
 
   claim keeps_key_order(result.statements_that_fit, records)
   claim has_keyless_last(result.statements_that_fit, records)
 
-  var (rows, templates) = measure(action, target, existing, records)
+  var (rows, templates) = measure(job, records)
   replacers = if leave_out_needless {
-    needless.replacers(action, target, existing, records, rows.map(row => row.fits_alone(limits)))
+    needless.replacers(job, records, rows.map(row => row.fits_alone(limits)))
   } else {
     List<Size?>.filled(records.size, none)
   }
 
   mark_replaced(edit rows, replacers)
-  if action == :update and target.dialect == :postgres {
+  if job.action == :update and job.dialect == :postgres {
     keep_kinds_apart(edit rows, records, limits)
   }
 
@@ -113,8 +101,8 @@ pub fn plan(
       leave_out_needless
         and row < later < records.size
         and replacers[later] is none
-        and promises.fits_alone(action, target, existing, records[row], limits)
-        and needless.overwrites(target, existing, records[later], records[row])
+        and promises.fits_alone(job, records[row], limits)
+        and needless.overwrites(job, records[later], records[row])
     }
   }
 
@@ -126,12 +114,12 @@ pub fn plan(
   replaced = needless.replaced_by_batches(packed.batches, replacers)
   statements_that_fit = List.filled_by(packed.batches.size, at => {
     batch = packed.batches[at]
-    statement(target, templates.value_at(batch.group), records, batch, replaced[at])
+    statement(job, templates.value_at(batch.group), records, batch, replaced[at])
   })
 
   prove every at, made in statements_that_fit { made.rows == packed.batches[at].rows }
   prove every made in statements_that_fit { made.has_just_its_records(records) }
-  prove if action == :update and target.dialect == :postgres {
+  prove if job.action == :update and job.dialect == :postgres {
     every made in statements_that_fit { promises.mixes_no_kinds(made) }
   } by {
     prove every at, made in statements_that_fit { promises.mixes_no_kinds(made) } by {
@@ -140,13 +128,9 @@ pub fn plan(
   }
 
   prove every made in statements_that_fit { made.is_within(limits) }
-  prove every made in statements_that_fit {
-    promises.is_rightly_counted(made, action, target, existing)
-  }
+  prove every made in statements_that_fit { promises.is_rightly_counted(made, job) }
 
-  prove every made in statements_that_fit {
-    promises.has_right_text(made, action, target, existing)
-  }
+  prove every made in statements_that_fit { promises.has_right_text(made, job) }
 
   prove keeps_key_order(statements_that_fit, records)
   prove has_keyless_last(statements_that_fit, records)
@@ -193,16 +177,10 @@ pub fn plan(
 type Templates = Map<List<Text>, Template>
 
 // Returns a row for each record, and a template for each group.
-fn measure(
-  action: Action,
-  target: Table,
-  existing: Rules,
-  records: [Record],
-) -> (List<Row>, Templates) {
+fn measure(job: Job, records: [Record]) -> (List<Row>, Templates) {
   claim result.0.size == records.size
   claim every names, form in result.1 {
-    form.head == grammar.head(action, target, existing, names)
-      and form.tail == grammar.tail(action, target, existing, names)
+    form.head == grammar.head(job, names) and form.tail == grammar.tail(job, names)
   }
 
   claim every n, row in result.0 { is_measure_of(row, records[n], result.1) }
@@ -211,10 +189,8 @@ fn measure(
   for number, record in records {
     invariant rows.size == number
 
-    group = templates.position(record.names) else templates.position_or_insert(
-      record.names,
-      Template.new(action, target, record.names, existing),
-    )
+    group = templates.position(record.names)
+      else templates.position_or_insert(record.names, Template.new(job, record.names))
 
     rows.push(Row {
       group,
@@ -222,7 +198,7 @@ fn measure(
       parameters: record.values.size,
       base_bytes: templates.value_at(group).bytes(),
       bytes: sizes.of_row(record.values),
-      max_rows: template.max_rows(action, target.dialect),
+      max_rows: template.max_rows(job.action, job.dialect),
     })
   }
 
@@ -250,7 +226,7 @@ fn keep_kinds_apart(edit rows: [Row], records: [Record], limits: Limits) {
 }
 
 fn statement(
-  target: Table,
+  job: Job,
   form: Template,
   records: [Record],
   batch: Batch,
@@ -258,9 +234,7 @@ fn statement(
 ) -> Statement {
   proved require batch.rows.size > 0 and every row in batch.rows { row < records.size }
   claim result.text
-    == form.head
-      + grammar.row_list(target.dialect, batch.rows.size, result.columns.size)
-      + form.tail
+    == form.head + grammar.row_list(job.dialect, batch.rows.size, result.columns.size) + form.tail
   claim if every row in batch.rows { records[row].names == result.columns } {
     result.has_just_its_records(records)
   } by {
@@ -269,7 +243,7 @@ fn statement(
 
   columns = records[batch.rows[0]].names
   Statement {
-    text: form.text(target.dialect, batch.rows.size, columns.size),
+    text: form.text(job.dialect, batch.rows.size, columns.size),
     values: batch.rows.flat_map(row => records[row].values),
     rows: batch.rows,
     columns,

@@ -1,27 +1,22 @@
 // Writes the SQL for rows that have the same columns.
-import ./request { Action, Dialect, Rules, Table }
-import ./rule_checks
+import ./jobs { Job }
+import ./request { Action, Dialect }
 import ./specs/grammar
 
 // The text that goes before and after a statement's rows.
 pub data Template { head: Text, tail: Text }
 
 // Unless it's for an insert, `columns` has to include the key and any version, and for an update
-// something to set. `existing` has to come from `rule_checks.read`.
-pub fn Template.new(
-  action: Action,
-  target: Table,
-  columns: [Text],
-  existing: Rules = Rules {},
-) -> Template {
-  claim result.head == grammar.head(action, target, existing, columns)
-  claim result.tail == grammar.tail(action, target, existing, columns)
+// something to set.
+pub fn Template.new(job: Job, columns: [Text]) -> Template {
+  claim result.head == grammar.head(job, columns)
+  claim result.tail == grammar.tail(job, columns)
 
-  match action {
-    :insert => for_insert(target, columns)
-    :upsert => for_upsert(target, existing, columns)
-    :update if needs_lookup(target, existing, columns) => for_lookup(target, existing, columns)
-    :update => for_update(target, existing, columns)
+  match job.action {
+    :insert => for_insert(job, columns)
+    :upsert => for_upsert(job, columns)
+    :update if needs_lookup(job, columns) => for_lookup(job, columns)
+    :update => for_update(job, columns)
   }
 }
 
@@ -95,24 +90,26 @@ pub fn pieces(text: Str) -> List<Text> {
   found
 }
 
-fn for_insert(target: Table, columns: [Text]) -> Template {
-  claim result.head == grammar.head(:insert, target, Rules {}, columns)
-  claim result.tail == grammar.tail(:insert, target, Rules {}, columns)
+fn for_insert(job: Job, columns: [Text]) -> Template {
+  proved require job.action == :insert
+  claim result.head == grammar.head(job, columns)
+  claim result.tail == grammar.tail(job, columns)
 
   values = if columns.is_empty() { "default values" } else { "({name_list(columns)}) values " }
-  Template { head: "insert into {full_name(target)} {values}", tail: "" }
+  Template { head: "insert into {full_name(job)} {values}", tail: "" }
 }
 
 // Without the alias, a table that's named "excluded" would hide the new values.
-fn for_upsert(target: Table, existing: Rules, columns: [Text]) -> Template {
-  claim result.head == grammar.head(:upsert, target, existing, columns)
-  claim result.tail == grammar.tail(:upsert, target, existing, columns)
+fn for_upsert(job: Job, columns: [Text]) -> Template {
+  proved require job.action == :upsert
+  claim result.head == grammar.head(job, columns)
+  claim result.tail == grammar.tail(job, columns)
 
   changes = columns
-    .filter(name => rule_checks.is_set(target, existing, name))
-    .map(name => assignment(existing, name, "excluded.{quoted(name)}"))
+    .filter(name => job.sets(name))
+    .map(name => assignment(job, name, "excluded.{quoted(name)}"))
 
-  condition = if existing.version is some(name) {
+  condition = if job.version is some(name) {
     " where {is_newer(name, "excluded.{quoted(name)}")}"
   } else {
     ""
@@ -125,8 +122,8 @@ fn for_upsert(target: Table, existing: Rules, columns: [Text]) -> Template {
   }
 
   Template {
-    head: "insert into {full_name(target)} as target ({name_list(columns)}) values ",
-    tail: " on conflict ({name_list(target.key)}) do {outcome}",
+    head: "insert into {full_name(job)} as target ({name_list(columns)}) values ",
+    tail: " on conflict ({name_list(job.key)}) do {outcome}",
   }
 }
 
@@ -134,35 +131,35 @@ fn for_upsert(target: Table, existing: Rules, columns: [Text]) -> Template {
 //
 // On Postgres the list has a name, so that it can be searched for repeats too. If it were
 // materialized, the planner would expect few keys in it, and would index the table instead.
-fn for_update(target: Table, existing: Rules, columns: [Text]) -> Template {
-  claim result.head == grammar.update_head(target, existing, columns)
-  claim result.tail == grammar.update_tail(target, existing, columns)
+fn for_update(job: Job, columns: [Text]) -> Template {
+  claim result.head == grammar.update_head(job, columns)
+  claim result.tail == grammar.update_tail(job, columns)
 
-  update = "update {full_name(target)} as target set {assignments(target, existing, columns)}"
-  matching = conditions(target, existing, columns)
-  match target.dialect {
+  update = "update {full_name(job)} as target set {assignments(job, columns)}"
+  matching = conditions(job, columns)
+  match job.dialect {
     :postgres => Template {
-      head: "with source as not materialized (values {typed_nulls(target, columns)}, ",
+      head: "with source as not materialized (values {typed_nulls(job, columns)}, ",
       tail: ") {update} from source where {matching}",
     }
     :sqlite => Template { head: "{update} from (values ", tail: ") as source where {matching}" }
   }
 }
 
-fn assignments(target: Table, existing: Rules, columns: [Text]) -> Text {
-  claim result == grammar.assignments(target, existing, columns, columns.size).join(", ")
+fn assignments(job: Job, columns: [Text]) -> Text {
+  claim result == grammar.assignments(job, columns, columns.size).join(", ")
 
   var changes = List<Text>()
   for index, name in columns {
-    invariant changes == grammar.assignments(target, existing, columns, index)
+    invariant changes == grammar.assignments(job, columns, index)
 
-    if not rule_checks.is_set(target, existing, name) { continue }
+    if not job.sets(name) { continue }
     given = "source.column{index + 1}"
-    if target.dialect == :postgres and changes.is_empty() {
-      value = unless_repeated(target, columns, given, new_value(existing, name, given))
+    if job.dialect == :postgres and changes.is_empty() {
+      value = unless_repeated(job, columns, given, new_value(job, name, given))
       changes.push("{quoted(name)} = {value}")
     } else {
-      changes.push(assignment(existing, name, given))
+      changes.push(assignment(job, name, given))
     }
   }
 
@@ -172,14 +169,14 @@ fn assignments(target: Table, existing: Rules, columns: [Text]) -> Text {
 // If two records match one row, Postgres writes either and drops the other. So this is `value`,
 // unless the key's own type finds the record's key twice in the list. Then it's a subquery of two
 // rows, which fails the statement. As part of a new value, it only runs for a row that's to change.
-fn unless_repeated(target: Table, columns: [Text], given: Str, value: Str) -> Text {
-  claim result == grammar.unless_repeated(target, columns, given, value)
+fn unless_repeated(job: Job, columns: [Text], given: Str, value: Str) -> Text {
+  claim result == grammar.unless_repeated(job, columns, given, value)
 
   var parts = List<Text>()
   for index, name in columns {
-    invariant parts == grammar.given_key(target, columns, index)
+    invariant parts == grammar.given_key(job, columns, index)
 
-    if target.key.has(name) { parts.push("source.column{index + 1}") }
+    if job.key.has(name) { parts.push("source.column{index + 1}") }
   }
 
   key = parts.join(", ")
@@ -188,17 +185,17 @@ fn unless_repeated(target: Table, columns: [Text], given: Str, value: Str) -> Te
 }
 
 // What has to hold of a stored row and a row of the `values` list, for one to update the other.
-fn conditions(target: Table, existing: Rules, columns: [Text]) -> Text {
-  claim result == grammar.conditions(target, existing, columns, columns.size).join(" and ")
+fn conditions(job: Job, columns: [Text]) -> Text {
+  claim result == grammar.conditions(job, columns, columns.size).join(" and ")
 
   var matches = List<Text>()
   for index, name in columns {
-    invariant matches == grammar.conditions(target, existing, columns, index)
+    invariant matches == grammar.conditions(job, columns, index)
 
     given = "source.column{index + 1}"
-    if existing.version == name {
-      matches.push(is_newer(name, as_stored(target.dialect, name, given)))
-    } else if target.key.has(name) {
+    if job.version == name {
+      matches.push(is_newer(name, as_stored(job.dialect, name, given)))
+    } else if job.key.has(name) {
       matches.push("target.{quoted(name)} = {given}")
     }
   }
@@ -208,26 +205,25 @@ fn conditions(target: Table, existing: Rules, columns: [Text]) -> Text {
 
 // If an update has a `from`, SQLite works out all of its new values before it writes any. So a rule
 // that reads the stored value would miss what a trigger did to it in the meantime.
-fn needs_lookup(target: Table, existing: Rules, columns: [Text]) -> Bool {
-  claim result == grammar.needs_lookup(target, existing, columns)
+fn needs_lookup(job: Job, columns: [Text]) -> Bool {
+  claim result == grammar.needs_lookup(job, columns)
 
-  target.dialect == :sqlite
-    and columns.any(name => rule_checks.rule_for(existing, name) is some(rule) and rule != :keep)
+  job.dialect == :sqlite and columns.any(name => job.rule_for(name) is some(rule) and rule != :keep)
 }
 
 // An update with no `from`, in which each row looks up its record as it's written.
 //
 // `matches` first lists each row that's to change, by its stored key and version, beside its
 // record. A stored key has its column's type, and without that SQLite can't index the list.
-fn for_lookup(target: Table, existing: Rules, columns: [Text]) -> Template {
-  claim result.head == grammar.lookup_head(target, existing, columns)
-  claim result.tail == grammar.lookup_tail(target, existing, columns)
+fn for_lookup(job: Job, columns: [Text]) -> Template {
+  claim result.head == grammar.lookup_head(job, columns)
+  claim result.tail == grammar.lookup_tail(job, columns)
 
-  matches = matches_name(target)
-  many = many_name(target)
+  matches = matches_name(job)
+  many = many_name(job)
 
-  var listed = copy target.key
-  if existing.version is some(name) { listed.push(name) }
+  var listed = copy job.key
+  if job.version is some(name) { listed.push(name) }
   aliases = "{alias_list("stored_", listed)}, {alias_list("given_", columns)}"
 
   // SQLite only indexes a list that it expects to search many times. `many` has one row, but it's
@@ -237,45 +233,45 @@ fn for_lookup(target: Table, existing: Rules, columns: [Text]) -> Template {
     + " {matches} ({aliases}) as (select {stored_list(listed)}, source.*"
     + " from (select 1 as yes limit 1) as once cross join (values "
 
-  changed = columns.filter(name => rule_checks.is_set(target, existing, name))
+  changed = columns.filter(name => job.sets(name))
 
   // The last `where` can't use the alias, or SQLite refuses it for a view.
-  tail = ") as source, {full_name(target)} as target"
-    + " where likelihood(once.yes, 0.03) and {conditions(target, existing, columns)})"
-    + " update {full_name(target)} as target set ({name_list(changed)})"
-    + " = ({lookup(target, existing, changed)})"
-    + " where ({row_marks("", target, existing)})"
-    + " in (select {row_marks("stored_", target, existing)} from {matches})"
+  tail = ") as source, {full_name(job)} as target"
+    + " where likelihood(once.yes, 0.03) and {conditions(job, columns)})"
+    + " update {full_name(job)} as target set ({name_list(changed)})"
+    + " = ({lookup(job, changed)})"
+    + " where ({row_marks("", job)})"
+    + " in (select {row_marks("stored_", job)} from {matches})"
 
   Template { head, tail }
 }
 
 // Finds the new values of the `changed` columns. A row has no record if a trigger has changed its
 // key, and then it keeps what it has.
-fn lookup(target: Table, existing: Rules, changed: [Text]) -> Text {
-  claim result == grammar.lookup(target, existing, changed)
+fn lookup(job: Job, changed: [Text]) -> Text {
+  claim result == grammar.lookup(job, changed)
 
-  values = changed.map(name => new_value(existing, name, "source.{quoted("given_{name}")}"))
-  same_key = target.key.map(name => "target.{quoted(name)} = source.{quoted("stored_{name}")}")
-  "select {values.join(", ")} from {many_name(target)} cross join {matches_name(target)} as source"
+  values = changed.map(name => new_value(job, name, "source.{quoted("given_{name}")}"))
+  same_key = job.key.map(name => "target.{quoted(name)} = source.{quoted("stored_{name}")}")
+  "select {values.join(", ")} from {many_name(job)} cross join {matches_name(job)} as source"
     + " where {same_key.join(" and ")} union all select {stored_list(changed)}"
 }
 
 // These names can't hide the table's own.
-fn matches_name(target: Table) -> Text { quoted("{target.name}_matches") }
+fn matches_name(job: Job) -> Text { quoted("{job.table_name}_matches") }
 
-fn many_name(target: Table) -> Text { quoted("{target.name}_many") }
+fn many_name(job: Job) -> Text { quoted("{job.table_name}_many") }
 
 // What tells a row that's to change from one that isn't. Rows that share a key may differ in their
 // versions, and `quote` lets a null version equal itself.
-fn row_marks(prefix: Str, target: Table, existing: Rules) -> Text {
-  claim result == grammar.row_marks(prefix, target, existing)
+fn row_marks(prefix: Str, job: Job) -> Text {
+  claim result == grammar.row_marks(prefix, job)
 
   // SQLite 3.40 only searches an index by those of a list's columns that have the type of its
   // first. With a plus sign, that has no type, and then any will do.
-  names = alias_list(prefix, target.key)
-  key = if target.key.size > 1 { "+{quoted("{prefix}{target.key[0]}")}, {names}" } else { names }
-  if existing.version is some(name) { "{key}, quote({quoted("{prefix}{name}")})" } else { key }
+  names = alias_list(prefix, job.key)
+  key = if job.key.size > 1 { "+{quoted("{prefix}{job.key[0]}")}, {names}" } else { names }
+  if job.version is some(name) { "{key}, quote({quoted("{prefix}{name}")})" } else { key }
 }
 
 fn alias_list(prefix: Str, names: [Text]) -> Text {
@@ -291,17 +287,17 @@ fn stored_list(names: [Text]) -> Text {
 }
 
 // Sets a column of an existing row by its rule. `given` is the SQL for the record's value.
-fn assignment(existing: Rules, name: Str, given: Str) -> Text {
-  claim result == grammar.assignment(existing, name, given)
+fn assignment(job: Job, name: Str, given: Str) -> Text {
+  claim result == grammar.assignment(job, name, given)
 
-  "{quoted(name)} = {new_value(existing, name, given)}"
+  "{quoted(name)} = {new_value(job, name, given)}"
 }
 
-fn new_value(existing: Rules, name: Str, given: Str) -> Text {
-  claim result == grammar.new_value(existing, name, given)
+fn new_value(job: Job, name: Str, given: Str) -> Text {
+  claim result == grammar.new_value(job, name, given)
 
   stored = "target.{quoted(name)}"
-  match rule_checks.rule_for(existing, name) {
+  match job.rule_for(name) {
     none => given
     some(:keep) => stored
     some(:fill) => "coalesce({stored}, {given})"
@@ -339,20 +335,20 @@ fn as_stored(dialect: Dialect, name: Str, given: Str) -> Text {
 // Postgres takes an untyped parameter in a `values` list for text, and won't store that in a date,
 // a uuid or an enum. This row gives the list the table's own types. Its key is null, so it matches
 // no row, and is never written.
-fn typed_nulls(target: Table, columns: [Text]) -> Text {
-  claim result == grammar.typed_row(target, columns)
+fn typed_nulls(job: Job, columns: [Text]) -> Text {
+  claim result == grammar.typed_row(job, columns)
 
-  nulls = columns.map(name => "(select {quoted(name)} from {full_name(target)} where false)")
+  nulls = columns.map(name => "(select {quoted(name)} from {full_name(job)} where false)")
   "({nulls.join(", ")})"
 }
 
-fn full_name(target: Table) -> Text {
-  claim result == grammar.table_name(target)
+fn full_name(job: Job) -> Text {
+  claim result == grammar.table_name(job)
 
-  if target.schema is some(schema) {
-    "{quoted(schema)}.{quoted(target.name)}"
+  if job.schema is some(schema) {
+    "{quoted(schema)}.{quoted(job.table_name)}"
   } else {
-    quoted(target.name)
+    quoted(job.table_name)
   }
 }
 

@@ -1,5 +1,6 @@
 fn two_rows(action: Action, dialect: Dialect, columns: [Text], key: [Text] = ["id"]) -> Text {
-  Template.new(action, Table { dialect, name: "t", key }, columns).text(dialect, 2, columns.size)
+  Template.new(Job { action, dialect, table_name: "t", key }, columns)
+    .text(dialect, 2, columns.size)
 }
 
 test "an insert has a placeholder for each value" {
@@ -36,8 +37,8 @@ test "an update on Postgres takes its types from the table, and looks for repeat
 }
 
 test "a name can't end its quotes" {
-  target = Table { dialect: :sqlite, schema: "a.b", name: `t"; drop`, key: [] }
-  expect Template.new(:insert, target, [`"`]).text(:sqlite, 1, 1)
+  job = Job { action: :insert, dialect: :sqlite, schema: "a.b", table_name: `t"; drop`, key: [] }
+  expect Template.new(job, [`"`]).text(:sqlite, 1, 1)
     == `insert into "a.b"."t""; drop" ("""") values (?)`
 }
 
@@ -47,14 +48,14 @@ test "a statement is split at its placeholders, and not inside a name" {
 }
 
 test "the pieces make up the statement" (action: Action, name: Text, rows: u8) {
-  form = Template.new(action, Table { dialect: :sqlite, name, key: ["id"] }, ["id", name])
+  form = Template.new(Job { action, dialect: :sqlite, table_name: name, key: ["id"] }, ["id", name])
   split = pieces(form.text(each(Dialect.all), rows, 2))
   expect split.size == 2 * Int(rows) + 1 and split.join("?") == form.text(:sqlite, rows, 2)
 }
 
 test "on SQLite, an update that reads a stored value looks up each row's record" {
-  target = Table { dialect: :sqlite, name: "t", key: ["id"] }
-  form = Template.new(:update, target, ["id", "n"], Rules { columns: [("n", :fill)] })
+  job = Job { action: :update, dialect: :sqlite, table_name: "t", key: ["id"] }
+  form = Template.new(Job { ..job, column_rules: [("n", :fill)] }, ["id", "n"])
   expect form.text(:sqlite, 2, 2)
     == `with recursive "t_many" as (select 1 union all select 1 from "t_many" where false),`
       + ` "t_matches" ("stored_id", "given_id", "given_n") as (select target."id", source.*`

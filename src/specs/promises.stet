@@ -2,6 +2,7 @@
 // claims, and don't call the code that they judge.
 import sql { Value }
 import ../input { Column, Record }
+import ../jobs { Job }
 import ../packing { Limits }
 import ../request { Action, Dialect, Rule, Rules, Table }
 import ../statements { Statement, TooLarge }
@@ -64,15 +65,9 @@ pub spec fn mixes_no_kinds(made: Statement) -> Bool {
   }
 }
 
-// `target` and `existing` have to be in their standard form. SQL can only write `default values`
-// for a single row.
-pub spec fn has_right_text(
-  made: Statement,
-  action: Action,
-  target: Table,
-  existing: Rules,
-) -> Bool {
-  made.text == grammar.statement(action, target, existing, made.columns, made.rows.size)
+// SQL can only write `default values` for a single row.
+pub spec fn has_right_text(made: Statement, job: Job) -> Bool {
+  made.text == grammar.statement(job, made.columns, made.rows.size)
     and (made.columns.size > 0 or made.rows.size == 1)
 }
 
@@ -86,54 +81,31 @@ pub spec fn value_bytes(value: Value) -> Int {
   }
 }
 
-spec fn base_bytes(action: Action, target: Table, existing: Rules, columns: [Text]) -> Int {
-  grammar.head(action, target, existing, columns).size
-    + grammar.tail(action, target, existing, columns).size
+spec fn base_bytes(job: Job, columns: [Text]) -> Int {
+  grammar.head(job, columns).size + grammar.tail(job, columns).size
 }
 
 pub spec fn row_bytes(values: [Value]) -> Int {
   2 + 24 * values.size + values.sum(value => value_bytes(value))
 }
 
-// `target` and `existing` have to be in their standard form.
-pub spec fn is_rightly_counted(
-  made: Statement,
-  action: Action,
-  target: Table,
-  existing: Rules,
-) -> Bool {
+pub spec fn is_rightly_counted(made: Statement, job: Job) -> Bool {
   made.bytes
-    == base_bytes(action, target, existing, made.columns)
+    == base_bytes(job, made.columns)
       + made.rows.size * (2 + 24 * made.columns.size)
       + made.values.sum(value => value_bytes(value))
 }
 
 // The report has what the record would need in a statement by itself, and that's over a limit.
-// `target` and `existing` have to be in their standard form.
-pub spec fn is_rightly_reported(
-  large: TooLarge,
-  action: Action,
-  target: Table,
-  existing: Rules,
-  record: Record,
-  limits: Limits,
-) -> Bool {
+pub spec fn is_rightly_reported(large: TooLarge, job: Job, record: Record, limits: Limits) -> Bool {
   large.parameters == record.values.size
-    and large.bytes == base_bytes(action, target, existing, record.names) + row_bytes(record.values)
+    and large.bytes == base_bytes(job, record.names) + row_bytes(record.values)
     and (large.parameters > limits.max_parameters or large.bytes > limits.max_bytes)
 }
 
-// `target` and `existing` have to be in their standard form.
-pub spec fn fits_alone(
-  action: Action,
-  target: Table,
-  existing: Rules,
-  record: Record,
-  limits: Limits,
-) -> Bool {
+pub spec fn fits_alone(job: Job, record: Record, limits: Limits) -> Bool {
   record.values.size <= limits.max_parameters
-    and base_bytes(action, target, existing, record.names) + row_bytes(record.values)
-      <= limits.max_bytes
+    and base_bytes(job, record.names) + row_bytes(record.values) <= limits.max_bytes
 }
 
 // The value that a record gives a column, whose name is already spelled as the database takes it.
@@ -182,7 +154,7 @@ pub spec fn equals_itself(value: Value) -> Bool {
 }
 
 // Both records are for one row, and the later one sets each column that the earlier one gives,
-// whatever that row holds. `existing` has the caller's own rules.
+// whatever that row holds.
 pub spec fn overwrites(target: Table, existing: Rules, later: [Column], earlier: [Column]) -> Bool {
   dialect = target.dialect
   has_sure_key = every name in target.key {
@@ -203,24 +175,24 @@ pub spec fn overwrites(target: Table, existing: Rules, later: [Column], earlier:
     and existing.version is none
 }
 
-// `standard` is the same table, with its names as the database takes them, and each key column
+// The job has the caller's table, with its names as the database takes them, and each key column
 // once.
-pub spec fn is_standard_form(standard: Table, given: Table) -> Bool {
-  dialect = given.dialect
-  standard.dialect == dialect
-    and standard.name == spelled(dialect, given.name)
-    and (if given.schema is some(schema) {
-      standard.schema is some(name) and name == spelled(dialect, schema)
+pub spec fn has_table(job: Job, target: Table) -> Bool {
+  dialect = target.dialect
+  job.dialect == dialect
+    and job.table_name == spelled(dialect, target.name)
+    and (if target.schema is some(schema) {
+      job.schema is some(name) and name == spelled(dialect, schema)
     } else {
-      standard.schema is none
+      job.schema is none
     })
-    and (every name in given.key {
-      any kept in standard.key { kept == spelled(dialect, name) }
+    and (every name in target.key {
+      any kept in job.key { kept == spelled(dialect, name) }
     })
-    and (every kept in standard.key {
-      any name in given.key { kept == spelled(dialect, name) }
+    and (every kept in job.key {
+      any name in target.key { kept == spelled(dialect, name) }
     })
-    and standard.key.all_distinct(name => name)
+    and job.key.all_distinct(name => name)
 }
 
 pub spec fn is_good_name(dialect: Dialect, name: Str) -> Bool {
@@ -234,94 +206,93 @@ pub spec fn is_good_table(action: Action, target: Table) -> Bool {
     and (action == :insert or target.key.size > 0)
 }
 
-// `key` has the names of the key's columns, as the database takes them.
-pub spec fn is_good_record(action: Action, dialect: Dialect, key: [Text], given: [Column]) -> Bool {
+pub spec fn is_good_record(job: Job, given: [Column]) -> Bool {
+  dialect = job.dialect
   has_good_names = every column in given { is_good_name(dialect, column.0) }
   has_no_repeat = every i, a in given {
     every j, b in given { i == j or spelled(dialect, a.0) != spelled(dialect, b.0) }
   }
 
-  has_its_key = every name in key { value_for(dialect, given, name) is not none }
-  has_null_key = any name in key {
+  has_its_key = every name in job.key { value_for(dialect, given, name) is not none }
+  has_null_key = any name in job.key {
     value_for(dialect, given, name) is some(value) and is_null(dialect, value)
   }
 
   sets_something = any column in given {
-    every name in key { spelled(dialect, column.0) != name }
+    every name in job.key { spelled(dialect, column.0) != name }
   }
 
-  has_good_names and has_no_repeat and match action {
+  has_good_names and has_no_repeat and match job.action {
     :insert => true
     :upsert => has_its_key
     :update => has_its_key and not has_null_key and sets_something
   }
 }
 
-// `key` has the names of the key's columns, as the database takes them.
-pub spec fn are_good_rules(action: Action, dialect: Dialect, key: [Text], given: Rules) -> Bool {
-  has_good_columns = every column in given.columns {
-    is_good_name(dialect, column.0) and every name in key { spelled(dialect, column.0) != name }
+pub spec fn are_good_rules(job: Job, existing: Rules) -> Bool {
+  dialect = job.dialect
+  has_good_columns = every column in existing.columns {
+    is_good_name(dialect, column.0) and every name in job.key { spelled(dialect, column.0) != name }
   }
 
-  has_no_repeat = every i, a in given.columns {
-    every j, b in given.columns { i == j or spelled(dialect, a.0) != spelled(dialect, b.0) }
+  has_no_repeat = every i, a in existing.columns {
+    every j, b in existing.columns { i == j or spelled(dialect, a.0) != spelled(dialect, b.0) }
   }
 
-  has_good_version = if given.version is some(version) {
+  has_good_version = if existing.version is some(version) {
     is_good_name(dialect, version)
-      and (every name in key { spelled(dialect, version) != name })
-      and every column in given.columns { spelled(dialect, version) != spelled(dialect, column.0) }
+      and (every name in job.key { spelled(dialect, version) != name })
+      and every column in existing.columns {
+        spelled(dialect, version) != spelled(dialect, column.0)
+      }
   } else {
     true
   }
 
-  has_a_rule = given.columns.size > 0 or given.version is not none
-  has_good_columns and has_good_version and has_no_repeat and match action {
-    :insert => not given.skip and not has_a_rule
-    :upsert => not (given.skip and has_a_rule)
-    :update => not given.skip
+  has_a_rule = existing.columns.size > 0 or existing.version is not none
+  has_good_columns and has_good_version and has_no_repeat and match job.action {
+    :insert => not existing.skip and not has_a_rule
+    :upsert => not (existing.skip and has_a_rule)
+    :update => not existing.skip
   }
 }
 
-// `standard` has the same rules, with their names as the database takes them.
-pub spec fn are_standard_rules(dialect: Dialect, standard: Rules, given: Rules) -> Bool {
-  standard.skip == given.skip
-    and (if given.version is some(version) {
-      standard.version is some(name) and name == spelled(dialect, version)
+// The job has the caller's rules, with their names as the database takes them.
+pub spec fn has_rules(job: Job, existing: Rules) -> Bool {
+  job.skip == existing.skip
+    and (if existing.version is some(version) {
+      job.version is some(name) and name == spelled(job.dialect, version)
     } else {
-      standard.version is none
+      job.version is none
     })
-    and standard.columns.size == given.columns.size
-    and every at, column in standard.columns {
-      column.0 == spelled(dialect, given.columns[at].0) and column.1 == given.columns[at].1
+    and job.column_rules.size == existing.columns.size
+    and every at, column in job.column_rules {
+      column.0 == spelled(job.dialect, existing.columns[at].0)
+        and column.1 == existing.columns[at].1
     }
 }
 
-// From here on, `target`, `existing` and the names have to be in their standard form.
-
-pub spec fn rule_for(existing: Rules, name: [u8]) -> Rule? {
-  at = existing.columns.find_where(column => column.0 == name) else return none
-  existing.columns[at].1
+pub spec fn rule_for(job: Job, name: [u8]) -> Rule? {
+  at = job.column_rules.find_where(column => column.0 == name) else return none
+  job.column_rules[at].1
 }
 
 // Whether a statement that has this column sets it in an existing row.
-pub spec fn is_set(key: [Text], existing: Rules, name: [u8]) -> Bool {
-  not existing.skip
-    and (every column in key { column != name })
-    and rule_for(existing, name) is not some(:keep)
+pub spec fn is_set(job: Job, name: [u8]) -> Bool {
+  not job.skip
+    and (every column in job.key { column != name })
+    and rule_for(job, name) is not some(:keep)
 }
 
 // What the rules ask of a record that's otherwise good.
-pub spec fn suits_rules(action: Action, target: Table, existing: Rules, given: [Column]) -> Bool {
-  has_its_version = if existing.version is some(name) {
-    value_for(target.dialect, given, name) is some(value) and not is_null(target.dialect, value)
+pub spec fn suits_rules(job: Job, given: [Column]) -> Bool {
+  has_its_version = if job.version is some(name) {
+    value_for(job.dialect, given, name) is some(value) and not is_null(job.dialect, value)
   } else {
     true
   }
 
-  sets_something = any column in given {
-    is_set(target.key, existing, spelled(target.dialect, column.0))
-  }
+  sets_something = any column in given { is_set(job, spelled(job.dialect, column.0)) }
 
-  has_its_version and (action != :update or sets_something)
+  has_its_version and (job.action != :update or sets_something)
 }
