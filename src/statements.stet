@@ -8,7 +8,8 @@ import ./packing { Batch, Limits, Row }
 import ./sizes
 import ./specs/grammar
 import ./specs/promises
-import ./template { Template }
+import ./writer/placeholders
+import ./writer/template { Template }
 
 // `values` has one value for each placeholder in `text`. They go row by row, in the order of
 // `columns`. `rows` has the indexes of the records that they came from, and `bytes` is the size
@@ -25,7 +26,7 @@ pub data Statement {
 
 // Returns the text before, between and after the placeholders, which is one more piece than there
 // are values. It's for a driver that writes its own placeholders, as server/db does.
-pub fn Statement.pieces(self) -> List<Text> { template.pieces(@text) }
+pub fn Statement.pieces(self) -> List<Text> { placeholders.pieces(@text) }
 
 // A record that's in no statement, with what it would need in one by itself.
 pub data TooLarge { row: Size, parameters: Size, bytes: Size }

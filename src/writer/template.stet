@@ -1,7 +1,10 @@
 // Writes the SQL for rows that have the same columns.
-import ./jobs { Job }
-import ./request { Action, Dialect }
-import ./specs/grammar
+import ../jobs { Job }
+import ../request { Action, Dialect }
+import ../specs/grammar
+import ./expressions { assignment, conditions, is_newer, new_value }
+import ./identifiers { full_name, name_list, quoted }
+import ./placeholders
 
 // The text that goes before and after a statement's rows.
 pub data Template { head: Text, tail: Text }
@@ -41,53 +44,11 @@ pub fn Template.text(self, dialect: Dialect, rows: Size, width: Size) -> Text {
     invariant row * width <= text.size
 
     if row > 0 { text.add(", ") }
-    add_placeholders(edit text, dialect, row * width, width)
+    placeholders.add_row(edit text, dialect, row * width, width)
   }
 
   text.add(@tail)
   text
-}
-
-// Adds one row, such as ($3, $4), which follows `earlier` parameters. An empty row has no text.
-fn add_placeholders(edit text: Text, dialect: Dialect, earlier: Size, width: Size) {
-  claim old text.size + width <= text.size <= old text.size + 24 * width
-  claim text == old text + grammar.row(dialect, earlier, width)
-
-  for column in 0..width {
-    invariant text
-      == old text
-        + if column == width {
-          grammar.row(dialect, earlier, width)
-        } else if column == 0 {
-          ""
-        } else {
-          "(" + grammar.placeholders(dialect, earlier, column)
-        }
-
-    text.add(if column == 0 { "(" } else { ", " })
-    match dialect {
-      :postgres => text.add("${earlier + column + 1}")
-      :sqlite => text.add("?")
-    }
-
-    if column == width - 1 { text.add(")") }
-  }
-}
-
-// Splits a statement from `Template.text` at its placeholders. A $ or a ? in a name isn't one.
-pub fn pieces(text: Str) -> List<Text> {
-  var found = List<Text>(), piece = "", is_quoted = false
-  for character in text.chars {
-    if character == '"' { is_quoted = not is_quoted }
-    if character is '$' | '?' and not is_quoted {
-      found.push(replace(edit piece, ""))
-    } else if not (piece.is_empty() and character.is_digit()) {
-      piece.push_char(character)
-    }
-  }
-
-  found.push(piece)
-  found
 }
 
 fn for_insert(job: Job, columns: [Text]) -> Template {
@@ -184,25 +145,6 @@ fn unless_repeated(job: Job, columns: [Text], given: Str, value: Str) -> Text {
     + " then (select {given} union all select {given}) else {value} end"
 }
 
-// What has to hold of a stored row and a row of the `values` list, for one to update the other.
-fn conditions(job: Job, columns: [Text]) -> Text {
-  claim result == grammar.conditions(job, columns, columns.size).join(" and ")
-
-  var matches = List<Text>()
-  for index, name in columns {
-    invariant matches == grammar.conditions(job, columns, index)
-
-    given = "source.column{index + 1}"
-    if job.version == name {
-      matches.push(is_newer(name, as_stored(job.dialect, name, given)))
-    } else if job.key.has(name) {
-      matches.push("target.{quoted(name)} = {given}")
-    }
-  }
-
-  matches.join(" and ")
-}
-
 // If an update has a `from`, SQLite works out all of its new values before it writes any. So a rule
 // that reads the stored value would miss what a trigger did to it in the meantime.
 fn needs_lookup(job: Job, columns: [Text]) -> Bool {
@@ -286,52 +228,6 @@ fn stored_list(names: [Text]) -> Text {
   names.map(name => "target.{quoted(name)}").join(", ")
 }
 
-// Sets a column of an existing row by its rule. `given` is the SQL for the record's value.
-fn assignment(job: Job, name: Str, given: Str) -> Text {
-  claim result == grammar.assignment(job, name, given)
-
-  "{quoted(name)} = {new_value(job, name, given)}"
-}
-
-fn new_value(job: Job, name: Str, given: Str) -> Text {
-  claim result == grammar.new_value(job, name, given)
-
-  stored = "target.{quoted(name)}"
-  match job.rule_for(name) {
-    none => given
-    some(:keep) => stored
-    some(:fill) => "coalesce({stored}, {given})"
-    some(:add) => "coalesce({stored} + {given}, {stored}, {given})"
-    some(:greatest) => "case when {is_null_or(stored, "<", given)} then {given} else {stored} end"
-    some(:least) => "case when {is_null_or(stored, ">", given)} then {given} else {stored} end"
-  }
-}
-
-fn is_newer(version: Str, given: Str) -> Text {
-  claim result == grammar.is_newer(version, given)
-
-  is_null_or("target.{quoted(version)}", "<", given)
-}
-
-// The stored value has to be on the left, for SQLite to use its column's collation. SQLite's `max`
-// and `min` won't do, since they don't convert the given value to the column's type.
-fn is_null_or(stored: Str, operator: Str, given: Str) -> Text {
-  claim result == grammar.is_null_or(stored, operator, given)
-
-  "({stored} is null or {stored} {operator} {given})"
-}
-
-// Converts an update's value to what its column would store. Postgres's `values` list has the
-// column's type but not its precision, so a version that a timestamp(3) rounds down would be newer
-// than itself on every run. A cast would need the type's name, and filling in a row doesn't.
-fn as_stored(dialect: Dialect, name: Str, given: Str) -> Text {
-  claim result == grammar.as_stored(dialect, name, given)
-
-  if dialect == :sqlite { return given }
-  row = "jsonb_populate_record(target.*, to_jsonb(given.*))"
-  "(select ({row}).{quoted(name)} from (values ({given})) as given ({quoted(name)}))"
-}
-
 // Postgres takes an untyped parameter in a `values` list for text, and won't store that in a date,
 // a uuid or an enum. This row gives the list the table's own types. Its key is null, so it matches
 // no row, and is never written.
@@ -341,21 +237,3 @@ fn typed_nulls(job: Job, columns: [Text]) -> Text {
   nulls = columns.map(name => "(select {quoted(name)} from {full_name(job)} where false)")
   "({nulls.join(", ")})"
 }
-
-fn full_name(job: Job) -> Text {
-  claim result == grammar.table_name(job)
-
-  if job.schema is some(schema) {
-    "{quoted(schema)}.{quoted(job.table_name)}"
-  } else {
-    quoted(job.table_name)
-  }
-}
-
-fn name_list(names: [Text]) -> Text {
-  claim result == grammar.name_list(names)
-
-  names.map(name => quoted(name)).join(", ")
-}
-
-fn quoted(name: Str) -> Text { `"` + name.replace(`"`, `""`) + `"` }

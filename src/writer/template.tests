@@ -43,13 +43,13 @@ test "a name can't end its quotes" {
 }
 
 test "a statement is split at its placeholders, and not inside a name" {
-  expect pieces(two_rows(:insert, each(Dialect.all), [`é"$1?`]))
+  expect placeholders.pieces(two_rows(:insert, each(Dialect.all), [`é"$1?`]))
     == [`insert into "t" ("é""$1?") values (`, "), (", ")"]
 }
 
 test "the pieces make up the statement" (action: Action, name: Text, rows: u8) {
   form = Template.new(Job { action, dialect: :sqlite, table_name: name, key: ["id"] }, ["id", name])
-  split = pieces(form.text(each(Dialect.all), rows, 2))
+  split = placeholders.pieces(form.text(each(Dialect.all), rows, 2))
   expect split.size == 2 * Int(rows) + 1 and split.join("?") == form.text(:sqlite, rows, 2)
 }
 
