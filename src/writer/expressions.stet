@@ -40,6 +40,10 @@ fn is_null_or(stored: Str, operator: Str, given: Str) -> Text {
   "({stored} is null or {stored} {operator} {given})"
 }
 
+// A record's value in an update's `values` list. Both databases call its columns column1, column2
+// and so on.
+pub fn source_column(index: Size) -> Text { "source.column{index + 1}" }
+
 // What has to hold of a stored row and a row of the `values` list, for one to update the other.
 pub fn conditions(job: Job, columns: [Text]) -> Text {
   claim result == grammar.conditions(job, columns, columns.size).join(" and ")
@@ -48,7 +52,7 @@ pub fn conditions(job: Job, columns: [Text]) -> Text {
   for index, name in columns {
     invariant matches == grammar.conditions(job, columns, index)
 
-    given = "source.column{index + 1}"
+    given = source_column(index)
     if job.version == name {
       matches.push(is_newer(name, as_stored(job.dialect, name, given)))
     } else if job.key.has(name) {

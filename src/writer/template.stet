@@ -2,9 +2,12 @@
 import ../jobs { Job }
 import ../request { Action, Dialect }
 import ../specs/grammar
-import ./expressions { assignment, conditions, is_newer, new_value }
+import ./expressions { conditions, new_value }
 import ./identifiers { full_name, name_list, quoted }
+import ./inserts
 import ./placeholders
+import ./postgres_update
+import ./sqlite_update
 
 // The text that goes before and after a statement's rows.
 pub data Template { head: Text, tail: Text }
@@ -16,10 +19,11 @@ pub fn Template.new(job: Job, columns: [Text]) -> Template {
   claim result.tail == grammar.tail(job, columns)
 
   match job.action {
-    :insert => for_insert(job, columns)
-    :upsert => for_upsert(job, columns)
+    :insert => inserts.insert(job, columns)
+    :upsert => inserts.upsert(job, columns)
+    :update if job.dialect == :postgres => postgres_update.update(job, columns)
     :update if needs_lookup(job, columns) => for_lookup(job, columns)
-    :update => for_update(job, columns)
+    :update => sqlite_update.update(job, columns)
   }
 }
 
@@ -49,100 +53,6 @@ pub fn Template.text(self, dialect: Dialect, rows: Size, width: Size) -> Text {
 
   text.add(@tail)
   text
-}
-
-fn for_insert(job: Job, columns: [Text]) -> Template {
-  proved require job.action == :insert
-  claim result.head == grammar.head(job, columns)
-  claim result.tail == grammar.tail(job, columns)
-
-  values = if columns.is_empty() { "default values" } else { "({name_list(columns)}) values " }
-  Template { head: "insert into {full_name(job)} {values}", tail: "" }
-}
-
-// Without the alias, a table that's named "excluded" would hide the new values.
-fn for_upsert(job: Job, columns: [Text]) -> Template {
-  proved require job.action == :upsert
-  claim result.head == grammar.head(job, columns)
-  claim result.tail == grammar.tail(job, columns)
-
-  changes = columns
-    .filter(name => job.sets(name))
-    .map(name => assignment(job, name, "excluded.{quoted(name)}"))
-
-  condition = if job.version is some(name) {
-    " where {is_newer(name, "excluded.{quoted(name)}")}"
-  } else {
-    ""
-  }
-
-  outcome = if changes.is_empty() {
-    "nothing"
-  } else {
-    "update set {changes.join(", ")}{condition}"
-  }
-
-  Template {
-    head: "insert into {full_name(job)} as target ({name_list(columns)}) values ",
-    tail: " on conflict ({name_list(job.key)}) do {outcome}",
-  }
-}
-
-// Both databases call the columns of a `values` list column1, column2 and so on.
-//
-// On Postgres the list has a name, so that it can be searched for repeats too. If it were
-// materialized, the planner would expect few keys in it, and would index the table instead.
-fn for_update(job: Job, columns: [Text]) -> Template {
-  claim result.head == grammar.update_head(job, columns)
-  claim result.tail == grammar.update_tail(job, columns)
-
-  update = "update {full_name(job)} as target set {assignments(job, columns)}"
-  matching = conditions(job, columns)
-  match job.dialect {
-    :postgres => Template {
-      head: "with source as not materialized (values {typed_nulls(job, columns)}, ",
-      tail: ") {update} from source where {matching}",
-    }
-    :sqlite => Template { head: "{update} from (values ", tail: ") as source where {matching}" }
-  }
-}
-
-fn assignments(job: Job, columns: [Text]) -> Text {
-  claim result == grammar.assignments(job, columns, columns.size).join(", ")
-
-  var changes = List<Text>()
-  for index, name in columns {
-    invariant changes == grammar.assignments(job, columns, index)
-
-    if not job.sets(name) { continue }
-    given = "source.column{index + 1}"
-    if job.dialect == :postgres and changes.is_empty() {
-      value = unless_repeated(job, columns, given, new_value(job, name, given))
-      changes.push("{quoted(name)} = {value}")
-    } else {
-      changes.push(assignment(job, name, given))
-    }
-  }
-
-  changes.join(", ")
-}
-
-// If two records match one row, Postgres writes either and drops the other. So this is `value`,
-// unless the key's own type finds the record's key twice in the list. Then it's a subquery of two
-// rows, which fails the statement. As part of a new value, it only runs for a row that's to change.
-fn unless_repeated(job: Job, columns: [Text], given: Str, value: Str) -> Text {
-  claim result == grammar.unless_repeated(job, columns, given, value)
-
-  var parts = List<Text>()
-  for index, name in columns {
-    invariant parts == grammar.given_key(job, columns, index)
-
-    if job.key.has(name) { parts.push("source.column{index + 1}") }
-  }
-
-  key = parts.join(", ")
-  "case when ({key}) in (select {key} from source group by {key} having count(*) > 1)"
-    + " then (select {given} union all select {given}) else {value} end"
 }
 
 // If an update has a `from`, SQLite works out all of its new values before it writes any. So a rule
@@ -226,14 +136,4 @@ fn stored_list(names: [Text]) -> Text {
   claim result == grammar.stored_list(names)
 
   names.map(name => "target.{quoted(name)}").join(", ")
-}
-
-// Postgres takes an untyped parameter in a `values` list for text, and won't store that in a date,
-// a uuid or an enum. This row gives the list the table's own types. Its key is null, so it matches
-// no row, and is never written.
-fn typed_nulls(job: Job, columns: [Text]) -> Text {
-  claim result == grammar.typed_row(job, columns)
-
-  nulls = columns.map(name => "(select {quoted(name)} from {full_name(job)} where false)")
-  "({nulls.join(", ")})"
 }
