@@ -74,8 +74,8 @@ pub spec fn lookup_tail(job: Job, columns: [Text]) -> [u8] {
     + conditions(job, columns, columns.size).join(" and ")
     + (") update " + table_name(job) + " as target set (" + name_list(changed) + ")")
     + (" = (" + lookup(job, changed) + ")")
-    + (" where (" + row_marks("", job) + ")")
-    + (" in (select " + row_marks("stored_", job) + " from " + matches(job) + ")")
+    + (" where (" + key_and_version("", job) + ")")
+    + (" in (select " + key_and_version("stored_", job) + " from " + matches(job) + ")")
 }
 
 // The new values of the columns that change, or else their old ones.
@@ -88,7 +88,7 @@ pub spec fn lookup(job: Job, changed: [Text]) -> [u8] {
     + (" union all select " + stored_list(changed))
 }
 
-pub spec fn row_marks(prefix: [u8], job: Job) -> [u8] {
+pub spec fn key_and_version(prefix: [u8], job: Job) -> [u8] {
   names = alias_list(prefix, job.key)
   key = if job.key.size > 1 { "+" + quoted(prefix + job.key[0]) + ", " + names } else { names }
 
