@@ -219,7 +219,7 @@ pub fn plan_with_options<T, E>(
   }
 
   // Postgres picks one type for each column of an update, so no record's value may sway another's.
-  claim if succeeds and action == :update and target.dialect == :postgres {
+  claim if succeeds and promises.forbids_mixed_kinds(action, target.dialect) {
     every made in result.statements_that_fit { promises.mixes_no_kinds(made) }
   }
 

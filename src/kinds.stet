@@ -4,47 +4,54 @@
 // table's and from those that the driver sends. So beside a time, a text would be read as a time.
 import sql { Value }
 import ./input { Record }
+import ./jobs { Job }
 import ./specs/promises
 
 // A float and a decimal are both sent as a numeric.
 pub type Kind = text | bytes | bool | int | real | time | interval
 
-// Returns a number for each record, which is the same for those of a group that can share a
-// statement. `groups` says which records have the same columns, and is none for any that isn't
-// sent.
-pub fn subgroups(records: [Record], groups: [Size?]) -> List<Size> {
-  proved require groups.size == records.size
+pub fn must_be_apart(job: Job) -> Bool { job.action == :update and job.dialect == :postgres }
+
+// Returns a group for each record. Records are in one group if they have the same shape, which
+// stands for their columns, and the same kinds of value.
+pub fn split_shapes(records: [Record], shapes: [Size], are_sent: [Bool]) -> List<Size> {
+  proved require shapes.size == records.size and are_sent.size == records.size
   claim result.size == records.size
   claim every i, first in records {
     every j, second in records {
-      if result[i] == result[j] { promises.are_alike(first.values, second.values) }
+      if result[i] == result[j] {
+        shapes[i] == shapes[j] and promises.are_alike(first.values, second.values)
+      }
     }
   }
 
-  // A plain null can go with any kind, so it goes with the first that its column has.
-  var usual = Map<(Size?, Int), Kind>()
+  // A plain null can go with any kind, so it goes with the first that's sent for its column.
+  var usual = Map<(Size, Int), Kind>()
   for row, record in records {
+    if not are_sent[row] { continue }
     for at, value in record.values {
-      if kind_of(value) is some(kind) { _ = usual.get_or_insert((groups[row], at), kind) }
+      if kind_of(value) is some(kind) { _ = usual.get_or_insert((shapes[row], at), kind) }
     }
   }
 
-  var numbers = List<Size>(), seen = Map<List<Kind?>, ()>()
+  var groups = List<Size>(), seen = Map<(Size, List<Kind?>), ()>()
   for row, record in records {
-    invariant numbers.size == row
-    invariant every n, number in numbers {
-      number < seen.size and has_kinds(records[n].values, seen.key_at(number))
+    invariant groups.size == row
+    invariant every n, group in groups {
+      group < seen.size
+        and seen.key_at(group).0 == shapes[n]
+        and has_kinds(records[n].values, seen.key_at(group).1)
     }
 
     kinds = List<Kind?>.filled_by(
       record.values.size,
-      at => kind_of(record.values[at]) else usual.get((groups[row], at)),
+      at => kind_of(record.values[at]) else usual.get((shapes[row], at)),
     )
 
-    numbers.push(seen.position_or_insert(kinds, ()))
+    groups.push(seen.position_or_insert((shapes[row], kinds), ()))
   }
 
-  numbers
+  groups
 }
 
 pub fn kind_of(value: Value) -> Kind? {

@@ -1,7 +1,7 @@
 const roomy = Limits { max_parameters: 1_000_000, max_bytes: 1_000_000 }
 
 fn row(key: Str?, group: Size = 0, bytes: Size = 1) -> Row {
-  Row { group, key, parameters: group + 1, base_bytes: group + 2, bytes }
+  Row { group, key, cost: Cost { parameters: group + 1, base_bytes: group + 2, bytes } }
 }
 
 fn batches(rows: [Row], limits: Limits = roomy) -> List<List<Size>> {
@@ -38,8 +38,8 @@ test "a batch may reach each limit exactly" {
 }
 
 fn is_within(rows: [Row], numbers: [Size], limits: Limits) -> Bool {
-  numbers.sum(n => rows[n].parameters) <= limits.max_parameters
-    and rows[numbers[0]].base_bytes + numbers.sum(n => rows[n].bytes) <= limits.max_bytes
+  numbers.sum(n => rows[n].cost.parameters) <= limits.max_parameters
+    and rows[numbers[0]].cost.base_bytes + numbers.sum(n => rows[n].cost.bytes) <= limits.max_bytes
 }
 
 // The plain version tries every batch for every row, and keeps no index or total.

@@ -3,8 +3,9 @@ import sql { Value }
 import ./input { Record }
 import ./jobs { Job }
 import ./kinds
+import ./measures { Measures }
 import ./needless
-import ./packing { Batch, Limits, Row }
+import ./packing { Batch, Cost, Limits, Row }
 import ./sizes
 import ./specs/grammar
 import ./specs/promises
@@ -76,26 +77,22 @@ pub fn plan(job: Job, records: [Record], limits: Limits, leave_out_needless: Boo
   claim every made in result.statements_that_fit { made.has_just_its_records(records) }
   claim every made in result.statements_that_fit { promises.has_right_text(made, job) }
 
-  claim if job.action == :update and job.dialect == :postgres {
+  claim if promises.forbids_mixed_kinds(job.action, job.dialect) {
     every made in result.statements_that_fit { promises.mixes_no_kinds(made) }
   }
 
   claim keeps_key_order(result.statements_that_fit, records)
   claim has_keyless_last(result.statements_that_fit, records)
 
-  var (rows, templates) = measure(job, records)
+  measured = Measures.new(job, records)
+  fits = measured.costs.map(cost => cost.fits_alone(limits))
   replacers = if leave_out_needless {
-    needless.replacers(job, records, rows.map(row => row.fits_alone(limits)))
+    needless.replacers(job, records, fits)
   } else {
     List<Size?>.filled(records.size, none)
   }
 
-  mark_replaced(edit rows, replacers)
-  if job.action == :update and job.dialect == :postgres {
-    keep_kinds_apart(edit rows, records, limits)
-  }
-
-  prove every n, row in rows { is_measure_of(row, records[n], templates) }
+  rows = rows_to_pack(job, records, measured, fits, replacers)
 
   prove every row, replacer in replacers {
     if replacer is some(later) {
@@ -107,27 +104,20 @@ pub fn plan(job: Job, records: [Record], limits: Limits, leave_out_needless: Boo
     }
   }
 
-  packed = packing.pack(rows, limits)
-  prove every batch in packed.batches { has_totals(batch, records, templates) } by {
-    totals_agree(batch, rows, records, templates, limits)
+  packed = packing.pack(rows, limits, template.max_rows(job))
+  prove every batch in packed.batches { has_totals(batch, job, records) } by {
+    totals_agree(batch, rows, job, records, limits)
   }
 
   replaced = needless.replaced_by_batches(packed.batches, replacers)
   statements_that_fit = List.filled_by(packed.batches.size, at => {
     batch = packed.batches[at]
-    statement(job, templates.value_at(batch.group), records, batch, replaced[at])
+    form = measured.templates.value_at(measured.shapes[batch.rows[0]])
+    statement(job, form, records, batch, replaced[at])
   })
 
   prove every at, made in statements_that_fit { made.rows == packed.batches[at].rows }
   prove every made in statements_that_fit { made.has_just_its_records(records) }
-  prove if job.action == :update and job.dialect == :postgres {
-    every made in statements_that_fit { promises.mixes_no_kinds(made) }
-  } by {
-    prove every at, made in statements_that_fit { promises.mixes_no_kinds(made) } by {
-      subgroup_is_alike(made, packed.batches[at].subgroup, rows, records)
-    }
-  }
-
   prove every made in statements_that_fit { made.is_within(limits) }
   prove every made in statements_that_fit { promises.is_rightly_counted(made, job) }
 
@@ -136,7 +126,7 @@ pub fn plan(job: Job, records: [Record], limits: Limits, leave_out_needless: Boo
   prove keeps_key_order(statements_that_fit, records)
   prove has_keyless_last(statements_that_fit, records)
 
-  reported = packed.too_large.map(row => too_large(row, rows[row]))
+  reported = packed.too_large.map(row => too_large(row, rows[row].cost))
 
   // The statements list each row as often as the batches did.
   prove every row in 0..records.size {
@@ -174,56 +164,31 @@ pub fn plan(job: Job, records: [Record], limits: Limits, leave_out_needless: Boo
   Plan { statements_that_fit, too_large: reported }
 }
 
-// The template for each list of columns. A group's number is its position here.
-type Templates = Map<List<Text>, Template>
+fn rows_to_pack(
+  job: Job,
+  records: [Record],
+  measured: Measures,
+  fits: [Bool],
+  replacers: [Size?],
+) -> List<Row> {
+  proved require measured.are_of(job, records)
+  proved require fits.size == records.size and replacers.size == records.size
+  claim are_rows_of(result, job, records)
+  claim every n, row in result { row.is_replaced == (replacers[n] is not none) }
 
-// Returns a row for each record, and a template for each group.
-fn measure(job: Job, records: [Record]) -> (List<Row>, Templates) {
-  claim result.0.size == records.size
-  claim every names, form in result.1 {
-    form.head == grammar.head(job, names) and form.tail == grammar.tail(job, names)
+  groups = if kinds.must_be_apart(job) {
+    are_sent = List.filled_by(records.size, n => fits[n] and replacers[n] is none)
+    kinds.split_shapes(records, measured.shapes, are_sent)
+  } else {
+    measured.shapes
   }
 
-  claim every n, row in result.0 { is_measure_of(row, records[n], result.1) }
-
-  var rows = List<Row>(), templates = Templates()
-  for number, record in records {
-    invariant rows.size == number
-
-    group = templates.position(record.names)
-      else templates.position_or_insert(record.names, Template.new(job, record.names))
-
-    rows.push(Row {
-      group,
-      key: record.key,
-      parameters: record.values.size,
-      base_bytes: templates.value_at(group).bytes(),
-      bytes: sizes.of_row(record.values),
-      max_rows: template.max_rows(job.action, job.dialect),
-    })
-  }
-
-  (rows, templates)
-}
-
-fn mark_replaced(edit rows: [Row], replacers: [Size?]) {
-  proved require replacers.size == rows.size
-  claim every n, row in rows {
-    row == Row { ..(old rows)[n], is_replaced: replacers[n] is not none }
-  }
-
-  for number, edit row in rows { row.is_replaced = replacers[number] is not none }
-}
-
-// Marks the rows of an update on Postgres that mustn't share a statement.
-fn keep_kinds_apart(edit rows: [Row], records: [Record], limits: Limits) {
-  proved require records.size == rows.size
-  claim every n, row in rows { row == Row { ..(old rows)[n], subgroup: row.subgroup } }
-  claim are_kinds_apart(rows, records)
-
-  groups = rows.map(row => if row.is_sent(limits) { some(row.group) } else { none })
-  subgroups = kinds.subgroups(records, groups)
-  for number, edit row in rows { row.subgroup = subgroups[number] }
+  List.filled_by(records.size, n => Row {
+    group: groups[n],
+    key: records[n].key,
+    cost: measured.costs[n],
+    is_replaced: replacers[n] is not none,
+  })
 }
 
 fn statement(
@@ -253,8 +218,8 @@ fn statement(
   }
 }
 
-fn too_large(number: Size, row: Row) -> TooLarge {
-  TooLarge { row: number, parameters: row.parameters, bytes: sizes.add(row.base_bytes, row.bytes) }
+fn too_large(row: Size, cost: Cost) -> TooLarge {
+  TooLarge { row, parameters: cost.parameters, bytes: sizes.add(cost.base_bytes, cost.bytes) }
 }
 
 // The claims above are written in these terms.
@@ -315,52 +280,39 @@ spec fn has_keyless_last(made: [Statement], records: [Record]) -> Bool {
   }
 }
 
-spec fn is_measure_of(row: Row, record: Record, templates: Templates) -> Bool {
-  row.group < templates.size
-    and templates.key_at(row.group) == record.names
-    and row.key == record.key
-    and row.parameters == record.values.size
-    and row.base_bytes == templates.value_at(row.group).bytes()
-    and row.bytes == promises.row_bytes(record.values)
-}
-
-spec fn are_kinds_apart(rows: [Row], records: [Record]) -> Bool {
-  rows.size == records.size and every i, first in rows {
-    every j, second in rows {
-      if first.subgroup == second.subgroup {
-        promises.are_alike(records[i].values, records[j].values)
+spec fn are_rows_of(rows: [Row], job: Job, records: [Record]) -> Bool {
+  rows.size == records.size
+    and (every n, row in rows {
+      row.key == records[n].key and measures.is_cost_of(row.cost, job, records[n])
+    })
+    and every i, first in rows {
+      every j, second in rows {
+        if first.group == second.group { can_share(job, records[i], records[j]) }
       }
     }
-  }
 }
 
-proof fn subgroup_is_alike(made: Statement, subgroup: Size, rows: [Row], records: [Record]) {
-  require are_kinds_apart(rows, records), made.has_just_its_records(records)
-  require every n in made.rows { n < rows.size and rows[n].subgroup == subgroup }
-  claim promises.mixes_no_kinds(made)
+spec fn can_share(job: Job, first: Record, second: Record) -> Bool {
+  first.names == second.names
+    and if promises.forbids_mixed_kinds(job.action, job.dialect) {
+      promises.are_alike(first.values, second.values)
+    }
 }
 
 // A batch's totals, in terms of the statement that's made from it.
-spec fn has_totals(batch: Batch, records: [Record], templates: Templates) -> Bool {
+spec fn has_totals(batch: Batch, job: Job, records: [Record]) -> Bool {
   values = batch.rows.flat_map(row => records[row].values)
   width = records[batch.rows[0]].names.size
   batch.parameters == values.size
     and batch.bytes
-      == templates.value_at(batch.group).bytes()
+      == promises.base_bytes(job, records[batch.rows[0]].names)
         + batch.rows.size * (2 + 24 * width)
         + values.sum(value => promises.value_bytes(value))
 }
 
-proof fn totals_agree(
-  batch: Batch,
-  rows: [Row],
-  records: [Record],
-  templates: Templates,
-  limits: Limits,
-) {
-  require packing.is_sound(batch, rows, limits), rows.size == records.size
-  require every n, row in rows { is_measure_of(row, records[n], templates) }
-  claim has_totals(batch, records, templates)
+proof fn totals_agree(batch: Batch, rows: [Row], job: Job, records: [Record], limits: Limits) {
+  require packing.is_sound(batch, rows, limits), are_rows_of(rows, job, records)
+  claim has_totals(batch, job, records)
 
   rows_add_up(batch.rows, rows, records, records[batch.rows[0]].names.size)
 }
@@ -370,13 +322,13 @@ proof fn rows_add_up(numbers: [Size], rows: [Row], records: [Record], width: Int
   require every n in numbers {
     n < rows.size
       and records[n].values.size == width
-      and rows[n].parameters == width
-      and rows[n].bytes == promises.row_bytes(records[n].values)
+      and rows[n].cost.parameters == width
+      and rows[n].cost.bytes == promises.row_bytes(records[n].values)
   }
 
   spec values = numbers.flat_map(row => records[row].values)
-  claim numbers.sum(n => rows[n].parameters) == values.size
-  claim numbers.sum(n => rows[n].bytes)
+  claim numbers.sum(n => rows[n].cost.parameters) == values.size
+  claim numbers.sum(n => rows[n].cost.bytes)
     == numbers.size * (2 + 24 * width) + values.sum(value => promises.value_bytes(value))
 
   if numbers.size > 0 {

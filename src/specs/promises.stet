@@ -39,6 +39,11 @@ pub spec fn values_at(made: Statement, place: Int) -> [Value] {
   if 0 <= from <= to <= made.values.size { made.values[from..to] } else { [] }
 }
 
+// Postgres picks one type for each column of an update, so no record's value may sway another's.
+pub spec fn forbids_mixed_kinds(action: Action, dialect: Dialect) -> Bool {
+  action == :update and dialect == :postgres
+}
+
 // A plain null goes with any kind of value, a typed null with its own, and a float with a decimal.
 // That Postgres then reads each value as it would alone is left to the tests.
 pub spec fn are_one_kind(first: Value, second: Value) -> Bool {
@@ -81,7 +86,7 @@ pub spec fn value_bytes(value: Value) -> Int {
   }
 }
 
-spec fn base_bytes(job: Job, columns: [Text]) -> Int {
+pub spec fn base_bytes(job: Job, columns: [Text]) -> Int {
   grammar.head(job, columns).size + grammar.tail(job, columns).size
 }
 

@@ -1,6 +1,6 @@
 // Picks the form of statement for rows that have the same columns, and fills it with placeholders.
 import ../jobs { Job }
-import ../request { Action, Dialect }
+import ../request { Dialect }
 import ../specs/grammar
 import ./inserts
 import ./placeholders
@@ -30,8 +30,8 @@ pub fn Template.new(job: Job, columns: [Text]) -> Template {
 //
 // SQLite 3.40 takes the number of rows in a `values` list for their logarithm, and adds to it in 16
 // bits. From about 32,560 rows that overflows, and an update reads the whole table for each row.
-pub fn max_rows(action: Action, dialect: Dialect) -> Size? {
-  if action == :update and dialect == :sqlite { 30_000 } else { none }
+pub fn max_rows(job: Job) -> Size? {
+  if job.action == :update and job.dialect == :sqlite { 30_000 } else { none }
 }
 
 pub fn Template.bytes(self) -> Size { @head.size + @tail.size }

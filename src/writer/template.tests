@@ -1,3 +1,5 @@
+import ../request { Action }
+
 fn two_rows(action: Action, dialect: Dialect, columns: [Text], key: [Text] = ["id"]) -> Text {
   Template.new(Job { action, dialect, table_name: "t", key }, columns)
     .text(dialect, 2, columns.size)
