@@ -10,6 +10,7 @@ import ./src/input
 import ./src/jobs { Job }
 import ./src/needless
 import ./src/packing
+import ./src/planner
 import ./src/request
 import ./src/rule_checks
 import ./src/specs/promises
@@ -326,5 +327,5 @@ pub fn plan_with_options<T, E>(
     )
   }
 
-  statements.plan(job, checked, limits, options.leave_out_needless)
+  planner.plan(job, checked, limits, options.leave_out_needless)
 }
