@@ -282,7 +282,7 @@ pub fn plan_with_options<T, E>(
   for row, record in records {
     invariant checked.size == row
     invariant every n, done in checked {
-      identical(done, input.read_record(job, n, columns_of(records[n])))
+      input.read_record(job, n, columns_of(records[n])) returns again and identical(done, again)
     }
 
     // The invariant above calls `columns_of` again, so it only holds if that gives the same answer.

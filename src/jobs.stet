@@ -18,6 +18,11 @@ pub data Job {
 }
 
 pub fn Job.new(action: Action, target: Table, existing: Rules) -> Job {
+  claim succeeds
+    == (promises.is_good_table(action, target)
+      and promises.are_good_rules(input.read_table(action, target), existing))
+
+  claim if existing == Rules {} { never fails rule_checks.RuleProblem }
   claim if succeeds {
     result.action == action
       and promises.has_table(result, target)

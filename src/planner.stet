@@ -39,6 +39,11 @@ pub fn plan(job: Job, records: [Record], limits: Limits, leave_out_needless: Boo
     every made in result.statements_that_fit { promises.mixes_no_kinds(made) }
   }
 
+  // If every record has the version, so does every statement.
+  claim if job.version is some(version) and every record in records { record.names.has(version) } {
+    every made in result.statements_that_fit { made.columns.has(version) }
+  }
+
   claim keeps_key_order(result.statements_that_fit, records)
   claim has_keyless_last(result.statements_that_fit, records)
 
