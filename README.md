@@ -249,7 +249,7 @@ That a record's size adds up to no more than 64 PiB. The package's only other `p
 - That no size of update makes SQLite far slower, apart from the small ones under [Limits](#limits). test/sqlite_speed.py counts its steps for updates of 156 to over 100,000 rows, with and without an index. Only SQLite 3.40 and Postgres 15 have been tried.
 - That each needless record is left out, apart from the cases above, that it's replaced by the first record that can, that the one which may add its row is sent, and that the rest make the statements that they would by themselves. tests/needless_records.tests compares random plans with a plain version's. On both databases, each table ends as if every record had been run.
 - Which keys count as the same without being identical, as `7` and `"7.0"` do, and that other keys don't.
-- That each record goes in the first statement that can take it, whatever its key looks like, which keeps the statements few. tests/update_order.tests compares random updates on Postgres with a plain version's, and with upserts. Only the search for free space is proved.
+- That each record goes in the first statement that can take it, whatever its key looks like, which keeps the statements few. tests/gathering.tests compares random updates on Postgres with a plain version's, and with upserts. Only the search for free space is proved.
 - That 32 bytes cover the text of a Bool, a number, a time or an interval.
 - That `pieces()` splits a statement at its placeholders.
 - That your function is called once for each record, in order.

@@ -1,16 +1,13 @@
+import ./tests/helpers { roomy, rows_of }
+
 data Member { id: Int, name: Text? = none }
 
 const members = Table { dialect: :postgres, name: "member", key: ["id"] }
-const roomy = Limits { max_parameters: 65_535, max_bytes: 10_000_000 }
 
 fn columns_of(member: Member) -> List<Column> {
   var columns: List<Column> = [("id", :int(member.id))]
   if member.name is some(name) { columns.push(("name", :text(name))) }
   columns
-}
-
-fn rows_of(planned: Plan) -> List<List<Size>> {
-  planned.statements_that_fit.map(statement => statement.rows)
 }
 
 expect plan(:upsert, members, List<Member>(), columns_of, roomy).statements().is_empty()

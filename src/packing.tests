@@ -1,4 +1,4 @@
-const roomy = Limits { max_parameters: 1_000_000, max_bytes: 1_000_000 }
+import /tests/helpers { roomy }
 
 fn row(key: Str?, group: Size = 0, bytes: Size = 1) -> Row {
   Row { group, key, cost: Cost { parameters: group + 1, base_bytes: group + 2, bytes } }

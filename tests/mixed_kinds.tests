@@ -1,20 +1,18 @@
 // Which kinds of value share a statement. postgres.tests runs such plans.
-import bulkwrite { Action, Column, Dialect, Limits, Options, Table, Value }
+import bulkwrite { Action, Dialect, Limits, Value }
+import ./helpers { planned, roomy, rows_of, setting }
 
-// Returns the rows of each statement. Each record is a key and a value.
-fn rows_of(
-  records: [(Int, Value)],
+// Returns the rows of each statement, for records that are each a key and a value. So that some
+// aren't sent, needless ones are left out, and the limit is low.
+fn rows_sent(
+  pairs: [(Int, Value)],
   action: Action = :update,
   dialect: Dialect = :postgres,
 ) -> List<List<Size>> {
-  target = Table { dialect, name: "t", key: ["k"] }
-  limits = Limits { max_parameters: 65_535, max_bytes: 2000 }
-  options = Options { leave_out_needless: action != :insert }
-  plan = bulkwrite.plan_with_options(action, target, records, columns_of, limits, options)
-  plan.statements_that_fit.map(made => made.rows)
+  records = pairs.map(((k, value)) => setting(:int(k), value))
+  limits = Limits { ..roomy, max_bytes: 2000 }
+  rows_of(planned(action, dialect, records, limits: limits, leave_out_needless: action != :insert))
 }
-
-fn columns_of(record: (Int, Value)) -> List<Column> { [("k", :int(record.0)), ("a", record.1)] }
 
 test "only an update on Postgres keeps kinds apart" {
   action = each(Action.all)
@@ -26,7 +24,7 @@ test "only an update on Postgres keeps kinds apart" {
     (4, :null_of(:int)),
   ]
   is_split = action == :update and dialect == :postgres
-  expect rows_of(records, action, dialect)
+  expect rows_sent(records, action, dialect)
     == if is_split { [[0, 2], [1, 3]] } else { [[0, 1, 2, 3]] }
 }
 
@@ -43,11 +41,11 @@ test "a null isn't a mix if it's plain, or of its column's own kind" {
   ]
 
   for (value, null) in pairs {
-    expect rows_of([(1, :null), (2, null), (3, value), (4, :null)]) == [[0, 1, 2, 3]]
+    expect rows_sent([(1, :null), (2, null), (3, value), (4, :null)]) == [[0, 1, 2, 3]]
   }
 }
 
 test "a record that isn't sent doesn't make a mix" {
-  expect rows_of([(1, :text("replaced")), (1, :null), (2, :int(1))]) == [[1, 2]]
-  expect rows_of([(1, :text("large".repeat(1000))), (2, :null), (3, :int(1))]) == [[1, 2]]
+  expect rows_sent([(1, :text("replaced")), (1, :null), (2, :int(1))]) == [[1, 2]]
+  expect rows_sent([(1, :text("large".repeat(1000))), (2, :null), (3, :int(1))]) == [[1, 2]]
 }

@@ -1,22 +1,18 @@
 // Which records a plan leaves out. postgres.tests and test/sqlite.py run such plans.
 import bulkwrite {
-  Action, Column, Dialect, Limits, NeedlessInsert, Options, Plan, Rule, Rules, Statement, Table,
-  TooLarge, Value,
+  Action, Column, Dialect, Limits, NeedlessInsert, Plan, Rule, Rules, Statement, TooLarge, Value,
 }
+import ./helpers { named, planned, roomy }
 
-const roomy = Limits { max_parameters: 32_766, max_bytes: 10_000_000 }
-const leave_out = Options { leave_out_needless: true }
-
-// The test that calls this is run for each database.
-fn planned(
+// Plans with the option. The test that calls this is run for each database.
+fn thinned(
   action: Action,
   records: [List<Column>],
-  options: Options = leave_out,
+  existing: Rules = Rules {},
   limits: Limits = roomy,
   key: List<Text> = ["id"],
 ) -> Plan {
-  target = Table { dialect: each(Dialect.all), name: "t", key }
-  bulkwrite.plan_with_options(action, target, records, record => record, limits, options)
+  planned(action, each(Dialect.all), records, existing, limits, leave_out_needless: true, key: key)
 }
 
 // Each statement's rows, and those that it replaces.
@@ -26,38 +22,37 @@ fn listed(plan: Plan) -> Text {
 
 fn keyed(id: Value, name: Str) -> List<Column> { [("id", id), ("name", :text(name))] }
 
-fn named(id: Int, name: Str) -> List<Column> { keyed(:int(id), name) }
-
-fn member(id: Int, name: Str, city: Value) -> List<Column> { named(id, name) + [("city", city)] }
+fn resident(id: Int, name: Str, city: Value) -> List<Column> { named(id, name, [("city", city)]) }
 
 test "only the last write to each row is sent, if that's asked for" {
   records = [named(1, "Ann"), named(2, "Bo"), named(1, "Anna"), named(1, "Annie")]
-  plan = planned(:upsert, records)
+  plan = thinned(:upsert, records)
   expect listed(plan) == "[1, 3] for [0, 2]"
   expect plan.statements()[0].values == [:int(2), :text("Bo"), :int(1), :text("Annie")]
-  expect listed(planned(:upsert, records, Options {})) == "[0, 1] for [], [2] for [], [3] for []"
+  expect listed(planned(:upsert, each(Dialect.all), records))
+    == "[0, 1] for [], [2] for [], [3] for []"
 }
 
 test "a later record may give more columns, even as null, but not fewer" {
   records = [
     named(1, "Ann"),
-    member(1, "Anna", :null),
-    member(2, "Bob", :text("Oslo")),
+    resident(1, "Anna", :null),
+    resident(2, "Bob", :text("Oslo")),
     named(2, "Bobby"),
   ]
-  expect listed(planned(:update, records)) == "[1, 2] for [0], [3] for []"
+  expect listed(thinned(:update, records)) == "[1, 2] for [0], [3] for []"
 }
 
 test "a record is replaced by the first later one that overwrites it and is sent" {
   aged = named(1, "d") + [("age", :int(30))]
-  records = [named(1, "a"), named(1, "b"), member(1, "c", :text("Oslo")), aged]
-  expect listed(planned(:upsert, records)) == "[2] for [0, 1], [3] for []"
+  records = [named(1, "a"), named(1, "b"), resident(1, "c", :text("Oslo")), aged]
+  expect listed(thinned(:upsert, records)) == "[2] for [0, 1], [3] for []"
 }
 
 test "a record that only two later ones overwrite between them is sent" {
   moved: List<Column> = [("id", :int(1)), ("city", :text("Rome"))]
-  records = [member(1, "Ann", :text("Oslo")), named(1, "Anna"), moved]
-  expect listed(planned(:update, records)) == "[0] for [], [1] for [], [2] for []"
+  records = [resident(1, "Ann", :text("Oslo")), named(1, "Anna"), moved]
+  expect listed(thinned(:update, records)) == "[0] for [], [1] for [], [2] for []"
 }
 
 test "the whole key counts, and a replaced record takes no parameters" {
@@ -65,28 +60,28 @@ test "the whole key counts, and a replaced record takes no parameters" {
     ((team, note)) => keyed(:int(1), note) + [("team", :text(team))]
   )
   plan =
-    planned(:upsert, records, limits: Limits { ..roomy, max_parameters: 3 }, key: ["team", "id"])
+    thinned(:upsert, records, limits: Limits { ..roomy, max_parameters: 3 }, key: ["team", "id"])
   expect listed(plan) == "[1] for [], [2] for [0]"
 }
 
 test "a record that's too large is reported, and neither is replaced nor replaces" {
   small = Limits { ..roomy, max_bytes: 500 }
   long = named(1, "a".repeat(1000))
-  first = planned(:upsert, [long, named(1, "Ann")], limits: small)
+  first = thinned(:upsert, [long, named(1, "Ann")], limits: small)
   expect first.too_large.map(large => large.row) == [0] and listed(first) == "[1] for []"
 
-  last = planned(:upsert, [named(1, "Al"), long, named(1, "Ann"), long], limits: small)
+  last = thinned(:upsert, [named(1, "Al"), long, named(1, "Ann"), long], limits: small)
   expect last.too_large.map(large => large.row) == [1, 3] and listed(last) == "[2] for [0]"
 }
 
 test "an insert can't leave out records, even if it has none" {
-  expect planned(:insert, []) fails NeedlessInsert {}
+  expect thinned(:insert, []) fails NeedlessInsert {}
   expect "{NeedlessInsert {}}" == "an insert overwrites nothing, so none of its records is needless"
 }
 
 test "a bad record fails the plan, though a later one would replace it" {
   twice = named(1, "Al") + [("name", :text("Alf"))]
-  expect planned(:upsert, [twice, named(1, "Ann")]) fails :repeated_column(0, "name")
+  expect thinned(:upsert, [twice, named(1, "Ann")]) fails :repeated_column(0, "name")
 }
 
 test "keys that only some columns find equal don't replace each other" {
@@ -101,28 +96,26 @@ test "keys that only some columns find equal don't replace each other" {
   ]
 
   (first, second) = each(pairs)
-  plan = planned(each(Action.upsert, Action.update), [keyed(first, "x"), keyed(second, "y")])
+  plan = thinned(each(Action.upsert, Action.update), [keyed(first, "x"), keyed(second, "y")])
   expect listed(plan) == "[0] for [], [1] for []"
 }
 
 test "a key of any kind is for one row, unless it's null or NaN" (id: Value) {
   is_unsure = id is :null | :null_of(_) or (id is :float(number) and number.is_nan())
-  plan = planned(:upsert, [keyed(id, "x"), keyed(id, "y")])
+  plan = thinned(:upsert, [keyed(id, "x"), keyed(id, "y")])
   expect plan.statements().flat_map(made => made.replaces) == if is_unsure { [] } else { [0] }
 }
 
 // In a column that ignores case, the row would otherwise be added as "A".
 test "an upsert still adds its row with the first spelling of the key" {
   records = ["a", "a", "A", "a", "A", "a"].map(id => keyed(:text(id), "x"))
-  expect listed(planned(:upsert, records)) == "[1] for [0], [2] for [], [4] for [], [5] for [3]"
-  expect listed(planned(:update, records)) == "[4] for [2], [5] for [0, 1, 3]"
+  expect listed(thinned(:upsert, records)) == "[1] for [0], [2] for [], [4] for [], [5] for [3]"
+  expect listed(thinned(:update, records)) == "[4] for [2], [5] for [0, 1, 3]"
 }
 
 fn counted(id: Int, hits: Int) -> List<Column> { named(id, "x") + [("hits", :int(hits))] }
 
-fn with_rule(rule: Rule) -> Options {
-  Options { ..leave_out, existing: Rules { columns: [("hits", rule)] } }
-}
+fn with_rule(rule: Rule) -> Rules { Rules { columns: [("hits", rule)] } }
 
 test "nothing is replaced with skip or a version" {
   (action, existing) = each(
@@ -131,22 +124,22 @@ test "nothing is replaced with skip or a version" {
     (Action.update, Rules { version: "hits" }),
   )
 
-  plan = planned(action, [counted(1, 9), counted(1, 10)], Options { ..leave_out, existing })
+  plan = thinned(action, [counted(1, 9), counted(1, 10)], existing)
   expect listed(plan) == "[0] for [], [1] for []"
 }
 
 test "a record that gives a column with a rule is sent, and others are still replaced" {
   records = [counted(1, 1), named(1, "a"), counted(1, 2), named(2, "b"), named(2, "c")]
-  plan = planned(each(Action.upsert, Action.update), records, with_rule(each(Rule.all)))
+  plan = thinned(each(Action.upsert, Action.update), records, with_rule(each(Rule.all)))
   expect listed(plan) == "[0] for [], [2] for [1], [4] for [3]"
 }
 
 // If hits defaults to 100 and is added to, the row would otherwise end with 1 and not 101.
 test "an upsert still adds its row with the default that a rule starts from" {
   records = [named(1, "a"), named(1, "b"), counted(1, 1), named(1, "c"), named(1, "d")]
-  options = with_rule(each(Rule.all))
-  expect listed(planned(:upsert, records, options)) == "[1] for [0], [2] for [], [4] for [3]"
-  expect listed(planned(:update, records, options)) == "[2] for [0, 1], [4] for [3]"
+  existing = with_rule(each(Rule.all))
+  expect listed(thinned(:upsert, records, existing)) == "[1] for [0], [2] for [], [4] for [3]"
+  expect listed(thinned(:update, records, existing)) == "[2] for [0, 1], [4] for [3]"
 }
 
 type Few = Int where 0 <= it <= 3
@@ -201,29 +194,16 @@ test "the plan is that of the records that the plain version sends" (
   has_rule: Bool,
 ) {
   action = each(Action.upsert, Action.update)
-  target = Table { dialect: each(Dialect.all), name: "t", key: ["id"] }
+  dialect = each(Dialect.all)
   limits = Limits { max_parameters: each(7, 100), max_bytes: 2000 }
-  options = if has_rule { with_rule(:add) } else { leave_out }
-  plan = bulkwrite.plan_with_options(
-    action,
-    target,
-    writes,
-    write => write.columns(action),
-    limits,
-    options,
-  )
+  existing = if has_rule { with_rule(:add) } else { Rules {} }
+  records = writes.map(write => write.columns(action))
+  plan = planned(action, dialect, records, existing, limits, leave_out_needless: true)
 
   replacers = plain_replacers(action, writes, has_rule)
   all = List.filled_by(writes.size, n => Size(n))
   sent = all.filter(row => replacers[row] is none)
-  alone = bulkwrite.plan_with_rules(
-    action,
-    target,
-    sent,
-    row => writes[row].columns(action),
-    limits,
-    options.existing,
-  )
+  alone = planned(action, dialect, sent.map(row => records[row]), existing, limits)
   expect plan.too_large == alone.too_large.map(large => TooLarge { ..large, row: sent[large.row] })
   expect plan.statements_that_fit == alone.statements_that_fit.map(made => {
     rows = made.rows.map(at => sent[at])
@@ -240,10 +220,10 @@ test "50,000 upserts of 500 rows, or of one, take one statement" {
   ids = each(500, 1)
   others = List<Column>.filled_by(8, n => ("c{n}", :int(n)))
   records = List.filled_by(50_000, n => named(n % ids, "Ann") + others)
-  [made] = planned(:upsert, records).statements() else panic("there isn't just one statement")
+  [made] = thinned(:upsert, records).statements() else panic("there isn't just one statement")
   expect made.rows == List.filled_by(ids, n => Size(50_000 - ids + n))
   expect made.replaces == List.filled_by(50_000 - ids, n => Size(n))
   if ids == 500 {
-    expect planned(:upsert, records, Options {}).statements().size == 100
+    expect planned(:upsert, each(Dialect.all), records).statements().size == 100
   }
 }

@@ -8,6 +8,7 @@ import sql { NullOf, Sql }
 import time
 import server/db
 import server/test_db
+import ./helpers { member, members, named, planned, roomy, rows_of, setting }
 import ./one_at_a_time { Cells }
 
 with fake_net.Network = test_db.network(),
@@ -148,8 +149,8 @@ fn contents(schema: Str, name: Str) -> List<Text> {
 fn check(sender: Sender, action: Action, name: Str, records: [List<Column>], limits: Limits) {
   create_tables(name)
   target = Table { dialect: :postgres, schema: "shop", name, key: ["shop", "id"] }
-  planned = bulkwrite.plan(action, target, records, record => record, limits)
-  for statement in planned.statements() { send(sender, statement) }
+  plan = bulkwrite.plan(action, target, records, record => record, limits)
+  for statement in plan.statements() { send(sender, statement) }
   for record in records { write_one(action, name, record) }
   expect contents("shop", name) == contents("plain", name)
 }
@@ -183,8 +184,6 @@ fn random_records(edit rng: random.Rng, action: Action, columns: [Column]) -> Li
 
   records
 }
-
-const roomy = Limits { max_parameters: 65_535, max_bytes: 10_000_000 }
 
 test "a plan leaves the table as writing one record at a time does" {
   set_time_limit(120s)
@@ -224,7 +223,7 @@ test "Postgres takes a statement that has all 65,535 parameters" {
     target = Table { dialect: :postgres, name: "wide", key: ["id"] }
     ids = List.filled_by(21_846, id => id)
     for round, action in Action.all {
-      planned = bulkwrite.plan(
+      plan = bulkwrite.plan(
         action,
         target,
         ids,
@@ -232,8 +231,8 @@ test "Postgres takes a statement that has all 65,535 parameters" {
         roomy,
       )
 
-      expect planned.statements().map(statement => statement.values.size) == [65_535, 3]
-      for statement in planned.statements() { send(:in_pieces, statement) }
+      expect plan.statements().map(statement => statement.values.size) == [65_535, 3]
+      for statement in plan.statements() { send(:in_pieces, statement) }
       expect select("select count(*) from wide where a = id + {round} and b = -id") == ["21846"]
     }
   })
@@ -244,8 +243,8 @@ test "a record that has no columns gets every default" {
     execute(create_run)
     execute("create table visit (id serial, place text default 'home')")
     target = Table { dialect: :postgres, name: "visit", key: [] }
-    planned = bulkwrite.plan(:insert, target, [1, 2], _ => [], roomy)
-    for statement in planned.statements() { send(:as_written, statement) }
+    plan = bulkwrite.plan(:insert, target, [1, 2], _ => [], roomy)
+    for statement in plan.statements() { send(:as_written, statement) }
     expect select("select visit::text from visit order by id") == ["(1,home)", "(2,home)"]
   })
 }
@@ -259,8 +258,8 @@ test "a large float and the number that it's sent as are one key" {
       [("id", :int(106923238089316370)), ("n", :int(2))],
     ]
 
-    planned = bulkwrite.plan(:upsert, target, records, record => record, roomy)
-    for statement in planned.statements() { send(:in_pieces, statement) }
+    plan = bulkwrite.plan(:upsert, target, records, record => record, roomy)
+    for statement in plan.statements() { send(:in_pieces, statement) }
     expect select("select post::text from post") == ["(106923238089316370,2)"]
   })
 }
@@ -292,9 +291,9 @@ test "the later write to a key wins, however each gives it" {
       for statement in insert.statements() { send(:in_pieces, statement) }
       for action in [Action.update, Action.upsert] {
         writes = [(first, 1), (second, 2)]
-        planned =
+        plan =
           bulkwrite.plan(action, target, writes, ((id, n)) => [("id", id), ("n", :int(n))], roomy)
-        for statement in planned.statements() { send(:in_pieces, statement) }
+        for statement in plan.statements() { send(:in_pieces, statement) }
         expect (kind, select("select n from {target.name}")) == (kind, ["2"])
       }
     }
@@ -305,8 +304,8 @@ test "the later write to a key wins, however each gives it" {
 test "a value never shares a statement with its own text" (value: Value) {
   text = as_argument(value) else return
   target = Table { dialect: :postgres, name: "keyed", key: ["id"] }
-  planned = bulkwrite.plan(:upsert, target, [value, :text(text)], id => [("id", id)], roomy)
-  expect planned.statements().map(statement => statement.rows) == [[0], [1]]
+  plan = bulkwrite.plan(:upsert, target, [value, :text(text)], id => [("id", id)], roomy)
+  expect plan.statements().map(statement => statement.rows) == [[0], [1]]
 }
 
 // The database checks the row that it would add before it looks for one to update.
@@ -343,20 +342,12 @@ fn written(
 ) -> Text {
   target = Table { dialect: :postgres, name: "t", key: [records[0][0].0] }
   options = Options { existing, leave_out_needless }
-  planned = bulkwrite.plan_with_options(action, target, records, record => record, roomy, options)
-  for statement in planned.statements() { send(sender, statement) }
+  plan = bulkwrite.plan_with_options(action, target, records, record => record, roomy, options)
+  for statement in plan.statements() { send(sender, statement) }
   select("select t::text from t order by t").join(" ")
 }
 
 const member_columns = "id integer primary key, name text not null unique, created integer not null"
-
-fn member(id: Int, name: Str, created: Int) -> List<Column> {
-  [("id", :int(id)), ("name", :text(name)), ("created", :int(created))]
-}
-
-fn members() -> List<List<Column>> {
-  [member(1, "Anna", 2027), member(2, "Bo", 2027), member(2, "Bob", 2028)]
-}
 
 test "with skip the first write to a key wins, and another unique column can still clash" {
   sender = each(Sender.all)
@@ -379,7 +370,7 @@ test "with skip, if the first write to a key is too large, the next one wins" {
   test_db.connect(f: connection => with db.Pool = db.new_pool(), db.Db = connection {
     execute(create_run)
     execute("create table t (k int primary key, name text)")
-    planned = bulkwrite.plan_with_rules(
+    plan = bulkwrite.plan_with_rules(
       :upsert,
       Table { dialect: :postgres, name: "t", key: ["k"] },
       ["a".repeat(1000), "Ann", "Anna"],
@@ -388,9 +379,9 @@ test "with skip, if the first write to a key is too large, the next one wins" {
       Rules { skip: true },
     )
 
-    expect planned.too_large.map(large => large.row) == [0]
-    expect planned.statements_that_fit.map(made => made.rows) == [[1], [2]]
-    for statement in planned.statements_that_fit { send(sender, statement) }
+    expect plan.too_large.map(large => large.row) == [0]
+    expect plan.statements_that_fit.map(made => made.rows) == [[1], [2]]
+    for statement in plan.statements_that_fit { send(sender, statement) }
     expect select("select t::text from t") == ["(1,Ann)"]
   })
 }
@@ -530,7 +521,7 @@ test "a version is compared as its column would store it, even if that rounds it
       execute("create table {target.name} (id integer primary key, target {kind}, n integer)")
       execute("insert into {target.name} values (1, '{stored}', 0)")
       writes = [(no_greater, 1), (greater, 10), (greater, 100)]
-      planned = bulkwrite.plan_with_rules(
+      plan = bulkwrite.plan_with_rules(
         action,
         target,
         writes,
@@ -538,7 +529,7 @@ test "a version is compared as its column would store it, even if that rounds it
         roomy,
         existing,
       )
-      for statement in planned.statements() { send(sender, statement) }
+      for statement in plan.statements() { send(sender, statement) }
       expect (kind, select("select n from {target.name}")) == (kind, ["10"])
     }
   })
@@ -618,8 +609,8 @@ fn check_rules(edit rng: random.Rng, sender: Sender, action: Action, name: Str, 
 
     limits = Limits { ..roomy, max_parameters: [8, 65_535][rng.below(2)] }
     options = Options { ..given, existing }
-    planned = bulkwrite.plan_with_options(step, target, records, record => record, limits, options)
-    for statement in planned.statements() { send(sender, statement) }
+    plan = bulkwrite.plan_with_options(step, target, records, record => record, limits, options)
+    for statement in plan.statements() { send(sender, statement) }
     expect select("select found::text from {name} as found order by id")
       == rows.keys().sorted().map(id => as_row(id, rows[id]))
   }
@@ -652,7 +643,7 @@ test "Postgres takes all 65,535 parameters with rules too" {
     ids = List.filled_by(21_845, id => id)
     for round, action in [Action.upsert, Action.upsert, Action.update] {
       // Only odd ids have a new version in each round.
-      planned = bulkwrite.plan_with_rules(
+      plan = bulkwrite.plan_with_rules(
         action,
         target,
         ids,
@@ -660,8 +651,8 @@ test "Postgres takes all 65,535 parameters with rules too" {
         roomy,
         existing,
       )
-      expect planned.statements().map(statement => statement.values.size) == [65_535]
-      send(:in_pieces, planned.statements()[0])
+      expect plan.statements().map(statement => statement.values.size) == [65_535]
+      send(:in_pieces, plan.statements()[0])
       expect select("select count(*) from wide where n = 1 + id % 2 * {round}") == ["21845"]
     }
   })
@@ -680,11 +671,6 @@ test "an upsert can't add an amount that a new row couldn't hold, while an updat
     expect select("select t::text from t") == ["(1,10)"]
     expect written(:in_pieces, :update, existing, [hit(1, :int(-3))]) == "(1,7)"
   })
-}
-
-fn named(id: Int, name: Str, others: List<Column> = []) -> List<Column> {
-  given: List<Column> = [("id", :int(id)), ("name", :text(name))]
-  given + others
 }
 
 test "needless records are left out, so a constraint never sees them" {
@@ -742,8 +728,6 @@ test "each row ends the same when needless records are left out, under any rules
   })
 }
 
-fn setting(k: Value, a: Value) -> List<Column> { [("k", k), ("a", a)] }
-
 test "a text's offset is ignored in a timestamp, even beside a time" {
   other = each(Value.time(Moment.epoch()), Value.null_of(:time))
   test_db.connect(f: connection => with db.Pool = db.new_pool(), db.Db = connection {
@@ -799,16 +783,16 @@ fn outcomes(values: [Value]) -> (List<Text?>, List<List<Size>>) {
   execute("update t set a = null")
   target = Table { dialect: :postgres, name: "t", key: ["k"] }
   ids = List.filled_by(values.size, id => id)
-  planned = bulkwrite.plan(:update, target, ids, id => setting(:int(id), values[id]), roomy)
+  plan = bulkwrite.plan(:update, target, ids, id => setting(:int(id), values[id]), roomy)
   var refused = List<Size>()
-  for statement in planned.statements() {
+  for statement in plan.statements() {
     send(:in_pieces, statement) catch error.Error(_) { refused.extend(statement.rows) }
   }
 
   stored = select("select coalesce(a::text, 'null') from t order by k")
   (
     List<Text?>.filled_by(values.size, id => if refused.has(id) { none } else { stored[id] }),
-    planned.statements().map(statement => statement.rows),
+    plan.statements().map(statement => statement.rows),
   )
 }
 
@@ -850,7 +834,7 @@ test "an update is refused if two of a statement's records match one row" {
     create_example("k {kind} primary key, a int", "('{first}', 0)")
     records = [setting(:text(first), :int(1)), setting(:text(second), :int(2))]
     existing = each(Rules {}, Rules { columns: [("a", :add)] })
-    expect planned_rows(:update, records) == [[0, 1]]
+    expect rows_of(planned(:update, :postgres, records)) == [[0, 1]]
     expect written(sender, :update, existing, records) fails error.Error { code: "21000", .. }
     expect select("select a from t") == ["0"]
   })
@@ -858,7 +842,7 @@ test "an update is refused if two of a statement's records match one row" {
 
 // An update of two times on one day. The first is for the id 1.
 fn same_day_update(second_id: Int) -> Statement {
-  planned = bulkwrite.plan(
+  plan = bulkwrite.plan(
     :update,
     Table { dialect: :postgres, name: "t", key: ["id", "day"] },
     [(1, "2027-01-07T09:00:00Z", 1), (second_id, "2027-01-07T10:00:00Z", 2)],
@@ -866,8 +850,8 @@ fn same_day_update(second_id: Int) -> Statement {
     roomy,
   )
 
-  expect planned.statements().size == 1
-  planned.statements()[0]
+  expect plan.statements().size == 1
+  plan.statements()[0]
 }
 
 test "it's only refused if they match in every column of the key" {
@@ -891,7 +875,7 @@ test "null keys are kept apart and in order, for an index that finds them equal"
     [("k", :null), ("n", :int(3))],
   ]
 
-  expect planned_rows(:upsert, records) == [[0, 1], [2]]
+  expect rows_of(planned(:upsert, :postgres, records)) == [[0, 1], [2]]
   test_db.connect(f: connection => with db.Pool = db.new_pool(), db.Db = connection {
     execute(create_run)
     execute("create table t (k int unique nulls not distinct, n int)")
@@ -909,8 +893,8 @@ test "it isn't refused if they match no row, or if one record matches two" {
 
     execute("create table twice as select 'a' as k, 0 as a from generate_series(1, 2)")
     target = Table { dialect: :postgres, name: "twice", key: ["k"] }
-    planned = bulkwrite.plan(:update, target, ["a"], key => setting(:text(key), :int(1)), roomy)
-    send(sender, planned.statements()[0])
+    plan = bulkwrite.plan(:update, target, ["a"], key => setting(:text(key), :int(1)), roomy)
+    send(sender, plan.statements()[0])
     expect select("select twice::text from twice") == ["(a,1)", "(a,1)"]
   })
 }
@@ -927,10 +911,9 @@ test "50,000 times as keys still take two statements, and neither is refused" {
     start = time.parse("2027-01-07T00:00:00Z") else panic("that's a time")
     records = List.filled_by(50_000, n => setting(:text(time.format(start + 1s * n)), :int(1)))
     target = Table { dialect: :postgres, name: "t", key: ["k"] }
-    limits = Limits { ..roomy, max_bytes: 4_000_000 }
-    planned = bulkwrite.plan(:update, target, records, record => record, limits)
-    expect planned.statements().size == 2
-    for statement in planned.statements() { send(:in_pieces, statement) }
+    plan = bulkwrite.plan(:update, target, records, record => record, roomy)
+    expect plan.statements().size == 2
+    for statement in plan.statements() { send(:in_pieces, statement) }
     expect select("select count(*) from t where a = 1") == ["50000"]
   })
 }
@@ -944,17 +927,16 @@ test "50,000 pages that each get one of two columns are updated by their URLs in
       """)
 
     target = Table { dialect: :postgres, name: "t", key: ["k"] }
-    limits = Limits { ..roomy, max_bytes: 4_000_000 }
-    planned = bulkwrite.plan(
+    plan = bulkwrite.plan(
       :update,
       target,
       List.filled_by(50_000, n => n),
       n => [("k", :text("https://example.org/item/{n}")), (["a", "b"][n % 2], :int(1))],
-      limits,
+      roomy,
     )
 
-    expect planned.statements().size == 2
-    for statement in planned.statements() { send(:in_pieces, statement) }
+    expect plan.statements().size == 2
+    for statement in plan.statements() { send(:in_pieces, statement) }
     expect select("select (sum(a), sum(b))::text from t") == ["(25000,25000)"]
     expect select("select count(*) from t where b = right(k, 1)::int % 2 and a = 1 - b")
       == ["50000"]
@@ -974,20 +956,11 @@ fn create_days() {
   create_example("k date primary key, a int, b int", "('2027-01-06', 0, 0), ('2027-01-07', 0, 0)")
 }
 
-// Returns the rows of each statement. The key is `k`.
-fn planned_rows(action: Action, records: [List<Column>]) -> List<List<Size>> {
-  target = Table { dialect: :postgres, name: "t", key: ["k"] }
-  bulkwrite
-    .plan(action, target, records, record => record, roomy)
-    .statements()
-    .map(made => made.rows)
-}
-
 test "if a key is given in one form, a write doesn't overtake an earlier one to its row" {
   sender = each(Sender.all)
   action = each(Action.update, Action.upsert)
   records = daily_records("2027-01-07", "2027-01-07")
-  expect planned_rows(action, records) == [[0], [1], [2]]
+  expect rows_of(planned(action, :postgres, records)) == [[0], [1], [2]]
   test_db.connect(f: connection => with db.Pool = db.new_pool(), db.Db = connection {
     create_days()
     expect written(sender, action, Rules {}, records) == "(2027-01-06,9,0) (2027-01-07,2,1)"
@@ -1000,7 +973,7 @@ test "if only the column finds two keys equal, the earlier write can win, but bo
   action = each(Action.update, Action.upsert)
   (existing, a) = each((Rules {}, 1), (Rules { columns: [("a", :add)] }, 3))
   records = daily_records("2027-01-07T09:00:00Z", "2027-01-07T10:00:00Z")
-  expect planned_rows(action, records) == [[0, 2], [1]]
+  expect rows_of(planned(action, :postgres, records)) == [[0, 2], [1]]
   test_db.connect(f: connection => with db.Pool = db.new_pool(), db.Db = connection {
     create_days()
     expect written(sender, action, existing, records) == "(2027-01-06,9,0) (2027-01-07,{a},1)"
@@ -1057,9 +1030,9 @@ fn check_spellings(edit rng: random.Rng, spellings: [List<Text>]) -> Bool {
   target = Table { dialect: :postgres, name: "t", key: ["k"] }
   limits = Limits { ..roomy, max_parameters: [4, 8, 65_535][rng.below(3)] }
   options = Options { existing, leave_out_needless: rng.below(4) == 0 }
-  planned = bulkwrite.plan_with_options(:update, target, records, record => record, limits, options)
+  plan = bulkwrite.plan_with_options(:update, target, records, record => record, limits, options)
   var was_taken = true
-  for statement in planned.statements() {
+  for statement in plan.statements() {
     has_clash = statement.rows.any(
       row => statement.rows.count(other => ids[other] == ids[row]) > 1
         and not one_at_a_time.is_too_old(existing, rows[ids[row]], changes[row])

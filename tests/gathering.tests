@@ -1,31 +1,26 @@
-// Which of an update's records share statements on Postgres. postgres.tests runs such plans.
-import bulkwrite { Action, Column, Dialect, Limits, Table, Value }
+// Which records are gathered in one statement, above all in an update on Postgres. postgres.tests
+// runs such plans.
+import bulkwrite { Action, Column, Dialect, Limits, Value }
 import time
 import /src/kinds
+import ./helpers { planned, roomy, rows_of, setting }
 
 // Returns the rows of each statement. The key is all of a record's columns but the last.
-fn rows_of(
+fn gathered(
   records: [List<Column>],
   action: Action = :update,
   dialect: Dialect = :postgres,
-  max_parameters: Size = 65_535,
+  max_parameters: Size = roomy.max_parameters,
 ) -> List<List<Size>> {
   first = records.first() else return []
   key = first[..first.size - 1].map(column => column.0)
-  target = Table { dialect, name: "t", key }
-  limits = Limits { max_parameters, max_bytes: 4_000_000 }
-  bulkwrite
-    .plan(action, target, records, record => record, limits)
-    .statements()
-    .map(made => made.rows)
+  plan = planned(action, dialect, records, limits: Limits { ..roomy, max_parameters }, key: key)
+  expect plan.too_large.is_empty()
+  rows_of(plan)
 }
 
 fn write(id: Str, day: Int, column: Str) -> List<Column> {
   [("id", :text(id)), ("day", :text("2027-01-{day.zero_pad(2)}")), (column, :int(1))]
-}
-
-fn setting(k: Value, column: Str, value: Value = :int(1)) -> List<Column> {
-  [("k", k), (column, value)]
 }
 
 type KeyStyle = url | name | code | product_number | ten_digits | time_text
@@ -45,7 +40,7 @@ fn KeyStyle.key(self, n: Int) -> Value {
 }
 
 fn expect_even_then_odd(records: [List<Column>]) {
-  statements = rows_of(records)
+  statements = gathered(records)
   expect statements.size == 2
   for first, rows in statements {
     expect rows == List.filled_by(records.size / 2, n => Size(first + 2 * n))
@@ -55,40 +50,42 @@ fn expect_even_then_odd(records: [List<Column>]) {
 test "50,000 records that each give one of two columns take two statements" {
   set_time_limit(120s)
   style = each(KeyStyle.all)
-  expect_even_then_odd(List.filled_by(50_000, n => setting(style.key(n), ["a", "b"][n % 2])))
+  expect_even_then_odd(
+    List.filled_by(50_000, n => setting(style.key(n), :int(1), ["a", "b"][n % 2]))
+  )
 }
 
 test "so do 50,000 that each give one of two kinds of value" {
   set_time_limit(120s)
   values: List<Value> = [:int(10), :float(10.5)]
-  expect_even_then_odd(List.filled_by(50_000, n => setting(:text("Shop {n}"), "a", values[n % 2])))
+  expect_even_then_odd(List.filled_by(50_000, n => setting(:text("Shop {n}"), values[n % 2], "a")))
 }
 
 test "records for one id on different days are gathered" {
   records = [write("1", 1, "a"), write("1", 2, "b"), write("1", 3, "a"), write("1", 4, "a")]
-  expect rows_of(records, each(Action.all), each(Dialect.all)) == [[0, 2, 3], [1]]
+  expect gathered(records, each(Action.all), each(Dialect.all)) == [[0, 2, 3], [1]]
 }
 
 test "so are records for different ids on one day" {
   prefix = each("", "sku-")
   records = List.filled_by(8, n => write("{prefix}{n}", 1, ["a", "b"][n % 2]))
-  expect rows_of(records) == [[0, 2, 4, 6], [1, 3, 5, 7]]
+  expect gathered(records) == [[0, 2, 4, 6], [1, 3, 5, 7]]
 }
 
 test "a record only waits for a key that counts as the same" {
   records = [
-    setting(:text("Shop 1"), "a", :int(1)),
-    setting(:text("Shop 2"), "b", :int(2)),
-    setting(:text("shop 2"), "a", :int(3)),
-    setting(:text("Shop 3"), "a", :int(4)),
+    setting(:text("Shop 1"), :int(1), "a"),
+    setting(:text("Shop 2"), :int(2), "b"),
+    setting(:text("shop 2"), :int(3), "a"),
+    setting(:text("Shop 3"), :int(4), "a"),
   ]
 
-  expect rows_of(records, each(Action.all), each(Dialect.all)) == [[0, 3], [1], [2]]
+  expect gathered(records, each(Action.all), each(Dialect.all)) == [[0, 3], [1], [2]]
 }
 
 test "repeats need only a statement for each round" {
   records = [1, 1, 2, 2, 3, 3].map(day => write("1", day, "a"))
-  expect rows_of(records) == [[0, 2, 4], [1, 3, 5]]
+  expect gathered(records) == [[0, 2, 4], [1, 3, 5]]
 }
 
 type Few = Int where 0 <= it <= 2
@@ -105,7 +102,7 @@ fn Change.key(self) -> Value {
 }
 
 fn Change.record(self) -> List<Column> {
-  setting(@key(), if @is_a { "a" } else { "b" }, if @is_float { :float(0.5) } else { :int(1) })
+  setting(@key(), if @is_float { :float(0.5) } else { :int(1) }, if @is_a { "a" } else { "b" })
 }
 
 fn Change.has_columns_and_kinds_of(self, other: Change) -> Bool {
@@ -138,7 +135,7 @@ test "a record goes in the first statement that has its columns and kinds, and c
 ) {
   records = changes.map(change => change.record())
   for max_rows in [2, 3, 1000] {
-    expect rows_of(records, max_parameters: 2 * max_rows) == plain_rows(changes, max_rows)
+    expect gathered(records, max_parameters: 2 * max_rows) == plain_rows(changes, max_rows)
   }
 }
 
@@ -147,8 +144,12 @@ test "whatever its keys are, an update is gathered as an upsert is" (drawn: List
   records = drawn
     .filter(((key, _)) => key is not :null | :null_of(_))
     .map(
-      ((key, column)) => setting(key, "{kinds.kind_of(key) else panic("it isn't null")} {column}")
+      ((key, column)) => setting(
+        key,
+        :int(1),
+        "{kinds.kind_of(key) else panic("it isn't null")} {column}",
+      )
     )
 
-  expect rows_of(records, :update) == rows_of(records, :upsert)
+  expect gathered(records, :update) == gathered(records, :upsert)
 }
