@@ -1,45 +1,28 @@
 // Runs plans on a real Postgres, and compares each table with one written a record at a time.
 import bulkwrite { Action, Column, Limits, Options, Rule, Rules, Statement, Table, Value }
-import codec
 import error
 import fake_net
 import random
-import sql { NullOf, Sql }
+import sql { NullOf }
 import time
-import server/db
 import server/test_db
 import ./helpers { member, members, named, planned, roomy, rows_of, setting }
 import ./one_at_a_time { Cells }
+import ./postgres/database { Postgres, Sender, as_argument, connect }
 
 with fake_net.Network = test_db.network(),
   Net = fake_net.FakeNet {},
   test_db.TestDb = test_db.new([])
 
-// Runs a statement exactly as it's written, and leaves its parameters' types to Postgres, as libpq
-// does. server/db can't do that itself, since it writes its own placeholders.
-const create_run = """
-  create function run(statement text, arguments text[]) returns void language plpgsql as $$
-  begin
-    if exists (select from pg_prepared_statements where name = 'planned') then
-      deallocate planned;
-    end if;
-    execute 'prepare planned as ' || statement;
-    execute 'execute planned' || coalesce(
-      (select '(' || string_agg(quote_nullable(argument), ', ' order by position) || ')'
-        from unnest(arguments) with ordinality as given (argument, position)),
-      '');
-  end $$
-  """
-
 // The table is in the schema `shop`. The one that an unqualified name finds has none of its
 // columns, so a statement fails if it leaves the schema out anywhere.
-fn create_tables(name: Str) {
-  execute("drop schema if exists shop, plain cascade")
-  execute("create table if not exists public.{quoted(name)} (decoy int)")
+fn create_tables(pg: Postgres, name: Str) {
+  pg.execute("drop schema if exists shop, plain cascade")
+  pg.execute("create table if not exists public.{quoted(name)} (decoy int)")
   for schema in ["shop", "plain"] {
-    execute("create schema {schema}")
-    execute("create type {schema}.mood as enum ('calm', 'cross', 'glad')")
-    execute("""
+    pg.execute("create schema {schema}")
+    pg.execute("create type {schema}.mood as enum ('calm', 'cross', 'glad')")
+    pg.execute("""
       create table {schema}.{quoted(name)} (
         shop text, id integer, primary key (shop, id),
         "order" text default 'default', "Order" varchar(9) default 'default',
@@ -51,7 +34,7 @@ fn create_tables(name: Str) {
       )
       """)
 
-    execute("""
+    pg.execute("""
       insert into {schema}.{quoted(name)} (shop, id, "order", target, stock)
       select 'a', id, 'old', 'cross', 99 from generate_series(0, 2) as id
       """)
@@ -82,77 +65,43 @@ fn samples() -> List<Column> {
 
 fn quoted(name: Str) -> Text { `"` + name.replace(`"`, `""`) + `"` }
 
-fn execute(text: Str) { _ = db.execute(db.unchecked(sql.any_sql(text))) }
-
-fn as_argument(value: Value) -> Text? {
-  match value {
-    :null | :null_of(_) => none
-    :bool(flag) => "{flag}"
-    :int(number) => "{number}"
-    :float(number) => "{number}"
-    :text(text) | :decimal(text) => text
-    :bytes(bytes) => `\x` + codec.hex(bytes)
-    :time(moment) => sql.time_text(moment)
-    :interval(span) => sql.interval_text(span)
-  }
-}
-
-fn run(text: Str, values: [Value]) {
-  _ = db.execute(db.unchecked("select run({text}, {values.map(as_argument)}::text[])"))
-}
-
-type Sender = as_written | in_pieces
-
-fn send(sender: Sender, statement: Statement) {
-  match sender {
-    :as_written => run(statement.text, statement.values)
-    :in_pieces => db.transaction(tx => send_pieces(edit tx, statement))
-  }
-}
-
-// This is README.md's recipe for server/db.
-fn send_pieces(edit tx: db.Tx, statement: Statement) {
-  var query: Sql = ""
-  for at, piece in statement.pieces() {
-    query.add(sql.any_sql(piece))
-    if statement.values.get(at) is some(value) { query.add("{value}") }
-  }
-
-  tx.execute(db.unchecked(query))
-}
-
 // Uses plain single-row SQL, with neither `on conflict` nor `update from`. A record starts with its
 // shop and its id.
-fn write_one(action: Action, name: Str, record: [Column]) {
+fn write_one(pg: Postgres, action: Action, name: Str, record: [Column]) {
   values = record.map(column => column.1)
   found = "{sql_table("plain", name)} where shop = '{as_argument(values[0]) else ""}'"
     + " and id = {as_argument(values[1]) else ""}"
 
-  if action != :insert and not select("select 'found' from {found}").is_empty() {
+  if action != :insert and not pg.select("select 'found' from {found}").is_empty() {
     changes = List.filled_by(record.size, at => "{quoted(record[at].0)} = ${at + 1}").join(", ")
-    run("update {sql_table("plain", name)} set {changes} where shop = $1 and id = $2", values)
+    pg.run("update {sql_table("plain", name)} set {changes} where shop = $1 and id = $2", values)
   } else if action != :update {
     names = record.map(column => quoted(column.0)).join(", ")
     marks = List.filled_by(record.size, at => "${at + 1}").join(", ")
-    run("insert into {sql_table("plain", name)} ({names}) values ({marks})", values)
+    pg.run("insert into {sql_table("plain", name)} ({names}) values ({marks})", values)
   }
 }
 
 fn sql_table(schema: Str, name: Str) -> Text { "{schema}.{quoted(name)}" }
 
-fn select(query: Str) -> List<Text> { db.all<Text>(db.unchecked(sql.any_sql(query))) }
-
-fn contents(schema: Str, name: Str) -> List<Text> {
-  select("select found::text from {sql_table(schema, name)} as found order by shop, id")
+fn contents(pg: Postgres, schema: Str, name: Str) -> List<Text> {
+  pg.select("select found::text from {sql_table(schema, name)} as found order by shop, id")
 }
 
-fn check(sender: Sender, action: Action, name: Str, records: [List<Column>], limits: Limits) {
-  create_tables(name)
+fn check(
+  pg: Postgres,
+  sender: Sender,
+  action: Action,
+  name: Str,
+  records: [List<Column>],
+  limits: Limits,
+) {
+  create_tables(pg, name)
   target = Table { dialect: :postgres, schema: "shop", name, key: ["shop", "id"] }
   plan = bulkwrite.plan(action, target, records, record => record, limits)
-  for statement in plan.statements() { send(sender, statement) }
-  for record in records { write_one(action, name, record) }
-  expect contents("shop", name) == contents("plain", name)
+  pg.send_all(sender, plan)
+  for record in records { write_one(pg, action, name, record) }
+  expect contents(pg, "shop", name) == contents(pg, "plain", name)
 }
 
 // Records have a few shapes, so that they share statements. Unless they're inserted, their keys
@@ -188,14 +137,13 @@ fn random_records(edit rng: random.Rng, action: Action, columns: [Column]) -> Li
 test "a plan leaves the table as writing one record at a time does" {
   set_time_limit(120s)
   action = each(Action.all)
-  test_db.connect(f: connection => with db.Pool = db.new_pool(), db.Db = connection {
-    execute(create_run)
+  connect(pg => {
     var rng = random.new(1)
 
     // The names are the ones that the statements use as aliases, or that need quoting.
     for name in ["item", "excluded", "source", "target", odd_name] {
       for limits in [roomy, Limits { ..roomy, max_parameters: 17 }] {
-        check(:as_written, action, name, random_records(edit rng, action, samples()), limits)
+        check(pg, :as_written, action, name, random_records(edit rng, action, samples()), limits)
       }
     }
   })
@@ -204,22 +152,21 @@ test "a plan leaves the table as writing one record at a time does" {
 test "so does one that's sent through server/db, in pieces" {
   set_time_limit(120s)
   action = each(Action.all)
-  test_db.connect(f: connection => with db.Pool = db.new_pool(), db.Db = connection {
-    execute(create_run)
+  connect(pg => {
     var rng = random.new(2)
 
     // That driver refuses the odd name.
     columns = samples().filter(column => column.0 != odd_name)
     for _ in 0..3 {
-      check(:in_pieces, action, "item", random_records(edit rng, action, columns), roomy)
+      check(pg, :in_pieces, action, "item", random_records(edit rng, action, columns), roomy)
     }
   })
 }
 
 test "Postgres takes a statement that has all 65,535 parameters" {
   set_time_limit(120s)
-  test_db.connect(f: connection => with db.Pool = db.new_pool(), db.Db = connection {
-    execute("create table wide (id integer primary key, a integer, b integer)")
+  connect(pg => {
+    pg.execute("create table wide (id integer primary key, a integer, b integer)")
     target = Table { dialect: :postgres, name: "wide", key: ["id"] }
     ids = List.filled_by(21_846, id => id)
     for round, action in Action.all {
@@ -232,26 +179,25 @@ test "Postgres takes a statement that has all 65,535 parameters" {
       )
 
       expect plan.statements().map(statement => statement.values.size) == [65_535, 3]
-      for statement in plan.statements() { send(:in_pieces, statement) }
-      expect select("select count(*) from wide where a = id + {round} and b = -id") == ["21846"]
+      pg.send_all(:in_pieces, plan)
+      expect pg.select("select count(*) from wide where a = id + {round} and b = -id") == ["21846"]
     }
   })
 }
 
 test "a record that has no columns gets every default" {
-  test_db.connect(f: connection => with db.Pool = db.new_pool(), db.Db = connection {
-    execute(create_run)
-    execute("create table visit (id serial, place text default 'home')")
+  connect(pg => {
+    pg.execute("create table visit (id serial, place text default 'home')")
     target = Table { dialect: :postgres, name: "visit", key: [] }
     plan = bulkwrite.plan(:insert, target, [1, 2], _ => [], roomy)
-    for statement in plan.statements() { send(:as_written, statement) }
-    expect select("select visit::text from visit order by id") == ["(1,home)", "(2,home)"]
+    pg.send_all(:as_written, plan)
+    expect pg.select("select visit::text from visit order by id") == ["(1,home)", "(2,home)"]
   })
 }
 
 test "a large float and the number that it's sent as are one key" {
-  test_db.connect(f: connection => with db.Pool = db.new_pool(), db.Db = connection {
-    execute("create table post (id bigint primary key, n integer)")
+  connect(pg => {
+    pg.execute("create table post (id bigint primary key, n integer)")
     target = Table { dialect: :postgres, name: "post", key: ["id"] }
     records: List<List<Column>> = [
       [("id", :float(106923238089316368.0)), ("n", :int(1))],
@@ -259,8 +205,8 @@ test "a large float and the number that it's sent as are one key" {
     ]
 
     plan = bulkwrite.plan(:upsert, target, records, record => record, roomy)
-    for statement in plan.statements() { send(:in_pieces, statement) }
-    expect select("select post::text from post") == ["(106923238089316370,2)"]
+    pg.send_all(:in_pieces, plan)
+    expect pg.select("select post::text from post") == ["(106923238089316370,2)"]
   })
 }
 
@@ -281,20 +227,20 @@ fn equal_keys() -> List<(Text, Value, Value)> {
 
 test "the later write to a key wins, however each gives it" {
   set_time_limit(120s)
-  test_db.connect(f: connection => with db.Pool = db.new_pool(), db.Db = connection {
+  connect(pg => {
     for at, (kind, first, second) in equal_keys() {
       // Each case has its own table, since server/db keeps the types of a statement that it has
       // seen.
       target = Table { dialect: :postgres, name: "keyed_{at}", key: ["id"] }
-      execute("create table {target.name} (id {kind} primary key, n integer)")
+      pg.execute("create table {target.name} (id {kind} primary key, n integer)")
       insert = bulkwrite.plan(:insert, target, [first], id => [("id", id)], roomy)
-      for statement in insert.statements() { send(:in_pieces, statement) }
+      pg.send_all(:in_pieces, insert)
       for action in [Action.update, Action.upsert] {
         writes = [(first, 1), (second, 2)]
         plan =
           bulkwrite.plan(action, target, writes, ((id, n)) => [("id", id), ("n", :int(n))], roomy)
-        for statement in plan.statements() { send(:in_pieces, statement) }
-        expect (kind, select("select n from {target.name}")) == (kind, ["2"])
+        pg.send_all(:in_pieces, plan)
+        expect (kind, pg.select("select n from {target.name}")) == (kind, ["2"])
       }
     }
   })
@@ -310,55 +256,33 @@ test "a value never shares a statement with its own text" (value: Value) {
 
 // The database checks the row that it would add before it looks for one to update.
 test "an upsert that omits a required column is refused, while an update isn't" {
-  test_db.connect(f: connection => with db.Pool = db.new_pool(), db.Db = connection {
-    execute("create table member (id integer primary key, name text not null, city text)")
-    execute("insert into member values (1, 'Ann', 'Rome')")
+  connect(pg => {
+    pg.execute("create table member (id integer primary key, name text not null, city text)")
+    pg.execute("insert into member values (1, 'Ann', 'Rome')")
     target = Table { dialect: :postgres, name: "member", key: ["id"] }
     records: List<List<Column>> = [[("id", :int(1)), ("city", :text("Oslo"))]]
     upsert = bulkwrite.plan(:upsert, target, records, record => record, roomy)
-    expect send(:in_pieces, upsert.statements()[0]) fails error.Error { code: "23502", .. }
-    expect select("select member::text from member") == ["(1,Ann,Rome)"]
+    expect pg.send(:in_pieces, upsert.statements()[0]) fails error.Error { code: "23502", .. }
+    expect pg.select("select member::text from member") == ["(1,Ann,Rome)"]
 
     update = bulkwrite.plan(:update, target, records, record => record, roomy)
-    send(:in_pieces, update.statements()[0])
-    expect select("select member::text from member") == ["(1,Ann,Oslo)"]
+    pg.send(:in_pieces, update.statements()[0])
+    expect pg.select("select member::text from member") == ["(1,Ann,Oslo)"]
   })
-}
-
-// Makes the table for one example. It's always `t`, so each run of a test can only have one.
-fn create_example(columns: Str, rows: Str) {
-  execute(create_run)
-  execute("create table t ({columns})")
-  execute("insert into t values {rows}")
-}
-
-// Returns the example's rows after the write. Its key is each record's first column.
-fn written(
-  sender: Sender,
-  action: Action,
-  existing: Rules,
-  records: [List<Column>],
-  leave_out_needless: Bool = false,
-) -> Text {
-  target = Table { dialect: :postgres, name: "t", key: [records[0][0].0] }
-  options = Options { existing, leave_out_needless }
-  plan = bulkwrite.plan_with_options(action, target, records, record => record, roomy, options)
-  for statement in plan.statements() { send(sender, statement) }
-  select("select t::text from t order by t").join(" ")
 }
 
 const member_columns = "id integer primary key, name text not null unique, created integer not null"
 
 test "with skip the first write to a key wins, and another unique column can still clash" {
   sender = each(Sender.all)
-  test_db.connect(f: connection => with db.Pool = db.new_pool(), db.Db = connection {
-    create_example(member_columns, "(1, 'Ann', 2020)")
+  connect(pg => {
+    pg.create_example(member_columns, "(1, 'Ann', 2020)")
     skip = Rules { skip: true }
     for _ in 0..2 {
-      expect written(sender, :upsert, skip, members()) == "(1,Ann,2020) (2,Bo,2027)"
+      expect pg.written(sender, :upsert, skip, members()) == "(1,Ann,2020) (2,Bo,2027)"
     }
 
-    expect written(sender, :upsert, skip, [member(3, "Ann", 2027)]) fails error.Error {
+    expect pg.written(sender, :upsert, skip, [member(3, "Ann", 2027)]) fails error.Error {
       code: "23505",
       ..,
     }
@@ -367,9 +291,8 @@ test "with skip the first write to a key wins, and another unique column can sti
 
 test "with skip, if the first write to a key is too large, the next one wins" {
   sender = each(Sender.all)
-  test_db.connect(f: connection => with db.Pool = db.new_pool(), db.Db = connection {
-    execute(create_run)
-    execute("create table t (k int primary key, name text)")
+  connect(pg => {
+    pg.execute("create table t (k int primary key, name text)")
     plan = bulkwrite.plan_with_rules(
       :upsert,
       Table { dialect: :postgres, name: "t", key: ["k"] },
@@ -381,16 +304,16 @@ test "with skip, if the first write to a key is too large, the next one wins" {
 
     expect plan.too_large.map(large => large.row) == [0]
     expect plan.statements_that_fit.map(made => made.rows) == [[1], [2]]
-    for statement in plan.statements_that_fit { send(sender, statement) }
-    expect select("select t::text from t") == ["(1,Ann)"]
+    for statement in plan.statements_that_fit { pg.send(sender, statement) }
+    expect pg.select("select t::text from t") == ["(1,Ann)"]
   })
 }
 
 test "a kept column only gets the value of the record that adds its row" {
   sender = each(Sender.all)
-  test_db.connect(f: connection => with db.Pool = db.new_pool(), db.Db = connection {
-    create_example(member_columns, "(1, 'Ann', 2020)")
-    expect written(sender, :upsert, Rules { columns: [("created", :keep)] }, members())
+  connect(pg => {
+    pg.create_example(member_columns, "(1, 'Ann', 2020)")
+    expect pg.written(sender, :upsert, Rules { columns: [("created", :keep)] }, members())
       == "(1,Anna,2020) (2,Bob,2027)"
   })
 }
@@ -399,9 +322,9 @@ fn hit(id: Int, hits: Value) -> List<Column> { [("id", :int(id)), ("hits", hits)
 
 test "a counter is added to, whether it was stored, null or a default" {
   sender = each(Sender.all)
-  test_db.connect(f: connection => with db.Pool = db.new_pool(), db.Db = connection {
+  connect(pg => {
     columns = "id integer primary key, hits integer default 100, note text"
-    create_example(columns, "(1, 5), (2, null), (3, 7)")
+    pg.create_example(columns, "(1, 5), (2, null), (3, 7)")
     records = [
       hit(1, :int(2)),
       hit(1, :int(-3)),
@@ -412,7 +335,7 @@ test "a counter is added to, whether it was stored, null or a default" {
       hit(5, :int(1)),
     ]
 
-    expect written(sender, :upsert, Rules { columns: [("hits", :add)] }, records)
+    expect pg.written(sender, :upsert, Rules { columns: [("hits", :add)] }, records)
       == "(1,4,) (2,4,) (3,7,) (4,101,new) (5,1,)"
   })
 }
@@ -424,9 +347,9 @@ fn reading(id: Int, low: Value, high: Value, city: Value) -> List<Column> {
 test "least, greatest and fill pass over nulls, and compare as the column does" {
   sender = each(Sender.all)
   action = each(Action.upsert, Action.update)
-  test_db.connect(f: connection => with db.Pool = db.new_pool(), db.Db = connection {
+  connect(pg => {
     columns = "id integer primary key, low integer, high integer, city text"
-    create_example(columns, "(1, 5, 9, null), (2, null, null, 'Oslo')")
+    pg.create_example(columns, "(1, 5, 9, null), (2, null, null, 'Oslo')")
     existing = Rules { columns: [("low", :least), ("high", :greatest), ("city", :fill)] }
     records = [
       reading(1, :int(7), :text("10"), :text("Rome")),
@@ -434,18 +357,18 @@ test "least, greatest and fill pass over nulls, and compare as the column does" 
       reading(2, :int(3), :int(3), :null),
     ]
 
-    expect written(sender, action, existing, records) == "(1,5,10,Rome) (2,3,3,Oslo)"
+    expect pg.written(sender, action, existing, records) == "(1,5,10,Rome) (2,3,3,Oslo)"
   })
 }
 
 test "for least and greatest, a tie leaves the stored value" {
   sender = each(Sender.all)
   action = each(Action.upsert, Action.update)
-  test_db.connect(f: connection => with db.Pool = db.new_pool(), db.Db = connection {
-    create_example("k int primary key, low numeric, high numeric", "(1, 1.0, 1.0)")
+  connect(pg => {
+    pg.create_example("k int primary key, low numeric, high numeric", "(1, 1.0, 1.0)")
     existing = Rules { columns: [("low", :least), ("high", :greatest)] }
     record: List<Column> = [("k", :int(1)), ("low", :decimal("1.00")), ("high", :decimal("1.00"))]
-    expect written(sender, action, existing, [record]) == "(1,1.0,1.0)"
+    expect pg.written(sender, action, existing, [record]) == "(1,1.0,1.0)"
   })
 }
 
@@ -456,9 +379,9 @@ fn item(id: Int, price: Int, stock: Int, version: Value) -> List<Column> {
 test "only a newer record changes a row, so running the plan again changes nothing" {
   sender = each(Sender.all)
   action = each(Action.upsert, Action.update)
-  test_db.connect(f: connection => with db.Pool = db.new_pool(), db.Db = connection {
+  connect(pg => {
     columns = "id integer primary key, price integer, stock integer, version integer"
-    create_example(columns, "(1, 10, 5, 9), (2, 20, 5, null)")
+    pg.create_example(columns, "(1, 10, 5, 9), (2, 20, 5, null)")
     existing = Rules { columns: [("stock", :add)], version: "version" }
     records = [
       item(1, 11, 1, :int(9)),
@@ -470,17 +393,17 @@ test "only a newer record changes a row, so running the plan again changes nothi
 
     added = if action == :upsert { " (3,30,7,1)" } else { "" }
     for _ in 0..2 {
-      expect written(sender, action, existing, records) == "(1,12,7,10) (2,20,8,1){added}"
+      expect pg.written(sender, action, existing, records) == "(1,12,7,10) (2,20,8,1){added}"
     }
   })
 }
 
 test "each row that an update matches is judged by its own version" {
   sender = each(Sender.all)
-  test_db.connect(f: connection => with db.Pool = db.new_pool(), db.Db = connection {
-    create_example("team text, version integer, note text", "('a', 1, 'x'), ('a', 5, 'x')")
+  connect(pg => {
+    pg.create_example("team text, version integer, note text", "('a', 1, 'x'), ('a', 5, 'x')")
     record: List<Column> = [("team", :text("a")), ("version", :int(3)), ("note", :text("y"))]
-    expect written(sender, :update, Rules { version: "version" }, [record]) == "(a,3,y) (a,5,x)"
+    expect pg.written(sender, :update, Rules { version: "version" }, [record]) == "(a,3,y) (a,5,x)"
   })
 }
 
@@ -512,14 +435,13 @@ test "a version is compared as its column would store it, even if that rounds it
   set_time_limit(120s)
   sender = each(Sender.all)
   action = each(Action.upsert, Action.update)
-  test_db.connect(f: connection => with db.Pool = db.new_pool(), db.Db = connection {
-    execute(create_run)
-    execute("create type grade as enum ('poor', 'middle', 'good')")
+  connect(pg => {
+    pg.execute("create type grade as enum ('poor', 'middle', 'good')")
     existing = Rules { columns: [("n", :add)], version: "target" }
     for at, (kind, stored, no_greater, greater) in ordered_values() {
       target = Table { dialect: :postgres, name: "ordered_{at}", key: ["id"] }
-      execute("create table {target.name} (id integer primary key, target {kind}, n integer)")
-      execute("insert into {target.name} values (1, '{stored}', 0)")
+      pg.execute("create table {target.name} (id integer primary key, target {kind}, n integer)")
+      pg.execute("insert into {target.name} values (1, '{stored}', 0)")
       writes = [(no_greater, 1), (greater, 10), (greater, 100)]
       plan = bulkwrite.plan_with_rules(
         action,
@@ -529,8 +451,8 @@ test "a version is compared as its column would store it, even if that rounds it
         roomy,
         existing,
       )
-      for statement in plan.statements() { send(sender, statement) }
-      expect (kind, select("select n from {target.name}")) == (kind, ["10"])
+      pg.send_all(sender, plan)
+      expect (kind, pg.select("select n from {target.name}")) == (kind, ["10"])
     }
   })
 }
@@ -587,10 +509,17 @@ fn as_row(id: Int, cells: Cells) -> Text {
 }
 
 // A new table is filled with no rules, and then written to with some.
-fn check_rules(edit rng: random.Rng, sender: Sender, action: Action, name: Str, given: Options) {
-  execute("drop table if exists {name}")
+fn check_rules(
+  pg: Postgres,
+  edit rng: random.Rng,
+  sender: Sender,
+  action: Action,
+  name: Str,
+  given: Options,
+) {
+  pg.execute("drop table if exists {name}")
   columns = one_at_a_time.names.map(column => "{column} integer default 5")
-  execute("create table {name} (id integer primary key, {columns.join(", ")})")
+  pg.execute("create table {name} (id integer primary key, {columns.join(", ")})")
 
   target = Table { dialect: :postgres, name, key: ["id"] }
   var rows = Map<Int, Cells>()
@@ -610,8 +539,8 @@ fn check_rules(edit rng: random.Rng, sender: Sender, action: Action, name: Str, 
     limits = Limits { ..roomy, max_parameters: [8, 65_535][rng.below(2)] }
     options = Options { ..given, existing }
     plan = bulkwrite.plan_with_options(step, target, records, record => record, limits, options)
-    for statement in plan.statements() { send(sender, statement) }
-    expect select("select found::text from {name} as found order by id")
+    pg.send_all(sender, plan)
+    expect pg.select("select found::text from {name} as found order by id")
       == rows.keys().sorted().map(id => as_row(id, rows[id]))
   }
 }
@@ -620,15 +549,14 @@ test "under any rules, each row ends as if its records had been run one at a tim
   set_time_limit(120s)
   sender = each(Sender.all)
   action = each(Action.upsert, Action.update)
-  test_db.connect(f: connection => with db.Pool = db.new_pool(), db.Db = connection {
-    execute(create_run)
+  connect(pg => {
     var rng = random.new(3 + Int(sender))
 
     // The names are the ones that the statements use as aliases.
     for name in ["item", "excluded", "source", "target", "given"] {
       for _ in 0..8 {
         options = Options { existing: random_rules(edit rng, action) }
-        check_rules(edit rng, sender, action, name, options)
+        check_rules(pg, edit rng, sender, action, name, options)
       }
     }
   })
@@ -636,8 +564,8 @@ test "under any rules, each row ends as if its records had been run one at a tim
 
 test "Postgres takes all 65,535 parameters with rules too" {
   set_time_limit(120s)
-  test_db.connect(f: connection => with db.Pool = db.new_pool(), db.Db = connection {
-    execute("create table wide (id integer primary key, n integer, v integer)")
+  connect(pg => {
+    pg.execute("create table wide (id integer primary key, n integer, v integer)")
     target = Table { dialect: :postgres, name: "wide", key: ["id"] }
     existing = Rules { columns: [("n", :add)], version: "v" }
     ids = List.filled_by(21_845, id => id)
@@ -652,32 +580,32 @@ test "Postgres takes all 65,535 parameters with rules too" {
         existing,
       )
       expect plan.statements().map(statement => statement.values.size) == [65_535]
-      send(:in_pieces, plan.statements()[0])
-      expect select("select count(*) from wide where n = 1 + id % 2 * {round}") == ["21845"]
+      pg.send(:in_pieces, plan.statements()[0])
+      expect pg.select("select count(*) from wide where n = 1 + id % 2 * {round}") == ["21845"]
     }
   })
 }
 
 // As with a required column, the database first checks the row that it would add.
 test "an upsert can't add an amount that a new row couldn't hold, while an update can" {
-  test_db.connect(f: connection => with db.Pool = db.new_pool(), db.Db = connection {
-    create_example("id integer primary key, hits integer check (hits >= 0)", "(1, 10)")
+  connect(pg => {
+    pg.create_example("id integer primary key, hits integer check (hits >= 0)", "(1, 10)")
     existing = Rules { columns: [("hits", :add)] }
-    expect written(:in_pieces, :upsert, existing, [hit(1, :int(-3))]) fails error.Error {
+    expect pg.written(:in_pieces, :upsert, existing, [hit(1, :int(-3))]) fails error.Error {
       code: "23514",
       ..,
     }
 
-    expect select("select t::text from t") == ["(1,10)"]
-    expect written(:in_pieces, :update, existing, [hit(1, :int(-3))]) == "(1,7)"
+    expect pg.select("select t::text from t") == ["(1,10)"]
+    expect pg.written(:in_pieces, :update, existing, [hit(1, :int(-3))]) == "(1,7)"
   })
 }
 
 test "needless records are left out, so a constraint never sees them" {
   sender = each(Sender.all)
-  test_db.connect(f: connection => with db.Pool = db.new_pool(), db.Db = connection {
+  connect(pg => {
     columns = "id integer primary key, name text check (length(name) > 1 or name > 'b'), city text"
-    create_example("{columns}, age integer", "(1, 'Al', 'Bern'), (2, 'Bo', 'Rome')")
+    pg.create_example("{columns}, age integer", "(1, 'Al', 'Bern'), (2, 'Bo', 'Rome')")
     oslo: List<Column> = [("city", :text("Oslo"))]
     moves = [
       named(1, "Ann"),
@@ -685,27 +613,28 @@ test "needless records are left out, so a constraint never sees them" {
       named(2, "Bob", oslo),
       named(2, "Bobby"),
     ]
-    expect written(sender, :update, Rules {}, moves, leave_out_needless: true)
+    expect pg.written(sender, :update, Rules {}, moves, leave_out_needless: true)
       == "(1,Anna,,) (2,Bobby,Oslo,)"
 
-    execute("delete from t")
+    pg.execute("delete from t")
     names = [named(1, "Ann"), named(2, "Bo"), named(1, "Anna"), named(1, "Annie")]
-    expect written(sender, :upsert, Rules {}, names, leave_out_needless: true)
+    expect pg.written(sender, :upsert, Rules {}, names, leave_out_needless: true)
       == "(1,Annie,,) (2,Bo,,)"
 
-    execute("delete from t")
+    pg.execute("delete from t")
     shapes = [named(1, "a"), named(1, "b"), named(1, "c", oslo), named(1, "d", [("age", :int(30))])]
-    expect written(sender, :upsert, Rules {}, shapes, leave_out_needless: true) == "(1,d,Oslo,30)"
+    expect pg.written(sender, :upsert, Rules {}, shapes, leave_out_needless: true)
+      == "(1,d,Oslo,30)"
   })
 }
 
 test "leaving out records loses no row with a null key, nor a key's first spelling" {
   sender = each(Sender.all)
-  test_db.connect(f: connection => with db.Pool = db.new_pool(), db.Db = connection {
-    create_example("id numeric unique, n integer", "(1, 0)")
+  connect(pg => {
+    pg.create_example("id numeric unique, n integer", "(1, 0)")
     ids: List<Value> = [:null, :null, :decimal("7.0"), :decimal("7.00"), :decimal("7.0")]
     records = List<List<Column>>.filled_by(ids.size, n => [("id", ids[n]), ("n", :int(n))])
-    expect written(sender, :upsert, Rules {}, records, leave_out_needless: true)
+    expect pg.written(sender, :upsert, Rules {}, records, leave_out_needless: true)
       == "(,0) (,1) (1,0) (7.0,4)"
   })
 }
@@ -713,8 +642,7 @@ test "leaving out records loses no row with a null key, nor a key's first spelli
 test "each row ends the same when needless records are left out, under any rules" {
   set_time_limit(120s)
   action = each(Action.upsert, Action.update)
-  test_db.connect(f: connection => with db.Pool = db.new_pool(), db.Db = connection {
-    execute(create_run)
+  connect(pg => {
     var rng = random.new(5)
 
     // With at most one rule, many records don't give its column, and so can be replaced.
@@ -722,7 +650,7 @@ test "each row ends the same when needless records are left out, under any rules
     for _ in 0..6 {
       for existing in few + [random_rules(edit rng, action)] {
         options = Options { existing, leave_out_needless: true }
-        check_rules(edit rng, :as_written, action, "item", options)
+        check_rules(pg, edit rng, :as_written, action, "item", options)
       }
     }
   })
@@ -730,32 +658,36 @@ test "each row ends the same when needless records are left out, under any rules
 
 test "a text's offset is ignored in a timestamp, even beside a time" {
   other = each(Value.time(Moment.epoch()), Value.null_of(:time))
-  test_db.connect(f: connection => with db.Pool = db.new_pool(), db.Db = connection {
-    create_example("k int primary key, a timestamp", "(1, null), (2, null)")
+  connect(pg => {
+    pg.create_example("k int primary key, a timestamp", "(1, null), (2, null)")
     records = [setting(:int(1), :text("2027-01-07T10:00:00+02:00")), setting(:int(2), other)]
     second = if other is :time(_) { `"1970-01-01 00:00:00"` } else { "" }
-    expect written(:in_pieces, :update, Rules {}, records)
+    expect pg.written(:in_pieces, :update, Rules {}, records)
       == `(1,"2027-01-07 10:00:00") ` + "(2,{second})"
   })
 }
 
 test "a text that isn't an integer is refused, even beside a float" {
-  test_db.connect(f: connection => with db.Pool = db.new_pool(), db.Db = connection {
-    create_example("k int primary key, a integer", "(1, null), (2, null)")
+  connect(pg => {
+    pg.create_example("k int primary key, a integer", "(1, null), (2, null)")
     records = [setting(:int(1), :text("0.1")), setting(:int(2), :float(2.0))]
-    expect written(:in_pieces, :update, Rules {}, records) fails error.Error { code: "22P02", .. }
-    expect select("select t::text from t where k = 1") == ["(1,)"]
+    expect pg.written(:in_pieces, :update, Rules {}, records) fails error.Error {
+      code: "22P02",
+      ..,
+    }
+
+    expect pg.select("select t::text from t where k = 1") == ["(1,)"]
   })
 }
 
 test "a text matches a date key, even beside a time" {
-  test_db.connect(f: connection => with db.Pool = db.new_pool(), db.Db = connection {
-    create_example("k date primary key, a int", "('2027-01-07', 0), ('1970-01-01', 0)")
+  connect(pg => {
+    pg.create_example("k date primary key, a int", "('2027-01-07', 0), ('1970-01-01', 0)")
     records = [
       setting(:text("2027-01-07T10:00:00Z"), :int(1)),
       setting(:time(Moment.epoch()), :int(2)),
     ]
-    expect written(:in_pieces, :update, Rules {}, records) == "(1970-01-01,2) (2027-01-07,1)"
+    expect pg.written(:in_pieces, :update, Rules {}, records) == "(1970-01-01,2) (2027-01-07,1)"
   })
 }
 
@@ -779,17 +711,17 @@ fn values_of_every_kind() -> List<Value> {
 
 // Gives each value to a row of its own. Returns what each row then holds, or none for those whose
 // statement was refused, and the rows of each statement.
-fn outcomes(values: [Value]) -> (List<Text?>, List<List<Size>>) {
-  execute("update t set a = null")
+fn outcomes(pg: Postgres, values: [Value]) -> (List<Text?>, List<List<Size>>) {
+  pg.execute("update t set a = null")
   target = Table { dialect: :postgres, name: "t", key: ["k"] }
   ids = List.filled_by(values.size, id => id)
   plan = bulkwrite.plan(:update, target, ids, id => setting(:int(id), values[id]), roomy)
   var refused = List<Size>()
   for statement in plan.statements() {
-    send(:in_pieces, statement) catch error.Error(_) { refused.extend(statement.rows) }
+    pg.send(:in_pieces, statement) catch error.Error(_) { refused.extend(statement.rows) }
   }
 
-  stored = select("select coalesce(a::text, 'null') from t order by k")
+  stored = pg.select("select coalesce(a::text, 'null') from t order by k")
   (
     List<Text?>.filled_by(values.size, id => if refused.has(id) { none } else { stored[id] }),
     plan.statements().map(statement => statement.rows),
@@ -799,13 +731,13 @@ fn outcomes(values: [Value]) -> (List<Text?>, List<List<Size>>) {
 test "each value is stored or refused as it is alone, whatever is beside it" {
   set_time_limit(120s)
   kind = each("integer", "real", "text", "timestamp", "date", "time", "interval", "bytea")
-  test_db.connect(f: connection => with db.Pool = db.new_pool(), db.Db = connection {
-    create_example("k int primary key, a {kind}", "(0), (1)")
+  connect(pg => {
+    pg.create_example("k int primary key, a {kind}", "(0), (1)")
     values = values_of_every_kind()
-    alone = values.map(value => outcomes([value]).0[0])
+    alone = values.map(value => outcomes(pg, [value]).0[0])
     for i in 0..values.size {
       for j in i + 1..values.size {
-        (found, statements) = outcomes([values[i], values[j]])
+        (found, statements) = outcomes(pg, [values[i], values[j]])
         var expected: List<Text?> = [alone[i], alone[j]]
 
         // A refusal takes its whole statement with it.
@@ -830,13 +762,13 @@ fn keys_for_one_row() -> List<(Text, Text, Text)> {
 test "an update is refused if two of a statement's records match one row" {
   sender = each(Sender.all)
   (kind, first, second) = each(keys_for_one_row())
-  test_db.connect(f: connection => with db.Pool = db.new_pool(), db.Db = connection {
-    create_example("k {kind} primary key, a int", "('{first}', 0)")
+  connect(pg => {
+    pg.create_example("k {kind} primary key, a int", "('{first}', 0)")
     records = [setting(:text(first), :int(1)), setting(:text(second), :int(2))]
     existing = each(Rules {}, Rules { columns: [("a", :add)] })
     expect rows_of(planned(:update, :postgres, records)) == [[0, 1]]
-    expect written(sender, :update, existing, records) fails error.Error { code: "21000", .. }
-    expect select("select a from t") == ["0"]
+    expect pg.written(sender, :update, existing, records) fails error.Error { code: "21000", .. }
+    expect pg.select("select a from t") == ["0"]
   })
 }
 
@@ -856,14 +788,14 @@ fn same_day_update(second_id: Int) -> Statement {
 
 test "it's only refused if they match in every column of the key" {
   sender = each(Sender.all)
-  test_db.connect(f: connection => with db.Pool = db.new_pool(), db.Db = connection {
+  connect(pg => {
     columns = "id int, day date, n int, primary key (id, day)"
-    create_example(columns, "(1, '2027-01-07', 0), (2, '2027-01-07', 0)")
-    expect send(sender, same_day_update(second_id: 1)) fails error.Error { code: "21000", .. }
-    expect select("select n from t order by id") == ["0", "0"]
+    pg.create_example(columns, "(1, '2027-01-07', 0), (2, '2027-01-07', 0)")
+    expect pg.send(sender, same_day_update(second_id: 1)) fails error.Error { code: "21000", .. }
+    expect pg.select("select n from t order by id") == ["0", "0"]
 
-    send(sender, same_day_update(second_id: 2))
-    expect select("select n from t order by id") == ["1", "2"]
+    pg.send(sender, same_day_update(second_id: 2))
+    expect pg.select("select n from t order by id") == ["1", "2"]
   })
 }
 
@@ -876,34 +808,33 @@ test "null keys are kept apart and in order, for an index that finds them equal"
   ]
 
   expect rows_of(planned(:upsert, :postgres, records)) == [[0, 1], [2]]
-  test_db.connect(f: connection => with db.Pool = db.new_pool(), db.Db = connection {
-    execute(create_run)
-    execute("create table t (k int unique nulls not distinct, n int)")
-    expect written(sender, :upsert, Rules {}, records) == "(,3) (1,2)"
+  connect(pg => {
+    pg.execute("create table t (k int unique nulls not distinct, n int)")
+    expect pg.written(sender, :upsert, Rules {}, records) == "(,3) (1,2)"
   })
 }
 
 test "it isn't refused if they match no row, or if one record matches two" {
   sender = each(Sender.all)
-  test_db.connect(f: connection => with db.Pool = db.new_pool(), db.Db = connection {
-    create_example("k date, a int", "('2027-01-08', 0), ('2027-01-08', 0)")
+  connect(pg => {
+    pg.create_example("k date, a int", "('2027-01-08', 0), ('2027-01-08', 0)")
     keys = ["2027-01-07T09:00:00Z", "2027-01-07T10:00:00Z", "2027-01-08"]
-    expect written(sender, :update, Rules {}, keys.map(key => setting(:text(key), :int(1))))
+    expect pg.written(sender, :update, Rules {}, keys.map(key => setting(:text(key), :int(1))))
       == "(2027-01-08,1) (2027-01-08,1)"
 
-    execute("create table twice as select 'a' as k, 0 as a from generate_series(1, 2)")
+    pg.execute("create table twice as select 'a' as k, 0 as a from generate_series(1, 2)")
     target = Table { dialect: :postgres, name: "twice", key: ["k"] }
     plan = bulkwrite.plan(:update, target, ["a"], key => setting(:text(key), :int(1)), roomy)
-    send(sender, plan.statements()[0])
-    expect select("select twice::text from twice") == ["(a,1)", "(a,1)"]
+    pg.send(sender, plan.statements()[0])
+    expect pg.select("select twice::text from twice") == ["(a,1)", "(a,1)"]
   })
 }
 
 test "50,000 times as keys still take two statements, and neither is refused" {
   set_time_limit(120s)
-  test_db.connect(f: connection => with db.Pool = db.new_pool(), db.Db = connection {
-    execute("create table t (k timestamptz primary key, a int)")
-    execute("""
+  connect(pg => {
+    pg.execute("create table t (k timestamptz primary key, a int)")
+    pg.execute("""
       insert into t
       select timestamptz '2027-01-07 00:00Z' + n * interval '1s', 0 from generate_series(0, 49999) n
       """)
@@ -913,16 +844,16 @@ test "50,000 times as keys still take two statements, and neither is refused" {
     target = Table { dialect: :postgres, name: "t", key: ["k"] }
     plan = bulkwrite.plan(:update, target, records, record => record, roomy)
     expect plan.statements().size == 2
-    for statement in plan.statements() { send(:in_pieces, statement) }
-    expect select("select count(*) from t where a = 1") == ["50000"]
+    pg.send_all(:in_pieces, plan)
+    expect pg.select("select count(*) from t where a = 1") == ["50000"]
   })
 }
 
 test "50,000 pages that each get one of two columns are updated by their URLs in two statements" {
   set_time_limit(120s)
-  test_db.connect(f: connection => with db.Pool = db.new_pool(), db.Db = connection {
-    execute("create table t (k text primary key, a int, b int)")
-    execute("""
+  connect(pg => {
+    pg.execute("create table t (k text primary key, a int, b int)")
+    pg.execute("""
       insert into t select 'https://example.org/item/' || n, 0, 0 from generate_series(0, 49999) n
       """)
 
@@ -936,9 +867,9 @@ test "50,000 pages that each get one of two columns are updated by their URLs in
     )
 
     expect plan.statements().size == 2
-    for statement in plan.statements() { send(:in_pieces, statement) }
-    expect select("select (sum(a), sum(b))::text from t") == ["(25000,25000)"]
-    expect select("select count(*) from t where b = right(k, 1)::int % 2 and a = 1 - b")
+    pg.send_all(:in_pieces, plan)
+    expect pg.select("select (sum(a), sum(b))::text from t") == ["(25000,25000)"]
+    expect pg.select("select count(*) from t where b = right(k, 1)::int % 2 and a = 1 - b")
       == ["50000"]
   })
 }
@@ -952,8 +883,11 @@ fn daily_records(earlier: Str, later: Str) -> List<List<Column>> {
   ]
 }
 
-fn create_days() {
-  create_example("k date primary key, a int, b int", "('2027-01-06', 0, 0), ('2027-01-07', 0, 0)")
+fn create_days(pg: Postgres) {
+  pg.create_example(
+    "k date primary key, a int, b int",
+    "('2027-01-06', 0, 0), ('2027-01-07', 0, 0)",
+  )
 }
 
 test "if a key is given in one form, a write doesn't overtake an earlier one to its row" {
@@ -961,9 +895,9 @@ test "if a key is given in one form, a write doesn't overtake an earlier one to 
   action = each(Action.update, Action.upsert)
   records = daily_records("2027-01-07", "2027-01-07")
   expect rows_of(planned(action, :postgres, records)) == [[0], [1], [2]]
-  test_db.connect(f: connection => with db.Pool = db.new_pool(), db.Db = connection {
-    create_days()
-    expect written(sender, action, Rules {}, records) == "(2027-01-06,9,0) (2027-01-07,2,1)"
+  connect(pg => {
+    create_days(pg)
+    expect pg.written(sender, action, Rules {}, records) == "(2027-01-06,9,0) (2027-01-07,2,1)"
   })
 }
 
@@ -974,9 +908,9 @@ test "if only the column finds two keys equal, the earlier write can win, but bo
   (existing, a) = each((Rules {}, 1), (Rules { columns: [("a", :add)] }, 3))
   records = daily_records("2027-01-07T09:00:00Z", "2027-01-07T10:00:00Z")
   expect rows_of(planned(action, :postgres, records)) == [[0, 2], [1]]
-  test_db.connect(f: connection => with db.Pool = db.new_pool(), db.Db = connection {
-    create_days()
-    expect written(sender, action, existing, records) == "(2027-01-06,9,0) (2027-01-07,{a},1)"
+  connect(pg => {
+    create_days(pg)
+    expect pg.written(sender, action, existing, records) == "(2027-01-06,9,0) (2027-01-07,{a},1)"
   })
 }
 
@@ -1002,8 +936,8 @@ fn keys_by_row() -> List<(Text, List<List<Text>>)> {
 }
 
 // Updates `t` by random spellings of its keys. Returns false if a statement was rightly refused.
-fn check_spellings(edit rng: random.Rng, spellings: [List<Text>]) -> Bool {
-  execute("update t set column1 = 5, given = 5, target = 5")
+fn check_spellings(pg: Postgres, edit rng: random.Rng, spellings: [List<Text>]) -> Bool {
+  pg.execute("update t set column1 = 5, given = 5, target = 5")
   var rows = Map<Int, Cells>()
   for id in 0..spellings.size {
     one_at_a_time.write(edit rows, :upsert, Rules {}, id, Cells())
@@ -1039,18 +973,18 @@ fn check_spellings(edit rng: random.Rng, spellings: [List<Text>]) -> Bool {
     )
 
     if has_clash {
-      expect send(:in_pieces, statement) fails error.Error { code: "21000", .. }
+      expect pg.send(:in_pieces, statement) fails error.Error { code: "21000", .. }
       was_taken = false
       continue
     }
 
-    send(:in_pieces, statement)
+    pg.send(:in_pieces, statement)
     for row in statement.rows {
       one_at_a_time.write(edit rows, :update, existing, ids[row], changes[row])
     }
   }
 
-  stored = select("select (id, column1, given, target)::text from t order by id")
+  stored = pg.select("select (id, column1, given, target)::text from t order by id")
   expect stored == rows.map((id, cells) => as_row(id, cells))
 
   // Where each row's key is given in one form, the plan's order is as good as the records' own.
@@ -1064,20 +998,21 @@ fn check_spellings(edit rng: random.Rng, spellings: [List<Text>]) -> Bool {
 test "whatever the key's type, a statement makes all of its writes, or is refused for a repeat" {
   set_time_limit(120s)
   (kind, spellings) = each(keys_by_row())
-  test_db.connect(f: connection => with db.Pool = db.new_pool(), db.Db = connection {
+  connect(pg => {
     // It ignores case, accents and punctuation, and reads digits as numbers.
-    execute("""
+    pg.execute("""
       create collation loose
         (provider = icu, locale = 'und-u-ks-level1-ka-shifted-kn-true', deterministic = false)
       """)
-    execute("create table t (k {kind} unique, id int, column1 int, given int, target int)")
-    for id, keys in spellings { execute("insert into t values ('{keys[0]}', {id})") }
+    pg.execute("create table t (k {kind} unique, id int, column1 int, given int, target int)")
+    for id, keys in spellings { pg.execute("insert into t values ('{keys[0]}', {id})") }
 
     var rng = random.new(7)
-    were_taken = List.filled_by(150, _ => check_spellings(edit rng, spellings))
+    were_taken = List.filled_by(150, _ => check_spellings(pg, edit rng, spellings))
     expect were_taken.has(true) and were_taken.has(false)
 
-    as_stored = select("select format('%s', k) from t order by id").map(key => List.filled(1, key))
-    for _ in 0..50 { expect check_spellings(edit rng, as_stored) }
+    as_stored =
+      pg.select("select format('%s', k) from t order by id").map(key => List.filled(1, key))
+    for _ in 0..50 { expect check_spellings(pg, edit rng, as_stored) }
   })
 }
