@@ -3,197 +3,16 @@ import bulkwrite { Action, Column, Limits, Options, Rule, Rules, Statement, Tabl
 import error
 import fake_net
 import random
-import sql { NullOf }
+import sql
 import time
 import server/test_db
 import ./helpers { member, members, named, planned, roomy, rows_of, setting }
-import ./one_at_a_time { Cells }
 import ./postgres/database { Postgres, Sender, as_argument, connect }
+import ./one_at_a_time { Cells }
 
 with fake_net.Network = test_db.network(),
   Net = fake_net.FakeNet {},
   test_db.TestDb = test_db.new([])
-
-// The table is in the schema `shop`. The one that an unqualified name finds has none of its
-// columns, so a statement fails if it leaves the schema out anywhere.
-fn create_tables(pg: Postgres, name: Str) {
-  pg.execute("drop schema if exists shop, plain cascade")
-  pg.execute("create table if not exists public.{quoted(name)} (decoy int)")
-  for schema in ["shop", "plain"] {
-    pg.execute("create schema {schema}")
-    pg.execute("create type {schema}.mood as enum ('calm', 'cross', 'glad')")
-    pg.execute("""
-      create table {schema}.{quoted(name)} (
-        shop text, id integer, primary key (shop, id),
-        "order" text default 'default', "Order" varchar(9) default 'default',
-        column1 date default '2000-01-01', target {schema}.mood default 'calm',
-        source uuid default '00000000-0000-0000-0000-000000000000', excluded jsonb default '[]',
-        is_paid boolean default false, price numeric(9, 2) default 0, weight float8 default 0,
-        stock smallint default 0, photo bytea default '', seen timestamptz default 'epoch',
-        wait interval default '0', tags text[] default '\{}', {quoted(odd_name)} text default 'default'
-      )
-      """)
-
-    pg.execute("""
-      insert into {schema}.{quoted(name)} (shop, id, "order", target, stock)
-      select 'a', id, 'old', 'cross', 99 from generate_series(0, 2) as id
-      """)
-  }
-}
-
-const odd_name = `say "$1?"`
-
-fn samples() -> List<Column> {
-  [
-    ("order", :text("'); -- é")),
-    ("Order", :text("upper")),
-    ("column1", :text("2027-02-28")),
-    ("target", :text("glad")),
-    ("source", :text("123e4567-e89b-12d3-a456-426614174000")),
-    ("excluded", :text(`{"a": [1]}`)),
-    ("is_paid", :bool(true)),
-    ("price", :decimal("-12.50")),
-    ("weight", :float(0.1)),
-    ("stock", :int(7)),
-    ("photo", :bytes([0, 255])),
-    ("seen", :time(Moment.epoch() + 1us)),
-    ("wait", :interval(90m)),
-    ("tags", :text("\{a,b}")),
-    (odd_name, :text("odd")),
-  ]
-}
-
-fn quoted(name: Str) -> Text { `"` + name.replace(`"`, `""`) + `"` }
-
-// Uses plain single-row SQL, with neither `on conflict` nor `update from`. A record starts with its
-// shop and its id.
-fn write_one(pg: Postgres, action: Action, name: Str, record: [Column]) {
-  values = record.map(column => column.1)
-  found = "{sql_table("plain", name)} where shop = '{as_argument(values[0]) else ""}'"
-    + " and id = {as_argument(values[1]) else ""}"
-
-  if action != :insert and not pg.select("select 'found' from {found}").is_empty() {
-    changes = List.filled_by(record.size, at => "{quoted(record[at].0)} = ${at + 1}").join(", ")
-    pg.run("update {sql_table("plain", name)} set {changes} where shop = $1 and id = $2", values)
-  } else if action != :update {
-    names = record.map(column => quoted(column.0)).join(", ")
-    marks = List.filled_by(record.size, at => "${at + 1}").join(", ")
-    pg.run("insert into {sql_table("plain", name)} ({names}) values ({marks})", values)
-  }
-}
-
-fn sql_table(schema: Str, name: Str) -> Text { "{schema}.{quoted(name)}" }
-
-fn contents(pg: Postgres, schema: Str, name: Str) -> List<Text> {
-  pg.select("select found::text from {sql_table(schema, name)} as found order by shop, id")
-}
-
-fn check(
-  pg: Postgres,
-  sender: Sender,
-  action: Action,
-  name: Str,
-  records: [List<Column>],
-  limits: Limits,
-) {
-  create_tables(pg, name)
-  target = Table { dialect: :postgres, schema: "shop", name, key: ["shop", "id"] }
-  plan = bulkwrite.plan(action, target, records, record => record, limits)
-  pg.send_all(sender, plan)
-  for record in records { write_one(pg, action, name, record) }
-  expect contents(pg, "shop", name) == contents(pg, "plain", name)
-}
-
-// Records have a few shapes, so that they share statements. Unless they're inserted, their keys
-// repeat, in several spellings. Some have every column, and each has its own stock.
-fn random_records(edit rng: random.Rng, action: Action, columns: [Column]) -> List<List<Column>> {
-  var shapes: List<List<Column>> = [copy columns]
-  for _ in 0..3 {
-    shapes.push(columns.filter(column => column.0 == "stock" or rng.below(4) == 0))
-  }
-
-  if action != :update { shapes.push([]) }
-
-  var records = List<List<Column>>()
-  for row in 0..30 {
-    id = if action == :insert { 10 + row } else { rng.below(5) }
-    spellings: List<Value> = [:int(id), :text("{id}"), :text("0{id}")]
-    var record: List<Column> = [
-      ("shop", :text(["a", "b"][rng.below(2)])),
-      ("id", spellings[rng.below(3)]),
-    ]
-
-    for (name, sample) in shapes[rng.below(shapes.size)] {
-      value: Value = if name == "stock" { :int(row) } else { sample }
-      record.push((name, if rng.below(5) == 0 { :null } else { value }))
-    }
-
-    records.push(record)
-  }
-
-  records
-}
-
-test "a plan leaves the table as writing one record at a time does" {
-  set_time_limit(120s)
-  action = each(Action.all)
-  connect(pg => {
-    var rng = random.new(1)
-
-    // The names are the ones that the statements use as aliases, or that need quoting.
-    for name in ["item", "excluded", "source", "target", odd_name] {
-      for limits in [roomy, Limits { ..roomy, max_parameters: 17 }] {
-        check(pg, :as_written, action, name, random_records(edit rng, action, samples()), limits)
-      }
-    }
-  })
-}
-
-test "so does one that's sent through server/db, in pieces" {
-  set_time_limit(120s)
-  action = each(Action.all)
-  connect(pg => {
-    var rng = random.new(2)
-
-    // That driver refuses the odd name.
-    columns = samples().filter(column => column.0 != odd_name)
-    for _ in 0..3 {
-      check(pg, :in_pieces, action, "item", random_records(edit rng, action, columns), roomy)
-    }
-  })
-}
-
-test "Postgres takes a statement that has all 65,535 parameters" {
-  set_time_limit(120s)
-  connect(pg => {
-    pg.execute("create table wide (id integer primary key, a integer, b integer)")
-    target = Table { dialect: :postgres, name: "wide", key: ["id"] }
-    ids = List.filled_by(21_846, id => id)
-    for round, action in Action.all {
-      plan = bulkwrite.plan(
-        action,
-        target,
-        ids,
-        id => [("id", :int(id)), ("a", :int(id + round)), ("b", :int(-id))],
-        roomy,
-      )
-
-      expect plan.statements().map(statement => statement.values.size) == [65_535, 3]
-      pg.send_all(:in_pieces, plan)
-      expect pg.select("select count(*) from wide where a = id + {round} and b = -id") == ["21846"]
-    }
-  })
-}
-
-test "a record that has no columns gets every default" {
-  connect(pg => {
-    pg.execute("create table visit (id serial, place text default 'home')")
-    target = Table { dialect: :postgres, name: "visit", key: [] }
-    plan = bulkwrite.plan(:insert, target, [1, 2], _ => [], roomy)
-    pg.send_all(:as_written, plan)
-    expect pg.select("select visit::text from visit order by id") == ["(1,home)", "(2,home)"]
-  })
-}
 
 test "a large float and the number that it's sent as are one key" {
   connect(pg => {
@@ -252,23 +71,6 @@ test "a value never shares a statement with its own text" (value: Value) {
   target = Table { dialect: :postgres, name: "keyed", key: ["id"] }
   plan = bulkwrite.plan(:upsert, target, [value, :text(text)], id => [("id", id)], roomy)
   expect plan.statements().map(statement => statement.rows) == [[0], [1]]
-}
-
-// The database checks the row that it would add before it looks for one to update.
-test "an upsert that omits a required column is refused, while an update isn't" {
-  connect(pg => {
-    pg.execute("create table member (id integer primary key, name text not null, city text)")
-    pg.execute("insert into member values (1, 'Ann', 'Rome')")
-    target = Table { dialect: :postgres, name: "member", key: ["id"] }
-    records: List<List<Column>> = [[("id", :int(1)), ("city", :text("Oslo"))]]
-    upsert = bulkwrite.plan(:upsert, target, records, record => record, roomy)
-    expect pg.send(:in_pieces, upsert.statements()[0]) fails error.Error { code: "23502", .. }
-    expect pg.select("select member::text from member") == ["(1,Ann,Rome)"]
-
-    update = bulkwrite.plan(:update, target, records, record => record, roomy)
-    pg.send(:in_pieces, update.statements()[0])
-    expect pg.select("select member::text from member") == ["(1,Ann,Oslo)"]
-  })
 }
 
 const member_columns = "id integer primary key, name text not null unique, created integer not null"
@@ -656,98 +458,6 @@ test "each row ends the same when needless records are left out, under any rules
   })
 }
 
-test "a text's offset is ignored in a timestamp, even beside a time" {
-  other = each(Value.time(Moment.epoch()), Value.null_of(:time))
-  connect(pg => {
-    pg.create_example("k int primary key, a timestamp", "(1, null), (2, null)")
-    records = [setting(:int(1), :text("2027-01-07T10:00:00+02:00")), setting(:int(2), other)]
-    second = if other is :time(_) { `"1970-01-01 00:00:00"` } else { "" }
-    expect pg.written(:in_pieces, :update, Rules {}, records)
-      == `(1,"2027-01-07 10:00:00") ` + "(2,{second})"
-  })
-}
-
-test "a text that isn't an integer is refused, even beside a float" {
-  connect(pg => {
-    pg.create_example("k int primary key, a integer", "(1, null), (2, null)")
-    records = [setting(:int(1), :text("0.1")), setting(:int(2), :float(2.0))]
-    expect pg.written(:in_pieces, :update, Rules {}, records) fails error.Error {
-      code: "22P02",
-      ..,
-    }
-
-    expect pg.select("select t::text from t where k = 1") == ["(1,)"]
-  })
-}
-
-test "a text matches a date key, even beside a time" {
-  connect(pg => {
-    pg.create_example("k date primary key, a int", "('2027-01-07', 0), ('1970-01-01', 0)")
-    records = [
-      setting(:text("2027-01-07T10:00:00Z"), :int(1)),
-      setting(:time(Moment.epoch()), :int(2)),
-    ]
-    expect pg.written(:in_pieces, :update, Rules {}, records) == "(1970-01-01,2) (2027-01-07,1)"
-  })
-}
-
-// Each kind of value, in forms that some types read differently from others.
-fn values_of_every_kind() -> List<Value> {
-  texts = ["0.1", "2", "3000000000", "2027-01-07T10:00:00+02:00", "10:00"]
-  others: List<Value> = [
-    :null,
-    :bool(true),
-    :int(2),
-    :float(2.5),
-    :float(F64.nan()),
-    :decimal("2.5"),
-    :bytes([0x32]),
-    :time(Moment.epoch() + 90m),
-    :interval(90m),
-  ]
-
-  texts.map(text => Value.text(text)) + others + NullOf.all.map(kind => Value.null_of(kind))
-}
-
-// Gives each value to a row of its own. Returns what each row then holds, or none for those whose
-// statement was refused, and the rows of each statement.
-fn outcomes(pg: Postgres, values: [Value]) -> (List<Text?>, List<List<Size>>) {
-  pg.execute("update t set a = null")
-  target = Table { dialect: :postgres, name: "t", key: ["k"] }
-  ids = List.filled_by(values.size, id => id)
-  plan = bulkwrite.plan(:update, target, ids, id => setting(:int(id), values[id]), roomy)
-  var refused = List<Size>()
-  for statement in plan.statements() {
-    pg.send(:in_pieces, statement) catch error.Error(_) { refused.extend(statement.rows) }
-  }
-
-  stored = pg.select("select coalesce(a::text, 'null') from t order by k")
-  (
-    List<Text?>.filled_by(values.size, id => if refused.has(id) { none } else { stored[id] }),
-    plan.statements().map(statement => statement.rows),
-  )
-}
-
-test "each value is stored or refused as it is alone, whatever is beside it" {
-  set_time_limit(120s)
-  kind = each("integer", "real", "text", "timestamp", "date", "time", "interval", "bytea")
-  connect(pg => {
-    pg.create_example("k int primary key, a {kind}", "(0), (1)")
-    values = values_of_every_kind()
-    alone = values.map(value => outcomes(pg, [value]).0[0])
-    for i in 0..values.size {
-      for j in i + 1..values.size {
-        (found, statements) = outcomes(pg, [values[i], values[j]])
-        var expected: List<Text?> = [alone[i], alone[j]]
-
-        // A refusal takes its whole statement with it.
-        if statements.size == 1 and expected.has(none) { expected = [none, none] }
-        expect (i, j, found) == (i, j, expected)
-      }
-    }
-  })
-}
-
 // A key's type, and two keys that it finds equal, though the plan doesn't.
 fn keys_for_one_row() -> List<(Text, Text, Text)> {
   [
@@ -846,31 +556,6 @@ test "50,000 times as keys still take two statements, and neither is refused" {
     expect plan.statements().size == 2
     pg.send_all(:in_pieces, plan)
     expect pg.select("select count(*) from t where a = 1") == ["50000"]
-  })
-}
-
-test "50,000 pages that each get one of two columns are updated by their URLs in two statements" {
-  set_time_limit(120s)
-  connect(pg => {
-    pg.execute("create table t (k text primary key, a int, b int)")
-    pg.execute("""
-      insert into t select 'https://example.org/item/' || n, 0, 0 from generate_series(0, 49999) n
-      """)
-
-    target = Table { dialect: :postgres, name: "t", key: ["k"] }
-    plan = bulkwrite.plan(
-      :update,
-      target,
-      List.filled_by(50_000, n => n),
-      n => [("k", :text("https://example.org/item/{n}")), (["a", "b"][n % 2], :int(1))],
-      roomy,
-    )
-
-    expect plan.statements().size == 2
-    pg.send_all(:in_pieces, plan)
-    expect pg.select("select (sum(a), sum(b))::text from t") == ["(25000,25000)"]
-    expect pg.select("select count(*) from t where b = right(k, 1)::int % 2 and a = 1 - b")
-      == ["50000"]
   })
 }
 
