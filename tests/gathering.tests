@@ -1,5 +1,5 @@
-// Which records are gathered in one statement, above all in an update on Postgres. postgres.tests
-// runs such plans.
+// Which records are gathered in one statement, above all in an update on Postgres.
+// The tests in postgres/ run such plans.
 import bulkwrite { Action, Column, Dialect, Limits, Value }
 import time
 import /src/kinds

@@ -1,4 +1,4 @@
-// Which kinds of value share a statement. postgres.tests runs such plans.
+// Which kinds of value share a statement. postgres/kinds_of_value.tests runs such plans.
 import bulkwrite { Action, Dialect, Limits, Value }
 import ./helpers { planned, roomy, rows_of, setting }
 

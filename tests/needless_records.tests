@@ -1,4 +1,5 @@
-// Which records a plan leaves out. postgres.tests and test/sqlite.py run such plans.
+// Which records a plan leaves out. postgres/needless_records.tests and test/sqlite.py run such
+// plans.
 import bulkwrite {
   Action, Column, Dialect, Limits, NeedlessInsert, Plan, Rule, Rules, Statement, TooLarge, Value,
 }
