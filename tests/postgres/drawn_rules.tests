@@ -1,6 +1,6 @@
 // Draws rules and records for the table in one_at_a_time.tests, and compares Postgres with that
 // model.
-import bulkwrite { Action, Column, Limits, Options, Rule, Rules, Table }
+import bulkwrite { Action, Column, Limits, Options, Rule, Rules, Table, Value }
 import random
 import ../helpers { roomy }
 import ./database { Postgres, Sender }
@@ -35,26 +35,31 @@ pub fn random_cells(edit rng: random.Rng, existing: Rules) -> Cells {
   cells
 }
 
-pub fn as_columns(id: Int, cells: Cells) -> List<Column> {
-  var columns: List<Column> = [("id", :int(id))]
-  for name, cell in cells {
-    columns.push(
-      (
-        name,
-        match cell {
-          none => :null
-          some(number) if id % 2 == 0 => :int(number)
-          some(number) => :text("{number}")
-        },
-      )
-    )
-  }
-
-  columns
+// A plan refuses an update that has nothing to set.
+pub fn sets_nothing(cells: Cells, existing: Rules) -> Bool {
+  cells.all((column, _) => existing.columns.has((column, :keep)))
 }
 
-pub fn as_row(id: Int, cells: Cells) -> Text {
-  "({id},{one_at_a_time.names.map(name => cells[name].map(n => "{n}") else "").join(",")})"
+pub fn as_record(key: Column, cells: Cells, as_texts: Bool) -> List<Column> {
+  var record: List<Column> = [key]
+  for name, cell in cells {
+    value: Value = match cell {
+      none => :null
+      some(number) => if as_texts { :text("{number}") } else { :int(number) }
+    }
+
+    record.push((name, value))
+  }
+
+  record
+}
+
+// The model's rows in order of id, as Postgres prints them.
+pub fn as_printed(rows: Map<Int, Cells>) -> List<Text> {
+  rows.keys().sorted().map(id => {
+    cells = one_at_a_time.names.map(name => rows[id][name].map(n => "{n}") else "")
+    "({id},{cells.join(",")})"
+  })
 }
 
 // A new table is filled with no rules, and then written to with some.
@@ -77,11 +82,9 @@ pub fn check_rules(
     for _ in 0..count {
       id = rng.below(8)
       cells = random_cells(edit rng, existing)
-      if step == :update and cells.all((column, _) => existing.columns.has((column, :keep))) {
-        continue
-      }
+      if step == :update and sets_nothing(cells, existing) { continue }
 
-      records.push(as_columns(id, cells))
+      records.push(as_record(("id", :int(id)), cells, as_texts: id % 2 == 1))
       one_at_a_time.write(edit rows, step, existing, id, cells)
     }
 
@@ -89,7 +92,6 @@ pub fn check_rules(
     options = Options { ..given, existing }
     plan = bulkwrite.plan_with_options(step, target, records, record => record, limits, options)
     pg.send_all(sender, plan)
-    expect pg.select("select found::text from {name} as found order by id")
-      == rows.keys().sorted().map(id => as_row(id, rows[id]))
+    expect pg.select("select found::text from {name} as found order by id") == as_printed(rows)
   }
 }

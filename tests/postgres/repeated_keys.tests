@@ -70,14 +70,12 @@ fn create_days(pg: Postgres) {
 test "a large float and the number that it's sent as are one key" {
   connect(pg => {
     pg.execute("create table post (id bigint primary key, n integer)")
-    target = Table { dialect: :postgres, name: "post", key: ["id"] }
     records: List<List<Column>> = [
       [("id", :float(106923238089316368.0)), ("n", :int(1))],
       [("id", :int(106923238089316370)), ("n", :int(2))],
     ]
 
-    plan = bulkwrite.plan(:upsert, target, records, record => record, roomy)
-    pg.send_all(:in_pieces, plan)
+    pg.send_all(:in_pieces, planned(:upsert, :postgres, records, table_name: "post"))
     expect pg.select("select post::text from post") == ["(106923238089316370,2)"]
   })
 }
@@ -100,6 +98,21 @@ test "the later write to a key wins, however each gives it" {
         expect (kind, pg.select("select n from {target.name}")) == (kind, ["2"])
       }
     }
+  })
+}
+
+test "null keys are kept apart and in order, for an index that finds them equal" {
+  sender = each(Sender.all)
+  records: List<List<Column>> = [
+    [("k", :null), ("n", :int(1))],
+    [("k", :int(1)), ("n", :int(2))],
+    [("k", :null), ("n", :int(3))],
+  ]
+
+  expect rows_of(planned(:upsert, :postgres, records)) == [[0, 1], [2]]
+  connect(pg => {
+    pg.execute("create table t (k int unique nulls not distinct, n int)")
+    expect pg.written(sender, :upsert, Rules {}, records) == "(,3) (1,2)"
   })
 }
 
@@ -138,21 +151,6 @@ test "it's only refused if they match in every column of the key" {
   })
 }
 
-test "null keys are kept apart and in order, for an index that finds them equal" {
-  sender = each(Sender.all)
-  records: List<List<Column>> = [
-    [("k", :null), ("n", :int(1))],
-    [("k", :int(1)), ("n", :int(2))],
-    [("k", :null), ("n", :int(3))],
-  ]
-
-  expect rows_of(planned(:upsert, :postgres, records)) == [[0, 1], [2]]
-  connect(pg => {
-    pg.execute("create table t (k int unique nulls not distinct, n int)")
-    expect pg.written(sender, :upsert, Rules {}, records) == "(,3) (1,2)"
-  })
-}
-
 test "it isn't refused if they match no row, or if one record matches two" {
   sender = each(Sender.all)
   connect(pg => {
@@ -180,8 +178,7 @@ test "50,000 times as keys still take two statements, and neither is refused" {
 
     start = time.parse("2027-01-07T00:00:00Z") else panic("that's a time")
     records = List.filled_by(50_000, n => setting(:text(time.format(start + 1s * n)), :int(1)))
-    target = Table { dialect: :postgres, name: "t", key: ["k"] }
-    plan = bulkwrite.plan(:update, target, records, record => record, roomy)
+    plan = planned(:update, :postgres, records)
     expect plan.statements().size == 2
     pg.send_all(:in_pieces, plan)
     expect pg.select("select count(*) from t where a = 1") == ["50000"]
