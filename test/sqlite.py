@@ -4,7 +4,8 @@ import math
 import random
 import sqlite3
 
-from driver.plans import built_driver, from_cell, make_plan
+from support.plans import make_plan, run_plan
+from support.runner import run_tests
 
 # The names are the ones that the statements use as aliases, or that need quoting.
 TABLES = ["item", "excluded", "source", "target", 'odd "?" name']
@@ -46,20 +47,19 @@ def write_one(database, action, name, record):
     database.execute(f"insert into {quoted(name)} ({names}) values ({marks})", [*record.values()])
 
 
-def check(driver, action, name, records, existing_ids, max_parameters, max_bytes, **options):
+def check(action, name, records, existing_ids, max_parameters, max_bytes, **options):
     """Returns how many statements there were, and the rows that were too large."""
-    plan = make_plan(driver, action, name, KEY, records, max_parameters, max_bytes, **options)
+    plan = make_plan(action, name, KEY, records, max_parameters, max_bytes, **options)
     statements, too_large = plan["statements"], plan["too_large"]
     written = sorted(row for made in statements for row in made["rows"] + made["replaces"])
     assert sorted(written + too_large) == list(range(len(records)))
-
-    bulk, plain = new_database(name, existing_ids), new_database(name, existing_ids)
     for statement in statements:
-        text, values = statement["text"], [from_cell(cell) for cell in statement["values"]]
+        text, values = statement["text"], statement["values"]
         assert len(values) <= max_parameters
         assert sum(len(str(part).encode()) for part in [text, *values]) <= max_bytes
-        bulk.execute(text, values)
 
+    bulk, plain = new_database(name, existing_ids), new_database(name, existing_ids)
+    run_plan(bulk, plan)
     for row in written:
         write_one(plain, action, name, records[row])
 
@@ -74,22 +74,23 @@ def random_record(rng, action, shop, number):
     return {"id": number, **{column: rng.choice(values) for column in chosen}, "shop": shop}
 
 
-def check_small_loads(driver, rng):
+def test_small_loads():
+    rng = random.Random(1)
     for name in TABLES:
         for limits in [(4, 10_000), (12, 10_000), (999, 450), (999, 100_000)]:
             records = [random_record(rng, "insert", "b", n) for n in range(80)]
-            check(driver, "insert", name, records, range(3), *limits)
+            check("insert", name, records, range(3), *limits)
 
             # Keys repeat often, and in several spellings.
             for action in ["upsert", "update"]:
                 shops = rng.choices(["a", "A", "7", 7], k=80)
                 ids = [rng.choice([int, float, str])(rng.randrange(5)) for _ in shops]
                 records = [random_record(rng, action, *key) for key in zip(shops, ids)]
-                check(driver, action, name, records, range(3), *limits)
-                check(driver, action, name, records, range(3), *limits, leave_out=True)
+                check(action, name, records, range(3), *limits)
+                check(action, name, records, range(3), *limits, leave_out=True)
 
 
-def check_made_keys(driver):
+def test_made_keys():
     """SQLite makes an id for a record that has none, which mustn't be one that another gives."""
     for action, no_id in [("upsert", {"id": None}), ("insert", {"id": None}), ("insert", {})]:
         database = sqlite3.connect(":memory:")
@@ -99,34 +100,34 @@ def check_made_keys(driver):
             {"id": 2, "name": "Bo", "city": "Oslo"},
             {**no_id, "name": "Cy"},
         ]
-        plan = make_plan(driver, action, "member", ["id"], records, 999, 10_000)
-        for statement in plan["statements"]:
-            database.execute(statement["text"], [from_cell(cell) for cell in statement["values"]])
+        plan = make_plan(action, "member", ["id"], records, 999, 10_000)
+        run_plan(database, plan)
 
         found = database.execute("select name, id = 2 from member order by name").fetchall()
         assert found == [("Ann", False), ("Bo", True), ("Cy", False)], (action, found)
 
 
-def check_large_loads(driver, rng):
+def test_large_loads():
+    rng = random.Random(2)
     size, limits = 50_000, (32_766, 1_000_000)
     for action in ["insert", "upsert", "update"]:
         ids = range(size, 2 * size) if action == "insert" else rng.choices(range(size), k=size)
         records = [random_record(rng, action, "a", n) for n in ids]
         records[123]["order"] = "x" * 1_000_000
-        count, too_large = check(driver, action, "item", records, range(0, size, 2), *limits)
+        count, too_large = check(action, "item", records, range(0, size, 2), *limits)
         assert count < 100 and too_large == [123], (action, count, too_large)
 
     one_key = [random_record(rng, "upsert", "a", 1) for _ in range(size)]
-    assert check(driver, "upsert", "item", one_key, [], *limits) == (size, [])
-    count, _ = check(driver, "upsert", "item", one_key, [], *limits, leave_out=True)
+    assert check("upsert", "item", one_key, [], *limits) == (size, [])
+    count, _ = check("upsert", "item", one_key, [], *limits, leave_out=True)
     assert count <= 2 ** len(OPTIONAL), count
 
 
 class Table:
     """A table for one example. A record is a tuple of its columns, with ... for one it omits."""
 
-    def __init__(self, driver, columns, rows):
-        self.driver, self.database = driver, sqlite3.connect(":memory:")
+    def __init__(self, columns, rows):
+        self.database = sqlite3.connect(":memory:")
         self.database.execute(f"create table t ({columns})")
         self.names = [column[1] for column in self.database.execute("pragma table_info(t)")]
         marks = ", ".join("?" * len(self.names))
@@ -135,15 +136,14 @@ class Table:
     def write(self, action, rows, **rules):
         """Returns the table's rows afterward. Its key is its first column."""
         records = [{n: v for n, v in zip(self.names, row) if v is not ...} for row in rows]
-        plan = make_plan(self.driver, action, "t", self.names[:1], records, 999, 10_000, **rules)
-        for statement in plan["statements"]:
-            self.database.execute(statement["text"], [*map(from_cell, statement["values"])])
+        plan = make_plan(action, "t", self.names[:1], records, 999, 10_000, **rules)
+        run_plan(self.database, plan)
         return self.database.execute("select * from t order by 1, 2").fetchall()
 
 
-def check_nan_key(driver):
+def test_nan_key():
     for action in ["upsert", "insert"]:
-        table = Table(driver, "k integer primary key, v", [])
+        table = Table("k integer primary key, v", [])
         assert table.write(action, [(math.nan, "new"), (1.0, "one")]) == [(1, "one"), (2, "new")]
 
 
@@ -151,8 +151,8 @@ MEMBER = "id integer primary key, name text not null unique, created integer not
 MEMBERS = [(1, "Anna", 2027), (2, "Bo", 2027), (2, "Bob", 2028)]
 
 
-def check_skip(driver):
-    table = Table(driver, MEMBER, [(1, "Ann", 2020)])
+def test_skip():
+    table = Table(MEMBER, [(1, "Ann", 2020)])
     for _ in range(2):
         assert table.write("upsert", MEMBERS, skip=True) == [(1, "Ann", 2020), (2, "Bo", 2027)]
 
@@ -164,19 +164,18 @@ def check_skip(driver):
         assert False, "a clash on another unique column was skipped"
 
 
-def check_skip_after_too_large(driver):
+def test_skip_after_too_large():
     database = sqlite3.connect(":memory:")
     database.execute("create table t (k int primary key, name text)")
     records = [{"k": 1, "name": name} for name in ["a" * 1000, "Ann", "Anna"]]
-    plan = make_plan(driver, "upsert", "t", ["k"], records, 32_766, 500, skip=True)
+    plan = make_plan("upsert", "t", ["k"], records, 32_766, 500, skip=True)
     assert plan["too_large"] == [0]
     assert [made["rows"] for made in plan["statements"]] == [[1], [2]]
-    for made in plan["statements"]:
-        database.execute(made["text"], [*map(from_cell, made["values"])])
+    run_plan(database, plan)
     assert database.execute("select * from t").fetchall() == [(1, "Ann")]
 
 
-def check_attached_database(driver):
+def test_attached_database():
     add = {"n": "add"}
     for action, columns, n in [("update", {}, 2), ("update", add, 7), ("upsert", add, 7)]:
         database = sqlite3.connect(":memory:")
@@ -186,36 +185,35 @@ def check_attached_database(driver):
             database.execute(f"insert into {schema}.t values (?, ?)", row)
 
         records, options = [{"k": 1, "n": 2}], dict(schema="shop", columns=columns)
-        plan = make_plan(driver, action, "t", ["k"], records, 32_766, 4_000_000, **options)
-        for made in plan["statements"]:
-            database.execute(made["text"], [*map(from_cell, made["values"])])
+        plan = make_plan(action, "t", ["k"], records, 32_766, 4_000_000, **options)
+        run_plan(database, plan)
         assert database.execute("select * from shop.t").fetchall() == [(1, n)]
         assert database.execute("select * from main.t").fetchall() == [(9, 9)]
 
 
-def check_column_rules(driver):
-    table = Table(driver, MEMBER, [(1, "Ann", 2020)])
+def test_column_rules():
+    table = Table(MEMBER, [(1, "Ann", 2020)])
     found = table.write("upsert", MEMBERS, columns={"created": "keep"})
     assert found == [(1, "Anna", 2020), (2, "Bob", 2027)]
 
     columns = "id integer primary key, hits integer default 100, note text"
-    table = Table(driver, columns, [(1, 5, None), (2, None, None), (3, 7, None)])
+    table = Table(columns, [(1, 5, None), (2, None, None), (3, 7, None)])
     records = [(1, 2), (1, -3), (2, 4), (3, None), (4, ..., "new"), (4, 1), (5, 1)]
     found = table.write("upsert", records, columns={"hits": "add"})
     assert [row[:2] for row in found] == [(1, 4), (2, 4), (3, 7), (4, 101), (5, 1)]
 
     for action in ["upsert", "update"]:
         columns = "id integer primary key, low integer, high integer, city text"
-        table = Table(driver, columns, [(1, 5, 9, None), (2, None, None, "Oslo")])
+        table = Table(columns, [(1, 5, 9, None), (2, None, None, "Oslo")])
         records = [(1, 7, "10", "Rome"), (1, None, None, "Bern"), (2, 3, 3, None)]
         rules = dict(low="least", high="greatest", city="fill")
         found = table.write(action, records, columns=rules)
         assert found == [(1, 5, 10, "Rome"), (2, 3, 3, "Oslo")]
 
 
-def check_subtracting(driver):
+def test_subtracting():
     """An upsert's record has to be fit to be a new row, while an update's doesn't."""
-    table = Table(driver, "id integer primary key, stock integer check (stock >= 0)", [(1, 10)])
+    table = Table("id integer primary key, stock integer check (stock >= 0)", [(1, 10)])
     try:
         table.write("upsert", [(1, -3)], columns={"stock": "add"})
     except sqlite3.IntegrityError as error:
@@ -227,9 +225,9 @@ def check_subtracting(driver):
     assert table.write("update", [(1, -3)], columns={"stock": "add"}) == [(1, 7)]
 
 
-def check_parent_total(driver):
+def test_parent_total():
     for records in [[(1, ..., 5), (2, ..., 1)], [(2, ..., 1), (1, ..., 5)]]:
-        table = Table(driver, "k integer primary key, parent, n", [(1, 2, 0), (2, None, 0)])
+        table = Table("k integer primary key, parent, n", [(1, 2, 0), (2, None, 0)])
         table.database.execute(
             "create trigger r after update of n on t "
             "begin update t set n = n + new.n - old.n where k = new.parent; end"
@@ -237,9 +235,9 @@ def check_parent_total(driver):
         assert table.write("update", records, columns={"n": "add"}) == [(1, 2, 5), (2, None, 6)]
 
 
-def check_moved_row(driver):
+def test_moved_row():
     """A row that a trigger has given another key no longer matches, so it keeps its values."""
-    table = Table(driver, "k, n, note", [(1, 0, "old"), (2, 0, "old")])
+    table = Table("k, n, note", [(1, 0, "old"), (2, 0, "old")])
     table.database.execute(
         "create trigger r after update of n on t begin update t set k = 3 where k = 2; end"
     )
@@ -247,9 +245,9 @@ def check_moved_row(driver):
     assert found == [(1, 5, "new"), (3, 0, "old")]
 
 
-def check_view(driver):
+def test_view():
     for columns, n in [({}, 2), ({"n": "add"}, 7)]:
-        table = Table(driver, "k, n, v", [(1, 5, None), (2, 5, 9)])
+        table = Table("k, n, v", [(1, 5, None), (2, 5, 9)])
         table.database.executescript(
             "alter table t rename to base; create view t as select * from base; "
             "create trigger r instead of update on t "
@@ -259,38 +257,38 @@ def check_view(driver):
         assert found == [(1, n, 3), (2, 5, 9)]
 
 
-def check_versions(driver):
+def test_versions():
     columns = "id integer primary key, price integer, stock integer, version integer"
     records = [(1, 11, 1, 9), (1, 12, 2, "10"), (2, ..., 3, 1), (1, 13, 4, 8), (3, 30, 7, 1)]
     for action, added in [("upsert", [(3, 30, 7, 1)]), ("update", [])]:
-        table = Table(driver, columns, [(1, 10, 5, 9), (2, 20, 5, None)])
+        table = Table(columns, [(1, 10, 5, 9), (2, 20, 5, None)])
         for _ in range(2):
             found = table.write(action, records, version="version", columns={"stock": "add"})
             assert found == [(1, 12, 7, 10), (2, 20, 8, 1), *added]
 
     for columns in [{}, {"note": "greatest"}]:
         rows = [("a", 1, "x"), ("a", 5, "x")]
-        table = Table(driver, "team text, version integer, note text", rows)
+        table = Table("team text, version integer, note text", rows)
         found = table.write("update", [("a", 3, "y")], version="version", columns=columns)
         assert found == [("a", 3, "y"), ("a", 5, "x")]
 
 
-def check_needless(driver):
-    table = Table(driver, "id integer primary key, name", [])
+def test_needless():
+    table = Table("id integer primary key, name", [])
     records = [(1, "Ann"), (2, "Bo"), (1, "Anna"), (1, "Annie")]
     assert table.write("upsert", records, leave_out=True) == [(1, "Annie"), (2, "Bo")]
 
-    table = Table(driver, "id primary key, name, city", [(1, "Al", "Bern"), (2, "Bo", "Rome")])
+    table = Table("id primary key, name, city", [(1, "Al", "Bern"), (2, "Bo", "Rome")])
     records = [(1, "Ann"), (1, "Anna", None), (2, "Bob", "Oslo"), (2, "Bobby")]
     found = table.write("update", records, leave_out=True)
     assert found == [(1, "Anna", None), (2, "Bobby", "Oslo")]
 
-    table = Table(driver, "id integer primary key, name check (name > 'b'), city, age", [])
+    table = Table("id integer primary key, name check (name > 'b'), city, age", [])
     records = [(1, "a"), (1, "b"), (1, "c", "Oslo"), (1, "d", ..., 30)]
     assert table.write("upsert", records, leave_out=True) == [(1, "d", "Oslo", 30)]
 
     for collation, rows in [("nocase", [("a", 3)]), ("binary", [("A", 2), ("a", 3)])]:
-        table = Table(driver, f"id text collate {collation} primary key, n", [])
+        table = Table(f"id text collate {collation} primary key, n", [])
         assert table.write("upsert", [("a", 1), ("A", 2), ("a", 3)], leave_out=True) == rows
 
 
@@ -360,7 +358,7 @@ def typed_records(rng, action, count, keys, columns={}, version=None, skip=False
     return records
 
 
-def check_rules(driver, rng, action, name, rules, count, keys, max_parameters, leave_out=False):
+def check_rules(rng, action, name, rules, count, keys, max_parameters, leave_out=False):
     """Triggers record each column that's set, so that even a write of the same value is seen.
 
     Returns how many records were replaced. The table ends as if they'd been run, but no trigger
@@ -382,9 +380,8 @@ def check_rules(driver, rng, action, name, rules, count, keys, max_parameters, l
     for step, given, size in [("upsert", {}, keys), (action, rules, count)]:
         records = typed_records(rng, step, size, keys, **given)
         limits = max_parameters, 1_000_000
-        plan = make_plan(driver, step, name, ["id"], records, *limits, leave_out=leave_out, **given)
-        for statement in plan["statements"]:
-            database.execute(statement["text"], [*map(from_cell, statement["values"])])
+        plan = make_plan(step, name, ["id"], records, *limits, leave_out=leave_out, **given)
+        run_plan(database, plan)
 
         replaced = {row for statement in plan["statements"] for row in statement["replaces"]}
         assert leave_out or not replaced
@@ -399,16 +396,17 @@ def check_rules(driver, rng, action, name, rules, count, keys, max_parameters, l
     return len(replaced)
 
 
-def check_any_rules(driver, rng):
+def test_any_rules():
+    rng = random.Random(3)
     for action in ["upsert", "update"]:
         for name in TABLES:
             for max_parameters in [5, 15, 999] * 8:
                 rules = random_rules(rng, action)
-                check_rules(driver, rng, action, name, rules, 40, 10, max_parameters)
+                check_rules(rng, action, name, rules, 40, 10, max_parameters)
 
         columns = {"order": "add", "given": "greatest", 'say "$1?"': "keep"}
         rules = dict(columns=columns, version="column1")
-        check_rules(driver, rng, action, "item", rules, 50_000, 30_000, 32_766)
+        check_rules(rng, action, "item", rules, 50_000, 30_000, 32_766)
 
 
 # The key is always (shop, id). The last table has two rows for each key.
@@ -419,7 +417,7 @@ KEYED_TABLES = [
 ]
 
 
-def check_stored_value_is_fresh(driver, rng, action, rule, definition, copies):
+def check_stored_value_is_fresh(rng, action, rule, definition, copies):
     """Each write makes a trigger change all the other rows, so any value read earlier is stale."""
     name, size = rng.choice(TABLES), rng.choice([2, 10, 150])
     database = sqlite3.connect(":memory:")
@@ -437,8 +435,7 @@ def check_stored_value_is_fresh(driver, rng, action, rule, definition, copies):
     records = [{"shop": "7", "id": str(n), "n": given[n], "m": n, "v": 2} for n in given]
     key = ["id"] if "integer primary key" in definition else KEY
     rules = dict(columns={"n": rule}, version=rng.choice([None, "v"]))
-    for made in make_plan(driver, action, name, key, records, 999, 100_000, **rules)["statements"]:
-        database.execute(made["text"], [*map(from_cell, made["values"])])
+    run_plan(database, make_plan(action, name, key, records, 999, 100_000, **rules))
 
     written = database.execute("select * from written").fetchall()
     assert sorted(row[0] for row in written) == sorted([*given] * copies)
@@ -446,53 +443,38 @@ def check_stored_value_is_fresh(driver, rng, action, rule, definition, copies):
         assert (after, m) == (merged(rule, int, before, given[n]), n), (action, rule, definition)
 
 
-def check_any_triggers(driver, rng):
+def test_any_triggers():
+    rng = random.Random(6)
     for rule in ["fill", "add", "greatest", "least"] * 5:
         for definition, copies in KEYED_TABLES:
             for action in ["upsert", "update"] if copies == 1 else ["update"]:
-                check_stored_value_is_fresh(driver, rng, action, rule, definition, copies)
+                check_stored_value_is_fresh(rng, action, rule, definition, copies)
 
 
-def check_needless_with_rules(driver, rng):
+def test_needless_with_rules():
+    rng = random.Random(4)
     for action in ["upsert", "update"]:
         for _ in range(40):
             rules = random_rules(rng, action)
-            check_rules(driver, rng, action, "item", rules, 100, 20, 15, leave_out=True)
+            check_rules(rng, action, "item", rules, 100, 20, 15, leave_out=True)
 
         # With just one rule, many records don't give its column, and so can be replaced.
         for rule in ["keep", "fill", "add", "greatest", "least"]:
             rules = dict(columns={"order": rule})
-            assert check_rules(driver, rng, action, "item", rules, 5000, 1000, 999, leave_out=True)
+            assert check_rules(rng, action, "item", rules, 5000, 1000, 999, leave_out=True)
 
 
-def check_many_shapes(driver, rng):
+def test_many_shapes():
     """Each record is for one row, and gives 20 of 40 columns, so none overwrites another.
 
     Comparing their names two at a time would take minutes, and go over `make_plan`'s time limit.
     """
+    rng = random.Random(5)
     names = [f"c{n}" for n in range(40)]
     shapes = {tuple(sorted(rng.sample(names, 20))): None for _ in range(50_000)}
     records = [{"id": 1, **dict.fromkeys(shape)} for shape in shapes]
-    plan = make_plan(driver, "upsert", "t", ["id"], records, 999, 10_000, leave_out=True)
+    plan = make_plan("upsert", "t", ["id"], records, 999, 10_000, leave_out=True)
     assert [made["rows"] for made in plan["statements"]] == [[n] for n in range(len(shapes))]
 
 
-with built_driver() as program:
-    check_small_loads(program, random.Random(1))
-    check_made_keys(program)
-    check_nan_key(program)
-    check_skip(program)
-    check_skip_after_too_large(program)
-    check_attached_database(program)
-    check_column_rules(program)
-    check_subtracting(program)
-    check_any_triggers(program, random.Random(6))
-    check_parent_total(program)
-    check_moved_row(program)
-    check_view(program)
-    check_versions(program)
-    check_any_rules(program, random.Random(3))
-    check_needless(program)
-    check_needless_with_rules(program, random.Random(4))
-    check_many_shapes(program, random.Random(5))
-    check_large_loads(program, random.Random(2))
+run_tests(globals())

@@ -5,18 +5,18 @@ import random
 import sqlite3
 import time
 
-from driver.plans import built_driver, from_cell, make_plan
+from support.plans import make_plan, run_plan
+from support.runner import run_tests
 
 
-def check_cost(driver, table_size, count, limits, columns, has_trigger=False):
+def check_cost(table_size, count, limits, columns, has_trigger=False):
     """Updates `count` rows, with an index and without. Returns the longer time, in seconds.
 
     SQLite stops if it takes over 200 steps for each row, which is the same on any machine. Reading
     the table once for each record takes thousands.
     """
     records = [{"k": n, "a": n + 1} for n in range(count)]
-    plan = make_plan(driver, "update", "t", ["k"], records, *limits, columns=columns)
-    sent = [(made["text"], [*map(from_cell, made["values"])]) for made in plan["statements"]]
+    plan = make_plan("update", "t", ["k"], records, *limits, columns=columns)
 
     times = []
     for key in ["integer primary key", "integer"]:
@@ -32,8 +32,7 @@ def check_cost(driver, table_size, count, limits, columns, has_trigger=False):
         database.set_progress_handler(lambda: next(turns, None) is None, 1000)
         start = time.process_time()
         try:
-            for text, values in sent:
-                database.execute(text, values)
+            run_plan(database, plan)
         except sqlite3.OperationalError as error:
             assert False, (error, key, count, limits, columns)
 
@@ -43,23 +42,24 @@ def check_cost(driver, table_size, count, limits, columns, has_trigger=False):
     return max(times)
 
 
-def check_large_updates(driver):
+def test_large_updates():
     loads = [(50_000, count, (65_535, 4_000_000)) for count in [50_000, 32_600, 32_767]]
     for load in loads + [(98_304, 98_304, (250_000, 100_000_000))]:
         for columns in [{}, {"a": "add"}]:
-            seconds = check_cost(driver, *load, columns)
+            seconds = check_cost(*load, columns)
             assert seconds < 2, (seconds, load, columns)
 
 
-def check_any_size(driver, rng):
+def test_any_size():
     """Tries sizes all through what SQLite allows, and those at which a count could overflow."""
+    rng = random.Random(6)
     edges = [2**power + step for power in [8, 14, 15, 16] for step in [-100, 0, 1]]
     for count in edges + [rng.randrange(n, n + 12_000) for n in range(100, 113_000, 12_000)]:
         columns, limits = rng.choice([{}, {"a": "add"}]), (2 * count, 100_000_000)
-        check_cost(driver, max(count, 20_000), count, limits, columns, rng.choice([False, True]))
+        check_cost(max(count, 20_000), count, limits, columns, rng.choice([False, True]))
 
 
-def check_index_is_used(driver):
+def test_index_is_used():
     """A small update searches by the whole key, whatever its types, and doesn't read the table."""
     for types in itertools.product(["integer", "text", ""], repeat=2):
         database = sqlite3.connect(":memory:")
@@ -71,12 +71,9 @@ def check_index_is_used(driver):
         for key in [["j", "k"], ["k", "j"]]:
             for rules in [dict(columns={"a": "add"}), dict(columns={"a": "add"}, version="v"), {}]:
                 records = [{"j": 1, "k": 7, "a": 1, "v": 1}]
-                plan = make_plan(driver, "update", "t", key, records, 999, 10_000, **rules)
-                [made] = plan["statements"]
-                database.execute(made["text"], [*map(from_cell, made["values"])])
+                plan = make_plan("update", "t", key, records, 999, 10_000, **rules)
+                assert len(plan["statements"]) == 1
+                run_plan(database, plan)
 
 
-with built_driver() as program:
-    check_large_updates(program)
-    check_any_size(program, random.Random(6))
-    check_index_is_used(program)
+run_tests(globals())
