@@ -241,7 +241,7 @@ That a record's size adds up to no more than 64 PiB. The package's only other `p
 
 ## What's only tested
 
-- What a database does with that SQL. test/sqlite.py runs plans of up to 50,000 records on a real SQLite, and compares each table with one that was written a record at a time. tests/postgres/ does the same with small plans on a real Postgres, with every kind of value, both as the statements are written and through server/db. It also sends statements that have all 65,535 parameters.
+- What a database does with that SQL. test/sqlite_drawn.py runs plans of up to 50,000 records on a real SQLite, and compares each table with one that was written a record at a time. tests/postgres/ does the same with small plans on a real Postgres, with every kind of value, both as the statements are written and through server/db. It also sends statements that have all 65,535 parameters.
 - That a record that's skipped or isn't newer changes nothing, that a kept column never changes, and that each row ends as if its records had been run one at a time under your rules. Both of those files run random rules, and compare each table with a plain model's. On SQLite, triggers also show that no other column was set. On Postgres, versions are tried in columns of 13 types.
 - That Postgres refuses a statement in which two records would change one row, and that a row gets all of an update's writes in order if its key is given in one form. tests/postgres/ draws loads whose keys spell one row in several ways, for nine types of key.
 - That each value is stored or refused as it is alone. That file sends every pair of 19 values through server/db, to columns of eight types.

@@ -1,4 +1,5 @@
-// What a plan with rules has and refuses. postgres/rules.tests and test/sqlite.py run such plans.
+// What a plan with rules has and refuses. postgres/rules.tests and the scripts in test/ run such
+// plans.
 import bulkwrite { Action, Column, Dialect, Limits, Rule, Rules, Value }
 import ./helpers { member, members, named, planned, roomy, rows_of }
 

@@ -1,5 +1,5 @@
-// Which records a plan leaves out. postgres/needless_records.tests and test/sqlite.py run such
-// plans.
+// Which records a plan leaves out. postgres/needless_records.tests and the scripts in test/
+// run such plans.
 import bulkwrite {
   Action, Column, Dialect, Limits, NeedlessInsert, Plan, Rule, Rules, Statement, TooLarge, Value,
 }
