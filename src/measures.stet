@@ -17,11 +17,6 @@ pub fn Measures.new(job: Job, records: [Record]) -> Measures {
   for row, record in records {
     invariant shapes.size == row and costs.size == row
     invariant every names, form in templates { is_template_for(form, job, names) }
-    invariant every n, shape in shapes {
-      shape < templates.size and templates.key_at(shape) == records[n].names
-    }
-
-    invariant every n, cost in costs { is_cost_of(cost, job, records[n]) }
 
     shape = templates.position(record.names)
       else templates.position_or_insert(record.names, Template.new(job, record.names))

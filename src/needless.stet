@@ -340,10 +340,3 @@ proof fn lists_just_those(rows: [Size], replaced: [List<Size>], replacers: [Size
 
   if rows.size > 0 { lists_just_those(rows[..rows.size - 1], replaced, replacers) }
 }
-
-pub proof fn replacer_is_held(listed: [Size], rows: [Size], replacers: [Size?]) {
-  require are_replaced_by(listed, rows, replacers)
-  claim every row in listed {
-    row < replacers.size and replacers[row] is some(later) and rows.has(later)
-  }
-}

@@ -191,26 +191,12 @@ proof fn listed_as_packed(made: [Statement], batches: [Batch], replacers: [Size?
   claim every row in 0..replacers.size {
     made.sum(one => one.replaces.count_of(row))
       == if replacers[row] is some(later) { packing.times_packed(batches, later) } else { 0 }
-  } by {
-    listed_with_replacer(made, batches, replacers, row)
   }
 
   claim every one in made {
     every row in one.replaces {
       row < replacers.size and replacers[row] is some(later) and one.rows.has(later)
     }
-  } by {
-    needless.replacer_is_held(one.replaces, one.rows, replacers)
-  }
-}
-
-proof fn listed_with_replacer(made: [Statement], batches: [Batch], replacers: [Size?], row: Size) {
-  require statements.stand_for(made, batches, replacers), row < replacers.size
-  claim made.sum(one => one.replaces.count_of(row))
-    == if replacers[row] is some(later) { packing.times_packed(batches, later) } else { 0 }
-
-  if made.size > 0 {
-    listed_with_replacer(made[..made.size - 1], batches[..made.size - 1], replacers, row)
   }
 }
 

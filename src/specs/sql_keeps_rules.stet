@@ -35,17 +35,8 @@ pub proof fn version_is_tested(job: Job, existing: Rules, columns: [Text], at: S
   }
 
   claim grammar.conditions(job, columns, columns.size).has(update_test(job, name, at))
-
-  stays_a_condition(job, columns, at, columns.size)
 }
 
 spec fn update_test(job: Job, name: [u8], at: Int) -> [u8] {
   grammar.is_newer(name, grammar.as_stored(job.dialect, name, grammar.source(at + 1)))
-}
-
-proof fn stays_a_condition(job: Job, columns: [Text], at: Size, count: Int) {
-  require at < count <= columns.size and job.version == columns[at]
-  claim grammar.conditions(job, columns, count).has(update_test(job, columns[at], at))
-
-  if count > at + 1 { stays_a_condition(job, columns, at, count - 1) }
 }
