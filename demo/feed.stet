@@ -20,7 +20,7 @@ fn main() {
   options = Options { leave_out_needless: true }
   plan = bulkwrite.plan_with_options(:upsert, members, feed, columns_of, limits, options)
   for statement in plan.statements() {
-    // A real program sends the statement here, and then acknowledges both lists.
+    // A real program sends the statement here, and only acknowledges both lists after the commit.
     Console.print("rows {statement.rows}, which replace {statement.replaces}")
   }
 }
