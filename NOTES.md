@@ -16,7 +16,7 @@ None.
 10. A new program can add the package as README.md says, even with nothing cached. That takes no extra flag, grant or step, and nothing fails or is reported as not proved.
 
 ## Other rules
-- A record goes in the first statement that has its columns, has room, and comes after the last write to its key. Records with no key only share statements with each other. So the same input always gives the same plan.
+- A record goes in the first statement that has its columns, has room, and comes after the last write to its key. In an update on Postgres, it also has to have the record's kinds of value. Records with no key only share statements with each other. So the same input always gives the same plan.
 - In an update on Postgres, a plain null counts as the first kind of value that its column has, among the records that are sent with the same columns.
 - Names are always quoted, so a dot in a table's name is part of that name, and the schema has a field of its own. On Postgres a name's case counts. SQLite ignores the case of ASCII letters, so there they're written in lower case.
 - An inserted record with no columns gets a `default values` statement to itself.
